@@ -1,0 +1,113 @@
+// The wall as plain counts, with no time or motion in it. The real machine and the preview each
+// keep a Tally, and tip its cups in orders of their own. The last lemma shows that they agree.
+import ./layout { Layout, Place }
+import ./least_action {
+  are_forced, left_in, nothing_received, one_more_tip, received, settles, still_forced,
+  tip_is_forced,
+}
+
+pub type Tally {
+  pub readonly layout: Layout,
+  // The marbles that each cup began with, or has had since from the screw or by hand.
+  pub readonly given: List<Int>,
+  // How many times each cup has tipped.
+  pub readonly tips: List<Int>,
+  // The marbles that are in each cup or on their way to it.
+  pub readonly load: List<Int>,
+}
+  claim @given.size == @load.size and @tips.size == @load.size
+  claim @load.size == @layout.cup_count()
+  claim every cup in 0..@load.size { @load[cup] == left_in(@layout, @given, @tips, cup) }
+  claim every count in @tips { count >= 0 }
+  // No cup has tipped more often than it had to.
+  claim are_forced(@layout, @given, @tips)
+
+pub fn Tally.new(take layout: Layout, load: [Int]) -> Tally {
+  require load.size == layout.cup_count()
+  claim result.layout == layout and result.given == load and result.load == load
+
+  tips = List.filled(load.size, 0)
+  prove every cup in 0..load.size { received(layout, tips, cup, load.size) == 0 } by {
+    nothing_received(layout, tips, cup, load.size)
+  }
+
+  Tally { layout, given: load, tips, load }
+}
+
+pub fn Tally.can_tip(self, cup: Place) -> Bool {
+  require cup < @load.size
+
+  @layout.tips_with(cup, @load[cup])
+}
+
+pub spec fn Tally.is_settled(self) -> Bool {
+  every cup in 0..@load.size { not @can_tip(cup) }
+}
+
+// Whether two walls have the same outlets, and were given the same marbles.
+pub fn Tally.starts_like(self, other: Tally) -> Bool {
+  @given == other.given and @layout == other.layout
+}
+
+pub fn Tally.add(edit self, cup: Place) {
+  require cup < @load.size
+  claim @layout == old @layout and @tips == old @tips
+  claim @given == (old @given).with_item_at(cup, old @given[cup] + 1)
+  claim @load == (old @load).with_item_at(cup, old @load[cup] + 1)
+
+  spec before = @given
+  @given[cup] += 1
+  @load[cup] += 1
+  proof still_forced(@layout, before, @given, @tips)
+}
+
+pub fn Tally.tip(edit self, cup: Place) {
+  require cup < @load.size and @can_tip(cup)
+  claim @layout == old @layout and @given == old @given
+  claim @tips == (old @tips).with_item_at(cup, old @tips[cup] + 1)
+  claim every other in 0..@load.size {
+    @load[other]
+      == old @load[other]
+        + @layout.outlets[cup].count_of(other)
+        - (if other == cup { @layout.outlets[cup].size } else { 0 })
+  }
+
+  spec before = @tips
+  proof tip_is_forced(@layout, @given, @tips, cup)
+  pour(edit @load, cup, @layout.outlets[cup])
+  @tips[cup] += 1
+  prove every other in 0..@load.size { @load[other] == left_in(@layout, @given, @tips, other) } by {
+    one_more_tip(@layout, before, @tips, cup, other, @load.size)
+  }
+}
+
+fn pour(edit load: List<Int>, cup: Place, outlets: [Place]) {
+  require cup < load.size
+  claim load.size == old load.size
+  claim every other in 0..load.size {
+    load[other]
+      == old load[other] + outlets.count_of(other) - (if other == cup { outlets.size } else { 0 })
+  }
+
+  load[cup] -= outlets.size
+  spec emptied = load
+  for done, next in outlets {
+    invariant load.size == emptied.size
+    invariant every other in 0..load.size {
+      load[other] == emptied[other] + outlets[..done].count_of(other)
+    }
+
+    if next < load.size { load[next] += 1 }
+  }
+}
+
+// A wall never tips a cup more often than a settled one that started like it, and once it has
+// settled too, it has tipped every cup exactly as often.
+pub proof fn order_does_not_matter(settled: Tally, other: Tally) {
+  require settled.is_settled() and other.starts_like(settled)
+  claim every cup in 0..other.tips.size { other.tips[cup] <= settled.tips[cup] }
+  claim if other.is_settled() { other.tips == settled.tips and other.load == settled.load }
+
+  prove settles(settled.layout, settled.given, settled.tips)
+  prove if other.is_settled() { settles(other.layout, other.given, other.tips) }
+}
