@@ -49,10 +49,16 @@ pub fn Tally.starts_like(self, other: Tally) -> Bool {
   @given == other.given and @layout == other.layout
 }
 
+// Whether this wall has the other's outlets, and was given its marbles and one more in this cup.
+pub spec fn Tally.has_one_more(self, other: Tally, cup: Place) -> Bool {
+  cup < other.given.size
+    and @layout == other.layout
+    and @given == other.given.with_item_at(cup, other.given[cup] + 1)
+}
+
 pub fn Tally.add(edit self, cup: Place) {
   require cup < @load.size
-  claim @layout == old @layout and @tips == old @tips
-  claim @given == (old @given).with_item_at(cup, old @given[cup] + 1)
+  claim @has_one_more(old self, cup) and @tips == old @tips
   claim @load == (old @load).with_item_at(cup, old @load[cup] + 1)
 
   spec before = @given

@@ -1,0 +1,84 @@
+// What one more marble would tip, which is worked out by running copies of the tally to their ends.
+import ./layout { Place }
+import ./tally { Tally, order_does_not_matter }
+
+// A cup tips `anyway` if marbles that are already rolling will tip it, with no help from this one.
+pub type Fate = stays | tips | tips_anyway
+
+type Forecast { tally: Tally, is_done: Bool = false }
+  claim if @is_done { @tally.is_settled() }
+
+// Tips each full cup once, from the first to the last. A sweep that finds none is the final one.
+fn Forecast.sweep(edit self) {
+  claim @tally.starts_like(old @tally)
+
+  if @is_done { return }
+  var has_tipped = false
+  for cup in 0..@tally.load.size {
+    invariant @tally.starts_like(old @tally)
+    invariant has_tipped or every earlier in 0..cup { not @tally.can_tip(earlier) }
+
+    if @tally.can_tip(cup) {
+      @tally.tip(cup)
+      has_tipped = true
+    }
+  }
+
+  @is_done = not has_tipped
+}
+
+pub type Preview { pub readonly cup: Place, with_marble: Forecast, without: Forecast }
+  claim @with_marble.tally.has_one_more(@without.tally, @cup)
+
+pub fn Preview.new(now: Tally, cup: Place) -> Preview {
+  require cup < now.load.size
+  claim result.cup == cup and result.applies_to(now)
+
+  var tally = now
+  tally.add(cup)
+  Preview { cup, with_marble: Forecast { tally }, without: Forecast { tally: now } }
+}
+
+// A preview stays good while the wall runs, until a marble is added or a chute is redrawn.
+pub fn Preview.applies_to(self, now: Tally) -> Bool { @without.tally.starts_like(now) }
+
+// Lifts can make a cascade last almost for ever, so the work is done a few sweeps at a time.
+pub fn Preview.work(edit self, sweeps: Int) {
+  for _ in 0..sweeps {
+    @with_marble.sweep()
+    @without.sweep()
+  }
+}
+
+pub fn Preview.is_done(self) -> Bool { @with_marble.is_done and @without.is_done }
+
+pub fn Preview.fate(self, now: Tally, cup: Place) -> Fate {
+  require cup < now.tips.size and now.tips.size == @without.tally.tips.size
+
+  final_tips = @with_marble.tally.tips[cup]
+  if final_tips <= now.tips[cup] { return :stays }
+  if final_tips > @without.tally.tips[cup] { :tips } else { :tips_anyway }
+}
+
+// Take any wall that has come to rest after getting the one marble, and no others. The cups that
+// it tipped are exactly those that the preview marked.
+pub proof fn preview_is_exact(preview: Preview, now: Tally, at_rest: Tally) {
+  require preview.applies_to(now) and preview.is_done()
+  require at_rest.has_one_more(now, preview.cup) and at_rest.is_settled()
+  claim every cup in 0..now.tips.size {
+    (preview.fate(now, cup) != :stays) == (at_rest.tips[cup] > now.tips[cup])
+  }
+
+  order_does_not_matter(preview.with_marble.tally, at_rest)
+}
+
+// Even a preview that's still being worked out never marks a cup that won't tip.
+pub proof fn preview_never_overstates(preview: Preview, now: Tally, at_rest: Tally) {
+  require preview.applies_to(now)
+  require at_rest.has_one_more(now, preview.cup) and at_rest.is_settled()
+  claim every cup in 0..now.tips.size {
+    if preview.fate(now, cup) != :stays { at_rest.tips[cup] > now.tips[cup] }
+  }
+
+  order_does_not_matter(at_rest, preview.with_marble.tally)
+}
