@@ -1,0 +1,237 @@
+// The whole machine as it runs, marble by marble. Other modules can't write its fields, so nothing
+// that they do can lose a marble.
+import ./grid
+import ./layout { Layout, Place }
+import ./preview { Preview, preview_is_exact }
+import ./rack { Marble, Rack }
+import ./tally { Tally }
+
+pub const marble_count = 4000
+pub const screw_pockets = 48
+
+// Each marble from the screw or the hand begins a cascade, and passes its number on to all the
+// marbles that it sets rolling.
+pub type CascadeId = Int
+
+// `cascade` is that of the last marble to land in the cup.
+pub data Cup { marbles: List<Marble>, cascade: CascadeId = 0 }
+
+pub type Source = cup(Place) | screw | hand
+
+// A marble that's on its way to a cup or to the floor. Its times are in ticks.
+pub data Trip { marble: Marble, from: Source, to: Place, cascade: CascadeId, start: Int, end: Int }
+
+pub data Tip { cup: Place, cascade: CascadeId }
+
+pub type Machine {
+  pub readonly tally: Tally,
+  pub readonly stranded: List<Bool>,
+  pub readonly cups: List<Cup>,
+  pub readonly trips: List<Trip> = [],
+  pub readonly rack: Rack,
+  // The pockets between the screw's turns, from the bottom to the top.
+  pub readonly screw: List<Marble?>,
+  pub readonly now: Int = 0,
+  last_cascade: CascadeId = 0,
+}
+  // The number of marbles never changes.
+  claim count_marbles(@cups, @trips, @rack, @screw) == marble_count
+  // The tally, which the preview starts from, is true to the real marbles.
+  claim accounts_for(@tally, @cups, @trips)
+  // The flags are never out of date.
+  claim @stranded == @tally.layout.find_stranded()
+
+spec fn count_marbles(cups: [Cup], trips: [Trip], rack: Rack, screw: [Marble?]) -> Int {
+  in_cups(cups) + trips.size + rack.queue.size + screw.count(pocket => pocket is not none)
+}
+
+spec fn in_cups(cups: [Cup]) -> Int { cups.sum(cup => cup.marbles.size) }
+
+spec fn bound_for(trips: [Trip], cup: Int) -> Int { trips.count(trip => trip.to == cup) }
+
+spec fn accounts_for(tally: Tally, cups: [Cup], trips: [Trip]) -> Bool {
+  cups.size == tally.load.size and every cup in 0..cups.size {
+    tally.load[cup] == cups[cup].marbles.size + bound_for(trips, cup)
+  }
+}
+
+// Fills the screw, and then each cup with its load for as long as the marbles last.
+pub fn Machine.new(layout: Layout, load: [Size]) -> Machine {
+  require load.size == layout.cup_count()
+
+  screw: List<Marble?> = List.filled_by(screw_pockets, marble => some(marble))
+  var cups = List<Cup>(), used: Size = screw_pockets
+  for wanted in load {
+    invariant used == screw_pockets + in_cups(cups) and used <= marble_count
+
+    count = min(wanted, marble_count - used)
+    cups.push(Cup { marbles: List.filled_by(count, k => used + k) })
+    used += count
+  }
+
+  Machine {
+    tally: Tally(layout, cups.map(cup => Int(cup.marbles.size))),
+    stranded: layout.find_stranded(),
+    cups,
+    rack: Rack(used, marble_count - used),
+    screw,
+  }
+}
+
+// Nothing moves while any cup has no way down to the floor.
+pub fn Machine.is_flagged(self) -> Bool { @stranded.has(true) }
+
+fn Machine.is_full(self, cup: Place) -> Bool {
+  require cup < @cups.size
+
+  @tally.layout.tips_with(cup, @cups[cup].marbles.size)
+}
+
+pub fn Machine.is_at_rest(self) -> Bool {
+  claim result == (@trips.is_empty() and every cup in 0..@cups.size { not @is_full(cup) })
+
+  if not @trips.is_empty() { return false }
+  for cup in 0..@cups.size {
+    if @is_full(cup) { return false }
+  }
+
+  true
+}
+
+// Moves on by one tick, and returns the cups that tipped in it.
+pub fn Machine.step(edit self) -> ignorable List<Tip> {
+  claim if old @is_flagged() { identical(self, old self) and result.is_empty() }
+  claim @tally.starts_like(old @tally)
+  claim every cup in 0..@cups.size {
+    @tally.tips[cup] == old @tally.tips[cup] + result.count(tip => tip.cup == cup)
+  }
+
+  if @is_flagged() { return [] }
+  @now += 1
+  for trip in reverse 0..@trips.size {
+    invariant @tally == old @tally
+
+    if @trips[trip].end <= @now { @land(trip) }
+  }
+
+  var tips = List<Tip>()
+  for cup in 0..@cups.size {
+    invariant @tally.starts_like(old @tally)
+    invariant every other in 0..@cups.size {
+      @tally.tips[other] == old @tally.tips[other] + tips.count(tip => tip.cup == other)
+    }
+
+    if @is_full(cup) {
+      @tip(cup)
+      tips.push(Tip { cup, cascade: @cups[cup].cascade })
+    }
+  }
+
+  tips
+}
+
+fn Machine.land(edit self, index: Size) {
+  claim @tally == old @tally
+
+  trip = @trips.swap_remove(index)
+  if @tally.layout.is_floor(trip.to) {
+    @rack.catch_marble(trip.marble, grid.column_of(trip.to), @now)
+  } else {
+    @cups[trip.to].marbles.push(trip.marble)
+    @cups[trip.to].cascade = trip.cascade
+  }
+}
+
+fn Machine.tip(edit self, cup: Place) {
+  proved require cup < @cups.size and @is_full(cup)
+  spec outlets = old @tally.layout.outlets[cup]
+
+  // One marble goes down each outlet.
+  claim every place: Place {
+    bound_for(@trips, place) == bound_for(old @trips, place) + outlets.count_of(place)
+  }
+
+  claim @tally.starts_like(old @tally)
+  claim @tally.tips == (old @tally.tips).with_item_at(cup, old @tally.tips[cup] + 1)
+
+  @tally.tip(cup)
+  @trips.append(@cups[cup].pour(cup, @tally.layout.outlets[cup], @now))
+}
+
+fn Cup.pour(edit self, from: Place, outlets: [Place], now: Int) -> List<Trip> {
+  claim result.size == outlets.size and @marbles.size == old @marbles.size - outlets.size
+  claim every place: Place { bound_for(result, place) == outlets.count_of(place) }
+
+  var trips = List<Trip>()
+  for done, to in outlets {
+    invariant trips.size == done and @marbles.size == old @marbles.size - done
+    invariant every place: Place { bound_for(trips, place) == outlets[..done].count_of(place) }
+
+    marble = @marbles.remove(0)
+    trips.push(set_off(marble, :cup(from), to, @cascade, now))
+  }
+
+  trips
+}
+
+fn set_off(marble: Marble, from: Source, to: Place, cascade: CascadeId, now: Int) -> Trip {
+  claim result.to == to
+
+  // Some marbles roll a little faster than others, so the cups tip in no tidy order.
+  ticks = match from {
+    :cup(cup) => (if grid.needs_lift(cup, to) { 16 } else { 12 }) + marble % 4
+    :screw => 30 + 3 * grid.column_of(to)
+    :hand => 14
+  }
+
+  Trip { marble, from, to, cascade, start: now, end: now + ticks }
+}
+
+// Raises each marble on the screw by one turn. The top one rolls off toward the given cup.
+pub fn Machine.turn_screw(edit self, cup: Place) {
+  require cup < @cups.size
+  claim if old @is_flagged() { identical(self, old self) }
+
+  if @is_flagged() { return }
+  @screw.insert(0, @rack.take_first(@now))
+  if @screw.remove(@screw.size - 1) is some(marble) {
+    @last_cascade += 1
+    @tally.add(cup)
+    @trips.push(set_off(marble, :screw, cup, @last_cascade, @now))
+  }
+}
+
+// Takes a marble from the rack and drops it in a cup. Returns whether it could.
+pub fn Machine.drop_marble(edit self, cup: Place) -> ignorable Bool {
+  require cup < @cups.size
+  claim result == (not old @is_flagged() and old @rack.queue.size > 0)
+  claim if result { @tally.has_one_more(old @tally, cup) } else { @tally == old @tally }
+
+  if @is_flagged() { return false }
+  marble = @rack.take_last() else return false
+  @last_cascade += 1
+  @tally.add(cup)
+  @trips.push(set_off(marble, :hand, cup, @last_cascade, @now))
+  true
+}
+
+// Changes the chutes and lifts. A marble that's already on one still gets to where it was going.
+pub fn Machine.redraw(edit self, layout: Layout) {
+  require layout.cup_count() == @cups.size
+  claim @tally.layout == layout and @cups == old @cups and @trips == old @trips
+
+  @tally = Tally(layout, @tally.load)
+  @stranded = layout.find_stranded()
+}
+
+// With the screw stopped, the machine only steps, and no step changes what its cups were given. So
+// this covers every machine that has come to rest after the previewed marble was dropped.
+pub proof fn preview_comes_true(preview: Preview, before: Machine, after: Machine) {
+  require preview.applies_to(before.tally) and preview.is_done()
+  require after.tally.has_one_more(before.tally, preview.cup) and after.is_at_rest()
+  claim every cup in 0..before.cups.size {
+    (preview.fate(before.tally, cup) != :stays) == (after.tally.tips[cup] > before.tally.tips[cup])
+  }
+
+  preview_is_exact(preview, before.tally, after.tally)
+}
