@@ -8,23 +8,8 @@ pub type Fate = stays | tips | tips_anyway
 type Forecast { tally: Tally, is_done: Bool = false }
   claim if @is_done { @tally.is_settled() }
 
-// Tips each full cup once, from the first to the last. A sweep that finds none is the final one.
 fn Forecast.sweep(edit self) {
-  claim @tally.starts_like(old @tally)
-
-  if @is_done { return }
-  var has_tipped = false
-  for cup in 0..@tally.load.size {
-    invariant @tally.starts_like(old @tally)
-    invariant has_tipped or every earlier in 0..cup { not @tally.can_tip(earlier) }
-
-    if @tally.can_tip(cup) {
-      @tally.tip(cup)
-      has_tipped = true
-    }
-  }
-
-  @is_done = not has_tipped
+  if not @is_done { @is_done = not @tally.sweep() }
 }
 
 pub type Preview { pub readonly cup: Place, with_marble: Forecast, without: Forecast }

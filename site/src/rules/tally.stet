@@ -87,6 +87,25 @@ pub fn Tally.tip(edit self, cup: Place) {
   }
 }
 
+// Tips each full cup once, from the first to the last. Returns false if there were none.
+pub fn Tally.sweep(edit self) -> Bool {
+  claim @starts_like(old self)
+  claim result or @is_settled()
+
+  var has_tipped = false
+  for cup in 0..@load.size {
+    invariant @starts_like(old self)
+    invariant has_tipped or every earlier in 0..cup { not @can_tip(earlier) }
+
+    if @can_tip(cup) {
+      @tip(cup)
+      has_tipped = true
+    }
+  }
+
+  has_tipped
+}
+
 fn pour(edit load: List<Int>, cup: Place, outlets: [Place]) {
   require cup < load.size
   claim load.size == old load.size
