@@ -1,0 +1,17 @@
+import test_tabs
+import ./looking { color, is_brass, is_paper, is_walnut, look, open_wall }
+
+with test_tabs
+
+test "the cabinet, the cups, the chutes and the lifts are drawn" {
+  set_time_limit(3m)
+  tab = open_wall()
+  look(tab)
+  expect is_walnut(color(tab, -3.9, 10)) and is_paper(color(tab, 20.5, -1))
+
+  // The cup at (20, 27) has two chutes, and the one at (20, 3.6) has a lift to its left.
+  expect is_brass(color(tab, 20, 27.31)) and is_paper(color(tab, 20, 27.55))
+  expect is_brass(color(tab, 20.5, 27.4))
+  lift = color(tab, 19.45, 3.39)
+  expect lift.b > lift.r
+}

@@ -1,0 +1,30 @@
+// Which part of the scene is in the window.
+import shading { Camera2d, Vec2, vec2 }
+import extra/zoomable/zoom { Extent, Zoom, point_at }
+import ./scene { everything }
+
+// The canvas's width and height are in CSS pixels, as a pointer's position is.
+pub data Camera { width: F64 = 1.0, height: F64 = 1.0, zoom: Zoom = Zoom.new() }
+
+// The point of the scene that's drawn at this position on the canvas.
+pub fn Camera.point_under(self, x: F64, y: F64) -> Vec2 {
+  (across, down) = @extents()
+  share = vec2(
+    F32(point_at(x, @zoom.x, @zoom.scale, across)),
+    F32(point_at(y, @zoom.y, @zoom.scale, down)),
+  )
+
+  everything.top_left + everything.size() * share
+}
+
+pub fn Camera.visible(self) -> Camera2d {
+  top_left = @point_under(0, 0)
+  Camera2d { top_left, size: @point_under(max(@width, 1), max(@height, 1)) - top_left }
+}
+
+// When it's zoomed all the way out, the scene just fits in the canvas.
+fn Camera.extents(self) -> (Extent, Extent) {
+  size = everything.size().to_f64()
+  fitted = size * min(@width / size.x, @height / size.y)
+  (Extent(@width, fitted.x), Extent(@height, fitted.y))
+}

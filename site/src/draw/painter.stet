@@ -1,0 +1,30 @@
+// Draws the world, from back to front.
+import browser
+import gpu
+import graphics { Frame }
+import shading { Camera2d }
+import ../rules/layout { Layout }
+import ../world { World }
+import ./cabinet
+import ./cups
+import ./tracks { Track }
+
+// The tracks stay on the GPU until the layout changes.
+pub type Painter { layout: Layout, tracks: gpu.Buffer<Track> }
+
+pub fn Painter.new(layout: Layout) -> Painter {
+  Painter { layout, tracks: gpu.Buffer.of(tracks.of(layout)) }
+}
+
+pub fn Painter.draw(edit self, canvas: HTMLCanvasElement, camera: Camera2d, world: World) {
+  if world.machine.tally.layout != @layout { self = Painter(world.machine.tally.layout) }
+
+  frame = Frame.new(canvas)
+  pixel_size = camera.size.y / F32(frame.height)
+  frame.render_to_screen(cabinet.room, (edit pass) => {
+    pass.camera = camera
+    pass.fill(pixel => cabinet.color_at(pixel.position_2d(), pixel_size))
+    tracks.draw(edit pass, @tracks, 0, pixel_size)
+    cups.draw(edit pass, pixel_size)
+  })
+}

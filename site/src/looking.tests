@@ -1,0 +1,39 @@
+// Helpers for the tests that look at the picture. They work out where things should be without
+// asking the camera, so that they'd notice its mistakes.
+import test_tabs { BrowserTab, TestColor, css, open_blank_tab, wait }
+
+// The software GPU is slow, so nothing is drawn except in `look`.
+pub fn open_wall() -> BrowserTab {
+  tab = open_blank_tab()
+  tab.add_gpu()
+  tab.resize(1420, 960)
+  tab.set_frame_rate(10)
+  tab.set_gpu_drawing(false)
+  tab.visit("/")
+  wait(200ms)
+  tab
+}
+
+pub fn look(tab: BrowserTab) {
+  tab.set_gpu_drawing(true)
+  wait(200ms)
+  tab.set_gpu_drawing(false)
+}
+
+// Zoomed out in this window, a column of cups is 20 pixels wide.
+fn on_canvas(tab: BrowserTab, x: F64, y: F64) -> (F64, F64) {
+  ((x + 4.8) * 20, tab.bounding_box(css("canvas")).height / 2 + (y - 15.7) * 20)
+}
+
+// The color at a point of the scene.
+pub fn color(tab: BrowserTab, x: F64, y: F64) -> TestColor {
+  (left, top) = on_canvas(tab, x, y)
+  tab.color_at(css("canvas"), left, top)
+}
+
+pub fn is_paper(color: TestColor) -> Bool {
+  color.r > 235 and color.g > 228 and 205 < color.b < 235
+}
+
+pub fn is_walnut(color: TestColor) -> Bool { color.b < color.g < color.r < 80 }
+pub fn is_brass(color: TestColor) -> Bool { color.r > 110 and color.r > color.g > color.b + 25 }
