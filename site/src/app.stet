@@ -5,7 +5,7 @@ import graphics
 import ./camera { Camera }
 import ./draw/painter { Painter }
 import ./patterns { Pattern }
-import ./world { World }
+import ./world { Controls, World }
 
 var screen: HTMLCanvasElement? = none
 var has_gpu: Bool? = none
@@ -26,10 +26,15 @@ task find_gpu {
 task play {
   run while @has_gpu == true and @screen is some(canvas)
 
-  world = World(Pattern.terraces.layout(), 1)
+  var world = World(Pattern.terraces.layout(), 1)
   var painter = Painter(world.machine.tally.layout)
+  var last_frame = await Window.next_frame()
   loop {
-    _ = await Window.next_frame()
+    now = await Window.next_frame()
+
+    // A hidden tab gets no frames, so the gap is limited.
+    world.advance(min((now - last_frame) / 1000.0, 0.1), Controls {})
+    last_frame = now
     graphics.resize_to_display(canvas)
     camera = Camera { width: F64(canvas.client_width), height: F64(canvas.client_height) }
     painter.draw(canvas, camera.visible(), world)

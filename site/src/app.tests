@@ -15,3 +15,16 @@ test "the cabinet, the cups, the chutes and the lifts are drawn" {
   lift = color(tab, 19.45, 3.39)
   expect lift.b > lift.r
 }
+
+test "the rack, the rail and the screw are drawn, and the screw turns" {
+  set_time_limit(3m)
+  tab = open_wall()
+  look(tab)
+  expect is_brass(color(tab, 20.5, -1.9)) and is_brass(color(tab, 20, 34.18))
+
+  heights = [10.0, 10.2, 10.4, 10.6]
+  blade = heights.map(y => is_brass(color(tab, -2.4, y)))
+  expect blade.has(true) and blade.has(false)
+  look(tab)
+  expect heights.map(y => is_brass(color(tab, -2.4, y))) != blade
+}

@@ -7,6 +7,7 @@ import ../rules/layout { Layout }
 import ../world { World }
 import ./cabinet
 import ./cups
+import ./fittings
 import ./tracks { Track }
 
 // The tracks stay on the GPU until the layout changes.
@@ -24,7 +25,8 @@ pub fn Painter.draw(edit self, canvas: HTMLCanvasElement, camera: Camera2d, worl
   frame.render_to_screen(cabinet.room, (edit pass) => {
     pass.camera = camera
     pass.fill(pixel => cabinet.color_at(pixel.position_2d(), pixel_size))
-    tracks.draw(edit pass, @tracks, 0, pixel_size)
+    fittings.draw(edit pass, F32(world.screw_phase), pixel_size)
+    tracks.draw(edit pass, @tracks, F32(world.time() / 30.0 % 1.0), pixel_size)
     cups.draw(edit pass, pixel_size)
   })
 }
