@@ -1,5 +1,5 @@
 import test_tabs
-import ./looking { color, is_brass, is_paper, is_walnut, look, open_wall }
+import ./looking { color, is_blue_glass, is_brass, is_paper, is_walnut, look, open_wall }
 
 with test_tabs
 
@@ -27,4 +27,21 @@ test "the rack, the rail and the screw are drawn, and the screw turns" {
   expect blade.has(true) and blade.has(false)
   look(tab)
   expect heights.map(y => is_brass(color(tab, -2.4, y))) != blade
+}
+
+test "marbles are drawn in the cups that have them, on the rack and on the screw" {
+  set_time_limit(3m)
+  tab = open_wall()
+  look(tab)
+  cups = World(Pattern.terraces.layout(), 1).machine.cups[30 * 64..31 * 64]
+  seen = List
+    .filled_by(64, column => column)
+    .filter(column => is_blue_glass(color(tab, F64(column), 27.15)))
+  expect seen.all(column => cups[column].marbles.size == 1)
+
+  // A few marbles are red or amber.
+  expect seen.size >= cups.count(cup => cup.marbles.size == 1) - 4
+  expect [20.0, 20.1, 20.2].any(x => is_blue_glass(color(tab, x, 34)))
+  expect not [20.0, 20.1, 20.2].any(x => is_blue_glass(color(tab, x, 29.8)))
+  expect [10.0, 10.15, 10.3, 10.45, 10.6].any(y => is_blue_glass(color(tab, -2.9, y)))
 }

@@ -37,3 +37,7 @@ pub fn is_paper(color: TestColor) -> Bool {
 
 pub fn is_walnut(color: TestColor) -> Bool { color.b < color.g < color.r < 80 }
 pub fn is_brass(color: TestColor) -> Bool { color.r > 110 and color.r > color.g > color.b + 25 }
+
+pub fn is_blue_glass(color: TestColor) -> Bool {
+  color.b > 100 and Int(color.b) > Int(color.r) + 40
+}

@@ -1,5 +1,7 @@
 // The machine, along with everything else that the picture of it needs.
 import random { Rng }
+import shading { Vec2 }
+import ./motion
 import ./patterns
 import ./rules/grid
 import ./rules/layout { Layout }
@@ -12,6 +14,10 @@ pub data Controls { is_screw_running: Bool = true, screw_rate: F64 = 1.5, speed:
 
 pub type World {
   pub readonly machine: Machine,
+  // Where each marble is seen, by its number.
+  pub readonly marbles: List<Vec2> = [],
+  // The tick at which each cup last tipped.
+  pub readonly tipped_at: List<Int?> = List.filled(grid.cup_count, none),
   // How far the screw is through its current turn, from 0 to 1.
   pub readonly screw_phase: F64 = 0.9,
   // The part of a tick that has passed since the machine's last one.
@@ -21,7 +27,9 @@ pub type World {
 
 pub fn World.new(layout: Layout, seed: Int) -> World {
   var rng = random.new(seed)
-  World { machine: Machine(layout, patterns.primed_load(layout, edit rng)), rng }
+  var world = World { machine: Machine(layout, patterns.primed_load(layout, edit rng)), rng }
+  world.marbles = world.true_positions()
+  world
 }
 
 // The time in ticks, with a fraction so that slow motion is smooth.
@@ -29,12 +37,19 @@ pub fn World.time(self) -> F64 { F64(@machine.now) + @spare_time }
 
 pub fn World.advance(edit self, seconds: F64, controls: Controls) {
   if @machine.is_flagged() { return }
-  @spare_time += seconds * controls.speed * ticks_per_second
+  ticks = seconds * controls.speed * ticks_per_second
+  @spare_time += ticks
   while @spare_time >= 1.0 {
     @spare_time -= 1.0
     if controls.is_screw_running { @turn_screw(controls.screw_rate / ticks_per_second) }
-    @machine.step()
+    for tip in @machine.step() { @tipped_at[tip.cup] = @machine.now }
   }
+
+  motion.ease(edit @marbles, @true_positions(), F32(ticks))
+}
+
+fn World.true_positions(self) -> List<Vec2> {
+  motion.positions(@machine, @time(), F32(@screw_phase))
 }
 
 fn World.turn_screw(edit self, turns: F64) {

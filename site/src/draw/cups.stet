@@ -1,9 +1,11 @@
 // Each cup is a brass bowl on a pivot, which is cut away to show the marbles in it.
 import gpu
 import graphics { RenderPass }
-import shading { Quad, Rgba, Vec2, abs, direction, smoothstep, srgb, vec2 }
+import shading { Quad, Rgba, Vec2, abs, direction, exp, sign, sin, smoothstep, srgb, vec2 }
 import ../rules/grid
+import ../rules/layout { Place }
 import ../scene { cup_radius }
+import ../world { World }
 import ./brush { Brush, brass, bright_brass, dark_brass, shadow, shadow_offset }
 
 const enamel = srgb(0xfffdf6)
@@ -11,14 +13,28 @@ const half_thickness: F32 = 0.03
 
 data Bowl { center: Vec2, tilt: F32 }
 
-pub fn draw(edit pass: RenderPass, pixel_size: F32) {
-  bowls = List.filled_by(grid.cup_count, cup => Bowl { center: scene.center_of(cup), tilt: 0 })
+pub fn draw(edit pass: RenderPass, world: World, pixel_size: F32) {
+  bowls = List.filled_by(grid.cup_count, cup => Bowl {
+    center: scene.center_of(cup),
+    tilt: tilt(world, cup),
+  })
+
   pass.draw_quads(
     gpu.Buffer.of(bowls),
     :premultiplied,
     bowl => Quad.square(bowl.center, 0.5),
     (pixel, bowl) => bowl.color_at(pixel.position_2d(), pixel_size),
   )
+}
+
+// A cup that has tipped swings toward its first outlet, and then rocks to a stop.
+fn tilt(world: World, cup: Place) -> F32 {
+  tipped_at = world.tipped_at[cup] else return 0
+  ticks = F32(world.time() - F64(tipped_at))
+  if ticks > 100 { return 0 }
+  outlet = world.machine.tally.layout.outlets[cup].first() else return 0
+  side = sign(scene.center_of(outlet).x - scene.center_of(cup).x)
+  side * 1.9 * sin(ticks * 0.22) * exp(-ticks * 0.06)
 }
 
 fn Bowl.color_at(self, point: Vec2, pixel_size: F32) -> Rgba {

@@ -8,6 +8,7 @@ import ../world { World }
 import ./cabinet
 import ./cups
 import ./fittings
+import ./marbles
 import ./tracks { Track }
 
 // The tracks stay on the GPU until the layout changes.
@@ -27,6 +28,7 @@ pub fn Painter.draw(edit self, canvas: HTMLCanvasElement, camera: Camera2d, worl
     pass.fill(pixel => cabinet.color_at(pixel.position_2d(), pixel_size))
     fittings.draw(edit pass, F32(world.screw_phase), pixel_size)
     tracks.draw(edit pass, @tracks, F32(world.time() / 30.0 % 1.0), pixel_size)
-    cups.draw(edit pass, pixel_size)
+    cups.draw(edit pass, world, pixel_size)
+    marbles.draw(edit pass, world.marbles, pixel_size)
   })
 }

@@ -1,0 +1,32 @@
+import ./patterns { Pattern }
+import ./rules/machine { Source }
+
+fn is_near(a: Vec2, b: Vec2) -> Bool { (a - b).length() < 0.01 }
+
+fn trip(from: Source, to: Size) -> Trip {
+  Trip { marble: 0, from, to, cascade: 1, start: 100, end: 160 }
+}
+
+test "a trip starts where its marble was, and ends in its cup or on the floor" {
+  expect is_near(along(trip(:cup(3), 67), 100.0), vec2(3.31, 0))
+  expect is_near(along(trip(:screw, 67), 100.0), screw_top)
+  expect is_near(
+    along(trip(each(Source.cup(3), Source.screw, Source.hand), 67), 160.0),
+    vec2(3.5, 0.9),
+  )
+  expect is_near(along(trip(:cup(1990), 2054), 160.0), vec2(6, floor_y))
+}
+
+test "a marble joins the rack at the spot where it landed" {
+  var rack = Rack(0, 0), found = [Vec2.zero()]
+  rack.catch_marble(0, 6, 160)
+  line_up(rack, 160.0, 0, edit found)
+  expect is_near(found[0], vec2(6, floor_y))
+}
+
+test "no two marbles at rest are in the same place" {
+  machine = Machine(Pattern.lakes.layout(), List.filled_by(grid.cup_count, cup => cup % 4))
+  places = positions(machine, 100.0, 0.5)
+    .map(at => ((at.x * 10).round().to_int_clamped(), (at.y * 10).round().to_int_clamped()))
+  expect Set.of(places).size == 4000
+}
