@@ -1,4 +1,4 @@
-import test_tabs
+import test_tabs { wait }
 import ./looking { color, is_blue_glass, is_brass, is_paper, is_walnut, look, open_wall }
 
 with test_tabs
@@ -44,4 +44,16 @@ test "marbles are drawn in the cups that have them, on the rack and on the screw
   expect [20.0, 20.1, 20.2].any(x => is_blue_glass(color(tab, x, 34)))
   expect not [20.0, 20.1, 20.2].any(x => is_blue_glass(color(tab, x, 29.8)))
   expect [10.0, 10.15, 10.3, 10.45, 10.6].any(y => is_blue_glass(color(tab, -2.9, y)))
+}
+
+test "marbles from the screw start cascades, which paint the top of the wall first" {
+  set_time_limit(3m)
+  tab = open_wall()
+  columns = List.filled_by(16, k => F64(k * 4))
+  look(tab)
+  expect columns.all(x => is_paper(color(tab, x, -0.38)))
+  wait(6s)
+  look(tab)
+  expect not columns.all(x => is_paper(color(tab, x, -0.38)))
+  expect is_paper(color(tab, 20, 27.55))
 }

@@ -20,6 +20,10 @@ pub const board = Area { top_left: vec2(-1.4, -3.0), bottom_right: vec2(64.9, 29
 pub fn Area.size(self) -> Vec2 { @bottom_right - @top_left }
 pub fn Area.center(self) -> Vec2 { (@top_left + @bottom_right) / 2 }
 
+pub fn Area.including(self, point: Vec2) -> Area {
+  Area { top_left: @top_left.min(point), bottom_right: @bottom_right.max(point) }
+}
+
 // The middle of a cup's mouth, which is also where it pivots.
 pub fn center_of(place: Place) -> Vec2 {
   row = grid.row_of(place)

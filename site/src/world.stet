@@ -1,6 +1,7 @@
 // The machine, along with everything else that the picture of it needs.
 import random { Rng }
 import shading { Vec2 }
+import ./cascades { Cascades }
 import ./motion
 import ./patterns
 import ./rules/grid
@@ -10,10 +11,11 @@ import ./rules/machine { Machine }
 pub const ticks_per_second = 60.0
 
 // `screw_rate` is in marbles a second, and `speed` scales time for the whole machine.
-pub data Controls { is_screw_running: Bool = true, screw_rate: F64 = 1.5, speed: F64 = 1.0 }
+pub data Controls { is_screw_running: Bool = true, screw_rate: F64 = 1.0, speed: F64 = 1.0 }
 
 pub type World {
   pub readonly machine: Machine,
+  pub readonly cascades: Cascades = Cascades.new(),
   // Where each marble is seen, by its number.
   pub readonly marbles: List<Vec2> = [],
   // The tick at which each cup last tipped.
@@ -42,9 +44,13 @@ pub fn World.advance(edit self, seconds: F64, controls: Controls) {
   while @spare_time >= 1.0 {
     @spare_time -= 1.0
     if controls.is_screw_running { @turn_screw(controls.screw_rate / ticks_per_second) }
-    for tip in @machine.step() { @tipped_at[tip.cup] = @machine.now }
+    for tip in @machine.step() {
+      @tipped_at[tip.cup] = @machine.now
+      @cascades.record(tip, @machine.now)
+    }
   }
 
+  @cascades.age(@machine.trips, F32(seconds * controls.speed))
   motion.ease(edit @marbles, @true_positions(), F32(ticks))
 }
 

@@ -1,5 +1,5 @@
 // The parts that never move: a walnut cabinet in a dark room, and the paper board inside it.
-import shading { Rgb, Vec2, exp, noise, smoothstep, srgb, vec2 }
+import shading { Rgb, Rgba, Vec2, exp, noise, smoothstep, srgb, vec2 }
 import ../scene { Area, board }
 import ./brush { Brush, brass, rounded_box, shadow }
 
@@ -9,7 +9,8 @@ const walnut = srgb(0x3d2a20)
 const paper = srgb(0xfaf3e3)
 const cabinet = Area { top_left: vec2(-4.4, -3.7), bottom_right: vec2(65.7, 35.0) }
 
-pub fn color_at(point: Vec2, pixel_size: F32) -> Rgb {
+// `paint` is the premultiplied color that the washes have left at this point.
+pub fn color_at(point: Vec2, pixel_size: F32, paint: Rgba) -> Rgb {
   var brush = Brush { pixel_size, color: room.opaque() }
   from_board = rounded_box(point, board, 0.15)
   if from_board > -0.5 {
@@ -18,11 +19,18 @@ pub fn color_at(point: Vec2, pixel_size: F32) -> Rgb {
     brush.fill(from_board - 0.06, brass)
   }
 
-  brush.fill(from_board, paper * (0.97 + noise(point * 14) * 0.03))
+  brush.fill(from_board, painted_paper(point, paint))
   brush.fill(from_board, shadow, 0.4 * exp(min(from_board, 0) * 2.5))
   brush.color.rgb()
 }
 
 fn wood(point: Vec2) -> Rgb {
   walnut * (0.7 + noise(point * vec2(0.12, 3)) * 0.4 + noise(point * vec2(0.6, 16)) * 0.2)
+}
+
+// Pigment settles in the hollows of the paper.
+fn painted_paper(point: Vec2, paint: Rgba) -> Rgb {
+  tooth = noise(point * 11)
+  settled = paint * (1 - tooth * 0.1)
+  paper * (0.97 + tooth * 0.03) * (1 - settled.a) + settled.rgb()
 }
