@@ -1,4 +1,6 @@
-import test_tabs { wait }
+import test_tabs { becomes_true, css, open_tab, wait }
+import ./patterns { Pattern }
+import ./world { World }
 import ./looking { color, is_blue_glass, is_brass, is_paper, is_walnut, look, open_wall }
 
 with test_tabs
@@ -25,6 +27,7 @@ test "the rack, the rail and the screw are drawn, and the screw turns" {
   heights = [10.0, 10.2, 10.4, 10.6]
   blade = heights.map(y => is_brass(color(tab, -2.4, y)))
   expect blade.has(true) and blade.has(false)
+  wait(300ms)
   look(tab)
   expect heights.map(y => is_brass(color(tab, -2.4, y))) != blade
 }
@@ -56,4 +59,38 @@ test "marbles from the screw start cascades, which paint the top of the wall fir
   look(tab)
   expect not columns.all(x => is_paper(color(tab, x, -0.38)))
   expect is_paper(color(tab, 20, 27.55))
+}
+
+test "zooming in fills the window with the wall, which survives the loss of the GPU" {
+  set_time_limit(3m)
+  tab = open_wall()
+  look(tab)
+  expect is_walnut(color(tab, -3.9, 10))
+  tab.lose_gpu(missing_for: 1s)
+  tab.click("Zoom in")
+  wait(3s)
+  look(tab)
+  expect not is_walnut(color(tab, -3.9, 10)) and color(tab, -3.9, 10).g > 60
+}
+
+test "the counts add up, and the wall comes to rest when the screw is stopped" {
+  set_time_limit(3m)
+  tab = open_wall()
+  tab.type("Marbles a minute", "240")
+  wait(1s)
+  expect tab.is_visible("240 a minute") and tab.texts(css(".counts dd"))[2] != "0"
+  tab.click("Stop the screw")
+  tab.click("3×")
+  expect becomes_true(1m, () => tab.texts(css(".counts dd"))[2] == "0")
+  counts = tab.texts(css(".counts dd")).filter_map(text => text.replace(",", "").to_int())
+  [total, in_cups, rolling, in_rack, on_screw, _] = counts else panic("there are six counts")
+  expect (total, rolling, on_screw, in_cups + in_rack) == (4000, 0, 48, 3952)
+  tab.click("Start the screw")
+  wait(500ms)
+  expect tab.texts(css(".counts dd"))[2] != "0"
+}
+
+test "a browser with no GPU is told so" {
+  tab = open_tab("/")
+  expect tab.is_visible("This page needs WebGPU.")
 }

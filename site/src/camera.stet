@@ -1,7 +1,10 @@
 // Which part of the scene is in the window.
 import shading { Camera2d, Vec2, vec2 }
+import extra/gestures { Motion }
 import extra/zoomable/zoom { Extent, Zoom, point_at }
 import ./scene { everything }
+
+pub const max_zoom = 16.0
 
 // The canvas's width and height are in CSS pixels, as a pointer's position is.
 pub data Camera { width: F64 = 1.0, height: F64 = 1.0, zoom: Zoom = Zoom.new() }
@@ -22,9 +25,23 @@ pub fn Camera.visible(self) -> Camera2d {
   Camera2d { top_left, size: @point_under(max(@width, 1), max(@height, 1)) - top_left }
 }
 
+pub fn Camera.zoom_after(self, motion: Motion) -> Zoom {
+  (across, down) = @extents()
+  var moved = @zoom
+  moved.follow(motion, across, down, max_zoom)
+  moved
+}
+
 // When it's zoomed all the way out, the scene just fits in the canvas.
 fn Camera.extents(self) -> (Extent, Extent) {
   size = everything.size().to_f64()
   fitted = size * min(@width / size.x, @height / size.y)
   (Extent(@width, fitted.x), Extent(@height, fitted.y))
+}
+
+test "zooming keeps the point under the pointer where it is" {
+  wide = Camera { width: 1420, height: 788 }
+  close = Camera { ..wide, zoom: wide.zoom_after(Motion { x: 296, y: 180, scale: 4 }) }
+  expect (each(wide, close).point_under(296, 180) - vec2(10, 5)).length() < 0.01
+  expect (close.visible().size * 4 - wide.visible().size).length() < 0.01
 }

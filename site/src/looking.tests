@@ -16,7 +16,7 @@ pub fn open_wall() -> BrowserTab {
 
 pub fn look(tab: BrowserTab) {
   tab.set_gpu_drawing(true)
-  wait(200ms)
+  wait(100ms)
   tab.set_gpu_drawing(false)
 }
 

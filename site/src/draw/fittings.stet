@@ -108,7 +108,10 @@ fn screw_color(point: Vec2, pixel_size: F32, phase: F32) -> Rgba {
   brush.fill(-1, recess)
   brush.fill(shaft, dark_brass.mix(bright_brass, exp(-(x + 0.04) * (x + 0.04) * 200) * 0.7))
   brush.fill(max(blade, hidden), dark_brass.mix(brass, 0.4 + cos(angle) * 0.4))
-  brush.fill(max(abs(from_rim) - 0.028, hidden), brass.mix(bright_brass, cos(angle) * 0.6))
+  brush.fill(
+    max(abs(from_rim) - 0.028, hidden),
+    dark_brass.mix(bright_brass, 0.42 + cos(angle) * 0.35),
+  )
   brush.blur(abs(x + 0.55) - 0.06, 0.15, white, 0.1)
   brush.fill(0.81 - abs(x), glass, 0.35)
   brush.color = brush.color * brush.coverage(rounded_box(point, tube, 0))

@@ -1,0 +1,61 @@
+// Runs the world, and draws it on each frame.
+import browser
+import gpu
+import graphics
+import ../draw/painter { Painter }
+import ../patterns { Pattern }
+import ../report { Report }
+import ../world { World }
+import ./dials
+import ./stage
+
+pub var latest = Report {}
+
+// This is none until the browser has answered.
+pub var has_gpu: Bool? = none
+
+// A browser may take its GPU away, as after a long sleep, and then have none for a while.
+var gpus_lost = 0
+
+task find_gpu {
+  loop {
+    @has_gpu = await gpu.start()
+    if @has_gpu == true {
+      await gpu.lost()
+      @has_gpu = none
+      @gpus_lost += 1
+    }
+
+    await sleep(2s)
+  }
+}
+
+// Only the painter keeps anything on the GPU, so the world outlasts the loss of one.
+task play {
+  var world = World(Pattern.terraces.layout(), 1)
+  loop {
+    _ = await Window.next_frame()
+    if @has_gpu == true and stage.canvas is some(canvas) { await play_on(canvas, edit world) }
+  }
+}
+
+fn play_on(canvas: HTMLCanvasElement, edit world: World) {
+  var painter = Painter(world.machine.tally.layout)
+  lost_before = @gpus_lost
+  var last_frame = await Window.next_frame()
+  loop {
+    now = await Window.next_frame()
+    if @gpus_lost != lost_before { return }
+
+    // A hidden tab gets no frames, so the gap is limited.
+    update(edit world, min((now - last_frame) / 1000.0, 0.1))
+    last_frame = now
+    graphics.resize_to_display(canvas)
+    painter.draw(canvas, stage.current_camera().visible(), world)
+  }
+}
+
+fn update(edit world: World, seconds: F64) {
+  world.advance(seconds, dials.controls)
+  @latest = Report.of(world)
+}

@@ -1,0 +1,59 @@
+// The canvas, and what a pointer does on it.
+import browser
+import extra/gestures { Motion, Pointers }
+import extra/zoomable/buttons { Buttons }
+import extra/zoomable/zoom { Zoom }
+import ../camera { Camera, max_zoom }
+
+pub var canvas: HTMLCanvasElement? = none
+
+var framing = Zoom.new()
+var pointers = Pointers.new()
+
+pub fn current_camera() -> Camera {
+  element = @canvas else return Camera {}
+  Camera { width: F64(element.client_width), height: F64(element.client_height), zoom: @framing }
+}
+
+fn follow(motion: Motion) { @framing = current_camera().zoom_after(motion) }
+
+fn zoom_by(scale: F64) {
+  follow(Motion { x: current_camera().width / 2, y: current_camera().height / 2, scale })
+}
+
+fn press(event: PointerEvent) { @pointers.press(event) }
+
+fn move(event: PointerEvent) {
+  if @pointers.move(event) is some(motion) { follow(motion) }
+}
+
+fn lift(event: PointerEvent) { @pointers.lift(event) }
+
+fn press_key(event: KeyEvent) {
+  if gestures.key(event, current_camera().width, current_camera().height) is some(motion) {
+    follow(motion)
+  }
+}
+
+pub view Stage(children: view()) {
+  <div class="stage">
+    <canvas
+      role="img"
+      aria-label="A wall of tipping cups, with a screw that lifts marbles to the top of it"
+      tabindex="0"
+      on.mount={@canvas = element}
+      on.pointerdown={press(event)}
+      on.pointermove={move(event)}
+      on.pointerup={lift(event)}
+      on.pointercancel={@pointers.cancel(event)}
+      on.wheel.prevent={follow(gestures.wheel(event, always_zooms: true))}
+      on.keydown={press_key(event)}
+    ></canvas>
+    <Buttons
+      can_zoom_in={@framing.scale < max_zoom}
+      can_zoom_out={@framing.scale > 1.0}
+      on.zoom={zoom_by(value)}
+    />
+    children()
+  </div>
+}
