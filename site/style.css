@@ -41,3 +41,7 @@ main > footer .row { --gap: 0.5rem; }
 footer input[type="range"] { width: 5.5rem; }
 .screw { min-width: 9.5rem; }
 .rate { min-width: 5.2rem; font-size: 0.8rem; }
+
+.hint { margin: 0; font-size: 0.9rem; line-height: 1.1; color: var(--muted-foreground); }
+.hint strong { font-weight: 500; color: #ffd75e; }
+.toasts { --toasts-inset: auto 1rem 7rem auto; }

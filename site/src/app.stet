@@ -1,13 +1,16 @@
 // The page: a title, the wall, and its controls.
+import widgets/toasts
 import ./page/dials { Dials }
 import ./page/engine
 import ./page/stage { Stage }
+import ./page/status { Status }
 import ./report { Report }
 
 view Page() {
   <main class="dark">
     <header>
       <h1>"The Tipping Cups"</h1>
+      <Status/>
       <Counts report={engine.latest}/>
     </header>
     <Stage>
@@ -16,6 +19,7 @@ view Page() {
     <footer>
       <Dials/>
     </footer>
+    <toasts.ToastList/>
   </main>
 }
 

@@ -1,7 +1,11 @@
 import test_tabs { becomes_true, css, open_tab, wait }
 import ./patterns { Pattern }
+import ./rules/grid
 import ./world { World }
-import ./looking { color, is_blue_glass, is_brass, is_paper, is_walnut, look, open_wall }
+import ./looking {
+  backdrop, color, is_blue_glass, is_brass, is_gold, is_ink, is_paper, is_walnut, look, open_wall,
+  point,
+}
 
 with test_tabs
 
@@ -93,4 +97,46 @@ test "the counts add up, and the wall comes to rest when the screw is stopped" {
 test "a browser with no GPU is told so" {
   tab = open_tab("/")
   expect tab.is_visible("This page needs WebGPU.")
+}
+
+// The cups that really tip when a marble is dropped in the first wall.
+fn tipped_from(cup: Size) -> Set<Size> {
+  var machine = copy World(Pattern.terraces.layout(), 1).machine, tipped = Set<Size>()
+  machine.drop_marble(cup)
+  while not machine.is_at_rest() {
+    for tip in machine.step() { tipped.add(tip.cup) }
+  }
+
+  tipped
+}
+
+test "the preview inks the cups that will tip, and the real cascade washes the same ones" {
+  set_time_limit(5m)
+  tipped = tipped_from(grid.place_at(25, 6))
+  sample = List.filled_by(60, k => Size(k * 19))
+  tab = open_wall(is_screw_running: false)
+  point(tab, 25, 5.4)
+  wait(500ms)
+  look(tab)
+  expect tipped.size == 158 and tab.is_visible("One more marble here tips 158 cups.")
+  expect sample.filter(cup => backdrop(tab, cup).any(is_ink))
+    == sample.filter(cup => tipped.has(cup))
+  expect List.filled_by(60, k => color(tab, 22 + F64(k) * 0.1, 3.65)).any(is_gold)
+  expect color(tab, 25, 4.85).b > 245
+
+  tab.pointer_down()
+  tab.pointer_up()
+  tab.click("3×")
+  wait(200ms)
+  expect becomes_true(1m, () => tab.texts(css(".counts dd"))[2] == "0")
+  look(tab)
+  expect tab.texts(css(".counts dd"))[5] == "158"
+
+  // A wash bleeds a little, so this leaves out the cups along its edge.
+  for cup in sample {
+    if grid.neighbors(cup).all(next => tipped.has(next) == tipped.has(cup)) {
+      colors = backdrop(tab, cup)
+      expect colors.any(is_paper) != tipped.has(cup) and not colors.any(is_ink)
+    }
+  }
 }

@@ -3,14 +3,15 @@
 import test_tabs { BrowserTab, TestColor, css, open_blank_tab, wait }
 
 // The software GPU is slow, so nothing is drawn except in `look`.
-pub fn open_wall() -> BrowserTab {
+pub fn open_wall(is_screw_running: Bool = true) -> BrowserTab {
   tab = open_blank_tab()
   tab.add_gpu()
   tab.resize(1420, 960)
   tab.set_frame_rate(10)
   tab.set_gpu_drawing(false)
   tab.visit("/")
-  wait(200ms)
+  if not is_screw_running { tab.click("Stop the screw") }
+  wait(300ms)
   tab
 }
 
@@ -25,10 +26,21 @@ fn on_canvas(tab: BrowserTab, x: F64, y: F64) -> (F64, F64) {
   ((x + 4.8) * 20, tab.bounding_box(css("canvas")).height / 2 + (y - 15.7) * 20)
 }
 
+pub fn point(tab: BrowserTab, x: F64, y: F64) {
+  (left, top) = on_canvas(tab, x, y)
+  tab.point_at(css("canvas"), left, top)
+}
+
 // The color at a point of the scene.
 pub fn color(tab: BrowserTab, x: F64, y: F64) -> TestColor {
   (left, top) = on_canvas(tab, x, y)
   tab.color_at(css("canvas"), left, top)
+}
+
+// Some colors from just above a cup. Tracks may cover a few, but the board shows in at least one.
+pub fn backdrop(tab: BrowserTab, cup: Int) -> List<TestColor> {
+  (x, y) = (F64(cup % 64) + F64(cup / 64 % 2) / 2, F64(cup / 64) * 0.9)
+  [(-0.2, -0.12), (0.2, -0.12), (0.0, -0.2)].map(((dx, dy)) => color(tab, x + dx, y + dy))
 }
 
 pub fn is_paper(color: TestColor) -> Bool {
@@ -41,3 +53,6 @@ pub fn is_brass(color: TestColor) -> Bool { color.r > 110 and color.r > color.g 
 pub fn is_blue_glass(color: TestColor) -> Bool {
   color.b > 100 and Int(color.b) > Int(color.r) + 40
 }
+
+pub fn is_gold(color: TestColor) -> Bool { color.r > 200 and color.g > 165 and color.b < 90 }
+pub fn is_ink(color: TestColor) -> Bool { color.r < 90 and color.b > color.r }

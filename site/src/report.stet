@@ -1,12 +1,16 @@
 // What the page says about the world in words and numbers.
 import ./world { World }
 
+// How many cups the preview has marked, in each of its two ways.
+pub data Forecast { tips: Int, tips_anyway: Int, is_complete: Bool }
+
 pub data Report {
   in_cups: Int = 0,
   rolling: Int = 0,
   in_rack: Int = 0,
   on_screw: Int = 0,
   largest_cascade: Int = 0,
+  forecast: Forecast? = none,
 }
 
 pub fn Report.of(world: World) -> Report {
@@ -17,6 +21,11 @@ pub fn Report.of(world: World) -> Report {
     in_rack: machine.rack.queue.size,
     on_screw: machine.screw.count(pocket => pocket is not none),
     largest_cascade: world.cascades.largest,
+    forecast: world.hover.outlook.map(outlook => Forecast {
+      tips: outlook.fates.count(fate => fate == :tips),
+      tips_anyway: outlook.fates.count(fate => fate == :tips_anyway),
+      is_complete: outlook.is_complete,
+    }),
   }
 }
 

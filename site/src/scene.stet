@@ -30,6 +30,28 @@ pub fn center_of(place: Place) -> Vec2 {
   vec2(F32(grid.column_of(place)) + F32(row % 2) / 2, F32(row) * row_height)
 }
 
+// The cup or the spot on the floor that's nearest to a point, unless the point is off the wall.
+pub fn place_near(point: Vec2) -> Place? {
+  row = (point.y / row_height - 0.1).round().to_int_clamped(-1, grid.rows + 1)
+  column = (point.x - F32(row % 2) / 2).round().to_int_clamped(-1, grid.columns)
+  if 0 <= row <= grid.rows and 0 <= column < grid.columns {
+    grid.place_at(column, row)
+  } else {
+    none
+  }
+}
+
+pub fn cup_near(point: Vec2) -> Place? {
+  place = try place_near(point)
+  if place < grid.cup_count { place } else { none }
+}
+
+test "any part of a cup finds that cup, and the floor and the cabinet find none" {
+  offset = each(vec2(-0.3, 0), vec2(0.3, 0), vec2(0, 0.3))
+  for cup in 0..grid.cup_count { expect cup_near(center_of(cup) + offset) == cup }
+  expect cup_near(each(vec2(5, floor_y), vec2(-2, 5), vec2(65, 5), vec2(5, -1))) is none
+}
+
 // A quadratic Bézier curve, which is pulled toward its `bend`.
 pub data Curve { from: Vec2, bend: Vec2, to: Vec2 }
 

@@ -2,10 +2,11 @@
 import random { Rng }
 import shading { Vec2 }
 import ./cascades { Cascades }
+import ./hover { Hover }
 import ./motion
 import ./patterns
 import ./rules/grid
-import ./rules/layout { Layout }
+import ./rules/layout { Layout, Place }
 import ./rules/machine { Machine }
 
 pub const ticks_per_second = 60.0
@@ -16,6 +17,7 @@ pub data Controls { is_screw_running: Bool = true, screw_rate: F64 = 1.0, speed:
 pub type World {
   pub readonly machine: Machine,
   pub readonly cascades: Cascades = Cascades.new(),
+  pub readonly hover: Hover = Hover.new(),
   // Where each marble is seen, by its number.
   pub readonly marbles: List<Vec2> = [],
   // The tick at which each cup last tipped.
@@ -36,6 +38,17 @@ pub fn World.new(layout: Layout, seed: Int) -> World {
 
 // The time in ticks, with a fraction so that slow motion is smooth.
 pub fn World.time(self) -> F64 { F64(@machine.now) + @spare_time }
+
+pub fn World.drop_marble(edit self, cup: Place) -> ignorable Bool { @machine.drop_marble(cup) }
+
+// Call this on each frame, with the cup to preview if there is one.
+pub fn World.preview(edit self, cup: Place?, controls: Controls) {
+  match cup {
+    some(chosen) if controls.is_screw_running => @hover.follow_roughly(@machine, chosen)
+    some(chosen) => @hover.follow_exactly(@machine.tally, chosen)
+    none => @hover = Hover()
+  }
+}
 
 pub fn World.advance(edit self, seconds: F64, controls: Controls) {
   if @machine.is_flagged() { return }

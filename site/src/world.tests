@@ -10,3 +10,25 @@ test "the screw brings marbles at its rate, and none while it's stopped" {
   world.advance(2.0, Controls { is_screw_running: false })
   expect marbles_given(world) == before + 12 and world.machine.now == 360
 }
+
+// The screw is stopped in mid-run, so some of these begin with other cascades still going.
+test "with the screw stopped, exactly the previewed cups tip" {
+  set_time_limit(2m)
+  var world = World(each(Pattern.all).layout(), 2)
+  world.advance(each(0.0, 6.0), Controls {})
+  stopped = Controls { is_screw_running: false }
+  tally = copy world.machine.tally
+  cup = List
+      .filled_by(200, k => 400 + k)
+      .first_where(k => tally.load[k] + 1 == tally.layout.outlets[k].size)
+    else panic("some cup is nearly full")
+  while world.hover.outlook?.is_complete != true { world.preview(cup, stopped) }
+  fates = copy (world.hover.outlook?.fates else panic("there is a preview"))
+
+  dropped_at = world.machine.now
+  world.drop_marble(cup)
+  while not world.machine.is_at_rest() { world.advance(1.0, stopped) }
+  expect world.tipped_at.map(tick => (tick else 0) > dropped_at)
+    == fates.map(fate => fate != :stays)
+  expect fates[cup] != :stays
+}

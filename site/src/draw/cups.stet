@@ -4,19 +4,23 @@ import graphics { RenderPass }
 import shading { Quad, Rgba, Vec2, abs, direction, exp, sign, sin, smoothstep, srgb, vec2 }
 import ../rules/grid
 import ../rules/layout { Place }
+import ../rules/preview { Fate }
 import ../scene { cup_radius }
 import ../world { World }
 import ./brush { Brush, brass, bright_brass, dark_brass, shadow, shadow_offset }
 
 const enamel = srgb(0xfffdf6)
+const gold = srgb(0xffd21f)
+const pale_gold = srgb(0xffeb99)
 const half_thickness: F32 = 0.03
 
-data Bowl { center: Vec2, tilt: F32 }
+data Bowl { center: Vec2, tilt: F32, lining: Rgba }
 
 pub fn draw(edit pass: RenderPass, world: World, pixel_size: F32) {
   bowls = List.filled_by(grid.cup_count, cup => Bowl {
     center: scene.center_of(cup),
     tilt: tilt(world, cup),
+    lining: lining(world, cup),
   })
 
   pass.draw_quads(
@@ -25,6 +29,15 @@ pub fn draw(edit pass: RenderPass, world: World, pixel_size: F32) {
     bowl => Quad.square(bowl.center, 0.5),
     (pixel, bowl) => bowl.color_at(pixel.position_2d(), pixel_size),
   )
+}
+
+fn lining(world: World, cup: Place) -> Rgba {
+  fate = if world.hover.outlook is some(outlook) { outlook.fates[cup] } else { Fate.stays }
+  match fate {
+    :stays => enamel.with_alpha(0.6)
+    :tips => gold.opaque()
+    :tips_anyway => pale_gold.opaque()
+  }
 }
 
 // A cup that has tipped swings toward its first outlet, and then rocks to a stop.
@@ -44,7 +57,11 @@ fn Bowl.color_at(self, point: Vec2, pixel_size: F32) -> Rgba {
 
   var brush = Brush { pixel_size }
   brush.blur(from_inside(local - shadow_offset.rotate(upright)) - half_thickness, 0.1, shadow, 0.25)
-  brush.fill(from_inside(local), enamel * (1 - smoothstep(0.15, 0.4, local.length()) * 0.3), 0.7)
+  brush.fill(
+    from_inside(local),
+    @lining.rgb() * (1 - smoothstep(0.15, 0.4, local.length()) * 0.3),
+    @lining.a,
+  )
   brush.fill(local.length() - 0.028, brass)
   brush.fill(wall, dark_brass)
   brush.fill(wall + 0.012, brass.mix(bright_brass, smoothstep(0.1, -0.4, local.x)), 0.75)

@@ -3,12 +3,13 @@ import browser
 import gpu
 import graphics { Frame, Texture }
 import shading { Camera2d, transparent }
-import ../rules/layout { Layout }
+import ../rules/layout { Layout, Place }
 import ../world { World }
 import ./cabinet
 import ./cups
 import ./fittings
 import ./marbles
+import ./marks
 import ./streaks
 import ./tracks { Track }
 import ./washes
@@ -20,7 +21,13 @@ pub fn Painter.new(layout: Layout) -> Painter {
   Painter { layout, tracks: gpu.Buffer.of(tracks.of(layout)) }
 }
 
-pub fn Painter.draw(edit self, canvas: HTMLCanvasElement, camera: Camera2d, world: World) {
+pub fn Painter.draw(
+  edit self,
+  canvas: HTMLCanvasElement,
+  camera: Camera2d,
+  world: World,
+  pointed_cup: Place?,
+) {
   if world.machine.tally.layout != @layout { self = Painter(world.machine.tally.layout) }
 
   var frame = Frame.new(canvas)
@@ -31,11 +38,13 @@ pub fn Painter.draw(edit self, canvas: HTMLCanvasElement, camera: Camera2d, worl
     pass.fill(
       pixel => cabinet.color_at(pixel.position_2d(), pixel_size, pixel.sample(paint, pixel.uv))
     )
+    if world.hover.outlook is some(outlook) { marks.draw_preview(edit pass, outlook, pixel_size) }
     fittings.draw(edit pass, F32(world.screw_phase), pixel_size)
     tracks.draw(edit pass, @tracks, F32(world.time() / 30.0 % 1.0), pixel_size)
     cups.draw(edit pass, world, pixel_size)
     streaks.draw(edit pass, world)
     marbles.draw(edit pass, world.marbles, pixel_size)
+    if pointed_cup is some(cup) { marks.draw_ring(edit pass, cup, pixel_size) }
   })
 }
 

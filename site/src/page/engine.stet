@@ -2,12 +2,21 @@
 import browser
 import gpu
 import graphics
+import widgets/toasts
 import ../draw/painter { Painter }
 import ../patterns { Pattern }
 import ../report { Report }
+import ../rules/layout { Place }
 import ../world { World }
 import ./dials
 import ./stage
+
+// The world belongs to the task that plays it, so a handler leaves an order for the next frame.
+pub type Order = drop_marble(Place)
+
+var orders: List<Order> = []
+
+pub fn ask(order: Order) { @orders.push(order) }
 
 pub var latest = Report {}
 
@@ -51,11 +60,22 @@ fn play_on(canvas: HTMLCanvasElement, edit world: World) {
     update(edit world, min((now - last_frame) / 1000.0, 0.1))
     last_frame = now
     graphics.resize_to_display(canvas)
-    painter.draw(canvas, stage.current_camera().visible(), world)
+    painter.draw(canvas, stage.current_camera().visible(), world, stage.pointed_cup())
   }
 }
 
 fn update(edit world: World, seconds: F64) {
+  for order in replace(edit @orders, []) { carry_out(order, edit world) }
   world.advance(seconds, dials.controls)
+  world.preview(stage.pointed_cup(), dials.controls)
   @latest = Report.of(world)
+}
+
+fn carry_out(order: Order, edit world: World) {
+  match order {
+    :drop_marble(cup) => {
+      if world.machine.rack.queue.is_empty() { toasts.show("The rack has no marbles to spare.") }
+      world.drop_marble(cup)
+    }
+  }
 }

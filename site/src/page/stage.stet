@@ -4,11 +4,17 @@ import extra/gestures { Motion, Pointers }
 import extra/zoomable/buttons { Buttons }
 import extra/zoomable/zoom { Zoom }
 import ../camera { Camera, max_zoom }
+import ../rules/layout { Place }
+import ../scene
+import ./engine
 
 pub var canvas: HTMLCanvasElement? = none
 
 var framing = Zoom.new()
 var pointers = Pointers.new()
+
+// Where the mouse is on the canvas, or where a finger last tapped it.
+var pointer: (F64, F64)? = none
 
 pub fn current_camera() -> Camera {
   element = @canvas else return Camera {}
@@ -21,13 +27,29 @@ fn zoom_by(scale: F64) {
   follow(Motion { x: current_camera().width / 2, y: current_camera().height / 2, scale })
 }
 
+pub fn pointed_cup() -> Place? {
+  (x, y) = try @pointer
+  scene.cup_near(current_camera().point_under(x, y))
+}
+
 fn press(event: PointerEvent) { @pointers.press(event) }
 
 fn move(event: PointerEvent) {
+  if not event.touch { @pointer = (event.x, event.y) }
   if @pointers.move(event) is some(motion) { follow(motion) }
 }
 
-fn lift(event: PointerEvent) { @pointers.lift(event) }
+fn lift(event: PointerEvent) {
+  if @pointers.lift(event) and event.button == 0 { tap(event) }
+}
+
+// A finger can't hover, so its first tap on a cup only previews it.
+fn tap(event: PointerEvent) {
+  previewed = pointed_cup()
+  @pointer = (event.x, event.y)
+  cup = pointed_cup() else return
+  if not event.touch or cup == previewed { engine.ask(:drop_marble(cup)) }
+}
 
 fn press_key(event: KeyEvent) {
   if gestures.key(event, current_camera().width, current_camera().height) is some(motion) {
@@ -46,6 +68,7 @@ pub view Stage(children: view()) {
       on.pointermove={move(event)}
       on.pointerup={lift(event)}
       on.pointercancel={@pointers.cancel(event)}
+      on.pointerleave={if not event.touch { @pointer = none }}
       on.wheel.prevent={follow(gestures.wheel(event, always_zooms: true))}
       on.keydown={press_key(event)}
     ></canvas>

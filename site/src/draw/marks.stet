@@ -1,0 +1,72 @@
+// The preview, which is inked on the board like a blueprint, and the ring round the chosen cup.
+import gpu
+import graphics { RenderPass }
+import shading { Quad, Rgb, Rgba, Vec2, abs, fract, saturate, srgb, vec2, white }
+import ../hover { Outlook }
+import ../rules/layout { Place }
+import ../scene { Area, center_of }
+import ./brush { Brush }
+import ./region
+
+const ink = srgb(0x14204a)
+
+// A region is filled with diagonal stripes of two colors, and has a line round it.
+data Style { fill: Rgba, stripe: Rgba, line: Rgb }
+
+const blueprint = Style {
+  fill: ink.with_alpha(0.96),
+  stripe: srgb(0x1c2f6e).with_alpha(0.96),
+  line: white,
+}
+
+const outline = Style { fill: white.with_alpha(0), stripe: white.with_alpha(0.15), line: ink }
+
+pub fn draw_preview(edit pass: RenderPass, outlook: Outlook, pixel_size: F32) {
+  shade(edit pass, outlook.fates.map(fate => fate != :stays), outline, pixel_size)
+  shade(edit pass, outlook.fates.map(fate => fate == :tips), blueprint, pixel_size)
+}
+
+fn shade(edit pass: RenderPass, is_chosen: [Bool], style: Style, pixel_size: F32) {
+  bounds = bounds_of(is_chosen) else return
+  values = gpu.Buffer.of(is_chosen.map(chosen => if chosen { F32(1) } else { F32(0) }))
+  pass.draw_quads(
+    gpu.Buffer.of([bounds]),
+    :premultiplied,
+    area => region.quad(area),
+    (pixel, _) => style.color_at(pixel.position_2d(), values, pixel_size),
+  )
+}
+
+fn Style.color_at(self, point: Vec2, values: gpu.Buffer<F32>, pixel_size: F32) -> Rgba {
+  from_edge = 0.45 - region.blend(point, cup => vec2(values.items()[cup], 0)).x
+  color = @fill.mix(@stripe, saturate(abs(fract((point.x + point.y) * 1.5) - 0.5) * 12 - 2.5))
+  var brush = Brush { pixel_size }
+  brush.fill(from_edge, color.rgb(), color.a)
+  brush.fill(abs(from_edge) - 0.015 - pixel_size * 0.8, @line)
+  brush.color
+}
+
+fn bounds_of(is_chosen: [Bool]) -> Area? {
+  first = center_of(try is_chosen.find(true))
+  var bounds = Area { top_left: first, bottom_right: first }
+  for cup, chosen in is_chosen {
+    if chosen { bounds = bounds.including(center_of(cup)) }
+  }
+
+  bounds
+}
+
+pub fn draw_ring(edit pass: RenderPass, cup: Place, pixel_size: F32) {
+  pass.draw_quads(
+    gpu.Buffer.of([center_of(cup)]),
+    :premultiplied,
+    center => Quad.square(center, 1.2),
+    (pixel, center) => {
+      from_ring = abs((pixel.position_2d() - center).length() - 0.55) - 0.015
+      var brush = Brush { pixel_size }
+      brush.fill(from_ring - pixel_size * 2.2, ink)
+      brush.fill(from_ring - pixel_size * 0.8, white)
+      brush.color
+    },
+  )
+}

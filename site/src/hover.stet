@@ -1,0 +1,90 @@
+// Keeps a preview up to date for the cup under the pointer.
+//
+// With the screw stopped, it counts every marble that's still rolling, and so it's exact. While the
+// screw runs no preview can be, so it starts from a recent snapshot of what the cups hold.
+import ./rules/layout { Place }
+import ./rules/machine { Machine }
+import ./rules/preview { Fate, Preview }
+import ./rules/tally { Tally }
+
+const sweeps_per_frame = 120
+const frames_per_snapshot = 10
+
+// What the viewer is shown. If it isn't complete, more cups may tip than those that are marked.
+pub data Outlook { cup: Place, fates: List<Fate>, is_complete: Bool }
+
+pub type Hover {
+  pub readonly outlook: Outlook? = none,
+  preview: Preview? = none,
+  snapshot: Tally? = none,
+  snapshot_age: Int = 0,
+}
+
+pub fn Hover.new() -> Hover { Hover {} }
+
+// Call this on each frame while the screw is stopped.
+pub fn Hover.follow_exactly(edit self, now: Tally, cup: Place) {
+  // What's shown is never left over from another cup, or from the wall as it used to be.
+  claim @preview is some(current)
+    and current.cup == cup
+    and current.applies_to(now)
+    and @outlook is some(shown)
+    and shown.shows(current, now)
+
+  current = continue_preview(@preview.take(), now, cup)
+  @outlook = outlook_from(current, now)
+  @preview = current
+  @snapshot = none
+}
+
+// Call this on each frame while the screw runs.
+pub fn Hover.follow_roughly(edit self, machine: Machine, cup: Place) {
+  now = @recent_snapshot(machine)
+  current = continue_preview(@preview.take(), now, cup)
+
+  // So that the picture doesn't flicker, the last answer stays up until the next is ready.
+  has_answer = @outlook is some(shown) and shown.cup == cup and shown.is_complete
+  if current.is_done() or not has_answer or @snapshot_age > frames_per_snapshot {
+    @outlook = outlook_from(current, now)
+  }
+
+  @preview = current
+  @snapshot = now
+}
+
+fn Hover.recent_snapshot(edit self, machine: Machine) -> Tally {
+  @snapshot_age += 1
+  is_in_use = @snapshot_age < frames_per_snapshot or @preview?.is_done() == false
+  if @snapshot.take() is some(last) and is_in_use and last.layout == machine.tally.layout {
+    return last
+  }
+
+  @snapshot_age = 0
+  Tally(machine.tally.layout, machine.cups.map(cup => Int(cup.marbles.size)))
+}
+
+// Works on the last preview if that still applies, and otherwise on a new one.
+fn continue_preview(take last: Preview?, now: Tally, cup: Place) -> Preview {
+  claim result.cup == cup and result.applies_to(now)
+
+  var current = match take last {
+    some(kept) if kept.cup == cup and kept.applies_to(now) => kept
+    else => Preview(now, cup)
+  }
+
+  current.work(sweeps_per_frame)
+  current
+}
+
+fn outlook_from(current: Preview, now: Tally) -> Outlook {
+  claim result.shows(current, now)
+
+  fates = List.filled_by(now.tips.size, cup => current.fate(now, cup))
+  Outlook { cup: current.cup, fates, is_complete: current.is_done() }
+}
+
+spec fn Outlook.shows(self, current: Preview, now: Tally) -> Bool {
+  @is_complete == current.is_done()
+    and @fates.size == now.tips.size
+    and every cup, fate in @fates { fate == current.fate(now, cup) }
+}
