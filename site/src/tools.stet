@@ -1,0 +1,64 @@
+// The tools, and what a stroke of each does to the layout.
+import shading { Vec2 }
+import ./rules/grid { cup_count, neighbors }
+import ./rules/layout { Layout, Place }
+import ./scene { center_of, place_near }
+
+pub type Tool = drop | link | route | comb | cut
+
+const comb_radius: F32 = 2.2
+const blade_reach: F32 = 0.22
+
+// A stroke is followed in steps that are too short to jump over a cup or a chute.
+const stride: F32 = 0.1
+
+// The comb goes by the way that it's moving, which a tiny movement doesn't show.
+pub fn Tool.shortest_stroke(self) -> F32 {
+  if self == :comb { 0.6 } else { 0 }
+}
+
+pub fn Tool.stroke(self, edit layout: Layout, from: Vec2, to: Vec2) {
+  steps = ((to - from).length() / stride).to_int_clamped(0, 5000) + 1
+  var last = from
+  for step in 1..=steps {
+    point = from.mix(to, F32(step) / F32(steps))
+    match self {
+      :drop => {}
+      :link | :route => join(edit layout, last, point, keeps_others: self == :link)
+      :comb => if step % 4 == 0 { comb(edit layout, point, (to - from).normalize_or_zero()) }
+      :cut => cut(edit layout, point)
+    }
+
+    last = point
+  }
+}
+
+fn join(edit layout: Layout, from: Vec2, to: Vec2, keeps_others: Bool) {
+  cup = scene.cup_near(from) else return
+  next = place_near(to) else return
+  if not neighbors(cup).has(next) { return }
+  layout.outlets[cup] = neighbors(cup)
+    .filter(other => other == next or (keeps_others and layout.outlets[cup].has(other)))
+}
+
+// Gives each cup under the comb an outlet to every neighbor that lies ahead of it.
+fn comb(edit layout: Layout, point: Vec2, heading: Vec2) {
+  for cup in 0..cup_count {
+    if (center_of(cup) - point).length() > comb_radius { continue }
+    ahead = neighbors(cup).filter(next => (center_of(next) - center_of(cup)).dot(heading) > 0.2)
+    if not ahead.is_empty() { layout.outlets[cup] = ahead }
+  }
+}
+
+fn cut(edit layout: Layout, point: Vec2) {
+  nearest = place_near(point) else return
+  for cup in neighbors(nearest) + [nearest] {
+    if cup < cup_count {
+      layout.outlets[cup].retain(next => not is_on_track(point, cup, next))
+    }
+  }
+}
+
+fn is_on_track(point: Vec2, cup: Place, next: Place) -> Bool {
+  (scene.track(cup, next).at(0.5) - point).length() < blade_reach
+}
