@@ -16,6 +16,7 @@ h1 { margin: 0; font: italic 500 1.55rem/1.3 "Iowan Old Style", Palatino, Georgi
 
 .stage { position: relative; }
 canvas { position: absolute; inset: 0; width: 100%; height: 100%; touch-action: none; outline-offset: -2px; }
+canvas.drawing { cursor: crosshair; }
 
 .notice {
   position: absolute;

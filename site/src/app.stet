@@ -3,7 +3,8 @@ import widgets/toasts
 import ./page/dials { Dials }
 import ./page/engine
 import ./page/stage { Stage }
-import ./page/status { Status }
+import ./page/status { Notice, Status }
+import ./page/workshop { Toolbox }
 import ./report { Report }
 
 view Page() {
@@ -13,11 +14,10 @@ view Page() {
       <Status/>
       <Counts report={engine.latest}/>
     </header>
-    <Stage>
-      if engine.has_gpu == false { <p class="notice" role="alert">"This page needs WebGPU."</p> }
-    </Stage>
+    <Stage><Notice/></Stage>
     <footer>
       <Dials/>
+      <Toolbox/>
     </footer>
     <toasts.ToastList/>
   </main>

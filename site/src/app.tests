@@ -3,8 +3,8 @@ import ./patterns { Pattern }
 import ./rules/grid
 import ./world { World }
 import ./looking {
-  backdrop, color, is_blue_glass, is_brass, is_gold, is_ink, is_paper, is_walnut, look, open_wall,
-  point,
+  backdrop, color, drag, is_blue_glass, is_brass, is_gold, is_ink, is_paper, is_red, is_walnut,
+  look, open_wall, point,
 }
 
 with test_tabs
@@ -139,4 +139,36 @@ test "the preview inks the cups that will tip, and the real cascade washes the s
       expect colors.any(is_paper) != tipped.has(cup) and not colors.any(is_ink)
     }
   }
+}
+
+test "a closed loop is flagged, and nothing runs until it's undone" {
+  set_time_limit(3m)
+  tab = open_wall()
+  tab.click("Route")
+  drag(tab, [(20, 27), (21, 27), (20, 27)])
+  look(tab)
+
+  // The cup above the two only leads into them.
+  expect tab.is_visible("3 cups have no way down to the floor.")
+  expect [1876, 1877, 1939, 1940, 1941, 1942].filter(cup => backdrop(tab, cup).any(is_red))
+    == [1876, 1940, 1941]
+  counts = tab.texts(css(".counts dd"))
+  wait(3s)
+  expect tab.texts(css(".counts dd")) == counts
+
+  tab.click("Undo")
+  wait(2s)
+  expect tab.count(css(".notice")) == 0 and tab.texts(css(".counts dd")) != counts
+  tab.click("Redo")
+  wait(200ms)
+  expect tab.count(css(".notice")) == 1
+}
+
+test "a chute that's cut goes from the picture" {
+  set_time_limit(3m)
+  tab = open_wall()
+  tab.click("Cut")
+  drag(tab, [(20.4, 27.3), (20.6, 27.3)])
+  look(tab)
+  expect is_paper(color(tab, 20.5, 27.5)) and is_brass(color(tab, 22.5, 27.4))
 }

@@ -31,6 +31,16 @@ pub fn point(tab: BrowserTab, x: F64, y: F64) {
   tab.point_at(css("canvas"), left, top)
 }
 
+pub fn drag(tab: BrowserTab, path: [(F64, F64)]) {
+  for step, (x, y) in path {
+    point(tab, x, y)
+    if step == 0 { tab.pointer_down() }
+  }
+
+  tab.pointer_up()
+  point(tab, 30, 32)
+}
+
 // The color at a point of the scene.
 pub fn color(tab: BrowserTab, x: F64, y: F64) -> TestColor {
   (left, top) = on_canvas(tab, x, y)
@@ -56,3 +66,4 @@ pub fn is_blue_glass(color: TestColor) -> Bool {
 
 pub fn is_gold(color: TestColor) -> Bool { color.r > 200 and color.g > 165 and color.b < 90 }
 pub fn is_ink(color: TestColor) -> Bool { color.r < 90 and color.b > color.r }
+pub fn is_red(color: TestColor) -> Bool { color.r > 140 and color.g < 90 and color.b < 90 }

@@ -10,6 +10,7 @@ pub data Report {
   in_rack: Int = 0,
   on_screw: Int = 0,
   largest_cascade: Int = 0,
+  stranded_cups: Int = 0,
   forecast: Forecast? = none,
 }
 
@@ -21,6 +22,7 @@ pub fn Report.of(world: World) -> Report {
     in_rack: machine.rack.queue.size,
     on_screw: machine.screw.count(pocket => pocket is not none),
     largest_cascade: world.cascades.largest,
+    stranded_cups: machine.stranded.count(is_stranded => is_stranded),
     forecast: world.hover.outlook.map(outlook => Forecast {
       tips: outlook.fates.count(fate => fate == :tips),
       tips_anyway: outlook.fates.count(fate => fate == :tips_anyway),

@@ -41,12 +41,20 @@ pub fn World.time(self) -> F64 { F64(@machine.now) + @spare_time }
 
 pub fn World.drop_marble(edit self, cup: Place) -> ignorable Bool { @machine.drop_marble(cup) }
 
+pub fn World.redraw(edit self, layout: Layout) {
+  if layout != @machine.tally.layout { @machine.redraw(layout) }
+}
+
 // Call this on each frame, with the cup to preview if there is one.
 pub fn World.preview(edit self, cup: Place?, controls: Controls) {
-  match cup {
-    some(chosen) if controls.is_screw_running => @hover.follow_roughly(@machine, chosen)
-    some(chosen) => @hover.follow_exactly(@machine.tally, chosen)
-    none => @hover = Hover()
+  if cup is some(chosen) and not @machine.is_flagged() {
+    if controls.is_screw_running {
+      @hover.follow_roughly(@machine, chosen)
+    } else {
+      @hover.follow_exactly(@machine.tally, chosen)
+    }
+  } else {
+    @hover = Hover()
   }
 }
 

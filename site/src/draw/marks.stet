@@ -1,4 +1,4 @@
-// The preview, which is inked on the board like a blueprint, and the ring round the chosen cup.
+// What's marked on the board: the preview, the stranded cups, and the cup under the pointer.
 import gpu
 import graphics { RenderPass }
 import shading { Quad, Rgb, Rgba, Vec2, abs, fract, saturate, srgb, vec2, white }
@@ -20,6 +20,16 @@ const blueprint = Style {
 }
 
 const outline = Style { fill: white.with_alpha(0), stripe: white.with_alpha(0.15), line: ink }
+
+const hazard = Style {
+  fill: srgb(0xd8231d).with_alpha(0.95),
+  stripe: srgb(0x8f1410).with_alpha(0.95),
+  line: white,
+}
+
+pub fn draw_stranded(edit pass: RenderPass, stranded: [Bool], pixel_size: F32) {
+  shade(edit pass, stranded, hazard, pixel_size)
+}
 
 pub fn draw_preview(edit pass: RenderPass, outlook: Outlook, pixel_size: F32) {
   shade(edit pass, outlook.fates.map(fate => fate != :stays), outline, pixel_size)

@@ -39,6 +39,7 @@ pub fn Painter.draw(
       pixel => cabinet.color_at(pixel.position_2d(), pixel_size, pixel.sample(paint, pixel.uv))
     )
     if world.hover.outlook is some(outlook) { marks.draw_preview(edit pass, outlook, pixel_size) }
+    marks.draw_stranded(edit pass, world.machine.stranded, pixel_size)
     fittings.draw(edit pass, F32(world.screw_phase), pixel_size)
     tracks.draw(edit pass, @tracks, F32(world.time() / 30.0 % 1.0), pixel_size)
     cups.draw(edit pass, world, pixel_size)

@@ -4,12 +4,12 @@ import gpu
 import graphics
 import widgets/toasts
 import ../draw/painter { Painter }
-import ../patterns { Pattern }
 import ../report { Report }
 import ../rules/layout { Place }
 import ../world { World }
 import ./dials
 import ./stage
+import ./workshop
 
 // The world belongs to the task that plays it, so a handler leaves an order for the next frame.
 pub type Order = drop_marble(Place)
@@ -41,7 +41,7 @@ task find_gpu {
 
 // Only the painter keeps anything on the GPU, so the world outlasts the loss of one.
 task play {
-  var world = World(Pattern.terraces.layout(), 1)
+  var world = World(workshop.drawn, 1)
   loop {
     _ = await Window.next_frame()
     if @has_gpu == true and stage.canvas is some(canvas) { await play_on(canvas, edit world) }
@@ -65,9 +65,10 @@ fn play_on(canvas: HTMLCanvasElement, edit world: World) {
 }
 
 fn update(edit world: World, seconds: F64) {
+  world.redraw(workshop.drawn)
   for order in replace(edit @orders, []) { carry_out(order, edit world) }
   world.advance(seconds, dials.controls)
-  world.preview(stage.pointed_cup(), dials.controls)
+  world.preview(if workshop.tool == :drop { stage.pointed_cup() } else { none }, dials.controls)
   @latest = Report.of(world)
 }
 

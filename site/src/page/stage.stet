@@ -1,5 +1,6 @@
 // The canvas, and what a pointer does on it.
 import browser
+import shading { Vec2 }
 import extra/gestures { Motion, Pointers }
 import extra/zoomable/buttons { Buttons }
 import extra/zoomable/zoom { Zoom }
@@ -7,6 +8,7 @@ import ../camera { Camera, max_zoom }
 import ../rules/layout { Place }
 import ../scene
 import ./engine
+import ./workshop
 
 pub var canvas: HTMLCanvasElement? = none
 
@@ -32,15 +34,32 @@ pub fn pointed_cup() -> Place? {
   scene.cup_near(current_camera().point_under(x, y))
 }
 
-fn press(event: PointerEvent) { @pointers.press(event) }
+fn point_of(event: PointerEvent) -> Vec2 { current_camera().point_under(event.x, event.y) }
+
+// One pointer draws with the tool. A second finger, another button or Shift moves the view instead.
+fn press(event: PointerEvent) {
+  @pointers.press(event)
+  if @pointers.count() > 1 {
+    workshop.cancel_stroke()
+  } else if workshop.tool != :drop and event.button == 0 and not event.shift {
+    workshop.begin_stroke(point_of(event))
+  }
+}
 
 fn move(event: PointerEvent) {
   if not event.touch { @pointer = (event.x, event.y) }
-  if @pointers.move(event) is some(motion) { follow(motion) }
+  workshop.continue_stroke(point_of(event))
+  if @pointers.move(event) is some(motion) and not workshop.is_stroking { follow(motion) }
 }
 
 fn lift(event: PointerEvent) {
-  if @pointers.lift(event) and event.button == 0 { tap(event) }
+  workshop.end_stroke()
+  if @pointers.lift(event) and event.button == 0 and workshop.tool == :drop { tap(event) }
+}
+
+fn cancel(event: PointerEvent) {
+  workshop.cancel_stroke()
+  @pointers.cancel(event)
 }
 
 // A finger can't hover, so its first tap on a cup only previews it.
@@ -62,12 +81,14 @@ pub view Stage(children: view()) {
     <canvas
       role="img"
       aria-label="A wall of tipping cups, with a screw that lifts marbles to the top of it"
+      class.drawing={workshop.tool != :drop}
       tabindex="0"
       on.mount={@canvas = element}
       on.pointerdown={press(event)}
       on.pointermove={move(event)}
       on.pointerup={lift(event)}
-      on.pointercancel={@pointers.cancel(event)}
+      on.pointercancel={cancel(event)}
+      on.contextmenu={event.prevent_default()}
       on.pointerleave={if not event.touch { @pointer = none }}
       on.wheel.prevent={follow(gestures.wheel(event, always_zooms: true))}
       on.keydown={press_key(event)}

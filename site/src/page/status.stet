@@ -1,15 +1,38 @@
-// The line of words that says what the pointer would do.
+// The words that say what the pointer would do, and why the machine isn't running.
 import ../report { Forecast }
+import ../tools { Tool }
 import ./engine
+import ./workshop
 
 pub view Status() {
   <p class="hint">
     if engine.latest.forecast is some(forecast) {
       <strong>{describe(forecast)}</strong>
     } else {
-      "Point at a cup to see what one more marble would tip. Click to drop it."
+      {advice(workshop.tool)}
     }
   </p>
+}
+
+table advice(tool: Tool) -> Str {
+  :drop  => "Point at a cup to see what one more marble would tip. Click to drop it."
+  :link  => "Drag from cup to cup to add outlets: chutes downhill, and lifts otherwise."
+  :route => "Drag a path, and it becomes the only way out of the cups along it."
+  :comb  => "Sweep across the wall to turn a wide band of outlets that way."
+  :cut   => "Drag across chutes and lifts to take them out."
+}
+
+pub view Notice() {
+  if engine.has_gpu == false {
+    <p class="notice" role="alert">"This page needs WebGPU."</p>
+  } else if engine.latest.stranded_cups > 0 {
+    <p class="notice" role="alert">
+      <strong>
+        "{engine.latest.stranded_cups.with_noun("cup has", "cups have")} no way down to the floor."
+      </strong>
+      " Nothing runs until you link a way out, or undo."
+    </p>
+  }
 }
 
 fn describe(forecast: Forecast) -> Text {

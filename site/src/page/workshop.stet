@@ -1,0 +1,98 @@
+// The layout as the builder has drawn it, with its tools and its history.
+import icons { Icon }
+import shading { Vec2 }
+import extra/undo
+import ../patterns { Pattern }
+import ../rules/layout { Layout }
+import ../tools { Tool }
+
+// `reached` is the point of the scene that the tool has got to.
+data Stroke { before: Layout, reached: Vec2 }
+
+pub var drawn = Pattern.terraces.layout()
+pub var tool = Tool.drop
+
+var history = undo.History<Layout>.new(max_steps: 100)
+var stroke: Stroke? = none
+
+pub live is_stroking = @stroke is not none
+
+pub fn pick(chosen: Tool) { @tool = chosen }
+
+pub fn begin_stroke(point: Vec2) {
+  end_stroke()
+  @stroke = Stroke { before: @drawn, reached: point }
+  continue_stroke(point)
+}
+
+pub fn continue_stroke(point: Vec2) {
+  if edit @stroke is some(current)
+      and (point - current.reached).length() >= @tool.shortest_stroke() {
+    @tool.stroke(edit @drawn, current.reached, point)
+    current.reached = point
+  }
+}
+
+pub fn end_stroke() {
+  finished = @stroke.take() else return
+  if finished.before != @drawn { @history.record(finished.before) }
+}
+
+pub fn cancel_stroke() {
+  if @stroke.take() is some(canceled) { @drawn = canceled.before }
+}
+
+pub fn step_back() {
+  end_stroke()
+  @history.undo(edit @drawn)
+}
+
+pub fn step_forward() {
+  end_stroke()
+  @history.redo(edit @drawn)
+}
+
+table label(of: Tool) -> Str {
+  :drop  => "Drop"
+  :link  => "Link"
+  :route => "Route"
+  :comb  => "Comb"
+  :cut   => "Cut"
+}
+
+table icon(of: Tool) -> icons.Drawing {
+  :drop  => icons.circle_dot
+  :link  => icons.spline
+  :route => icons.route
+  :comb  => icons.wind
+  :cut   => icons.scissors
+}
+
+pub view Toolbox() {
+  <div class="row">
+    <div class="segmented" role="group" aria-label="Tool">
+      for choice in Tool.all {
+        <button aria-pressed={@tool == choice} on.click={pick(choice)}>
+          <Icon name={icon(choice)}/>
+          {label(choice)}
+        </button>
+      }
+    </div>
+    <button
+      class="ghost icon"
+      aria-label="Undo"
+      disabled={not @history.can_undo()}
+      on.click={step_back()}
+    >
+      <Icon name={icons.undo_2}/>
+    </button>
+    <button
+      class="ghost icon"
+      aria-label="Redo"
+      disabled={not @history.can_redo()}
+      on.click={step_forward()}
+    >
+      <Icon name={icons.redo_2}/>
+    </button>
+  </div>
+}
