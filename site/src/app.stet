@@ -1,10 +1,13 @@
 // The page: a title, the wall, and its controls.
+import icons { Icon }
+import widgets/menus
 import widgets/toasts
 import ./page/dials { Dials }
 import ./page/engine
 import ./page/stage { Stage }
 import ./page/status { Notice, Status }
 import ./page/workshop { Toolbox }
+import ./patterns { Pattern }
 import ./report { Report }
 
 view Page() {
@@ -18,9 +21,27 @@ view Page() {
     <footer>
       <Dials/>
       <Toolbox/>
+      <div class="row">
+        <Patterns/>
+        <button on.click={engine.ask(:top_up)}>
+          <Icon name={icons.arrow_up_to_line}/>"Top up"
+        </button>
+      </div>
     </footer>
     <toasts.ToastList/>
   </main>
+}
+
+view Patterns() {
+  <menus.Menu>
+    view label() {
+      <Icon name={icons.layout_grid}/>
+      "Layouts"
+    }
+    for pattern in Pattern.all {
+      <menus.MenuItem on.click={workshop.load(pattern)}>{pattern.title}</menus.MenuItem>
+    }
+  </menus.Menu>
 }
 
 view Counts(report: Report) {

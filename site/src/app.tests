@@ -3,8 +3,8 @@ import ./patterns { Pattern }
 import ./rules/grid
 import ./world { World }
 import ./looking {
-  backdrop, color, drag, is_blue_glass, is_brass, is_gold, is_ink, is_paper, is_red, is_walnut,
-  look, open_wall, point,
+  backdrop, color, count, drag, is_blue_glass, is_brass, is_gold, is_ink, is_paper, is_red,
+  is_walnut, look, open_page, open_wall, point,
 }
 
 with test_tabs
@@ -82,16 +82,16 @@ test "the counts add up, and the wall comes to rest when the screw is stopped" {
   tab = open_wall()
   tab.type("Marbles a minute", "240")
   wait(1s)
-  expect tab.is_visible("240 a minute") and tab.texts(css(".counts dd"))[2] != "0"
+  expect tab.is_visible("240 a minute") and count(tab, "rolling") != 0
   tab.click("Stop the screw")
   tab.click("3×")
-  expect becomes_true(1m, () => tab.texts(css(".counts dd"))[2] == "0")
+  expect becomes_true(1m, () => count(tab, "rolling") == 0)
   counts = tab.texts(css(".counts dd")).filter_map(text => text.replace(",", "").to_int())
   [total, in_cups, rolling, in_rack, on_screw, _] = counts else panic("there are six counts")
   expect (total, rolling, on_screw, in_cups + in_rack) == (4000, 0, 48, 3952)
   tab.click("Start the screw")
   wait(500ms)
-  expect tab.texts(css(".counts dd"))[2] != "0"
+  expect count(tab, "rolling") != 0
 }
 
 test "a browser with no GPU is told so" {
@@ -128,9 +128,9 @@ test "the preview inks the cups that will tip, and the real cascade washes the s
   tab.pointer_up()
   tab.click("3×")
   wait(200ms)
-  expect becomes_true(1m, () => tab.texts(css(".counts dd"))[2] == "0")
+  expect becomes_true(1m, () => count(tab, "rolling") == 0)
   look(tab)
-  expect tab.texts(css(".counts dd"))[5] == "158"
+  expect count(tab, "largest cascade") == 158
 
   // A wash bleeds a little, so this leaves out the cups along its edge.
   for cup in sample {
@@ -171,4 +171,21 @@ test "a chute that's cut goes from the picture" {
   drag(tab, [(20.4, 27.3), (20.6, 27.3)])
   look(tab)
   expect is_paper(color(tab, 20.5, 27.5)) and is_brass(color(tab, 22.5, 27.4))
+}
+
+test "the page opens with cascades under way" {
+  set_time_limit(3m)
+  expect (count(open_page(), "largest cascade") else 0) > 0
+}
+
+test "a chosen layout can be topped up" {
+  set_time_limit(3m)
+  tab = open_wall(is_screw_running: false, pattern: "Rain")
+  tab.click("Top up")
+  point(tab, 30, 0)
+  wait(1s)
+
+  // One cup in each row is at the edge and has a single chute, so it holds nothing.
+  expect count(tab, "in cups") == 63 * 32 and count(tab, "marbles") == 4000
+  expect tab.is_visible("One more marble here tips 528 cups.")
 }

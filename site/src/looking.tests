@@ -3,16 +3,32 @@
 import test_tabs { BrowserTab, TestColor, css, open_blank_tab, wait }
 
 // The software GPU is slow, so nothing is drawn except in `look`.
-pub fn open_wall(is_screw_running: Bool = true) -> BrowserTab {
+pub fn open_page() -> BrowserTab {
   tab = open_blank_tab()
   tab.add_gpu()
   tab.resize(1420, 960)
   tab.set_frame_rate(10)
   tab.set_gpu_drawing(false)
   tab.visit("/")
-  if not is_screw_running { tab.click("Stop the screw") }
   wait(300ms)
   tab
+}
+
+// Opens the page, and changes to a fresh wall on which nothing has tipped yet.
+pub fn open_wall(is_screw_running: Bool = true, pattern: Str = "Terraces") -> BrowserTab {
+  tab = open_page()
+  tab.click("Stop the screw")
+  tab.click("Layouts")
+  tab.click(pattern)
+  wait(200ms)
+  if is_screw_running { tab.click("Start the screw") }
+  tab
+}
+
+// The number that the page shows with this label.
+pub fn count(tab: BrowserTab, label: Str) -> Int? {
+  index = try tab.texts(css(".counts dt")).find(label)
+  tab.texts(css(".counts dd"))[index].replace(",", "").to_int()
 }
 
 pub fn look(tab: BrowserTab) {

@@ -86,7 +86,11 @@ fn lakes(column: Int, row: Int) -> List<Direction> {
 
 // A wall that began empty would take thousands of marbles before much happened. This overfills it
 // and lets it drain, which leaves it as close to tipping as it would be after a long run.
-pub fn primed_load(layout: Layout, edit rng: Rng) -> List<Size> {
+pub fn primed_load(layout: Layout) -> List<Size> {
+  // A stranded cup would swallow everything that drained into it.
+  if layout.find_stranded().has(true) { return layout.outlets.map(outlets => outlets.size / 2) }
+
+  var rng = random.new(1)
   var tally = Tally(layout, layout.outlets.map(outlets => max(outlets.size - rng.below(2), 0)))
   for _ in 0..2000 {
     if not tally.sweep() { break }

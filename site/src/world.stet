@@ -11,6 +11,9 @@ import ./rules/machine { Machine }
 
 pub const ticks_per_second = 60.0
 
+// A marble takes a minute or two to roll down the rack, so the screw needs these in the meantime.
+const kept_for_screw = 100
+
 // `screw_rate` is in marbles a second, and `speed` scales time for the whole machine.
 pub data Controls { is_screw_running: Bool = true, screw_rate: F64 = 1.0, speed: F64 = 1.0 }
 
@@ -29,9 +32,13 @@ pub type World {
   rng: Rng,
 }
 
+// The seed decides which cups the screw feeds.
 pub fn World.new(layout: Layout, seed: Int) -> World {
-  var rng = random.new(seed)
-  var world = World { machine: Machine(layout, patterns.primed_load(layout, edit rng)), rng }
+  var world = World {
+    machine: Machine(layout, patterns.primed_load(layout)),
+    rng: random.new(seed),
+  }
+
   world.marbles = world.true_positions()
   world
 }
@@ -40,6 +47,15 @@ pub fn World.new(layout: Layout, seed: Int) -> World {
 pub fn World.time(self) -> F64 { F64(@machine.now) + @spare_time }
 
 pub fn World.drop_marble(edit self, cup: Place) -> ignorable Bool { @machine.drop_marble(cup) }
+
+// Fills each cup to one marble short of tipping, from the top down, while the rack has spares.
+pub fn World.top_up(edit self) {
+  for cup in 0..grid.cup_count {
+    room = @machine.tally.layout.outlets[cup].size - 1 - @machine.tally.load[cup]
+    spares = @machine.rack.queue.size - kept_for_screw
+    for _ in 0..min(room, spares) { @machine.drop_marble(cup) }
+  }
+}
 
 pub fn World.redraw(edit self, layout: Layout) {
   if layout != @machine.tally.layout { @machine.redraw(layout) }

@@ -32,3 +32,22 @@ test "with the screw stopped, exactly the previewed cups tip" {
     == fates.map(fate => fate != :stays)
   expect fates[cup] != :stays
 }
+
+test "topping up tips nothing, and then one marble tips the whole triangle below it" {
+  set_time_limit(2m)
+  var world = World(Pattern.rain.layout(), 1)
+  stopped = Controls { is_screw_running: false }
+  world.top_up()
+  world.advance(1.0, stopped)
+  expect world.machine.is_at_rest() and world.cascades.largest == 0
+  world.drop_marble(30)
+  world.advance(10.0, stopped)
+  expect world.cascades.largest == 32 * 33 / 2
+}
+
+test "topping up leaves some marbles for the screw" {
+  set_time_limit(2m)
+  var world = World(Pattern.ocean.layout(), 1)
+  world.top_up()
+  expect world.machine.rack.queue.size == 100
+}

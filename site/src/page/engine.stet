@@ -6,13 +6,15 @@ import widgets/toasts
 import ../draw/painter { Painter }
 import ../report { Report }
 import ../rules/layout { Place }
-import ../world { World }
+import ../world { Controls, World }
 import ./dials
 import ./stage
 import ./workshop
 
+const head_start_seconds = 18
+
 // The world belongs to the task that plays it, so a handler leaves an order for the next frame.
-pub type Order = drop_marble(Place)
+pub type Order = drop_marble(Place) | top_up | start_over
 
 var orders: List<Order> = []
 
@@ -41,11 +43,21 @@ task find_gpu {
 
 // Only the painter keeps anything on the GPU, so the world outlasts the loss of one.
 task play {
-  var world = World(workshop.drawn, 1)
+  var world = new_world()
   loop {
     _ = await Window.next_frame()
     if @has_gpu == true and stage.canvas is some(canvas) { await play_on(canvas, edit world) }
   }
+}
+
+// A new wall has already been running for a while, so that there's something to watch at once.
+fn new_world() -> World {
+  var world = World(workshop.drawn, Random.below(1_000_000))
+  for _ in 0..head_start_seconds {
+    world.advance(1.0, Controls { ..dials.controls, speed: 1.0 })
+  }
+
+  world
 }
 
 fn play_on(canvas: HTMLCanvasElement, edit world: World) {
@@ -78,5 +90,7 @@ fn carry_out(order: Order, edit world: World) {
       if world.machine.rack.queue.is_empty() { toasts.show("The rack has no marbles to spare.") }
       world.drop_marble(cup)
     }
+    :top_up => world.top_up()
+    :start_over => world = new_world()
   }
 }

@@ -5,6 +5,7 @@ import extra/undo
 import ../patterns { Pattern }
 import ../rules/layout { Layout }
 import ../tools { Tool }
+import ./engine
 
 // `reached` is the point of the scene that the tool has got to.
 data Stroke { before: Layout, reached: Vec2 }
@@ -50,6 +51,12 @@ pub fn step_back() {
 pub fn step_forward() {
   end_stroke()
   @history.redo(edit @drawn)
+}
+
+pub fn load(pattern: Pattern) {
+  end_stroke()
+  @history.change(edit @drawn, it => it = pattern.layout())
+  engine.ask(:start_over)
 }
 
 table label(of: Tool) -> Str {
