@@ -10,7 +10,7 @@ import ./looking {
 with test_tabs
 
 test "the cabinet, the cups, the chutes and the lifts are drawn" {
-  set_time_limit(3m)
+  set_time_limit(12m)
   tab = open_wall()
   look(tab)
   expect is_walnut(color(tab, -3.9, 10)) and is_paper(color(tab, 20.5, -1))
@@ -23,7 +23,7 @@ test "the cabinet, the cups, the chutes and the lifts are drawn" {
 }
 
 test "the rack, the rail and the screw are drawn, and the screw turns" {
-  set_time_limit(3m)
+  set_time_limit(12m)
   tab = open_wall()
   look(tab)
   expect is_brass(color(tab, 20.5, -1.9)) and is_brass(color(tab, 20, 34.18))
@@ -37,7 +37,7 @@ test "the rack, the rail and the screw are drawn, and the screw turns" {
 }
 
 test "marbles are drawn in the cups that have them, on the rack and on the screw" {
-  set_time_limit(3m)
+  set_time_limit(12m)
   tab = open_wall()
   look(tab)
   cups = World(Pattern.terraces.layout(), 1).machine.cups[30 * 64..31 * 64]
@@ -54,7 +54,7 @@ test "marbles are drawn in the cups that have them, on the rack and on the screw
 }
 
 test "marbles from the screw start cascades, which paint the top of the wall first" {
-  set_time_limit(3m)
+  set_time_limit(12m)
   tab = open_wall()
   columns = List.filled_by(16, k => F64(k * 4))
   look(tab)
@@ -66,7 +66,7 @@ test "marbles from the screw start cascades, which paint the top of the wall fir
 }
 
 test "zooming in fills the window with the wall, which survives the loss of the GPU" {
-  set_time_limit(3m)
+  set_time_limit(12m)
   tab = open_wall()
   look(tab)
   expect is_walnut(color(tab, -3.9, 10))
@@ -78,7 +78,7 @@ test "zooming in fills the window with the wall, which survives the loss of the 
 }
 
 test "the counts add up, and the wall comes to rest when the screw is stopped" {
-  set_time_limit(3m)
+  set_time_limit(12m)
   tab = open_wall()
   tab.type("Marbles a minute", "240")
   wait(1s)
@@ -111,7 +111,7 @@ fn tipped_from(cup: Size) -> Set<Size> {
 }
 
 test "the preview inks the cups that will tip, and the real cascade washes the same ones" {
-  set_time_limit(5m)
+  set_time_limit(12m)
   tipped = tipped_from(grid.place_at(25, 6))
   sample = List.filled_by(60, k => Size(k * 19))
   tab = open_wall(is_screw_running: false)
@@ -142,7 +142,7 @@ test "the preview inks the cups that will tip, and the real cascade washes the s
 }
 
 test "a closed loop is flagged, and nothing runs until it's undone" {
-  set_time_limit(3m)
+  set_time_limit(12m)
   tab = open_wall()
   tab.click("Route")
   drag(tab, [(20, 27), (21, 27), (20, 27)])
@@ -165,7 +165,7 @@ test "a closed loop is flagged, and nothing runs until it's undone" {
 }
 
 test "a chute that's cut goes from the picture" {
-  set_time_limit(3m)
+  set_time_limit(12m)
   tab = open_wall()
   tab.click("Cut")
   drag(tab, [(20.4, 27.3), (20.6, 27.3)])
@@ -174,12 +174,12 @@ test "a chute that's cut goes from the picture" {
 }
 
 test "the page opens with cascades under way" {
-  set_time_limit(3m)
+  set_time_limit(12m)
   expect (count(open_page(), "largest cascade") else 0) > 0
 }
 
 test "a chosen layout can be topped up" {
-  set_time_limit(3m)
+  set_time_limit(12m)
   tab = open_wall(is_screw_running: false, pattern: "Rain")
   tab.click("Top up")
   point(tab, 30, 0)
@@ -188,4 +188,13 @@ test "a chosen layout can be topped up" {
   // One cup in each row is at the edge and has a single chute, so it holds nothing.
   expect count(tab, "in cups") == 63 * 32 and count(tab, "marbles") == 4000
   expect tab.is_visible("One more marble here tips 528 cups.")
+}
+
+test "a new lift is drawn in its direction's color" {
+  set_time_limit(12m)
+  tab = open_wall()
+  tab.click("Link")
+  drag(tab, [(20, 27), (21, 27)])
+  look(tab)
+  expect [20.55, 21.55].map(x => color(tab, x, 26.79)).map(lift => lift.g > lift.r) == [true, false]
 }

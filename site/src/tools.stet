@@ -6,8 +6,8 @@ import ./scene { center_of, place_near }
 
 pub type Tool = drop | link | route | comb | cut
 
-const comb_radius: F32 = 2.2
-const blade_reach: F32 = 0.22
+pub const comb_radius: F32 = 2.2
+pub const blade_reach: F32 = 0.22
 
 // A stroke is followed in steps that are too short to jump over a cup or a chute.
 const stride: F32 = 0.1

@@ -1,5 +1,5 @@
 // The parts that never move: a walnut cabinet in a dark room, and the paper board inside it.
-import shading { Rgb, Rgba, Vec2, exp, noise, smoothstep, srgb, vec2 }
+import shading { Rgb, Rgba, Vec2, exp, noise, smoothstep, sqrt, srgb, vec2, white }
 import ../scene { Area, board }
 import ./brush { Brush, brass, rounded_box, shadow }
 
@@ -28,9 +28,11 @@ fn wood(point: Vec2) -> Rgb {
   walnut * (0.7 + noise(point * vec2(0.12, 3)) * 0.4 + noise(point * vec2(0.6, 16)) * 0.2)
 }
 
-// Pigment settles in the hollows of the paper.
+// Pigment filters the light, which keeps a thin wash colorful where a plain mix would turn it gray.
+// More of it settles in the hollows of the paper.
 fn painted_paper(point: Vec2, paint: Rgba) -> Rgb {
   tooth = noise(point * 11)
-  settled = paint * (1 - tooth * 0.1)
-  paper * (0.97 + tooth * 0.03) * (1 - settled.a) + settled.rgb()
+  density = paint.a * (1 - tooth * 0.1)
+  pigment = (paint.rgb() + 0.0001) / (paint.a + 0.0001)
+  paper.mix(white, sqrt(density)) * (0.97 + tooth * 0.03) * pigment.map(light => light.pow(density))
 }

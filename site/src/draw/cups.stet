@@ -12,7 +12,7 @@ import ./brush { Brush, brass, bright_brass, dark_brass, shadow, shadow_offset }
 const enamel = srgb(0xfffdf6)
 const gold = srgb(0xffd21f)
 const pale_gold = srgb(0xffeb99)
-const half_thickness: F32 = 0.03
+const half_thickness: F32 = 0.034
 
 data Bowl { center: Vec2, tilt: F32, lining: Rgba }
 
@@ -56,7 +56,7 @@ fn Bowl.color_at(self, point: Vec2, pixel_size: F32) -> Rgba {
   wall = from_wall(local)
 
   var brush = Brush { pixel_size }
-  brush.blur(from_inside(local - shadow_offset.rotate(upright)) - half_thickness, 0.1, shadow, 0.25)
+  brush.blur(from_inside(local - shadow_offset.rotate(upright)) - half_thickness, 0.1, shadow, 0.2)
   brush.fill(
     from_inside(local),
     @lining.rgb() * (1 - smoothstep(0.15, 0.4, local.length()) * 0.3),

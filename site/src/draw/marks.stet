@@ -3,19 +3,19 @@ import gpu
 import graphics { RenderPass }
 import shading { Quad, Rgb, Rgba, Vec2, abs, fract, saturate, srgb, vec2, white }
 import ../hover { Outlook }
-import ../rules/layout { Place }
 import ../scene { Area, center_of }
+import ../tools { Tool }
 import ./brush { Brush }
 import ./region
 
-const ink = srgb(0x14204a)
+const ink = srgb(0x0e2060)
 
 // A region is filled with diagonal stripes of two colors, and has a line round it.
 data Style { fill: Rgba, stripe: Rgba, line: Rgb }
 
 const blueprint = Style {
-  fill: ink.with_alpha(0.96),
-  stripe: srgb(0x1c2f6e).with_alpha(0.96),
+  fill: ink.with_alpha(0.975),
+  stripe: srgb(0x16308a).with_alpha(0.975),
   line: white,
 }
 
@@ -66,13 +66,21 @@ fn bounds_of(is_chosen: [Bool]) -> Area? {
   bounds
 }
 
-pub fn draw_ring(edit pass: RenderPass, cup: Place, pixel_size: F32) {
+// The cursor is a ring round whatever the tool would act on.
+pub fn draw_cursor(edit pass: RenderPass, tool: Tool, point: Vec2, pixel_size: F32) {
+  cup = scene.cup_near(point) else return
+  (center, radius): (Vec2, F32) = match tool {
+    :drop | :link | :route => (center_of(cup), 0.55)
+    :comb => (point, tools.comb_radius)
+    :cut => (point, tools.blade_reach)
+  }
+
   pass.draw_quads(
-    gpu.Buffer.of([center_of(cup)]),
+    gpu.Buffer.of([Quad.square(center, radius + 0.6)]),
     :premultiplied,
-    center => Quad.square(center, 1.2),
-    (pixel, center) => {
-      from_ring = abs((pixel.position_2d() - center).length() - 0.55) - 0.015
+    quad => quad,
+    (pixel, _) => {
+      from_ring = abs((pixel.position_2d() - center).length() - radius) - 0.015
       var brush = Brush { pixel_size }
       brush.fill(from_ring - pixel_size * 2.2, ink)
       brush.fill(from_ring - pixel_size * 0.8, white)

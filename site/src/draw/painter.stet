@@ -1,9 +1,8 @@
 // Draws the world, from back to front.
 import browser
-import gpu
 import graphics { Frame, Texture }
-import shading { Camera2d, transparent }
-import ../rules/layout { Layout, Place }
+import shading { Camera2d, Vec2, transparent }
+import ../tools { Tool }
 import ../world { World }
 import ./cabinet
 import ./cups
@@ -11,14 +10,16 @@ import ./fittings
 import ./marbles
 import ./marks
 import ./streaks
-import ./tracks { Track }
+import ./tracks { Tracks }
 import ./washes
 
-// The tracks stay on the GPU until the layout changes.
-pub type Painter { layout: Layout, tracks: gpu.Buffer<Track> }
+// The tool in hand, and the point of the scene that it's over.
+pub data Hand { tool: Tool, point: Vec2? }
 
-pub fn Painter.new(layout: Layout) -> Painter {
-  Painter { layout, tracks: gpu.Buffer.of(tracks.of(layout)) }
+pub type Painter { tracks: Tracks }
+
+pub fn Painter.new(world: World) -> Painter {
+  Painter { tracks: Tracks(world.machine.tally.layout, false) }
 }
 
 pub fn Painter.draw(
@@ -26,9 +27,9 @@ pub fn Painter.draw(
   canvas: HTMLCanvasElement,
   camera: Camera2d,
   world: World,
-  pointed_cup: Place?,
+  hand: Hand,
 ) {
-  if world.machine.tally.layout != @layout { self = Painter(world.machine.tally.layout) }
+  @tracks.update(world.machine.tally.layout, hand.tool != :drop)
 
   var frame = Frame.new(canvas)
   paint = paint_washes(edit frame, camera, world)
@@ -41,11 +42,11 @@ pub fn Painter.draw(
     if world.hover.outlook is some(outlook) { marks.draw_preview(edit pass, outlook, pixel_size) }
     marks.draw_stranded(edit pass, world.machine.stranded, pixel_size)
     fittings.draw(edit pass, F32(world.screw_phase), pixel_size)
-    tracks.draw(edit pass, @tracks, F32(world.time() / 30.0 % 1.0), pixel_size)
+    @tracks.draw(edit pass, world.time(), pixel_size)
     cups.draw(edit pass, world, pixel_size)
     streaks.draw(edit pass, world)
     marbles.draw(edit pass, world.marbles, pixel_size)
-    if pointed_cup is some(cup) { marks.draw_ring(edit pass, cup, pixel_size) }
+    if hand.point is some(point) { marks.draw_cursor(edit pass, hand.tool, point, pixel_size) }
   })
 }
 

@@ -9,7 +9,7 @@ const rose = srgb(0xf0508c)
 const coral = srgb(0xff7a4a)
 const marigold = srgb(0xffc233)
 const leaf = srgb(0x6fcf70)
-const lagoon = srgb(0x1fbfd0)
+const lagoon = srgb(0x42b7cc)
 const cornflower = srgb(0x5f8cf5)
 const violet = srgb(0xa868e8)
 
@@ -29,7 +29,7 @@ pub fn pigment(hue: F32) -> Rgb {
 // The hues drift round the box in five minutes. Washes of about the same age are then neighbors in
 // it, and mix without turning gray.
 pub fn hue_of(cascade: Cascade) -> F32 {
-  F32(cascade.started_at % 18_000) / 18_000 + F32(cascade.id * 8 % 13) / 13 * 0.36 + 0.6
+  F32(cascade.started_at % 18_000) / 18_000 + F32(cascade.id * 8 % 13) / 13 * 0.36 + 0.78
 }
 
 pub fn draw(edit pass: RenderPass, cascades: [Cascade], time: F64) {
@@ -68,9 +68,9 @@ fn Wash.color_at(self, point: Vec2, reached_after: gpu.Buffer<F32>) -> Rgba? {
   // Pigment gathers at the rim, and leaves faint tide lines where the cascade's front once stood.
   rim = smoothstep(0.8, 0.4, wetness)
   tide = sin(arrival * 0.11) * 0.04
-  blotches = (noise(grain * 0.22) - 0.5) * 0.22
+  blotches = (noise(grain * 0.22) - 0.5) * 0.16
   fresh = exp(min(arrival - @age, 0) / 70)
-  opacity = saturate(0.44 + rim * 0.42 + tide + blotches + fresh * 0.42)
+  opacity = saturate(0.36 + rim * 0.4 + tide + blotches + fresh * 0.5)
   pigment(@hue + sin(arrival * 0.004) * 0.09)
     .with_alpha(opacity * smoothstep(0.33, 0.45, wetness) * @strength)
 }

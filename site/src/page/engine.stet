@@ -3,7 +3,7 @@ import browser
 import gpu
 import graphics
 import widgets/toasts
-import ../draw/painter { Painter }
+import ../draw/painter { Hand, Painter }
 import ../report { Report }
 import ../rules/layout { Place }
 import ../world { Controls, World }
@@ -61,7 +61,7 @@ fn new_world() -> World {
 }
 
 fn play_on(canvas: HTMLCanvasElement, edit world: World) {
-  var painter = Painter(world.machine.tally.layout)
+  var painter = Painter(world)
   lost_before = @gpus_lost
   var last_frame = await Window.next_frame()
   loop {
@@ -72,7 +72,8 @@ fn play_on(canvas: HTMLCanvasElement, edit world: World) {
     update(edit world, min((now - last_frame) / 1000.0, 0.1))
     last_frame = now
     graphics.resize_to_display(canvas)
-    painter.draw(canvas, stage.current_camera().visible(), world, stage.pointed_cup())
+    hand = Hand { tool: workshop.tool, point: stage.pointed_at() }
+    painter.draw(canvas, stage.current_camera().visible(), world, hand)
   }
 }
 

@@ -29,10 +29,12 @@ fn zoom_by(scale: F64) {
   follow(Motion { x: current_camera().width / 2, y: current_camera().height / 2, scale })
 }
 
-pub fn pointed_cup() -> Place? {
+pub fn pointed_at() -> Vec2? {
   (x, y) = try @pointer
-  scene.cup_near(current_camera().point_under(x, y))
+  current_camera().point_under(x, y)
 }
+
+pub fn pointed_cup() -> Place? { scene.cup_near(try pointed_at()) }
 
 fn point_of(event: PointerEvent) -> Vec2 { current_camera().point_under(event.x, event.y) }
 
