@@ -198,3 +198,14 @@ test "a new lift is drawn in its direction's color" {
   look(tab)
   expect [20.55, 21.55].map(x => color(tab, x, 26.79)).map(lift => lift.g > lift.r) == [true, false]
 }
+
+test "a layout is still there after a reload, and is flagged before it runs" {
+  set_time_limit(12m)
+  tab = open_wall()
+  tab.click("Route")
+  drag(tab, [(20, 27), (21, 27), (20, 27)])
+  tab.reload()
+  wait(2s)
+  expect tab.is_visible("3 cups have no way down to the floor.")
+  expect count(tab, "rolling") == 0 and count(tab, "marbles") == 4000
+}

@@ -2,21 +2,33 @@
 import icons { Icon }
 import shading { Vec2 }
 import extra/undo
+import widgets/toasts
 import ../patterns { Pattern }
 import ../rules/layout { Layout }
+import ../saving
 import ../tools { Tool }
 import ./engine
+
+const storage_key = "layout"
 
 // `reached` is the point of the scene that the tool has got to.
 data Stroke { before: Layout, reached: Vec2 }
 
-pub var drawn = Pattern.terraces.layout()
+pub var drawn = saved_layout() else Pattern.terraces.layout()
 pub var tool = Tool.drop
 
 var history = undo.History<Layout>.new(max_steps: 100)
 var stroke: Stroke? = none
 
 pub live is_stroking = @stroke is not none
+
+fn saved_layout() -> Layout? { saving.decode(try Storage.get(:local, storage_key)) }
+
+fn save() {
+  if not Storage.set(:local, storage_key, saving.encode(@drawn)) {
+    toasts.show("This browser wouldn't save your layout.", kind: :warning)
+  }
+}
 
 pub fn pick(chosen: Tool) { @tool = chosen }
 
@@ -36,7 +48,9 @@ pub fn continue_stroke(point: Vec2) {
 
 pub fn end_stroke() {
   finished = @stroke.take() else return
-  if finished.before != @drawn { @history.record(finished.before) }
+  if finished.before == @drawn { return }
+  @history.record(finished.before)
+  save()
 }
 
 pub fn cancel_stroke() {
@@ -46,16 +60,19 @@ pub fn cancel_stroke() {
 pub fn step_back() {
   end_stroke()
   @history.undo(edit @drawn)
+  save()
 }
 
 pub fn step_forward() {
   end_stroke()
   @history.redo(edit @drawn)
+  save()
 }
 
 pub fn load(pattern: Pattern) {
   end_stroke()
   @history.change(edit @drawn, it => it = pattern.layout())
+  save()
   engine.ask(:start_over)
 }
 
