@@ -2,6 +2,8 @@
 import icons { Icon }
 import widgets/menus
 import widgets/toasts
+import widgets/tooltips
+import ./page/commands { Help }
 import ./page/dials { Dials }
 import ./page/engine
 import ./page/stage { Stage }
@@ -11,7 +13,7 @@ import ./patterns { Pattern }
 import ./report { Report }
 
 view Page() {
-  <main class="dark">
+  <main class="dark" on.keydown={commands.press_key(event)}>
     <header>
       <h1>"The Tipping Cups"</h1>
       <Status/>
@@ -23,11 +25,16 @@ view Page() {
       <Toolbox/>
       <div class="row">
         <Patterns/>
-        <button on.click={engine.ask(:top_up)}>
+        <button
+          data-tip="Fill each cup to one marble short of tipping"
+          on.click={engine.ask(:top_up)}
+        >
           <Icon name={icons.arrow_up_to_line}/>"Top up"
         </button>
+        <Help/>
       </div>
     </footer>
+    <tooltips.Tooltips/>
     <toasts.ToastList/>
   </main>
 }

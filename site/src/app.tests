@@ -209,3 +209,15 @@ test "a layout is still there after a reload, and is flagged before it runs" {
   expect tab.is_visible("3 cups have no way down to the floor.")
   expect count(tab, "rolling") == 0 and count(tab, "marbles") == 4000
 }
+
+test "keys work the screw and the tools, and open the help" {
+  tab = open_tab("/")
+  tab.press("s")
+  tab.press("x")
+  expect tab.is_visible("Start the screw")
+  expect tab.is_visible("Drag across chutes and lifts to take them out.")
+  tab.press("?")
+  expect tab.is_visible("Top up every cup")
+  tab.click("Close")
+  expect not tab.is_visible("Top up every cup")
+}

@@ -104,7 +104,7 @@ pub view Toolbox() {
     </div>
     <button
       class="ghost icon"
-      aria-label="Undo"
+      aria-label="Undo" data-tip="Undo"
       disabled={not @history.can_undo()}
       on.click={step_back()}
     >
@@ -112,7 +112,7 @@ pub view Toolbox() {
     </button>
     <button
       class="ghost icon"
-      aria-label="Redo"
+      aria-label="Redo" data-tip="Redo"
       disabled={not @history.can_redo()}
       on.click={step_forward()}
     >

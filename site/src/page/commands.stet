@@ -1,0 +1,63 @@
+// The keyboard shortcuts, and the help that lists them.
+import icons { Icon }
+import widgets/dialog
+import widgets/shortcuts { Command }
+import ../tools { Tool }
+import ./dials
+import ./engine
+import ./workshop
+
+type Action = toggle_screw | pick(Tool) | top_up | undo | redo | help
+
+live commands: List<Command<Action>> = [
+  Command { id: Action.toggle_screw, label: "Stop or start the screw", keys: "s" },
+  Command { id: Action.top_up, label: "Top up every cup", keys: "t" },
+  Command { id: Action.pick(:drop), label: "Drop marbles", keys: "d" },
+  Command { id: Action.pick(:link), label: "Link cups", keys: "l" },
+  Command { id: Action.pick(:route), label: "Route a path", keys: "r" },
+  Command { id: Action.pick(:comb), label: "Comb a current", keys: "c" },
+  Command { id: Action.pick(:cut), label: "Cut outlets", keys: "x" },
+  Command { id: Action.undo, label: "Undo", keys: "mod+z" },
+  Command { id: Action.redo, label: "Redo", keys: "mod+shift+z" },
+  Command { id: Action.help, label: "Show this help", keys: "?" },
+]
+
+var listener = shortcuts.Listener()
+var shows_help = false
+
+pub fn press_key(event: KeyEvent) {
+  chosen = @listener.press(event, @commands) else return
+  match chosen {
+    :toggle_screw => dials.toggle_screw()
+    :pick(tool) => workshop.pick(tool)
+    :top_up => engine.ask(:top_up)
+    :undo => workshop.step_back()
+    :redo => workshop.step_forward()
+    :help => @shows_help = true
+  }
+}
+
+pub view Help() {
+  <button class="ghost icon" aria-label="Help" data-tip="Help" on.click={@shows_help = true}>
+    <Icon name={icons.circle_question_mark}/>
+  </button>
+  if @shows_help {
+    <dialog.Dialog aria-label="How it works" on.close={@shows_help = false}>
+      <h2>"How it works"</h2>
+      <p>
+        "A cup tips once it holds a marble for each of its outlets, and sends one down each. "
+        "Marbles that reach the floor roll through the rack and ride the screw back up."
+      </p>
+      <p>
+        "Stop the screw, and the preview is exact. Hunt for the cup that sets off the most, "
+        "or top up the wall first. On a touch screen, tap once to preview and again to drop."
+      </p>
+      <p>
+        "Scroll or pinch to zoom, and drag to move. "
+        "While you're redrawing, move with Shift or two fingers."
+      </p>
+      <shortcuts.Sheet commands={@commands}/>
+      <footer><button on.click={@shows_help = false}>"Close"</button></footer>
+    </dialog.Dialog>
+  }
+}
