@@ -46,3 +46,20 @@ footer input[type="range"] { width: 5.5rem; }
 .hint { margin: 0; font-size: 0.9rem; line-height: 1.1; color: var(--muted-foreground); }
 .hint strong { font-weight: 500; color: #ffd75e; }
 .toasts { --toasts-inset: auto 1rem 7rem auto; }
+
+@media (width < 1100px) {
+  .counts div:not(:first-child, :nth-child(4), :last-child) { display: none; }
+  main > footer { justify-content: center; }
+}
+
+@media (width < 720px) {
+  main > header { flex-wrap: wrap; column-gap: 0.5rem; }
+  h1 { font-size: 1.3rem; }
+
+  /* The hint's height is fixed, so that the wall doesn't move under a finger when its words change. */
+  .hint { order: 1; width: 100%; height: 2.3em; font-size: 0.8rem; }
+  main > footer { padding-inline: 0.4rem; }
+  main > footer .row { --gap: 0.3rem; justify-content: center; }
+  footer input[type="range"] { width: 4rem; }
+  .segmented svg { display: none; }
+}

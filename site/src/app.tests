@@ -4,7 +4,7 @@ import ./rules/grid
 import ./world { World }
 import ./looking {
   backdrop, color, count, drag, is_blue_glass, is_brass, is_gold, is_ink, is_paper, is_red,
-  is_walnut, look, open_page, open_wall, point,
+  is_walnut, look, open_page, open_phone, open_wall, point,
 }
 
 with test_tabs
@@ -220,4 +220,21 @@ test "keys work the screw and the tools, and open the help" {
   expect tab.is_visible("Top up every cup")
   tab.click("Close")
   expect not tab.is_visible("Top up every cup")
+}
+
+test "on a phone, the first tap previews a cup and the second drops a marble in it" {
+  set_time_limit(12m)
+  tab = open_phone()
+  expect not tab.overflows_horizontally(css("main")) and not tab.is_disabled("Zoom out")
+  tab.tap("Stop the screw")
+  tab.tap("Layouts")
+  tab.tap("Rain")
+  wait(200ms)
+  spares = count(tab, "in the rack") else panic("the rack is counted")
+  tab.tap(css("canvas"))
+  wait(500ms)
+  expect tab.has_text(css(".hint"), "One more marble here") and count(tab, "in the rack") == spares
+  tab.tap(css("canvas"))
+  wait(200ms)
+  expect count(tab, "in the rack") == spares - 1
 }

@@ -25,6 +25,14 @@ pub fn Camera.visible(self) -> Camera2d {
   Camera2d { top_left, size: @point_under(max(@width, 1), max(@height, 1)) - top_left }
 }
 
+// A tall, narrow window would show the whole wall as a strip, so it starts closer in, by the screw.
+pub fn Camera.opening_zoom(self) -> Zoom {
+  if @width >= @height { return Zoom.new() }
+  (_, down) = @extents()
+  scale = down.frame / down.picture
+  Zoom.new(scale: scale, x: 0.5 / scale)
+}
+
 pub fn Camera.zoom_after(self, motion: Motion) -> Zoom {
   (across, down) = @extents()
   var moved = @zoom

@@ -2,16 +2,28 @@
 // asking the camera, so that they'd notice its mistakes.
 import test_tabs { BrowserTab, TestColor, css, open_blank_tab, wait }
 
-// The software GPU is slow, so nothing is drawn except in `look`.
 pub fn open_page() -> BrowserTab {
   tab = open_blank_tab()
-  tab.add_gpu()
   tab.resize(1420, 960)
+  visit_with_gpu(tab)
+  tab
+}
+
+pub fn open_phone() -> BrowserTab {
+  tab = open_blank_tab()
+  tab.resize(390, 800)
+  tab.add_touch_screen()
+  visit_with_gpu(tab)
+  tab
+}
+
+// The software GPU is slow, so nothing is drawn except in `look`.
+fn visit_with_gpu(tab: BrowserTab) {
+  tab.add_gpu()
   tab.set_frame_rate(10)
   tab.set_gpu_drawing(false)
   tab.visit("/")
   wait(300ms)
-  tab
 }
 
 // Opens the page, and changes to a fresh wall on which nothing has tipped yet.

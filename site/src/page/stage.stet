@@ -23,6 +23,11 @@ pub fn current_camera() -> Camera {
   Camera { width: F64(element.client_width), height: F64(element.client_height), zoom: @framing }
 }
 
+fn open_on(element: HTMLCanvasElement) {
+  @canvas = element
+  @framing = current_camera().opening_zoom()
+}
+
 fn follow(motion: Motion) { @framing = current_camera().zoom_after(motion) }
 
 fn zoom_by(scale: F64) {
@@ -85,7 +90,7 @@ pub view Stage(children: view()) {
       aria-label="A wall of tipping cups, with a screw that lifts marbles to the top of it"
       class.drawing={workshop.tool != :drop}
       tabindex="0"
-      on.mount={@canvas = element}
+      on.mount={open_on(element)}
       on.pointerdown={press(event)}
       on.pointermove={move(event)}
       on.pointerup={lift(event)}
