@@ -3,6 +3,7 @@ import icons { Icon }
 import widgets/menus
 import widgets/toasts
 import widgets/tooltips
+import ./page/chimes { SoundButton }
 import ./page/commands { Help }
 import ./page/dials { Dials }
 import ./page/engine
@@ -31,6 +32,7 @@ view Page() {
         >
           <Icon name={icons.arrow_up_to_line}/>"Top up"
         </button>
+        <SoundButton/>
         <Help/>
       </div>
     </footer>

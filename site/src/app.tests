@@ -238,3 +238,14 @@ test "on a phone, the first tap previews a cup and the second drops a marble in 
   wait(200ms)
   expect count(tab, "in the rack") == spares - 1
 }
+
+test "the wall keeps running with the sound on" {
+  set_time_limit(12m)
+  tab = open_page()
+  expect tab.attribute("Sound", "aria-pressed") == "false"
+  tab.click("Sound")
+  wait(3s)
+  spares = count(tab, "in the rack")
+  wait(1s)
+  expect tab.attribute("Sound", "aria-pressed") == "true" and count(tab, "in the rack") != spares
+}

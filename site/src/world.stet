@@ -7,7 +7,7 @@ import ./motion
 import ./patterns
 import ./rules/grid
 import ./rules/layout { Layout, Place }
-import ./rules/machine { Machine }
+import ./rules/machine { Machine, Tip }
 
 pub const ticks_per_second = 60.0
 
@@ -74,21 +74,34 @@ pub fn World.preview(edit self, cup: Place?, controls: Controls) {
   }
 }
 
-pub fn World.advance(edit self, seconds: F64, controls: Controls) {
-  if @machine.is_flagged() { return }
+// Returns the cups that tipped in that time.
+pub fn World.advance(edit self, seconds: F64, controls: Controls) -> ignorable List<Tip> {
+  // With the screw stopped, no marble gets onto the wall to spoil a preview.
+  claim controls.is_screw_running or @machine.tally.starts_like(old @machine.tally)
+
+  if @machine.is_flagged() { return [] }
   ticks = seconds * controls.speed * ticks_per_second
   @spare_time += ticks
+  var tips = List<Tip>()
   while @spare_time >= 1.0 {
     @spare_time -= 1.0
     if controls.is_screw_running { @turn_screw(controls.screw_rate / ticks_per_second) }
-    for tip in @machine.step() {
-      @tipped_at[tip.cup] = @machine.now
-      @cascades.record(tip, @machine.now)
-    }
+    tips.append(@step())
   }
 
   @cascades.age(@machine.trips, F32(seconds * controls.speed))
   motion.ease(edit @marbles, @true_positions(), F32(ticks))
+  tips
+}
+
+fn World.step(edit self) -> List<Tip> {
+  tips = @machine.step()
+  for tip in tips {
+    @tipped_at[tip.cup] = @machine.now
+    @cascades.record(tip, @machine.now)
+  }
+
+  tips
 }
 
 fn World.true_positions(self) -> List<Vec2> {

@@ -4,9 +4,11 @@ import gpu
 import graphics
 import widgets/toasts
 import ../draw/painter { Hand, Painter }
+import ../music
 import ../report { Report }
 import ../rules/layout { Place }
 import ../world { Controls, World }
+import ./chimes
 import ./dials
 import ./stage
 import ./workshop
@@ -80,7 +82,8 @@ fn play_on(canvas: HTMLCanvasElement, edit world: World) {
 fn update(edit world: World, seconds: F64) {
   world.redraw(workshop.drawn)
   for order in replace(edit @orders, []) { carry_out(order, edit world) }
-  world.advance(seconds, dials.controls)
+  tips = world.advance(seconds, dials.controls)
+  if music.note_for(tips) is some(note) { chimes.ring(note) }
   world.preview(if workshop.tool == :drop { stage.pointed_cup() } else { none }, dials.controls)
   @latest = Report.of(world)
 }
