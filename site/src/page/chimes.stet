@@ -37,7 +37,13 @@ pub fn ring(note: Note) {
 }
 
 pub view SoundButton() {
-  <button class="ghost icon" aria-label="Sound" data-tip="Sound" aria-pressed={@is_on} on.click={toggle()}>
+  <button
+    class="ghost icon"
+    aria-label="Sound"
+    data-tip="Sound"
+    aria-pressed={@is_on}
+    on.click={toggle()}
+  >
     <Icon name={if @is_on { icons.volume_2 } else { icons.volume_x }}/>
   </button>
 }

@@ -104,7 +104,8 @@ pub view Toolbox() {
     </div>
     <button
       class="ghost icon"
-      aria-label="Undo" data-tip="Undo"
+      aria-label="Undo"
+      data-tip="Undo"
       disabled={not @history.can_undo()}
       on.click={step_back()}
     >
@@ -112,7 +113,8 @@ pub view Toolbox() {
     </button>
     <button
       class="ghost icon"
-      aria-label="Redo" data-tip="Redo"
+      aria-label="Redo"
+      data-tip="Redo"
       disabled={not @history.can_redo()}
       on.click={step_forward()}
     >

@@ -102,6 +102,12 @@ pub fn Machine.is_at_rest(self) -> Bool {
 pub fn Machine.step(edit self) -> ignorable List<Tip> {
   claim if old @is_flagged() { identical(self, old self) and result.is_empty() }
   claim @tally.starts_like(old @tally)
+
+  // No full cup is kept waiting.
+  claim old @is_flagged() or every cup in 0..@cups.size {
+    if (old self).is_full(cup) { @tally.tips[cup] > old @tally.tips[cup] }
+  }
+
   claim every cup in 0..@cups.size {
     @tally.tips[cup] == old @tally.tips[cup] + result.count(tip => tip.cup == cup)
   }
@@ -109,14 +115,18 @@ pub fn Machine.step(edit self) -> ignorable List<Tip> {
   if @is_flagged() { return [] }
   @now += 1
   for trip in reverse 0..@trips.size {
-    invariant @tally == old @tally
+    invariant @tally == old @tally and have_only_gained(@cups, old @cups, 0)
 
     if @trips[trip].end <= @now { @land(trip) }
   }
 
   var tips = List<Tip>()
   for cup in 0..@cups.size {
-    invariant @tally.starts_like(old @tally)
+    invariant @tally.starts_like(old @tally) and have_only_gained(@cups, old @cups, cup)
+    invariant every earlier in 0..cup {
+      if (old self).is_full(earlier) { @tally.tips[earlier] > old @tally.tips[earlier] }
+    }
+
     invariant every other in 0..@cups.size {
       @tally.tips[other] == old @tally.tips[other] + tips.count(tip => tip.cup == other)
     }
@@ -130,8 +140,13 @@ pub fn Machine.step(edit self) -> ignorable List<Tip> {
   tips
 }
 
+spec fn have_only_gained(cups: [Cup], before: [Cup], first: Int) -> Bool {
+  cups.size == before.size
+    and every cup in first..cups.size { cups[cup].marbles.size >= before[cup].marbles.size }
+}
+
 fn Machine.land(edit self, index: Size) {
-  claim @tally == old @tally
+  claim @tally == old @tally and have_only_gained(@cups, old @cups, 0)
 
   trip = @trips.swap_remove(index)
   if @tally.layout.is_floor(trip.to) {
@@ -153,6 +168,7 @@ fn Machine.tip(edit self, cup: Place) {
 
   claim @tally.starts_like(old @tally)
   claim @tally.tips == (old @tally.tips).with_item_at(cup, old @tally.tips[cup] + 1)
+  claim every other in 0..@cups.size { other == cup or @cups[other] == old @cups[other] }
 
   @tally.tip(cup)
   @trips.append(@cups[cup].pour(cup, @tally.layout.outlets[cup], @now))
