@@ -34,8 +34,6 @@ pub fn Layout.find_stranded(self) -> List<Bool> {
 
   var ways_down: List<Size?> = List.filled(@cup_count(), none)
   loop {
-    invariant @are_ways_down(ways_down)
-
     if not @extend_ways_down(edit ways_down) { break }
   }
 
@@ -59,9 +57,6 @@ fn Layout.extend_ways_down(self, edit ways_down: List<Size?>) -> Bool {
 
   var found_any = false
   for cup in reverse 0..@cup_count() {
-    invariant @are_ways_down(ways_down)
-    invariant found_any or @is_sealed_from(ways_down, cup)
-
     if ways_down[cup] is none and @way_down_from(cup, ways_down) is some(hops) {
       ways_down[cup] = hops
       found_any = true

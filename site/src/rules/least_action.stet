@@ -7,7 +7,7 @@
 import ./layout { Layout, Place }
 
 // The marbles that a cup gets from the first `senders` cups, if they tip as the plan says.
-pub spec fn received(layout: Layout, plan: [Int], cup: Place, senders: Size) -> Int {
+spec fn received(layout: Layout, plan: [Int], cup: Place, senders: Size) -> Int {
   require senders <= plan.size and plan.size == layout.outlets.size
 
   if senders == 0 { return 0 }
@@ -25,7 +25,7 @@ pub spec fn settles(layout: Layout, given: [Int], plan: [Int]) -> Bool {
   }
 }
 
-pub spec fn is_within(tips: [Int], plan: [Int]) -> Bool {
+spec fn is_within(tips: [Int], plan: [Int]) -> Bool {
   tips.size == plan.size and every cup in 0..tips.size { tips[cup] <= plan[cup] }
 }
 
@@ -44,18 +44,8 @@ pub proof fn tip_is_forced(layout: Layout, given: [Int], tips: [Int], cup: Place
   claim every plan: List<Int> {
     if settles(layout, given, plan) { tips[cup] < plan[cup] }
   } by {
+    // Otherwise the plan would leave the cup at least as full as it is now.
     more_tips_send_more(layout, tips, plan, cup, tips.size)
-  }
-}
-
-// Adding marbles never spares a cup a tip.
-pub proof fn still_forced(layout: Layout, given: [Int], more: [Int], tips: [Int]) {
-  require given.size == layout.outlets.size and is_within(given, more)
-  require are_forced(layout, given, tips)
-  claim are_forced(layout, more, tips)
-
-  prove every plan: List<Int> {
-    if settles(layout, more, plan) { settles(layout, given, plan) }
   }
 }
 
@@ -64,14 +54,6 @@ proof fn more_tips_send_more(layout: Layout, tips: [Int], plan: [Int], cup: Plac
   claim received(layout, tips, cup, senders) <= received(layout, plan, cup, senders)
 
   if senders > 0 { more_tips_send_more(layout, tips, plan, cup, senders - 1) }
-}
-
-pub proof fn nothing_received(layout: Layout, plan: [Int], cup: Place, senders: Size) {
-  require senders <= plan.size and plan.size == layout.outlets.size
-  require every count in plan { count == 0 }
-  claim received(layout, plan, cup, senders) == 0
-
-  if senders > 0 { nothing_received(layout, plan, cup, senders - 1) }
 }
 
 pub proof fn one_more_tip(

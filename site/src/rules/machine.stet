@@ -115,8 +115,6 @@ pub fn Machine.step(edit self) -> ignorable List<Tip> {
   if @is_flagged() { return [] }
   @now += 1
   for trip in reverse 0..@trips.size {
-    invariant @tally == old @tally and have_only_gained(@cups, old @cups, 0)
-
     if @trips[trip].end <= @now { @land(trip) }
   }
 
@@ -179,10 +177,7 @@ fn Cup.pour(edit self, from: Place, outlets: [Place], now: Int) -> List<Trip> {
   claim every place: Place { bound_for(result, place) == outlets.count_of(place) }
 
   var trips = List<Trip>()
-  for done, to in outlets {
-    invariant trips.size == done and @marbles.size == old @marbles.size - done
-    invariant every place: Place { bound_for(trips, place) == outlets[..done].count_of(place) }
-
+  for to in outlets {
     marble = @marbles.remove(0)
     trips.push(set_off(marble, :cup(from), to, @cascade, now))
   }

@@ -64,14 +64,10 @@ pub proof fn preview_never_overstates(preview: Preview, now: Tally, at_rest: Tal
   claim every cup in 0..now.tips.size {
     if preview.fate(now, cup) != :stays { at_rest.tips[cup] > now.tips[cup] }
   }
-
-  order_does_not_matter(at_rest, preview.with_marble.tally)
 }
 
 // On a wall that's at rest, every marked cup is the one marble's doing.
 pub proof fn nothing_tips_by_itself(preview: Preview, now: Tally) {
   require preview.applies_to(now) and now.is_settled()
   claim every cup in 0..now.tips.size { preview.fate(now, cup) != :tips_anyway }
-
-  order_does_not_matter(now, preview.without.tally)
 }

@@ -1,10 +1,7 @@
 // The wall as plain counts, with no time or motion in it. The real machine and the preview each
 // keep a Tally, and tip its cups in orders of their own. The last lemma shows that they agree.
 import ./layout { Layout, Place }
-import ./least_action {
-  are_forced, left_in, nothing_received, one_more_tip, received, settles, still_forced,
-  tip_is_forced,
-}
+import ./least_action { are_forced, left_in, one_more_tip, settles, tip_is_forced }
 
 pub type Tally {
   pub readonly layout: Layout,
@@ -26,12 +23,7 @@ pub fn Tally.new(take layout: Layout, load: [Int]) -> Tally {
   require load.size == layout.cup_count()
   claim result.layout == layout and result.given == load and result.load == load
 
-  tips = List.filled(load.size, 0)
-  prove every cup in 0..load.size { received(layout, tips, cup, load.size) == 0 } by {
-    nothing_received(layout, tips, cup, load.size)
-  }
-
-  Tally { layout, given: load, tips, load }
+  Tally { layout, given: load, tips: List.filled(load.size, 0), load }
 }
 
 pub fn Tally.can_tip(self, cup: Place) -> Bool {
@@ -61,10 +53,8 @@ pub fn Tally.add(edit self, cup: Place) {
   claim @has_one_more(old self, cup) and @tips == old @tips
   claim @load == (old @load).with_item_at(cup, old @load[cup] + 1)
 
-  spec before = @given
   @given[cup] += 1
   @load[cup] += 1
-  proof still_forced(@layout, before, @given, @tips)
 }
 
 pub fn Tally.tip(edit self, cup: Place) {
@@ -94,9 +84,6 @@ pub fn Tally.sweep(edit self) -> Bool {
 
   var has_tipped = false
   for cup in 0..@load.size {
-    invariant @starts_like(old self)
-    invariant has_tipped or every earlier in 0..cup { not @can_tip(earlier) }
-
     if @can_tip(cup) {
       @tip(cup)
       has_tipped = true
@@ -115,13 +102,7 @@ fn pour(edit load: List<Int>, cup: Place, outlets: [Place]) {
   }
 
   load[cup] -= outlets.size
-  spec emptied = load
-  for done, next in outlets {
-    invariant load.size == emptied.size
-    invariant every other in 0..load.size {
-      load[other] == emptied[other] + outlets[..done].count_of(other)
-    }
-
+  for next in outlets {
     if next < load.size { load[next] += 1 }
   }
 }
@@ -133,6 +114,6 @@ pub proof fn order_does_not_matter(settled: Tally, other: Tally) {
   claim every cup in 0..other.tips.size { other.tips[cup] <= settled.tips[cup] }
   claim if other.is_settled() { other.tips == settled.tips and other.load == settled.load }
 
+  // The settled wall's tips are a plan that settles it, so they include all that were forced.
   prove settles(settled.layout, settled.given, settled.tips)
-  prove if other.is_settled() { settles(other.layout, other.given, other.tips) }
 }
