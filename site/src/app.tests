@@ -249,3 +249,18 @@ test "the wall keeps running with the sound on" {
   wait(1s)
   expect tab.attribute("Sound", "aria-pressed") == "true" and count(tab, "in the rack") != spares
 }
+
+test "a wall that has room for every marble says why it has stopped" {
+  set_time_limit(12m)
+  tab = open_page()
+  tab.store(:local, "layout", "o".repeat(2048))
+  tab.reload()
+  tab.type("Marbles a minute", "480")
+  tab.click("3×")
+  point(tab, 30, 27)
+  tab.pointer_down()
+  tab.pointer_up()
+  wait(500ms)
+  expect tab.is_visible("The rack has no marbles to spare.")
+  expect becomes_true(2m, () => tab.has_text(css("main"), "The cups hold every marble."))
+}

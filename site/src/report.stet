@@ -32,3 +32,6 @@ pub fn Report.of(world: World) -> Report {
 }
 
 pub fn Report.total(self) -> Int { @in_cups + @rolling + @in_rack + @on_screw }
+
+// A layout with enough outlets can hold every marble without tipping, which leaves the screw empty.
+pub fn Report.has_run_dry(self) -> Bool { @in_cups > 0 and @in_cups == @total() }

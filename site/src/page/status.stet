@@ -32,6 +32,8 @@ pub view Notice() {
       </strong>
       " Nothing runs until you link a way out, or undo."
     </p>
+  } else if engine.latest.has_run_dry() {
+    <p class="notice" role="alert">"The cups hold every marble. Cut some outlets, and they'll tip sooner."</p>
   }
 }
 
