@@ -126,6 +126,8 @@ test "the preview inks the cups that will tip, and the real cascade washes the s
 
   tab.pointer_down()
   tab.pointer_up()
+  wait(200ms)
+  expect not tab.has_text(css(".hint"), "One more marble here")
   tab.click("3×")
   wait(200ms)
   expect becomes_true(1m, () => count(tab, "rolling") == 0)

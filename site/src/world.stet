@@ -46,14 +46,19 @@ pub fn World.new(layout: Layout, seed: Int) -> World {
 // The time in ticks, with a fraction so that slow motion is smooth.
 pub fn World.time(self) -> F64 { F64(@machine.now) + @spare_time }
 
-pub fn World.drop_marble(edit self, cup: Place) -> ignorable Bool { @machine.drop_marble(cup) }
+pub fn World.drop_marble(edit self, cup: Place) {
+  // The marble appears above its cup at once, rather than sliding there from the rack.
+  if @machine.drop_marble(cup) and @machine.trips.last() is some(trip) {
+    @marbles[trip.marble] = motion.along(trip, @time())
+  }
+}
 
 // Fills each cup to one marble short of tipping, from the top down, while the rack has spares.
 pub fn World.top_up(edit self) {
   for cup in 0..grid.cup_count {
     room = @machine.tally.layout.outlets[cup].size - 1 - @machine.tally.load[cup]
     spares = @machine.rack.queue.size - kept_for_screw
-    for _ in 0..min(room, spares) { @machine.drop_marble(cup) }
+    for _ in 0..min(room, spares) { @drop_marble(cup) }
   }
 }
 

@@ -22,6 +22,8 @@ pub fn draw(edit pass: RenderPass, world: World) {
     color: colors.get(trip.cascade) else brass,
   })
 
+  // Up close, the marbles are easy enough to follow without much help.
+  opacity = 0.25 + 0.75 * smoothstep(10, 50, pass.camera.size.x)
   pass.draw_quads(
     gpu.Buffer.of(streaks),
     :alpha,
@@ -31,7 +33,7 @@ pub fn draw(edit pass: RenderPass, world: World) {
       along = saturate((offset.dot(path) + 0.001) / (path.length_squared() + 0.001))
       glow = smoothstep(radius * (0.3 + 0.7 * along), 0, (offset - path * along).length())
       streak.color.mix(white, saturate(glow * 2.5 - 0.3))
-        .with_alpha(saturate(glow * 4) * (0.3 + 0.7 * along))
+        .with_alpha(saturate(glow * 4) * (0.3 + 0.7 * along) * opacity)
     },
   )
 }

@@ -84,7 +84,7 @@ fn update(edit world: World, seconds: F64) {
   for order in replace(edit @orders, []) { carry_out(order, edit world) }
   tips = world.advance(seconds, dials.controls)
   if music.note_for(tips) is some(note) { chimes.ring(note) }
-  world.preview(if workshop.tool == :drop { stage.pointed_cup() } else { none }, dials.controls)
+  world.preview(stage.cup_to_preview(), dials.controls)
   @latest = Report.of(world)
 }
 

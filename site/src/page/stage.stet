@@ -18,6 +18,9 @@ var pointers = Pointers.new()
 // Where the mouse is on the canvas, or where a finger last tapped it.
 var pointer: (F64, F64)? = none
 
+// The cup that a marble was dropped in, if the pointer hasn't left it since.
+var just_fed: Place? = none
+
 pub fn current_camera() -> Camera {
   element = @canvas else return Camera {}
   Camera { width: F64(element.client_width), height: F64(element.client_height), zoom: @framing }
@@ -41,6 +44,22 @@ pub fn pointed_at() -> Vec2? {
 
 pub fn pointed_cup() -> Place? { scene.cup_near(try pointed_at()) }
 
+// The next preview would cover the cascade that was just started, so it waits for another cup.
+pub fn cup_to_preview() -> Place? {
+  if workshop.tool == :drop and pointed_cup() != @just_fed { pointed_cup() } else { none }
+}
+
+fn point_to(event: PointerEvent) {
+  @pointer = (event.x, event.y)
+  if pointed_cup() != @just_fed { @just_fed = none }
+}
+
+fn leave(event: PointerEvent) {
+  if event.touch { return }
+  @pointer = none
+  @just_fed = none
+}
+
 fn point_of(event: PointerEvent) -> Vec2 { current_camera().point_under(event.x, event.y) }
 
 // One pointer draws with the tool. A second finger, another button or Shift moves the view instead.
@@ -54,7 +73,7 @@ fn press(event: PointerEvent) {
 }
 
 fn move(event: PointerEvent) {
-  if not event.touch { @pointer = (event.x, event.y) }
+  if not event.touch { point_to(event) }
   workshop.continue_stroke(point_of(event))
   if @pointers.move(event) is some(motion) and not workshop.is_stroking { follow(motion) }
 }
@@ -72,9 +91,11 @@ fn cancel(event: PointerEvent) {
 // A finger can't hover, so its first tap on a cup only previews it.
 fn tap(event: PointerEvent) {
   previewed = pointed_cup()
-  @pointer = (event.x, event.y)
+  point_to(event)
   cup = pointed_cup() else return
-  if not event.touch or cup == previewed { engine.ask(:drop_marble(cup)) }
+  if event.touch and cup != previewed { return }
+  engine.ask(:drop_marble(cup))
+  @just_fed = cup
 }
 
 fn press_key(event: KeyEvent) {
@@ -96,7 +117,7 @@ pub view Stage(children: view()) {
       on.pointerup={lift(event)}
       on.pointercancel={cancel(event)}
       on.contextmenu={event.prevent_default()}
-      on.pointerleave={if not event.touch { @pointer = none }}
+      on.pointerleave={leave(event)}
       on.wheel.prevent={follow(gestures.wheel(event, always_zooms: true))}
       on.keydown={press_key(event)}
     ></canvas>
