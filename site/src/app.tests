@@ -4,7 +4,7 @@ import ./rules/grid
 import ./world { World }
 import ./looking {
   backdrop, color, count, drag, is_blue_glass, is_brass, is_gold, is_ink, is_paper, is_red,
-  is_walnut, look, open_page, open_phone, open_wall, point,
+  is_walnut, is_white, look, open_page, open_phone, open_wall, point,
 }
 
 with test_tabs
@@ -122,7 +122,7 @@ test "the preview inks the cups that will tip, and the real cascade washes the s
   expect sample.filter(cup => backdrop(tab, cup).any(is_ink))
     == sample.filter(cup => tipped.has(cup))
   expect List.filled_by(60, k => color(tab, 22 + F64(k) * 0.1, 3.65)).any(is_gold)
-  expect color(tab, 25, 4.85).b > 245
+  expect is_white(color(tab, 25, 4.85))
 
   tab.pointer_down()
   tab.pointer_up()
@@ -265,4 +265,29 @@ test "a wall that has room for every marble says why it has stopped" {
   wait(500ms)
   expect tab.is_visible("The rack has no marbles to spare.")
   expect becomes_true(2m, () => tab.has_text(css("main"), "The cups hold every marble."))
+}
+
+test "a dropped marble is seen falling, and its cup swings and sends a marble down each chute" {
+  set_time_limit(12m)
+  tab = open_wall(is_screw_running: false, pattern: "Rain")
+  tab.click("Top up")
+  wait(1s)
+  tab.click("¼×")
+  drag(tab, [(30, 0)])
+  wait(300ms)
+  look(tab)
+  heights = List.filled_by(12, k => -1.35 + F64(k) * 0.05)
+  expect heights.any(y => is_blue_glass(color(tab, 30, y)))
+
+  // Its halo reaches past it, on the side that has no shadow.
+  expect not is_paper(color(tab, 29.77, -1.05)) and is_paper(color(tab, 29.6, -1.05))
+  expect is_brass(color(tab, 29.68, 0.02))
+
+  // Four ticks after the marble lands, the cup has tipped to the left and lifted its right lip.
+  wait(700ms)
+  look(tab)
+  expect List.filled_by(8, k => color(tab, 30 + F64(k) * 0.05, -0.22)).any(is_brass)
+  for x in [29.62, 30.38] {
+    expect [0.05, 0.1, 0.15, 0.2, 0.25].any(y => is_blue_glass(color(tab, x, y)))
+  }
 }
