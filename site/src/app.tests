@@ -3,8 +3,8 @@ import ./patterns { Pattern }
 import ./rules/grid
 import ./world { World }
 import ./looking {
-  backdrop, color, count, drag, is_blue_glass, is_brass, is_gold, is_ink, is_paper, is_red,
-  is_walnut, is_white, look, open_page, open_phone, open_wall, point,
+  backdrop, color, color_by_cup, count, drag, is_blue_glass, is_brass, is_gold, is_ink, is_paper,
+  is_red, is_walnut, is_white, look, open_page, open_phone, open_wall, point,
 }
 
 with test_tabs
@@ -113,7 +113,10 @@ fn tipped_from(cup: Size) -> Set<Size> {
 test "the preview inks the cups that will tip, and the real cascade washes the same ones" {
   set_time_limit(12m)
   tipped = tipped_from(grid.place_at(25, 6))
-  sample = List.filled_by(60, k => Size(k * 19))
+
+  // Two whole rows cross the cascade's edges, and the other cups are spread over the wall.
+  sample = List.filled_by(128, k => Size(5 * 64 + k)) + List.filled_by(60, k => Size(k * 19))
+  cups = World(Pattern.terraces.layout(), 1).machine.cups
   tab = open_wall(is_screw_running: false)
   point(tab, 25, 5.4)
   wait(500ms)
@@ -121,7 +124,12 @@ test "the preview inks the cups that will tip, and the real cascade washes the s
   expect tipped.size == 158 and tab.is_visible("One more marble here tips 158 cups.")
   expect sample.filter(cup => backdrop(tab, cup).any(is_ink))
     == sample.filter(cup => tipped.has(cup))
-  expect List.filled_by(60, k => color(tab, 22 + F64(k) * 0.1, 3.65)).any(is_gold)
+  for cup in sample {
+    if cups[cup].marbles.is_empty() {
+      expect is_gold(color_by_cup(tab, cup, 0, 0.12)) == tipped.has(cup)
+    }
+  }
+
   expect is_white(color(tab, 25, 4.85))
 
   tab.pointer_down()

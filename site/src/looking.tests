@@ -75,10 +75,13 @@ pub fn color(tab: BrowserTab, x: F64, y: F64) -> TestColor {
   tab.color_at(css("canvas"), left, top)
 }
 
+pub fn color_by_cup(tab: BrowserTab, cup: Int, dx: F64, dy: F64) -> TestColor {
+  color(tab, F64(cup % 64) + F64(cup / 64 % 2) / 2 + dx, F64(cup / 64) * 0.9 + dy)
+}
+
 // Some colors from just above a cup. Tracks may cover a few, but the board shows in at least one.
 pub fn backdrop(tab: BrowserTab, cup: Int) -> List<TestColor> {
-  (x, y) = (F64(cup % 64) + F64(cup / 64 % 2) / 2, F64(cup / 64) * 0.9)
-  [(-0.2, -0.12), (0.2, -0.12), (0.0, -0.2)].map(((dx, dy)) => color(tab, x + dx, y + dy))
+  [(-0.2, -0.12), (0.2, -0.12), (0.0, -0.2)].map(((dx, dy)) => color_by_cup(tab, cup, dx, dy))
 }
 
 pub fn is_paper(color: TestColor) -> Bool {
