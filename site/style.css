@@ -47,6 +47,10 @@ footer input[type="range"] { width: 5.5rem; }
 .hint strong { font-weight: 500; color: #ffd75e; }
 .toasts { --toasts-inset: auto 1rem 7rem auto; }
 
+@media (width < 1280px) {
+  .segmented svg { display: none; }
+}
+
 @media (width < 1100px) {
   .counts div:not(:first-child, :nth-child(4), :last-child) { display: none; }
   main > footer { justify-content: center; }
@@ -61,5 +65,4 @@ footer input[type="range"] { width: 5.5rem; }
   main > footer { padding-inline: 0.4rem; }
   main > footer .row { --gap: 0.3rem; justify-content: center; }
   footer input[type="range"] { width: 4rem; }
-  .segmented svg { display: none; }
 }
