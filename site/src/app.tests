@@ -124,12 +124,12 @@ test "the preview inks the cups that will tip, and the real cascade washes the s
   expect tipped.size == 158 and tab.is_visible("One more marble here tips 158 cups.")
   expect sample.filter(cup => backdrop(tab, cup).any(is_ink))
     == sample.filter(cup => tipped.has(cup))
-  for cup in sample {
-    if cups[cup].marbles.is_empty() {
-      expect is_gold(color_by_cup(tab, cup, 0, 0.12)) == tipped.has(cup)
-    }
-  }
 
+  // A cup's lining shows beside a lone marble.
+  lined = sample.filter(cup => cups[cup].marbles.size <= 1)
+  expect lined.any(cup => tipped.has(cup))
+  expect lined.filter(cup => is_gold(color_by_cup(tab, cup, -0.17, 0.04)))
+    == lined.filter(cup => tipped.has(cup))
   expect is_white(color(tab, 25, 4.85))
 
   tab.pointer_down()

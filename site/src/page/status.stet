@@ -33,7 +33,9 @@ pub view Notice() {
       " Nothing runs until you link a way out, or undo."
     </p>
   } else if engine.latest.has_run_dry() {
-    <p class="notice" role="alert">"The cups hold every marble. Cut some outlets, and they'll tip sooner."</p>
+    <p class="notice" role="alert">
+      "The cups hold every marble. Cut some outlets, and they'll tip sooner."
+    </p>
   }
 }
 
