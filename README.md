@@ -25,7 +25,7 @@ These are only tested:
 - A cascade always ends if no cup is flagged, and so its preview finishes.
 - Each marble keeps its identity, and one that reaches the floor comes back up.
 - While marbles are rolling, which of the marked cups are inked and which are outlined.
-- The washes, the tools, the ready-made layouts, saving, and the numbers and words on the page.
+- The washes, the tools, the ready-made layouts, saving, and the page's controls, numbers and words.
 - The picture. The page's tests look at pixels for cups, chutes, lifts, marbles, the screw, washes, the preview and the flags. They use a software GPU, and it hasn't been run on a real one. The chimes' pitches are tested, but nobody has listened to them.
 
 To check it all, run `stet prove --thorough` and `stet test --thorough --scripts`.

@@ -25,12 +25,15 @@ pub spec fn Layout.leads_down(self, place: Place, hops: Int) -> Bool {
   hops > 0 and any next in @outlets[place] { @leads_down(next, hops - 1) }
 }
 
-// Says of each cup whether it's stranded, with no way down to the floor.
-pub fn Layout.find_stranded(self) -> List<Bool> {
-  claim result.size == @cup_count()
-  claim every cup in 0..@cup_count() {
-    result[cup] == every hops: Int { not @leads_down(cup, hops) }
+// A cup's flag is set exactly when it's stranded, with no way down to the floor.
+pub spec fn Layout.has_flags(self, flags: [Bool]) -> Bool {
+  flags.size == @cup_count() and every cup in 0..@cup_count() {
+    flags[cup] == every hops: Int { not @leads_down(cup, hops) }
   }
+}
+
+pub fn Layout.find_stranded(self) -> List<Bool> {
+  claim @has_flags(result)
 
   var ways_down: List<Size?> = List.filled(@cup_count(), none)
   loop {

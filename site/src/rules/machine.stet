@@ -39,7 +39,7 @@ pub type Machine {
   // The tally, which the preview starts from, is true to the real marbles.
   claim accounts_for(@tally, @cups, @trips)
   // The flags are never out of date.
-  claim @stranded == @tally.layout.find_stranded()
+  claim @tally.layout.has_flags(@stranded)
 
 spec fn count_marbles(cups: [Cup], trips: [Trip], rack: Rack, screw: [Marble?]) -> Int {
   in_cups(cups) + trips.size + rack.queue.size + screw.count(pocket => pocket is not none)
@@ -79,10 +79,17 @@ pub fn Machine.new(layout: Layout, load: [Size]) -> Machine {
 }
 
 // Nothing moves while any cup has no way down to the floor.
-pub fn Machine.is_flagged(self) -> Bool { @stranded.has(true) }
+pub fn Machine.is_flagged(self) -> Bool {
+  claim result == any cup in 0..@cups.size {
+    every hops: Int { not @tally.layout.leads_down(cup, hops) }
+  }
+
+  @stranded.has(true)
+}
 
 fn Machine.is_full(self, cup: Place) -> Bool {
   require cup < @cups.size
+  claim result == (0 < @tally.layout.outlets[cup].size <= @cups[cup].marbles.size)
 
   @tally.layout.tips_with(cup, @cups[cup].marbles.size)
 }
