@@ -2,7 +2,7 @@
 import ./layout { Place }
 import ./tally { Tally, order_does_not_matter }
 
-// A cup tips `anyway` if marbles that are already rolling will tip it, with no help from this one.
+// A cup tips `anyway` if marbles that are already rolling will tip it, and this one adds no tip.
 pub type Fate = stays | tips | tips_anyway
 
 type Forecast { tally: Tally, is_done: Bool = false }
@@ -55,6 +55,25 @@ pub proof fn preview_is_exact(preview: Preview, now: Tally, at_rest: Tally) {
   }
 
   order_does_not_matter(preview.with_marble.tally, at_rest)
+}
+
+// Take the wall at rest with the one marble, and at rest without it. A cup is put down to that
+// marble exactly if it tipped more often in the first, and any other marked cup tips in both.
+pub proof fn fates_are_told_apart(preview: Preview, now: Tally, fed: Tally, unfed: Tally) {
+  require preview.applies_to(now) and preview.is_done()
+  require fed.has_one_more(now, preview.cup) and fed.is_settled()
+  require unfed.starts_like(now) and unfed.is_settled()
+  claim every cup in 0..now.tips.size {
+    (preview.fate(now, cup) == :tips) == (fed.tips[cup] > unfed.tips[cup])
+  }
+
+  claim every cup in 0..now.tips.size {
+    if preview.fate(now, cup) == :tips_anyway { unfed.tips[cup] > now.tips[cup] }
+  }
+
+  order_does_not_matter(preview.with_marble.tally, fed)
+  order_does_not_matter(preview.without.tally, unfed)
+  order_does_not_matter(unfed, now)
 }
 
 // Even a preview that's still being worked out never marks a cup that won't tip.

@@ -22,6 +22,11 @@ test "cups that were going to tip already are told apart" {
   expect fates(finished(now, 0), now) == [:tips, :tips_anyway, :stays]
 }
 
+test "a cup that was going to tip is put down to the marble if that makes it tip again" {
+  now = Tally(Layout { outlets: [[1], [2], [3, 4, 5]] }, [0, 1, 2])
+  expect fates(finished(now, 0), now) == [:tips, :tips, :tips_anyway]
+}
+
 test "a long cascade takes more than one turn of work" {
   now = Tally(Layout { outlets: [[3], [0], [1]] }, [0, 0, 0])
   var preview = Preview(now, 2)
