@@ -4,7 +4,9 @@
 // screw runs no preview can be, so it starts from a recent snapshot of what the cups hold.
 import ./rules/layout { Place }
 import ./rules/machine { Machine }
-import ./rules/preview { Fate, Preview }
+import ./rules/preview {
+  Fate, Preview, fates_are_told_apart, preview_is_exact, preview_never_overstates,
+}
 import ./rules/tally { Tally }
 
 const sweeps_per_frame = 120
@@ -12,6 +14,35 @@ const frames_per_snapshot = 10
 
 // What the viewer is shown. If it isn't complete, more cups may tip than those that are marked.
 pub data Outlook { cup: Place, fates: List<Fate>, is_complete: Bool }
+
+// Whether this is right about every way that the wall could come to rest after the one marble.
+pub spec fn Outlook.is_exact_for(self, now: Tally) -> Bool {
+  @fates.size == now.tips.size and every fed: Tally {
+    if fed.has_one_more(now, @cup) and fed.is_settled() {
+      @marks_what_tips(now, fed) and (not @is_complete or @inks_what_it_adds(now, fed))
+    }
+  }
+}
+
+// Every marked cup has tipped by then, and if the outlook is complete, no other has.
+pub spec fn Outlook.marks_what_tips(self, now: Tally, fed: Tally) -> Bool {
+  @fates.size == now.tips.size == fed.tips.size and every cup, fate in @fates {
+    has_tipped = fed.tips[cup] > now.tips[cup]
+    if fate == :stays { not (@is_complete and has_tipped) } else { has_tipped }
+  }
+}
+
+// The inked cups are those that tip more often with the marble, and the outlined ones tip without.
+spec fn Outlook.inks_what_it_adds(self, now: Tally, fed: Tally) -> Bool {
+  @fates.size == now.tips.size == fed.tips.size and every unfed: Tally {
+    if unfed.starts_like(now) and unfed.is_settled() {
+      every cup, fate in @fates {
+        (fate == :tips) == (fed.tips[cup] > unfed.tips[cup])
+          and (fate != :tips_anyway or unfed.tips[cup] > now.tips[cup])
+      }
+    }
+  }
+}
 
 pub type Hover {
   pub readonly outlook: Outlook? = none,
@@ -30,6 +61,7 @@ pub fn Hover.follow_exactly(edit self, now: Tally, cup: Place) {
     and current.applies_to(now)
     and @outlook is some(shown)
     and shown.shows(current, now)
+  claim @outlook is some(shown) and shown.cup == cup and shown.is_exact_for(now)
 
   current = continue_preview(@preview.take(), now, cup)
   @outlook = outlook_from(current, now)
@@ -39,6 +71,8 @@ pub fn Hover.follow_exactly(edit self, now: Tally, cup: Place) {
 
 // Call this on each frame while the screw runs.
 pub fn Hover.follow_roughly(edit self, machine: Machine, cup: Place) {
+  claim @outlook is some(shown) and shown.cup == cup
+
   now = @recent_snapshot(machine)
   current = continue_preview(@preview.take(), now, cup)
 
@@ -77,14 +111,47 @@ fn continue_preview(take last: Preview?, now: Tally, cup: Place) -> Preview {
 }
 
 fn outlook_from(current: Preview, now: Tally) -> Outlook {
-  claim result.shows(current, now)
+  proved require current.applies_to(now)
+  claim result.shows(current, now) and result.is_exact_for(now)
 
   fates = List.filled_by(now.tips.size, cup => current.fate(now, cup))
-  Outlook { cup: current.cup, fates, is_complete: current.is_done() }
+  outlook = Outlook { cup: current.cup, fates, is_complete: current.is_done() }
+  proof showing_is_exact(outlook, current, now)
+  outlook
 }
 
 spec fn Outlook.shows(self, current: Preview, now: Tally) -> Bool {
-  @is_complete == current.is_done()
+  @cup == current.cup
+    and @is_complete == current.is_done()
     and @fates.size == now.tips.size
     and every cup, fate in @fates { fate == current.fate(now, cup) }
+}
+
+proof fn showing_is_exact(outlook: Outlook, current: Preview, now: Tally) {
+  require current.applies_to(now) and outlook.shows(current, now)
+  claim outlook.is_exact_for(now)
+
+  prove every fed: Tally {
+    if fed.has_one_more(now, outlook.cup) and fed.is_settled() { outlook.marks_what_tips(now, fed) }
+  } by {
+    preview_never_overstates(current, now, fed)
+    if current.is_done() { preview_is_exact(current, now, fed) }
+  }
+
+  prove every fed: Tally {
+    if fed.has_one_more(now, outlook.cup) and fed.is_settled() and outlook.is_complete {
+      outlook.inks_what_it_adds(now, fed)
+    }
+  } by {
+    prove every unfed: Tally {
+      if unfed.starts_like(now) and unfed.is_settled() {
+        every cup, fate in outlook.fates {
+          (fate == :tips) == (fed.tips[cup] > unfed.tips[cup])
+            and (fate != :tips_anyway or unfed.tips[cup] > now.tips[cup])
+        }
+      }
+    } by {
+      fates_are_told_apart(current, now, fed, unfed)
+    }
+  }
 }

@@ -31,9 +31,13 @@ pub type World {
   spare_time: F64 = 0.0,
   rng: Rng,
 }
+  claim @machine.cups.size == grid.cup_count
 
 // The seed decides which cups the screw feeds.
 pub fn World.new(layout: Layout, seed: Int) -> World {
+  require layout.cup_count() == grid.cup_count
+  claim result.machine.tally.layout == layout
+
   var world = World {
     machine: Machine(layout, patterns.primed_load(layout)),
     rng: random.new(seed),
@@ -47,6 +51,18 @@ pub fn World.new(layout: Layout, seed: Int) -> World {
 pub fn World.time(self) -> F64 { F64(@machine.now) + @spare_time }
 
 pub fn World.drop_marble(edit self, cup: Place) {
+  require cup < grid.cup_count
+  spec before = old @machine
+
+  // One marble goes to the cup that was asked for, unless the wall is flagged or the rack is empty.
+  claim if before.is_flagged() or before.rack.queue.is_empty() {
+    identical(@machine, before)
+  } else {
+    @machine.has_sent(before, :hand, cup) and @machine.tally.has_one_more(before.tally, cup)
+  }
+
+  claim @machine.tally.tips == before.tally.tips and @machine.cups == before.cups
+
   // The marble appears above its cup at once, rather than sliding there from the rack.
   if @machine.drop_marble(cup) and @machine.trips.last() is some(trip) {
     @marbles[trip.marble] = motion.along(trip, @time())
@@ -63,11 +79,26 @@ pub fn World.top_up(edit self) {
 }
 
 pub fn World.redraw(edit self, layout: Layout) {
+  // The machine runs the layout that was drawn, with every marble where it was.
+  claim @machine.tally.layout == layout
+  claim @machine.cups == old @machine.cups and @machine.trips == old @machine.trips
+  claim @machine.rack == old @machine.rack and @machine.screw == old @machine.screw
+
   if layout != @machine.tally.layout { @machine.redraw(layout) }
 }
 
 // Call this on each frame, with the cup to preview if there is one.
 pub fn World.preview(edit self, cup: Place?, controls: Controls) {
+  claim identical(@machine, old @machine)
+
+  // There's a preview just when one is asked for on a wall that can run, and it's of that cup.
+  claim @hover.outlook?.cup == if @machine.is_flagged() { none } else { cup }
+
+  // A stopped screw gets the exact one.
+  claim if @hover.outlook is some(shown) and not controls.is_screw_running {
+    shown.is_exact_for(@machine.tally)
+  }
+
   if cup is some(chosen) and not @machine.is_flagged() {
     if controls.is_screw_running {
       @hover.follow_roughly(@machine, chosen)
@@ -83,6 +114,9 @@ pub fn World.preview(edit self, cup: Place?, controls: Controls) {
 pub fn World.advance(edit self, seconds: F64, controls: Controls) -> ignorable List<Tip> {
   // With the screw stopped, no marble gets onto the wall to spoil a preview.
   claim controls.is_screw_running or @machine.tally.starts_like(old @machine.tally)
+  claim @machine.tally.layout == old @machine.tally.layout
+  claim if old @machine.is_flagged() { identical(self, old self) and result.is_empty() }
+  claim @machine.has_made(result, old @machine)
 
   if @machine.is_flagged() { return [] }
   ticks = seconds * controls.speed * ticks_per_second

@@ -33,6 +33,16 @@ test "with the screw stopped, exactly the previewed cups tip" {
   expect fates[cup] != :stays
 }
 
+test "a stopped screw's preview counts a marble that's still falling, and a running one's doesn't" {
+  var world = World(Pattern.rain.layout(), 1)
+  cup = 1 + (world.machine.tally.load[1..].find(0) else panic("some cup is empty"))
+  world.drop_marble(cup)
+  for is_screw_running in [true, false, true] {
+    world.preview(cup, Controls { is_screw_running })
+    expect world.hover.outlook is some(shown) and (shown.fates[cup] == :stays) == is_screw_running
+  }
+}
+
 test "topping up tips nothing, and then one marble tips the whole triangle below it" {
   set_time_limit(2m)
   var world = World(Pattern.rain.layout(), 1)

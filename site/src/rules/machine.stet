@@ -58,6 +58,7 @@ spec fn accounts_for(tally: Tally, cups: [Cup], trips: [Trip]) -> Bool {
 // Fills the screw, and then each cup with its load for as long as the marbles last.
 pub fn Machine.new(layout: Layout, load: [Size]) -> Machine {
   require load.size == layout.cup_count()
+  claim result.tally.layout == layout
 
   screw: List<Marble?> = List.filled_by(screw_pockets, marble => some(marble))
   var cups = List<Cup>(), used: Size = screw_pockets
@@ -115,9 +116,7 @@ pub fn Machine.step(edit self) -> ignorable List<Tip> {
     if (old self).is_full(cup) { @tally.tips[cup] > old @tally.tips[cup] }
   }
 
-  claim every cup in 0..@cups.size {
-    @tally.tips[cup] == old @tally.tips[cup] + result.count(tip => tip.cup == cup)
-  }
+  claim @has_made(result, old self)
 
   if @is_flagged() { return [] }
   @now += 1
@@ -143,6 +142,13 @@ pub fn Machine.step(edit self) -> ignorable List<Tip> {
   }
 
   tips
+}
+
+// Whether the list has each cup as often as it has tipped since then.
+pub spec fn Machine.has_made(self, tips: [Tip], before: Machine) -> Bool {
+  @cups.size == before.cups.size and every cup in 0..@cups.size {
+    @tally.tips[cup] == before.tally.tips[cup] + tips.count(tip => tip.cup == cup)
+  }
 }
 
 spec fn have_only_gained(cups: [Cup], before: [Cup], first: Int) -> Bool {
@@ -223,7 +229,9 @@ pub fn Machine.turn_screw(edit self, cup: Place) {
 pub fn Machine.drop_marble(edit self, cup: Place) -> ignorable Bool {
   require cup < @cups.size
   claim result == (not old @is_flagged() and old @rack.queue.size > 0)
-  claim if result { @tally.has_one_more(old @tally, cup) } else { @tally == old @tally }
+  claim if result { @tally.has_one_more(old @tally, cup) } else { identical(self, old self) }
+  claim @tally.tips == old @tally.tips and @cups == old @cups and @now == old @now
+  claim if result { @has_sent(old self, :hand, cup) }
 
   if @is_flagged() { return false }
   marble = @rack.take_last() else return false
@@ -231,6 +239,14 @@ pub fn Machine.drop_marble(edit self, cup: Place) -> ignorable Bool {
   @tally.add(cup)
   @trips.push(set_off(marble, :hand, cup, @last_cascade, @now))
   true
+}
+
+// Whether just one marble has set off since then, from this source to this cup.
+pub spec fn Machine.has_sent(self, before: Machine, from: Source, cup: Place) -> Bool {
+  @trips.last() is some(trip)
+    and @trips == before.trips + [trip]
+    and trip.from == from
+    and trip.to == cup
 }
 
 // Changes the chutes and lifts. A marble that's already on one still gets to where it was going.

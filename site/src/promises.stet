@@ -1,0 +1,46 @@
+// Rules that span several frames. Each function plays a story by the calls that the page makes, and
+// its claim is proved for every world and every run of frames. The page never calls these.
+import ./rules/grid { cup_count }
+import ./rules/layout { Place }
+import ./rules/machine { Tip }
+import ./world { Controls, World }
+
+// Preview a cup with the screw stopped, drop a marble in it, and let the wall come to rest.
+pub fn the_preview_comes_true(
+  take world: World,
+  cup: Place,
+  controls: Controls,
+  frames: [F64],
+) -> ProofOnly<Bool> {
+  require cup < cup_count and not controls.is_screw_running
+  require not world.machine.is_flagged() and not world.machine.rack.queue.is_empty()
+
+  // The cups that tip are just those that a complete preview marked.
+  claim result
+
+  world.preview(cup, controls)
+  shown = copy (world.hover.outlook else return proof_only(false))
+  spec before = world.machine.tally
+  world.drop_marble(cup)
+  tips = play(edit world, controls, frames)
+  if not shown.is_complete or not world.machine.is_at_rest() { return proof_only(true) }
+
+  prove world.machine.tally.is_settled()
+  prove shown.marks_what_tips(before, world.machine.tally)
+  proof_only(
+    shown.fates.size == cup_count and every other,
+    fate in shown.fates {
+      (fate != :stays) == (tips.count(tip => tip.cup == other) > 0)
+    },
+  )
+}
+
+// Each frame is a number of seconds.
+fn play(edit world: World, controls: Controls, frames: [F64]) -> List<Tip> {
+  claim controls.is_screw_running or world.machine.tally.starts_like(old world.machine.tally)
+  claim world.machine.has_made(result, old world.machine)
+
+  var tips = List<Tip>()
+  for seconds in frames { tips.append(world.advance(seconds, controls)) }
+  tips
+}
