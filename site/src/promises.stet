@@ -3,6 +3,7 @@
 import ./rules/grid { cup_count }
 import ./rules/layout { Place }
 import ./rules/machine { Tip }
+import ./rules/tally { order_does_not_matter }
 import ./world { Controls, World }
 
 // Preview a cup with the screw stopped, drop a marble in it, and let the wall come to rest.
@@ -33,6 +34,20 @@ pub fn the_preview_comes_true(
       (fate != :stays) == (tips.count(tip => tip.cup == other) > 0)
     },
   )
+}
+
+// Top up a wall that's at rest, and leave it with the screw stopped.
+pub fn topping_up_tips_nothing(take world: World, controls: Controls, frames: [F64]) -> Bool {
+  require world.machine.is_at_rest() and not controls.is_screw_running
+  claim result
+
+  before = copy world.machine.tally
+  prove before.is_settled()
+  world.top_up()
+  spec topped_up = world.machine.tally
+  _ = play(edit world, controls, frames)
+  proof order_does_not_matter(topped_up, world.machine.tally)
+  world.machine.tally.tips == before.tips
 }
 
 // Each frame is a number of seconds.

@@ -58,10 +58,10 @@ pub fn World.drop_marble(edit self, cup: Place) {
   claim if before.is_flagged() or before.rack.queue.is_empty() {
     identical(@machine, before)
   } else {
-    @machine.has_sent(before, :hand, cup) and @machine.tally.has_one_more(before.tally, cup)
+    @machine.has_sent(before, :hand, cup)
+      and @machine.tally.has_one_more(before.tally, cup)
+      and @machine.has_dropped(before, cup, 1)
   }
-
-  claim @machine.tally.tips == before.tally.tips and @machine.cups == before.cups
 
   // The marble appears above its cup at once, rather than sliding there from the rack.
   if @machine.drop_marble(cup) and @machine.trips.last() is some(trip) {
@@ -71,10 +71,36 @@ pub fn World.drop_marble(edit self, cup: Place) {
 
 // Fills each cup to one marble short of tipping, from the top down, while the rack has spares.
 pub fn World.top_up(edit self) {
+  spec before = old @machine
+  claim @machine.tally.is_topped_up_from(before.tally)
+  claim @machine.rack.queue.size >= min(before.rack.queue.size, kept_for_screw)
+  claim if @can_top_up() { @machine.tally.is_primed_before(grid.cup_count) }
+
   for cup in 0..grid.cup_count {
+    invariant @machine.tally.is_topped_up_from(before.tally)
+    invariant @machine.rack.queue.size >= min(before.rack.queue.size, kept_for_screw)
+    invariant if @can_top_up() { @machine.tally.is_primed_before(cup) }
+
     room = @machine.tally.layout.outlets[cup].size - 1 - @machine.tally.load[cup]
     spares = @machine.rack.queue.size - kept_for_screw
-    for _ in 0..min(room, spares) { @drop_marble(cup) }
+    @drop_marbles(cup, min(room, spares))
+  }
+}
+
+spec fn World.can_top_up(self) -> Bool {
+  not @machine.is_flagged() and @machine.rack.queue.size > kept_for_screw
+}
+
+fn World.drop_marbles(edit self, cup: Place, count: Int) {
+  require cup < grid.cup_count and count <= @machine.rack.queue.size
+  spec before = old @machine
+  spec dropped = if before.is_flagged() { 0 } else { max(count, 0) }
+  claim @machine.has_dropped(before, cup, dropped)
+
+  for done in 0..count {
+    invariant @machine.has_dropped(before, cup, if before.is_flagged() { 0 } else { done })
+
+    @drop_marble(cup)
   }
 }
 

@@ -61,3 +61,11 @@ test "topping up leaves some marbles for the screw" {
   world.top_up()
   expect world.machine.rack.queue.size == 100
 }
+
+test "topping up counts the marbles that are still falling, so a second press adds none" {
+  var world = World(Pattern.rain.layout(), 1)
+  world.top_up()
+  falling = world.machine.trips.size
+  world.top_up()
+  expect falling > 0 and world.machine.trips.size == falling
+}

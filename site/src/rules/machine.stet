@@ -230,8 +230,9 @@ pub fn Machine.drop_marble(edit self, cup: Place) -> ignorable Bool {
   require cup < @cups.size
   claim result == (not old @is_flagged() and old @rack.queue.size > 0)
   claim if result { @tally.has_one_more(old @tally, cup) } else { identical(self, old self) }
-  claim @tally.tips == old @tally.tips and @cups == old @cups and @now == old @now
-  claim if result { @has_sent(old self, :hand, cup) }
+  claim if result {
+    @has_sent(old self, :hand, cup) and @has_dropped(old self, cup, 1)
+  }
 
   if @is_flagged() { return false }
   marble = @rack.take_last() else return false
@@ -247,6 +248,18 @@ pub spec fn Machine.has_sent(self, before: Machine, from: Source, cup: Place) ->
     and @trips == before.trips + [trip]
     and trip.from == from
     and trip.to == cup
+}
+
+// Whether this many marbles have left the rack for a cup since then, and nothing has tipped.
+pub spec fn Machine.has_dropped(self, before: Machine, cup: Place, count: Int) -> Bool {
+  @tally.layout == before.tally.layout
+    and @tally.tips == before.tally.tips
+    and @stranded == before.stranded
+    and @cups == before.cups
+    and @rack.queue.size == before.rack.queue.size - count
+    and every other, load in @tally.load {
+      load == before.tally.load[other] + (if other == cup { count } else { 0 })
+    }
 }
 
 // Changes the chutes and lifts. A marble that's already on one still gets to where it was going.

@@ -48,6 +48,18 @@ pub spec fn Tally.has_one_more(self, other: Tally, cup: Place) -> Bool {
     and @given == other.given.with_item_at(cup, other.given[cup] + 1)
 }
 
+// Whether the only change from the other wall is some more marbles, in cups that still can't tip.
+pub spec fn Tally.is_topped_up_from(self, other: Tally) -> Bool {
+  @layout == other.layout and @tips == other.tips and every cup, load in @load {
+    load == other.load[cup] or other.load[cup] < load < @layout.outlets[cup].size
+  }
+}
+
+// Whether each cup before this one is at most one marble short of tipping.
+pub spec fn Tally.is_primed_before(self, end: Int) -> Bool {
+  every cup, load in @load { cup >= end or load >= @layout.outlets[cup].size - 1 }
+}
+
 pub fn Tally.add(edit self, cup: Place) {
   require cup < @load.size
   claim @has_one_more(old self, cup) and @tips == old @tips
