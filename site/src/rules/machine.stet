@@ -3,7 +3,7 @@
 import ./grid
 import ./layout { Layout, Place }
 import ./preview { Preview, preview_is_exact }
-import ./rack { Marble, Rack }
+import ./rack { Marble, Rack, numbered }
 import ./tally { Tally }
 
 pub const marble_count = 4000
@@ -36,6 +36,10 @@ pub type Machine {
 }
   // The number of marbles never changes.
   claim count_marbles(@cups, @trips, @rack, @screw) == marble_count
+  // Each marble is in just one place.
+  claim every marble: Marble {
+    copies_of(marble, @cups, @trips, @rack, @screw) == Int(marble < marble_count)
+  }
   // The tally, which the preview starts from, is true to the real marbles.
   claim accounts_for(@tally, @cups, @trips)
   // The flags are never out of date.
@@ -46,6 +50,21 @@ spec fn count_marbles(cups: [Cup], trips: [Trip], rack: Rack, screw: [Marble?]) 
 }
 
 spec fn in_cups(cups: [Cup]) -> Int { cups.sum(cup => cup.marbles.size) }
+
+spec fn copies_of(marble: Marble, cups: [Cup], trips: [Trip], rack: Rack, screw: [Marble?]) -> Int {
+  copies_in_cups(marble, cups)
+    + copies_rolling(marble, trips)
+    + rack.copies_of(marble)
+    + screw.count(pocket => pocket == marble)
+}
+
+spec fn copies_in_cups(marble: Marble, cups: [Cup]) -> Int {
+  cups.sum(cup => cup.marbles.count_of(marble))
+}
+
+spec fn copies_rolling(marble: Marble, trips: [Trip]) -> Int {
+  trips.count(trip => trip.marble == marble)
+}
 
 spec fn bound_for(trips: [Trip], cup: Int) -> Int { trips.count(trip => trip.to == cup) }
 
@@ -60,13 +79,16 @@ pub fn Machine.new(layout: Layout, load: [Size]) -> Machine {
   require load.size == layout.cup_count()
   claim result.tally.layout == layout
 
-  screw: List<Marble?> = List.filled_by(screw_pockets, marble => some(marble))
+  screw: List<Marble?> = numbered(0, screw_pockets).map(marble => some(marble))
   var cups = List<Cup>(), used: Size = screw_pockets
   for wanted in load {
     invariant used == screw_pockets + in_cups(cups) and used <= marble_count
+    invariant every marble: Marble {
+      copies_in_cups(marble, cups) == Int(screw_pockets <= marble < used)
+    }
 
     count = min(wanted, marble_count - used)
-    cups.push(Cup { marbles: List.filled_by(count, k => used + k) })
+    cups.push(Cup { marbles: numbered(used, count) })
     used += count
   }
 
@@ -188,6 +210,9 @@ fn Machine.tip(edit self, cup: Place) {
 fn Cup.pour(edit self, from: Place, outlets: [Place], now: Int) -> List<Trip> {
   claim result.size == outlets.size and @marbles.size == old @marbles.size - outlets.size
   claim every place: Place { bound_for(result, place) == outlets.count_of(place) }
+  claim every marble: Marble {
+    @marbles.count_of(marble) + copies_rolling(marble, result) == (old @marbles).count_of(marble)
+  }
 
   var trips = List<Trip>()
   for to in outlets {

@@ -3,6 +3,22 @@
 // Each marble has a number of its own, which gives it its color.
 pub type Marble = Size
 
+pub fn numbered(first: Marble, count: Size) -> List<Marble> {
+  claim result.size == count
+  claim every marble: Marble {
+    result.count_of(marble) == Int(first <= marble < first + count)
+  }
+
+  var marbles = List<Marble>()
+  for k in 0..count {
+    invariant every marble: Marble { marbles.count_of(marble) == Int(first <= marble < first + k) }
+
+    marbles.push(first + k)
+  }
+
+  marbles
+}
+
 // Distances along the track are in marbles, and are measured back from the foot of the screw.
 pub const shelf_length = 264
 pub const shelf_count = 16
@@ -14,10 +30,17 @@ pub data Spare { marble: Marble, due: Int }
 
 pub type Rack { pub readonly queue: List<Spare> }
 
+pub spec fn Rack.copies_of(self, marble: Marble) -> Int {
+  @queue.count(spare => spare.marble == marble)
+}
+
 pub fn Rack.new(first: Marble, count: Size) -> Rack {
   claim result.queue.size == count
+  claim every marble: Marble {
+    result.copies_of(marble) == Int(first <= marble < first + count)
+  }
 
-  Rack { queue: List.filled_by(count, k => Spare { marble: first + k, due: 0 }) }
+  Rack { queue: numbered(first, count).map(marble => Spare { marble, due: 0 }) }
 }
 
 // The floor is the track's first stretch, so a marble may land ahead of some that are rolling by.
