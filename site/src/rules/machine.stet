@@ -9,6 +9,9 @@ import ./tally { Tally }
 pub const marble_count = 4000
 pub const screw_pockets = 48
 
+// No trip takes more ticks than this, which is four seconds.
+pub const longest_trip = 240
+
 // Each marble from the screw or the hand begins a cascade, and passes its number on to all the
 // marbles that it sets rolling.
 pub type CascadeId = Int
@@ -20,6 +23,8 @@ pub type Source = cup(Place) | screw | hand
 
 // A marble that's on its way to a cup or to the floor. Its times are in ticks.
 pub data Trip { marble: Marble, from: Source, to: Place, cascade: CascadeId, start: Int, end: Int }
+
+spec fn Trip.is_under_way(self, now: Int) -> Bool { @start <= now < @end <= @start + longest_trip }
 
 pub data Tip { cup: Place, cascade: CascadeId }
 
@@ -42,6 +47,8 @@ pub type Machine {
   }
   // The tally, which the preview starts from, is true to the real marbles.
   claim accounts_for(@tally, @cups, @trips)
+  // No marble is still rolling when its trip should have ended.
+  claim every trip in @trips { trip.is_under_way(@now) }
   // The flags are never out of date.
   claim @tally.layout.has_flags(@stranded)
 
@@ -133,6 +140,22 @@ pub fn Machine.step(edit self) -> ignorable List<Tip> {
   claim if old @is_flagged() { identical(self, old self) and result.is_empty() }
   claim @tally.starts_like(old @tally)
 
+  claim old @is_flagged() or @now == old @now + 1
+
+  // A marble rolls on until its trip ends, and then it gets to where it was going.
+  claim every trip in old @trips {
+    if @now < trip.end {
+      @trips.has(trip)
+    } else {
+      @holds(trip.marble, trip.to) or @has_poured(trip.marble, trip.to)
+    }
+  }
+
+  // No other marble sets off, unless a cup has tipped.
+  claim if result.is_empty() {
+    every trip in @trips { (old @trips).has(trip) }
+  }
+
   // No full cup is kept waiting.
   claim old @is_flagged() or every cup in 0..@cups.size {
     if (old self).is_full(cup) { @tally.tips[cup] > old @tally.tips[cup] }
@@ -141,9 +164,48 @@ pub fn Machine.step(edit self) -> ignorable List<Tip> {
   claim @has_made(result, old self)
 
   if @is_flagged() { return [] }
-  @now += 1
-  for trip in reverse 0..@trips.size {
-    if @trips[trip].end <= @now { @land(trip) }
+  @land_due_marbles()
+  @tip_full_cups()
+}
+
+// Whether a marble is in this cup, or for a spot on the floor, in the rack.
+pub spec fn Machine.holds(self, marble: Marble, place: Place) -> Bool {
+  if place < @cups.size { @cups[place].marbles.has(marble) } else { @rack.copies_of(marble) > 0 }
+}
+
+pub spec fn Machine.has_poured(self, marble: Marble, cup: Place) -> Bool {
+  any trip in @trips { trip.marble == marble and trip.from == :cup(cup) }
+}
+
+// Lands the marbles whose trips end with this tick, and moves the clock on.
+fn Machine.land_due_marbles(edit self) {
+  claim @now == old @now + 1
+  claim @tally == old @tally and have_only_gained(@cups, old @cups, 0)
+  claim every trip in @trips { (old @trips).has(trip) }
+  claim every trip in old @trips {
+    if @now < trip.end { @trips.has(trip) } else { @holds(trip.marble, trip.to) }
+  }
+
+  next = @now + 1
+  for index in reverse 0..@trips.size {
+    invariant index <= @trips.size
+      and every later in index..@trips.size { next < @trips[later].end }
+    invariant every trip in old @trips {
+      @trips.has(trip) or (trip.end <= next and @holds(trip.marble, trip.to))
+    }
+
+    if @trips[index].end <= next { @land(index) }
+  }
+
+  @now = next
+}
+
+fn Machine.tip_full_cups(edit self) -> List<Tip> {
+  claim @tally.starts_like(old @tally) and @has_made(result, old self)
+  claim @has_only_poured(old self)
+  claim if result.is_empty() { identical(self, old self) }
+  claim every cup in 0..@cups.size {
+    if (old self).is_full(cup) { @tally.tips[cup] > old @tally.tips[cup] }
   }
 
   var tips = List<Tip>()
@@ -173,17 +235,37 @@ pub spec fn Machine.has_made(self, tips: [Tip], before: Machine) -> Bool {
   }
 }
 
+// Whether each marble is where it was, or else has been poured out of the cup that it was in.
+spec fn Machine.has_only_poured(self, before: Machine) -> Bool {
+  @now == before.now
+    and @rack == before.rack
+    and @screw == before.screw
+    and (every trip in before.trips { @trips.has(trip) })
+    and @cups.size == before.cups.size
+    and every place, cup in before.cups {
+      every marble in cup.marbles {
+        @cups[place].marbles.has(marble) or @has_poured(marble, place)
+      }
+    }
+}
+
 spec fn have_only_gained(cups: [Cup], before: [Cup], first: Int) -> Bool {
   cups.size == before.size
     and every cup in first..cups.size { cups[cup].marbles.size >= before[cup].marbles.size }
 }
 
 fn Machine.land(edit self, index: Size) {
+  require index < @trips.size
   claim @tally == old @tally and have_only_gained(@cups, old @cups, 0)
+  claim @now == old @now and @trips == (old @trips).swap_removed(index)
+  claim @holds(old @trips[index].marble, old @trips[index].to)
+  claim every trip: Trip {
+    if (old self).holds(trip.marble, trip.to) { @holds(trip.marble, trip.to) }
+  }
 
   trip = @trips.swap_remove(index)
   if @tally.layout.is_floor(trip.to) {
-    @rack.catch_marble(trip.marble, grid.column_of(trip.to), @now)
+    @rack.catch_marble(trip.marble, grid.column_of(trip.to), trip.end)
   } else {
     @cups[trip.to].marbles.push(trip.marble)
     @cups[trip.to].cascade = trip.cascade
@@ -200,6 +282,7 @@ fn Machine.tip(edit self, cup: Place) {
   }
 
   claim @tally.starts_like(old @tally)
+  claim @has_only_poured(old self)
   claim @tally.tips == (old @tally.tips).with_item_at(cup, old @tally.tips[cup] + 1)
   claim every other in 0..@cups.size { other == cup or @cups[other] == old @cups[other] }
 
@@ -209,6 +292,7 @@ fn Machine.tip(edit self, cup: Place) {
 
 fn Cup.pour(edit self, from: Place, outlets: [Place], now: Int) -> List<Trip> {
   claim result.size == outlets.size and @marbles.size == old @marbles.size - outlets.size
+  claim every trip in result { trip.from == :cup(from) and trip.is_under_way(now) }
   claim every place: Place { bound_for(result, place) == outlets.count_of(place) }
   claim every marble: Marble {
     @marbles.count_of(marble) + copies_rolling(marble, result) == (old @marbles).count_of(marble)
@@ -224,7 +308,8 @@ fn Cup.pour(edit self, from: Place, outlets: [Place], now: Int) -> List<Trip> {
 }
 
 fn set_off(marble: Marble, from: Source, to: Place, cascade: CascadeId, now: Int) -> Trip {
-  claim result.to == to
+  claim result == Trip { marble, from, to, cascade, start: now, end: result.end }
+  claim result.is_under_way(now)
 
   // Some marbles roll a little faster than others, so the cups tip in no tidy order.
   ticks = match from {
