@@ -25,6 +25,13 @@ pub spec fn Layout.leads_down(self, place: Place, hops: Int) -> Bool {
   hops > 0 and any next in @outlets[place] { @leads_down(next, hops - 1) }
 }
 
+// Whether every cup has a way down to the floor.
+pub spec fn Layout.drains(self) -> Bool {
+  every cup in 0..@cup_count() {
+    any hops: Int { @leads_down(cup, hops) }
+  }
+}
+
 // A cup's flag is set exactly when it's stranded, with no way down to the floor.
 pub spec fn Layout.has_flags(self, flags: [Bool]) -> Bool {
   flags.size == @cup_count() and every cup in 0..@cup_count() {

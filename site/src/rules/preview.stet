@@ -8,7 +8,14 @@ pub type Fate = stays | tips | tips_anyway
 type Forecast { tally: Tally, is_done: Bool = false }
   claim if @is_done { @tally.is_settled() }
 
+spec fn Forecast.sweeps_left(self) -> Int {
+  if @is_done { 0 } else { @tally.energy() + 1 }
+}
+
 fn Forecast.sweep(edit self) {
+  claim @tally.starts_like(old @tally)
+  claim if @tally.layout.drains() { @sweeps_left() <= max(old @sweeps_left() - 1, 0) }
+
   if not @is_done { @is_done = not @tally.sweep() }
 }
 
@@ -28,11 +35,30 @@ pub fn Preview.new(now: Tally, cup: Place) -> Preview {
 pub fn Preview.applies_to(self, now: Tally) -> Bool { @without.tally.starts_like(now) }
 
 // Lifts can make a cascade last almost for ever, so the work is done a few sweeps at a time.
-pub fn Preview.work(edit self, sweeps: Int) {
-  for _ in 0..sweeps {
+pub fn Preview.work(edit self, sweeps: Size) {
+  claim @has_worked(old self, sweeps)
+
+  for done in 0..sweeps {
+    invariant @has_worked(old self, done)
+
     @with_marble.sweep()
     @without.sweep()
   }
+}
+
+// On a wall that drains, the preview will be done after this many sweeps at the most.
+pub spec fn Preview.sweeps_left(self) -> Int {
+  claim result >= 0 and (result == 0) == @is_done()
+
+  max(@with_marble.sweeps_left(), @without.sweeps_left())
+}
+
+pub spec fn Preview.has_worked(self, before: Preview, sweeps: Int) -> Bool {
+  @cup == before.cup
+    and @applies_to(before.without.tally)
+    and if @without.tally.layout.drains() {
+      @sweeps_left() <= max(before.sweeps_left() - sweeps, 0)
+    }
 }
 
 pub fn Preview.is_done(self) -> Bool { @with_marble.is_done and @without.is_done }

@@ -1,5 +1,6 @@
 // The wall as plain counts, with no time or motion in it. The real machine and the preview each
 // keep a Tally, and tip its cups in orders of their own. The last lemma shows that they agree.
+import ./draining { energy, is_poured, tip_uses_energy }
 import ./layout { Layout, Place }
 import ./least_action { are_forced, left_in, one_more_tip, settles, tip_is_forced }
 
@@ -16,11 +17,13 @@ pub type Tally {
   claim @load.size == @layout.cup_count()
   claim every cup in 0..@load.size { @load[cup] == left_in(@layout, @given, @tips, cup) }
   claim every count in @tips { count >= 0 }
+  claim every marbles in @load { marbles >= 0 }
   // No cup has tipped more often than it had to.
   claim are_forced(@layout, @given, @tips)
 
 pub fn Tally.new(take layout: Layout, load: [Int]) -> Tally {
   require load.size == layout.cup_count()
+  proved require every marbles in load { marbles >= 0 }
   claim result.layout == layout and result.given == load and result.load == load
 
   Tally { layout, given: load, tips: List.filled(load.size, 0), load }
@@ -34,6 +37,13 @@ pub fn Tally.can_tip(self, cup: Place) -> Bool {
 
 pub spec fn Tally.is_settled(self) -> Bool {
   every cup in 0..@load.size { not @can_tip(cup) }
+}
+
+// On a wall that drains, no more tips than this are still to come.
+pub spec fn Tally.energy(self) -> Int {
+  claim result >= 0
+
+  energy(@layout, @load, @load.size)
 }
 
 // Whether two walls have the same outlets, and were given the same marbles.
@@ -73,11 +83,9 @@ pub fn Tally.tip(edit self, cup: Place) {
   require cup < @load.size and @can_tip(cup)
   claim @layout == old @layout and @given == old @given
   claim @tips == (old @tips).with_item_at(cup, old @tips[cup] + 1)
-  claim every other in 0..@load.size {
-    @load[other]
-      == old @load[other]
-        + @layout.outlets[cup].count_of(other)
-        - (if other == cup { @layout.outlets[cup].size } else { 0 })
+  claim is_poured(old @load, @load, cup, @layout.outlets[cup])
+  claim if @layout.drains() { @energy() < old @energy() } by {
+    tip_uses_energy(@layout, old @load, @load, cup)
   }
 
   spec before = @tips
@@ -93,9 +101,13 @@ pub fn Tally.tip(edit self, cup: Place) {
 pub fn Tally.sweep(edit self) -> Bool {
   claim @starts_like(old self)
   claim result or @is_settled()
+  claim if result and @layout.drains() { @energy() < old @energy() }
 
   var has_tipped = false
   for cup in 0..@load.size {
+    invariant @starts_like(old self)
+    invariant if @layout.drains() { @energy() <= old @energy() - Int(has_tipped) }
+
     if @can_tip(cup) {
       @tip(cup)
       has_tipped = true
@@ -107,11 +119,7 @@ pub fn Tally.sweep(edit self) -> Bool {
 
 fn pour(edit load: List<Int>, cup: Place, outlets: [Place]) {
   require cup < load.size
-  claim load.size == old load.size
-  claim every other in 0..load.size {
-    load[other]
-      == old load[other] + outlets.count_of(other) - (if other == cup { outlets.size } else { 0 })
-  }
+  claim is_poured(old load, load, cup, outlets)
 
   load[cup] -= outlets.size
   for next in outlets {
