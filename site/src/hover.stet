@@ -53,6 +53,17 @@ pub type Hover {
 
 pub fn Hover.new() -> Hover { Hover {} }
 
+// Whether there's a preview in hand for this cup, on this wall.
+pub spec fn Hover.is_following(self, now: Tally, cup: Place) -> Bool {
+  @preview is some(current) and current.cup == cup and current.applies_to(now)
+}
+
+pub spec fn Hover.sweeps_left(self) -> Int {
+  claim result >= 0
+
+  if @preview is some(current) { current.sweeps_left() } else { 0 }
+}
+
 // Call this on each frame while the screw is stopped.
 pub fn Hover.follow_exactly(edit self, now: Tally, cup: Place) {
   // What's shown is never left over from another cup, or from the wall as it used to be.
@@ -62,6 +73,9 @@ pub fn Hover.follow_exactly(edit self, now: Tally, cup: Place) {
     and @outlook is some(shown)
     and shown.shows(current, now)
   claim @outlook is some(shown) and shown.cup == cup and shown.is_exact_for(now)
+  claim if (old self).is_following(now, cup) and now.layout.drains() {
+    @outlook?.is_complete == true or @sweeps_left() < old @sweeps_left()
+  }
 
   current = continue_preview(@preview.take(), now, cup)
   @outlook = outlook_from(current, now)
@@ -100,6 +114,9 @@ fn Hover.recent_snapshot(edit self, machine: Machine) -> Tally {
 // Works on the last preview if that still applies, and otherwise on a new one.
 fn continue_preview(take last: Preview?, now: Tally, cup: Place) -> Preview {
   claim result.cup == cup and result.applies_to(now)
+  claim if old last is some(kept) and kept.cup == cup and kept.applies_to(now) {
+    result.has_worked(kept, sweeps_per_frame)
+  }
 
   var current = match take last {
     some(kept) if kept.cup == cup and kept.applies_to(now) => kept

@@ -2,7 +2,7 @@
 // its claim is proved for every world and every run of frames. The page never calls these.
 import ./rules/grid { cup_count }
 import ./rules/layout { Place }
-import ./rules/machine { Tip }
+import ./rules/machine { Machine, Tip }
 import ./rules/tally { order_does_not_matter }
 import ./world { Controls, World }
 
@@ -34,6 +34,37 @@ pub fn the_preview_comes_true(
       (fate != :stays) == (tips.count(tip => tip.cup == other) > 0)
     },
   )
+}
+
+// Keep pointing at a cup with the screw stopped.
+pub fn a_preview_finishes(edit world: World, cup: Place, controls: Controls) {
+  require cup < cup_count and not controls.is_screw_running and not world.machine.is_flagged()
+  claim terminates
+  claim world.hover.outlook?.is_complete == true
+
+  world.preview(cup, controls)
+  loop {
+    invariant identical(world.machine, old world.machine)
+      and world.hover.is_following(world.machine.tally, cup)
+    decreases world.hover.sweeps_left()
+
+    world.preview(cup, controls)
+    if world.hover.outlook?.is_complete == true { return }
+  }
+}
+
+// Leave the machine to itself.
+pub fn a_cascade_ends(edit machine: Machine) {
+  require not machine.is_flagged()
+  claim terminates
+  claim machine.is_at_rest()
+
+  while not machine.is_at_rest() {
+    invariant not machine.is_flagged()
+    decreases machine.ticks_to_rest()
+
+    machine.step()
+  }
 }
 
 // Top up a wall that's at rest, and leave it with the screw stopped.

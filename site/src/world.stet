@@ -122,7 +122,14 @@ pub fn World.preview(edit self, cup: Place?, controls: Controls) {
 
   // A stopped screw gets the exact one.
   claim if @hover.outlook is some(shown) and not controls.is_screw_running {
-    shown.is_exact_for(@machine.tally)
+    shown.is_exact_for(@machine.tally) and @hover.is_following(@machine.tally, shown.cup)
+  }
+
+  // While the pointer stays on one cup, each frame gets that preview nearer to its end.
+  claim if @hover.outlook is some(shown)
+      and not controls.is_screw_running
+      and (old @hover).is_following(@machine.tally, shown.cup) {
+    shown.is_complete or @hover.sweeps_left() < old @hover.sweeps_left()
   }
 
   if cup is some(chosen) and not @machine.is_flagged() {
@@ -142,7 +149,10 @@ pub fn World.advance(edit self, seconds: F64, controls: Controls) -> ignorable L
   claim controls.is_screw_running or @machine.tally.starts_like(old @machine.tally)
   claim @machine.tally.layout == old @machine.tally.layout
   claim if old @machine.is_flagged() { identical(self, old self) and result.is_empty() }
-  claim @machine.has_made(result, old @machine)
+  claim @machine.has_made(result, old @machine) and identical(@hover, old @hover)
+
+  // With the screw stopped, each tick brings the wall nearer to rest.
+  claim controls.is_screw_running or @machine.has_wound_down(old @machine)
 
   if @machine.is_flagged() { return [] }
   ticks = seconds * controls.speed * ticks_per_second

@@ -6,6 +6,8 @@ import ./preview { Preview, preview_is_exact }
 import ./rack { Marble, Rack, numbered }
 import ./tally { Tally }
 
+part winding_down
+
 pub const marble_count = 4000
 pub const screw_pockets = 48
 
@@ -114,6 +116,8 @@ pub fn Machine.is_flagged(self) -> Bool {
     every hops: Int { not @tally.layout.leads_down(cup, hops) }
   }
 
+  claim result == not @tally.layout.drains()
+
   @stranded.has(true)
 }
 
@@ -141,6 +145,7 @@ pub fn Machine.step(edit self) -> ignorable List<Tip> {
   claim @tally.starts_like(old @tally)
 
   claim old @is_flagged() or @now == old @now + 1
+  claim @has_wound_down(old self)
 
   // A marble rolls on until its trip ends, and then it gets to where it was going.
   claim every trip in old @trips {
@@ -165,7 +170,9 @@ pub fn Machine.step(edit self) -> ignorable List<Tip> {
 
   if @is_flagged() { return [] }
   @land_due_marbles()
-  @tip_full_cups()
+  tips = @tip_full_cups()
+  proof tick_winds_down(old self, self, not tips.is_empty())
+  tips
 }
 
 // Whether a marble is in this cup, or for a spot on the floor, in the rack.
@@ -180,7 +187,8 @@ pub spec fn Machine.has_poured(self, marble: Marble, cup: Place) -> Bool {
 // Lands the marbles whose trips end with this tick, and moves the clock on.
 fn Machine.land_due_marbles(edit self) {
   claim @now == old @now + 1
-  claim @tally == old @tally and have_only_gained(@cups, old @cups, 0)
+  claim if old @trips.is_empty() { @cups == old @cups }
+  claim @tally == old @tally and have_only_gained(@cups, old @cups)
   claim every trip in @trips { (old @trips).has(trip) }
   claim every trip in old @trips {
     if @now < trip.end { @trips.has(trip) } else { @holds(trip.marble, trip.to) }
@@ -204,13 +212,18 @@ fn Machine.tip_full_cups(edit self) -> List<Tip> {
   claim @tally.starts_like(old @tally) and @has_made(result, old self)
   claim @has_only_poured(old self)
   claim if result.is_empty() { identical(self, old self) }
+  claim every tip in result { tip.cup < @cups.size and (old self).is_full(tip.cup) }
+  claim result.is_empty() or any cup in 0..@cups.size { (old self).is_full(cup) }
+  claim if @tally.layout.drains() { @tally.energy() <= old @tally.energy() - result.size }
   claim every cup in 0..@cups.size {
     if (old self).is_full(cup) { @tally.tips[cup] > old @tally.tips[cup] }
   }
 
   var tips = List<Tip>()
   for cup in 0..@cups.size {
-    invariant @tally.starts_like(old @tally) and have_only_gained(@cups, old @cups, cup)
+    invariant @tally.starts_like(old @tally)
+    invariant every later in cup..@cups.size { @cups[later] == old @cups[later] }
+    invariant if @tally.layout.drains() { @tally.energy() <= old @tally.energy() - tips.size }
     invariant every earlier in 0..cup {
       if (old self).is_full(earlier) { @tally.tips[earlier] > old @tally.tips[earlier] }
     }
@@ -249,14 +262,14 @@ spec fn Machine.has_only_poured(self, before: Machine) -> Bool {
     }
 }
 
-spec fn have_only_gained(cups: [Cup], before: [Cup], first: Int) -> Bool {
+spec fn have_only_gained(cups: [Cup], before: [Cup]) -> Bool {
   cups.size == before.size
-    and every cup in first..cups.size { cups[cup].marbles.size >= before[cup].marbles.size }
+    and every cup in 0..cups.size { cups[cup].marbles.size >= before[cup].marbles.size }
 }
 
 fn Machine.land(edit self, index: Size) {
   require index < @trips.size
-  claim @tally == old @tally and have_only_gained(@cups, old @cups, 0)
+  claim @tally == old @tally and have_only_gained(@cups, old @cups)
   claim @now == old @now and @trips == (old @trips).swap_removed(index)
   claim @holds(old @trips[index].marble, old @trips[index].to)
   claim every trip: Trip {
@@ -283,6 +296,7 @@ fn Machine.tip(edit self, cup: Place) {
 
   claim @tally.starts_like(old @tally)
   claim @has_only_poured(old self)
+  claim if @tally.layout.drains() { @tally.energy() < old @tally.energy() }
   claim @tally.tips == (old @tally.tips).with_item_at(cup, old @tally.tips[cup] + 1)
   claim every other in 0..@cups.size { other == cup or @cups[other] == old @cups[other] }
 
