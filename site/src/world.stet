@@ -151,6 +151,11 @@ pub fn World.advance(edit self, seconds: F64, controls: Controls) -> ignorable L
   claim if old @machine.is_flagged() { identical(self, old self) and result.is_empty() }
   claim @machine.has_made(result, old @machine) and identical(@hover, old @hover)
 
+  // The screw only feeds the top row.
+  claim every cup in grid.columns..grid.cup_count {
+    @machine.tally.given[cup] == old @machine.tally.given[cup]
+  }
+
   // With the screw stopped, each tick brings the wall nearer to rest.
   claim controls.is_screw_running or @machine.has_wound_down(old @machine)
 

@@ -11,6 +11,24 @@ test "the screw brings marbles at its rate, and none while it's stopped" {
   expect marbles_given(world) == before + 12 and world.machine.now == 360
 }
 
+test "the marbles that reach the floor in the first half minute all ride back to the top row" {
+  set_time_limit(5m)
+  var world = World(each(Pattern.rain, Pattern.terraces).layout(), 3), fallen = Set<Size>()
+  while world.machine.now < 1800 or not fallen.is_empty() {
+    // No trip is as short as these ten ticks, so none is missed.
+    world.advance(1.0 / 6.0, Controls { screw_rate: 8.0 })
+    for trip in world.machine.trips {
+      if trip.to >= 2048 and trip.start < 1800 { fallen.add(trip.marble) }
+      if trip.from == :screw and trip.to < 64 { fallen.swap_remove(trip.marble) }
+    }
+
+    expect world.machine.now < 36_000
+  }
+
+  // Some did fall, and took over two minutes to roll down the rack.
+  expect world.machine.now > 8000
+}
+
 // The screw is stopped in mid-run, so some of these begin with other cascades still going.
 test "with the screw stopped, exactly the previewed cups tip" {
   set_time_limit(2m)

@@ -3,7 +3,7 @@
 import ./grid
 import ./layout { Layout, Place }
 import ./preview { Preview, preview_is_exact }
-import ./rack { Marble, Rack, numbered }
+import ./rack { Marble, Rack, longest_roll, numbered }
 import ./tally { Tally }
 
 part winding_down
@@ -51,6 +51,8 @@ pub type Machine {
   claim accounts_for(@tally, @cups, @trips)
   // No marble is still rolling when its trip should have ended.
   claim every trip in @trips { trip.is_under_way(@now) }
+  claim every spare in @rack.queue { spare.due <= @now + longest_roll }
+  claim @screw.size == screw_pockets
   // The flags are never out of date.
   claim @tally.layout.has_flags(@stranded)
 
@@ -146,6 +148,7 @@ pub fn Machine.step(edit self) -> ignorable List<Tip> {
 
   claim old @is_flagged() or @now == old @now + 1
   claim @has_wound_down(old self)
+  claim @screw == old @screw and @rack.keeps_places(old @rack, old @now)
 
   // A marble rolls on until its trip ends, and then it gets to where it was going.
   claim every trip in old @trips {
@@ -187,6 +190,7 @@ pub spec fn Machine.has_poured(self, marble: Marble, cup: Place) -> Bool {
 // Lands the marbles whose trips end with this tick, and moves the clock on.
 fn Machine.land_due_marbles(edit self) {
   claim @now == old @now + 1
+  claim @screw == old @screw and @rack.keeps_places(old @rack, old @now)
   claim if old @trips.is_empty() { @cups == old @cups }
   claim @tally == old @tally and have_only_gained(@cups, old @cups)
   claim every trip in @trips { (old @trips).has(trip) }
@@ -268,7 +272,8 @@ spec fn have_only_gained(cups: [Cup], before: [Cup]) -> Bool {
 }
 
 fn Machine.land(edit self, index: Size) {
-  require index < @trips.size
+  proved require index < @trips.size and @trips[index].end == @now + 1
+  claim @screw == old @screw and @rack.keeps_places(old @rack, @now)
   claim @tally == old @tally and have_only_gained(@cups, old @cups)
   claim @now == old @now and @trips == (old @trips).swap_removed(index)
   claim @holds(old @trips[index].marble, old @trips[index].to)
@@ -338,7 +343,7 @@ fn set_off(marble: Marble, from: Source, to: Place, cascade: CascadeId, now: Int
 // Raises each marble on the screw by one turn. The top one rolls off toward the given cup.
 pub fn Machine.turn_screw(edit self, cup: Place) {
   require cup < @cups.size
-  claim if old @is_flagged() { identical(self, old self) }
+  claim if old @is_flagged() { identical(self, old self) } else { @has_turned(old self, cup) }
 
   if @is_flagged() { return }
   @screw.insert(0, @rack.take_first(@now))
@@ -347,6 +352,24 @@ pub fn Machine.turn_screw(edit self, cup: Place) {
     @tally.add(cup)
     @trips.push(set_off(marble, :screw, cup, @last_cascade, @now))
   }
+}
+
+// Whether the screw has taken the marble that was waiting in the rack, raised the others by a
+// pocket, and sent the top one toward this cup.
+pub spec fn Machine.has_turned(self, before: Machine, cup: Place) -> Bool {
+  boarded = before.rack.waiting(before.now)
+  @now == before.now
+    and @cups == before.cups
+    and @tally.tips == before.tally.tips
+    and @rack.queue == before.rack.queue[Int(boarded is not none)..]
+    and @screw == [boarded] + before.screw[..screw_pockets - 1]
+    and if before.screw[screw_pockets - 1] is some(marble) {
+      @has_sent(before, :screw, cup)
+        and @trips.last()?.marble == marble
+        and @tally.has_one_more(before.tally, cup)
+    } else {
+      @trips == before.trips and @tally == before.tally
+    }
 }
 
 // Takes a marble from the rack and drops it in a cup. Returns whether it could.

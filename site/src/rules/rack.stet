@@ -1,4 +1,5 @@
 // The rack is one long track that zigzags under the floor, where marbles queue for the screw.
+import ./grid
 
 // Each marble has a number of its own, which gives it its color.
 pub type Marble = Size
@@ -25,10 +26,16 @@ pub const shelf_count = 16
 pub const marbles_per_column = 4
 pub const ticks_per_marble = 2
 
+// No marble takes more ticks than this to roll the whole track, which is two and a half minutes.
+pub const longest_roll = 9000
+
 // `due` is the tick at which the marble would reach the screw if nothing were in its way.
 pub data Spare { marble: Marble, due: Int }
 
 pub type Rack { pub readonly queue: List<Spare> }
+  claim every later in 0..@queue.size {
+    every earlier in 0..later { @queue[earlier].due <= @queue[later].due }
+  }
 
 pub spec fn Rack.copies_of(self, marble: Marble) -> Int {
   @queue.count(spare => spare.marble == marble)
@@ -43,9 +50,23 @@ pub fn Rack.new(first: Marble, count: Size) -> Rack {
   Rack { queue: numbered(first, count).map(marble => Spare { marble, due: 0 }) }
 }
 
+// Whether no marble has left since then, or got ahead of one that had already rolled all the way.
+pub spec fn Rack.keeps_places(self, before: Rack, now: Int) -> Bool {
+  every place, spare in before.queue {
+    if spare.due <= now { @queue.get(place) == spare } else { @queue.has(spare) }
+  }
+}
+
+// The marble at the head of the queue, if it has reached the screw.
+pub spec fn Rack.waiting(self, now: Int) -> Marble? {
+  if @queue.first() is some(first) and first.due <= now { first.marble } else { none }
+}
+
 // The floor is the track's first stretch, so a marble may land ahead of some that are rolling by.
 pub fn Rack.catch_marble(edit self, marble: Marble, column: Int, now: Int) {
-  claim @queue.size == old @queue.size + 1
+  require 0 <= column < grid.columns
+  claim @queue.size == old @queue.size + 1 and @keeps_places(old self, now)
+  claim every spare in @queue { (old @queue).has(spare) or spare.due < now + longest_roll }
 
   distance = shelf_count * shelf_length + (column + 1) * marbles_per_column
   due = now + distance * ticks_per_marble
@@ -53,7 +74,8 @@ pub fn Rack.catch_marble(edit self, marble: Marble, column: Int, now: Int) {
 }
 
 pub fn Rack.take_first(edit self, now: Int) -> Marble? {
-  claim @queue.size == old @queue.size - (if result is none { 0 } else { 1 })
+  claim result == old @waiting(now)
+  claim @queue == (old @queue)[Int(result is not none)..]
 
   first = try @queue.first()
   if first.due > now { return none }
