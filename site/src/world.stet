@@ -151,10 +151,11 @@ pub fn World.advance(edit self, seconds: F64, controls: Controls) -> ignorable L
   claim if old @machine.is_flagged() { identical(self, old self) and result.is_empty() }
   claim @machine.has_made(result, old @machine) and identical(@hover, old @hover)
 
+  // Each wash covers every cup that its cascade has tipped, and no other.
+  claim old @machine.is_flagged() or @cascades.has_followed(result, @machine.trips, old @cascades)
+
   // The screw only feeds the top row.
-  claim every cup in grid.columns..grid.cup_count {
-    @machine.tally.given[cup] == old @machine.tally.given[cup]
-  }
+  claim is_fed_from_above(@machine, old @machine)
 
   // With the screw stopped, each tick brings the wall nearer to rest.
   claim controls.is_screw_running or @machine.has_wound_down(old @machine)
@@ -164,6 +165,13 @@ pub fn World.advance(edit self, seconds: F64, controls: Controls) -> ignorable L
   @spare_time += ticks
   var tips = List<Tip>()
   while @spare_time >= 1.0 {
+    invariant @cascades.has_painted(tips, old @cascades)
+    invariant @machine.has_made(tips, old @machine) and identical(@hover, old @hover)
+    invariant @machine.tally.layout == old @machine.tally.layout
+    invariant is_fed_from_above(@machine, old @machine)
+    invariant controls.is_screw_running
+      or (@machine.tally.starts_like(old @machine.tally) and @machine.has_wound_down(old @machine))
+
     @spare_time -= 1.0
     if controls.is_screw_running { @turn_screw(controls.screw_rate / ticks_per_second) }
     tips.append(@step())
@@ -174,9 +182,19 @@ pub fn World.advance(edit self, seconds: F64, controls: Controls) -> ignorable L
   tips
 }
 
+spec fn is_fed_from_above(machine: Machine, before: Machine) -> Bool {
+  every cup in grid.columns..grid.cup_count { machine.tally.given[cup] == before.tally.given[cup] }
+}
+
 fn World.step(edit self) -> List<Tip> {
+  claim @cascades.has_painted(result, old @cascades)
+
   tips = @machine.step()
-  for tip in tips {
+  spec stepped = @machine
+  for done, tip in tips {
+    invariant identical(@machine, stepped)
+    invariant @cascades.has_painted(tips[..done], old @cascades)
+
     @tipped_at[tip.cup] = @machine.now
     @cascades.record(tip, @machine.now)
   }

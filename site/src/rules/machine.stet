@@ -28,6 +28,10 @@ pub data Trip { marble: Marble, from: Source, to: Place, cascade: CascadeId, sta
 
 spec fn Trip.is_under_way(self, now: Int) -> Bool { @start <= now < @end <= @start + longest_trip }
 
+pub spec fn is_rolling(trips: [Trip], cascade: CascadeId) -> Bool {
+  any trip in trips { trip.cascade == cascade }
+}
+
 pub data Tip { cup: Place, cascade: CascadeId }
 
 pub type Machine {
