@@ -6,7 +6,7 @@ import ./preview { Preview, preview_is_exact }
 import ./rack { Marble, Rack, longest_roll, numbered }
 import ./tally { Tally }
 
-part winding_down
+part lineage, winding_down
 
 pub const marble_count = 4000
 pub const screw_pockets = 48
@@ -27,10 +27,6 @@ pub type Source = cup(Place) | screw | hand
 pub data Trip { marble: Marble, from: Source, to: Place, cascade: CascadeId, start: Int, end: Int }
 
 spec fn Trip.is_under_way(self, now: Int) -> Bool { @start <= now < @end <= @start + longest_trip }
-
-pub spec fn is_rolling(trips: [Trip], cascade: CascadeId) -> Bool {
-  any trip in trips { trip.cascade == cascade }
-}
 
 pub data Tip { cup: Place, cascade: CascadeId }
 
@@ -57,6 +53,9 @@ pub type Machine {
   claim every trip in @trips { trip.is_under_way(@now) }
   claim every spare in @rack.queue { spare.due <= @now + longest_roll }
   claim @screw.size == screw_pockets
+  // The next cascade's number isn't in use.
+  claim every trip in @trips { trip.cascade <= @last_cascade }
+  claim every cup in @cups { cup.cascade <= @last_cascade }
   // The flags are never out of date.
   claim @tally.layout.has_flags(@stranded)
 
@@ -163,10 +162,8 @@ pub fn Machine.step(edit self) -> ignorable List<Tip> {
     }
   }
 
-  // No other marble sets off, unless a cup has tipped.
-  claim if result.is_empty() {
-    every trip in @trips { (old @trips).has(trip) }
-  }
+  // A cascade passes from a marble to its cup, and on to what that pours. Nothing else sets off.
+  claim @has_inherited(old self) and @has_passed_on(result, old self)
 
   // No full cup is kept waiting.
   claim old @is_flagged() or every cup in 0..@cups.size {
@@ -193,7 +190,7 @@ pub spec fn Machine.has_poured(self, marble: Marble, cup: Place) -> Bool {
 
 // Lands the marbles whose trips end with this tick, and moves the clock on.
 fn Machine.land_due_marbles(edit self) {
-  claim @now == old @now + 1
+  claim @now == old @now + 1 and @has_inherited(old self)
   claim @screw == old @screw and @rack.keeps_places(old @rack, old @now)
   claim if old @trips.is_empty() { @cups == old @cups }
   claim @tally == old @tally and have_only_gained(@cups, old @cups)
@@ -210,6 +207,13 @@ fn Machine.land_due_marbles(edit self) {
       @trips.has(trip) or (trip.end <= next and @holds(trip.marble, trip.to))
     }
 
+    invariant every trip in @trips { (old @trips).has(trip) }
+    invariant @cups.size == old @cups.size and every place, cup in @cups {
+      (old self).lands(cup.cascade, place, next)
+        or (cup.cascade == old @cups[place].cascade
+          and every trip in old @trips { trip.to != place or @trips.has(trip) })
+    }
+
     if @trips[index].end <= next { @land(index) }
   }
 
@@ -218,7 +222,7 @@ fn Machine.land_due_marbles(edit self) {
 
 fn Machine.tip_full_cups(edit self) -> List<Tip> {
   claim @tally.starts_like(old @tally) and @has_made(result, old self)
-  claim @has_only_poured(old self)
+  claim @has_only_poured(old self) and @has_passed_on(result, old self)
   claim if result.is_empty() { identical(self, old self) }
   claim every tip in result { tip.cup < @cups.size and (old self).is_full(tip.cup) }
   claim result.is_empty() or any cup in 0..@cups.size { (old self).is_full(cup) }
@@ -229,15 +233,12 @@ fn Machine.tip_full_cups(edit self) -> List<Tip> {
 
   var tips = List<Tip>()
   for cup in 0..@cups.size {
-    invariant @tally.starts_like(old @tally)
+    invariant @tally.starts_like(old @tally) and @has_made(tips, old self)
+    invariant @has_only_poured(old self) and @has_passed_on(tips, old self)
     invariant every later in cup..@cups.size { @cups[later] == old @cups[later] }
     invariant if @tally.layout.drains() { @tally.energy() <= old @tally.energy() - tips.size }
     invariant every earlier in 0..cup {
       if (old self).is_full(earlier) { @tally.tips[earlier] > old @tally.tips[earlier] }
-    }
-
-    invariant every other in 0..@cups.size {
-      @tally.tips[other] == old @tally.tips[other] + tips.count(tip => tip.cup == other)
     }
 
     if @is_full(cup) {
@@ -262,7 +263,7 @@ spec fn Machine.has_only_poured(self, before: Machine) -> Bool {
     and @rack == before.rack
     and @screw == before.screw
     and (every trip in before.trips { @trips.has(trip) })
-    and @cups.size == before.cups.size
+    and keep_cascades(@cups, before.cups)
     and every place, cup in before.cups {
       every marble in cup.marbles {
         @cups[place].marbles.has(marble) or @has_poured(marble, place)
@@ -305,6 +306,7 @@ fn Machine.tip(edit self, cup: Place) {
 
   claim @tally.starts_like(old @tally)
   claim @has_only_poured(old self)
+  claim @has_passed_on([Tip { cup, cascade: @cups[cup].cascade }], old self)
   claim if @tally.layout.drains() { @tally.energy() < old @tally.energy() }
   claim @tally.tips == (old @tally.tips).with_item_at(cup, old @tally.tips[cup] + 1)
   claim every other in 0..@cups.size { other == cup or @cups[other] == old @cups[other] }
@@ -314,8 +316,12 @@ fn Machine.tip(edit self, cup: Place) {
 }
 
 fn Cup.pour(edit self, from: Place, outlets: [Place], now: Int) -> List<Trip> {
+  claim @cascade == old @cascade
   claim result.size == outlets.size and @marbles.size == old @marbles.size - outlets.size
-  claim every trip in result { trip.from == :cup(from) and trip.is_under_way(now) }
+  claim every trip in result {
+    trip.from == :cup(from) and trip.cascade == @cascade and trip.is_under_way(now)
+  }
+
   claim every place: Place { bound_for(result, place) == outlets.count_of(place) }
   claim every marble: Marble {
     @marbles.count_of(marble) + copies_rolling(marble, result) == (old @marbles).count_of(marble)
@@ -393,12 +399,13 @@ pub fn Machine.drop_marble(edit self, cup: Place) -> ignorable Bool {
   true
 }
 
-// Whether just one marble has set off since then, from this source to this cup.
+// Whether just one marble has set off since then, from this source to this cup, as a new cascade.
 pub spec fn Machine.has_sent(self, before: Machine, from: Source, cup: Place) -> Bool {
   @trips.last() is some(trip)
     and @trips == before.trips + [trip]
     and trip.from == from
     and trip.to == cup
+    and trip.cascade > before.last_cascade
 }
 
 // Whether this many marbles have left the rack for a cup since then, and nothing has tipped.

@@ -36,6 +36,17 @@ test "a marble that reached the floor rides the screw back up" {
   expect is_back
 }
 
+test "when two cascades meet, the tip belongs to the one whose marble landed last" {
+  var machine = Machine(Layout { outlets: [[2], [2], [3, 4]] }, [0, 0, 0]), tips = List<Tip>()
+  for cup in [0, 1] {
+    machine.drop_marble(cup)
+    for _ in 0..5 { tips.append(machine.step()) }
+  }
+
+  while not machine.is_at_rest() { tips.append(machine.step()) }
+  expect tips.map(tip => (tip.cup, tip.cascade)) == [(0, 1), (1, 2), (2, 2)]
+}
+
 test "a stranded cup holds everything still until it has a way down again" {
   var machine = Machine(small_loop, [2, 0, 0])
   machine.redraw(Layout { outlets: [[1, 2], [1], [0, 4]] })
