@@ -21,6 +21,8 @@ const pinwheel: List<Direction> = [:down_right, :left, :up_right]
 const mirrored_pinwheel: List<Direction> = [:down_left, :right, :up_left]
 
 pub fn Pattern.layout(self) -> Layout {
+  claim grid.fits_wall(result)
+
   var rng = random.new(1)
   outlets = List.filled_by(cup_count, cup => {
     (column, row) = (grid.column_of(cup), grid.row_of(cup))
@@ -41,10 +43,10 @@ pub fn Pattern.layout(self) -> Layout {
 
 // A cup at the wall's edge gets chutes in place of any outlet that would lead off it.
 fn outlets_toward(cup: Place, directions: [Direction]) -> List<Place> {
+  claim grid.fit_cup(cup, result)
+
   is_cut_off = directions.any(direction => grid.neighbor(cup, direction) is none)
-  Direction.all
-    .filter(direction => directions.has(direction) or (is_cut_off and direction.down > 0))
-    .filter_map(direction => grid.neighbor(cup, direction))
+  grid.neighbors_toward(cup, if is_cut_off { directions + both_chutes } else { directions })
 }
 
 // Two wide pools of lifts spread a cascade sideways, and it falls out of each like a curtain.

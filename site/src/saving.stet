@@ -15,14 +15,14 @@ pub fn encode(layout: Layout) -> Text {
 }
 
 pub fn decode(text: Str) -> Layout? {
+  claim if result is some(layout) { grid.fits_wall(layout) }
+
   if text.size != cup_count or not text.bytes.all(code => code is '0'..='o') { return none }
   Layout { outlets: List.filled_by(cup_count, cup => outlets_of(cup, text[cup] - '0')) }
 }
 
 fn outlets_of(cup: Place, bits: Int) -> List<Place> {
-  Direction.all
-    .filter(direction => bits & bit(direction) != 0)
-    .filter_map(direction => neighbor(cup, direction))
+  grid.neighbors_toward(cup, Direction.all.filter(direction => bits & bit(direction) != 0))
 }
 
 fn bit(direction: Direction) -> Int { 1 << Int(direction) }

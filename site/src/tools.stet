@@ -1,6 +1,6 @@
 // The tools, and what a stroke of each does to the layout.
 import shading { Vec2 }
-import ./rules/grid { cup_count, neighbors }
+import ./rules/grid { cup_count, fits_wall, neighbors }
 import ./rules/layout { Layout, Place }
 import ./scene { center_of, place_near }
 
@@ -18,9 +18,15 @@ pub fn Tool.shortest_stroke(self) -> F32 {
 }
 
 pub fn Tool.stroke(self, edit layout: Layout, from: Vec2, to: Vec2) {
+  proved require fits_wall(layout)
+  claim fits_wall(layout)
+  claim @may_turn(old layout, layout)
+
   steps = ((to - from).length() / stride).to_int_clamped(0, 5000) + 1
   var last = from
   for step in 1..=steps {
+    invariant fits_wall(layout) and @may_turn(old layout, layout)
+
     point = from.mix(to, F32(step) / F32(steps))
     match self {
       :drop => {}
@@ -33,7 +39,34 @@ pub fn Tool.stroke(self, edit layout: Layout, from: Vec2, to: Vec2) {
   }
 }
 
+spec fn Tool.may_turn(self, before: Layout, after: Layout) -> Bool {
+  match self {
+    :drop => after == before
+    :link => has_all_outlets(after, before)
+    :route | :comb => blocks_no_cup(after, before)
+    :cut => has_all_outlets(before, after)
+  }
+}
+
+spec fn has_all_outlets(layout: Layout, other: Layout) -> Bool {
+  layout.cup_count() == other.cup_count() and every cup, outlets in other.outlets {
+    every next in outlets { layout.outlets[cup].has(next) }
+  }
+}
+
+// Whether each cup that had any outlets still has some.
+spec fn blocks_no_cup(layout: Layout, before: Layout) -> Bool {
+  layout.cup_count() == before.cup_count() and every cup, outlets in before.outlets {
+    outlets.is_empty() or not layout.outlets[cup].is_empty()
+  }
+}
+
 fn join(edit layout: Layout, from: Vec2, to: Vec2, keeps_others: Bool) {
+  proved require fits_wall(layout)
+  claim fits_wall(layout)
+  claim blocks_no_cup(layout, old layout)
+    and if keeps_others { has_all_outlets(layout, old layout) }
+
   cup = scene.cup_near(from) else return
   next = place_near(to) else return
   if not neighbors(cup).has(next) { return }
@@ -43,6 +76,9 @@ fn join(edit layout: Layout, from: Vec2, to: Vec2, keeps_others: Bool) {
 
 // Gives each cup under the comb an outlet to every neighbor that lies ahead of it.
 fn comb(edit layout: Layout, point: Vec2, heading: Vec2) {
+  proved require fits_wall(layout)
+  claim fits_wall(layout) and blocks_no_cup(layout, old layout)
+
   for cup in 0..cup_count {
     if (center_of(cup) - point).length() > comb_radius { continue }
     ahead = neighbors(cup).filter(next => (center_of(next) - center_of(cup)).dot(heading) > 0.2)
@@ -51,11 +87,16 @@ fn comb(edit layout: Layout, point: Vec2, heading: Vec2) {
 }
 
 fn cut(edit layout: Layout, point: Vec2) {
+  proved require fits_wall(layout)
+  claim fits_wall(layout) and has_all_outlets(old layout, layout)
+
   nearest = place_near(point) else return
   for cup in neighbors(nearest) + [nearest] {
-    if cup < cup_count {
-      layout.outlets[cup].retain(next => not is_on_track(point, cup, next))
-    }
+    invariant fits_wall(layout) and has_all_outlets(old layout, layout)
+
+    if cup >= cup_count { continue }
+    layout.outlets[cup] = neighbors(cup)
+      .filter(next => layout.outlets[cup].has(next) and not is_on_track(point, cup, next))
   }
 }
 

@@ -54,7 +54,7 @@ task play {
 
 // A new wall has already been running for a while, so that there's something to watch at once.
 fn new_world() -> World {
-  var world = World(workshop.drawn, Random.below(1_000_000))
+  var world = World(workshop.drawn.layout, Random.below(1_000_000))
   for _ in 0..head_start_seconds {
     world.advance(1.0, Controls { ..dials.controls, speed: 1.0 })
   }
@@ -80,7 +80,7 @@ fn play_on(canvas: HTMLCanvasElement, edit world: World) {
 }
 
 fn update(edit world: World, seconds: F64) {
-  world.redraw(workshop.drawn)
+  world.redraw(workshop.drawn.layout)
   for order in replace(edit @orders, []) { carry_out(order, edit world) }
   tips = world.advance(seconds, dials.controls)
   if music.note_for(tips) is some(note) { chimes.ring(note) }

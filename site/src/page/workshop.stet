@@ -3,8 +3,8 @@ import icons { Icon }
 import shading { Vec2 }
 import extra/undo
 import widgets/toasts
+import ../drawing { Drawing }
 import ../patterns { Pattern }
-import ../rules/layout { Layout }
 import ../saving
 import ../tools { Tool }
 import ./engine
@@ -12,20 +12,20 @@ import ./engine
 const storage_key = "layout"
 
 // `reached` is the point of the scene that the tool has got to.
-data Stroke { before: Layout, reached: Vec2 }
+data Stroke { before: Drawing, reached: Vec2 }
 
-pub var drawn = saved_layout() else Pattern.terraces.layout()
+pub var drawn = saved_drawing() else Drawing.of(:terraces)
 pub var tool = Tool.drop
 
-var history = undo.History<Layout>.new(max_steps: 100)
+var history = undo.History<Drawing>.new(max_steps: 100)
 var stroke: Stroke? = none
 
 pub live is_stroking = @stroke is not none
 
-fn saved_layout() -> Layout? { saving.decode(try Storage.get(:local, storage_key)) }
+fn saved_drawing() -> Drawing? { Drawing.read(try Storage.get(:local, storage_key)) }
 
 fn save() {
-  if not Storage.set(:local, storage_key, saving.encode(@drawn)) {
+  if not Storage.set(:local, storage_key, saving.encode(@drawn.layout)) {
     toasts.show("This browser wouldn't save your layout.", kind: :warning)
   }
 }
@@ -41,7 +41,7 @@ pub fn begin_stroke(point: Vec2) {
 pub fn continue_stroke(point: Vec2) {
   if edit @stroke is some(current)
       and (point - current.reached).length() >= @tool.shortest_stroke() {
-    @tool.stroke(edit @drawn, current.reached, point)
+    @drawn.stroke(@tool, current.reached, point)
     current.reached = point
   }
 }
@@ -71,7 +71,7 @@ pub fn step_forward() {
 
 pub fn load(pattern: Pattern) {
   end_stroke()
-  @history.change(edit @drawn, it => it = pattern.layout())
+  @history.change(edit @drawn, it => it = Drawing.of(pattern))
   save()
   engine.ask(:start_over)
 }

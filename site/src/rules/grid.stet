@@ -1,5 +1,5 @@
 // How the cups hang on the wall: in staggered rows, so that each has up to six neighbors.
-import ./layout { Place }
+import ./layout { Layout, Place }
 
 pub const columns = 64
 pub const rows = 32
@@ -34,7 +34,45 @@ pub fn neighbor(place: Place, direction: Direction) -> Place? {
 }
 
 pub fn neighbors(place: Place) -> List<Place> {
+  claim are_distinct_neighbors(place, result)
+
+  prove every a: Direction {
+    every b: Direction {
+      a == b or neighbor(place, a) is none or neighbor(place, a) != neighbor(place, b)
+    }
+  }
+
   Direction.all.filter_map(direction => neighbor(place, direction))
+}
+
+pub fn neighbors_toward(place: Place, directions: [Direction]) -> List<Place> {
+  claim fit_cup(place, result)
+
+  neighbors(place).filter(next => directions.any(direction => neighbor(place, direction) == next))
+}
+
+// Whether two places are side by side in a row, or half a column apart in rows that touch.
+spec fn are_adjacent(a: Place, b: Place) -> Bool {
+  half_columns = (2 * (column_of(a) - column_of(b)) + row_of(a) % 2 - row_of(b) % 2).abs()
+  rows_apart = (row_of(a) - row_of(b)).abs()
+  (rows_apart == 0 and half_columns == 2) or (rows_apart == 1 and half_columns == 1)
+}
+
+pub spec fn are_distinct_neighbors(cup: Place, outlets: [Place]) -> Bool {
+  every next in outlets {
+    next < place_count and are_adjacent(cup, next) and outlets.count_of(next) == 1
+  }
+}
+
+// Whether these are some of a cup's neighbors, in the order of their directions.
+pub spec fn fit_cup(cup: Place, outlets: [Place]) -> Bool {
+  claim if result { are_distinct_neighbors(cup, outlets) }
+
+  outlets == neighbors(cup).filter(next => outlets.has(next))
+}
+
+pub spec fn fits_wall(layout: Layout) -> Bool {
+  layout.cup_count() == cup_count and every cup, outlets in layout.outlets { fit_cup(cup, outlets) }
 }
 
 // A marble can only roll downhill, so any other outlet is a lift.

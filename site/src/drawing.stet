@@ -1,0 +1,19 @@
+// The layout that the builder is drawing. The page can only change it by the methods here.
+import shading { Vec2 }
+import ./patterns { Pattern }
+import ./rules/grid
+import ./rules/layout { Layout }
+import ./saving
+import ./tools { Tool }
+
+pub type Drawing { pub readonly layout: Layout }
+  // It has all of the wall's cups, and each cup's outlets lead to different neighbors.
+  claim grid.fits_wall(@layout)
+
+pub fn Drawing.of(pattern: Pattern) -> Drawing { Drawing { layout: pattern.layout() } }
+
+pub fn Drawing.read(text: Str) -> Drawing? { Drawing { layout: try saving.decode(text) } }
+
+pub fn Drawing.stroke(edit self, tool: Tool, from: Vec2, to: Vec2) {
+  tool.stroke(edit @layout, from, to)
+}
