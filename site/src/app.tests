@@ -220,6 +220,25 @@ test "a layout is still there after a reload, and is flagged before it runs" {
   expect count(tab, "rolling") == 0 and count(tab, "marbles") == 4000
 }
 
+test "an undo is saved too, and a damaged layout gives way to the first one" {
+  set_time_limit(12m)
+  tab = open_wall()
+  tab.click("Route")
+  drag(tab, [(20, 27), (21, 27), (20, 27)])
+  drag(tab, [(40, 27), (41, 27), (40, 27)])
+  wait(200ms)
+  expect tab.is_visible("6 cups have no way down to the floor.")
+  tab.click("Undo")
+  tab.reload()
+  wait(2s)
+  expect tab.is_visible("3 cups have no way down to the floor.")
+
+  tab.store(:local, "layout", "0".repeat(2047))
+  tab.reload()
+  wait(2s)
+  expect tab.count(css(".notice")) == 0 and count(tab, "marbles") == 4000
+}
+
 test "keys work the screw and the tools, and open the help" {
   tab = open_tab("/")
   tab.press("s")

@@ -14,6 +14,13 @@ pub fn Drawing.of(pattern: Pattern) -> Drawing { Drawing { layout: pattern.layou
 
 pub fn Drawing.read(text: Str) -> Drawing? { Drawing { layout: try saving.decode(text) } }
 
+pub fn Drawing.to_text(self) -> Text {
+  // What's saved comes back as it was.
+  claim Drawing.read(result) == self by { saving.reads_back(@layout) }
+
+  saving.encode(@layout)
+}
+
 pub fn Drawing.stroke(edit self, tool: Tool, from: Vec2, to: Vec2) {
   tool.stroke(edit @layout, from, to)
 }

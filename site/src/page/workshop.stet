@@ -5,7 +5,6 @@ import extra/undo
 import widgets/toasts
 import ../drawing { Drawing }
 import ../patterns { Pattern }
-import ../saving
 import ../tools { Tool }
 import ./engine
 
@@ -25,7 +24,7 @@ pub live is_stroking = @stroke is not none
 fn saved_drawing() -> Drawing? { Drawing.read(try Storage.get(:local, storage_key)) }
 
 fn save() {
-  if not Storage.set(:local, storage_key, saving.encode(@drawn.layout)) {
+  if not Storage.set(:local, storage_key, @drawn.to_text()) {
     toasts.show("This browser wouldn't save your layout.", kind: :warning)
   }
 }
