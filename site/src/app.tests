@@ -3,8 +3,9 @@ import ./patterns { Pattern }
 import ./rules/grid
 import ./world { World }
 import ./looking {
-  backdrop, color, color_by_cup, count, drag, is_blue_glass, is_brass, is_gold, is_ink, is_paper,
-  is_red, is_walnut, is_white, look, open_page, open_phone, open_wall, point,
+  backdrop, color, color_by_cup, count, drag, is_blue_glass, is_brass, is_gold, is_ink,
+  is_pale_gold, is_paper, is_red, is_walnut, is_white, look, open_page, open_phone, open_wall,
+  point,
 }
 
 with test_tabs
@@ -149,6 +150,31 @@ test "the preview inks the cups that will tip, and the real cascade washes the s
       expect colors.any(is_paper) != tipped.has(cup) and not colors.any(is_ink)
     }
   }
+}
+
+// On a topped-up wall of plain chutes, a marble in the top row tips the triangle below it.
+test "while a marble rolls, the cups that it will tip are outlined, and only the others are inked" {
+  set_time_limit(12m)
+  tab = open_wall(is_screw_running: false, pattern: "Rain")
+  tab.click("Top up")
+  wait(1s)
+  tab.click("¼×")
+  drag(tab, [(16, 0)])
+  point(tab, 50, 21.6)
+  wait(300ms)
+  look(tab)
+  expect tab.is_visible("One more marble here tips 36 cups. Those now rolling will tip 528 more.")
+
+  // Two rows from the floor, the triangles take in columns 1 to 31, and 47 to 53.
+  row = List.filled_by(63, k => k + 1)
+  expect row.filter(column => backdrop(tab, 30 * 64 + column).any(is_ink)) == row[46..53]
+  linings = List.filled_by(64, column => color_by_cup(tab, 30 * 64 + column, -0.17, 0.04))
+  expect row.filter(column => is_gold(linings[column])) == row[46..53]
+  expect row.filter(column => is_pale_gold(linings[column])) == row[..31]
+  edges = row[1..45].filter(
+    column => [0.45, 0.5, 0.55].any(dx => is_ink(color(tab, F64(column) + dx, 26.9)))
+  )
+  expect edges == [31]
 }
 
 test "a closed loop is flagged, and nothing runs until it's undone" {

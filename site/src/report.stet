@@ -1,4 +1,5 @@
 // What the page says about the world in words and numbers.
+import ./rules/machine { marble_count }
 import ./world { World }
 
 // How many cups the preview has marked, in each of its two ways.
@@ -15,6 +16,9 @@ pub data Report {
 }
 
 pub fn Report.of(world: World) -> Report {
+  claim result.total() == marble_count
+  claim (result.stranded_cups > 0) == world.machine.is_flagged()
+
   machine = world.machine
   Report {
     in_cups: machine.cups.sum(cup => cup.marbles.size),

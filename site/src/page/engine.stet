@@ -80,11 +80,17 @@ fn play_on(canvas: HTMLCanvasElement, edit world: World) {
 }
 
 fn update(edit world: World, seconds: F64) {
+  // The wall is redrawn before it runs, and the preview is made last, with the same controls.
+  claim before World.advance(_, _, _) { World.redraw called and not World.preview called }
+  claim before carry_out(_, _) { World.redraw called and not World.preview called }
+  claim before World.preview(_, _, chosen) { World.advance(controls: chosen) called }
+
+  controls = dials.controls
   world.redraw(workshop.drawn.layout)
   for order in replace(edit @orders, []) { carry_out(order, edit world) }
-  tips = world.advance(seconds, dials.controls)
+  tips = world.advance(seconds, controls)
   if music.note_for(tips) is some(note) { chimes.ring(note) }
-  world.preview(stage.cup_to_preview(), dials.controls)
+  world.preview(stage.cup_to_preview(), controls)
   @latest = Report.of(world)
 }
 
