@@ -29,9 +29,8 @@ pub fn the_preview_comes_true(
   prove world.machine.tally.is_settled()
   prove shown.marks_what_tips(before, world.machine.tally)
   proof_only(
-    shown.fates.size == cup_count and every other,
-    fate in shown.fates {
-      (fate != :stays) == (tips.count(tip => tip.cup == other) > 0)
+    shown.fates.size == cup_count and every other in 0..cup_count {
+      (shown.fates[other] != :stays) == (tips.count(tip => tip.cup == other) > 0)
     },
   )
 }

@@ -36,7 +36,7 @@ pub type World {
 // The seed decides which cups the screw feeds.
 pub fn World.new(layout: Layout, seed: Int) -> World {
   require layout.cup_count() == grid.cup_count
-  claim result.machine.tally.layout == layout
+  claim result.machine.tally.layout == layout and result.cascades.visible.is_empty()
 
   var world = World {
     machine: Machine(layout, patterns.primed_load(layout)),
@@ -63,6 +63,8 @@ pub fn World.drop_marble(edit self, cup: Place) {
       and @machine.has_dropped(before, cup, 1)
   }
 
+  claim identical(@cascades, old @cascades)
+
   // The marble appears above its cup at once, rather than sliding there from the rack.
   if @machine.drop_marble(cup) and @machine.trips.last() is some(trip) {
     @marbles[trip.marble] = motion.along(trip, @time())
@@ -72,9 +74,12 @@ pub fn World.drop_marble(edit self, cup: Place) {
 // Fills each cup to one marble short of tipping, from the top down, while the rack has spares.
 pub fn World.top_up(edit self) {
   spec before = old @machine
+
+  // No cup is brought to tipping, and none is left short unless the spares have run out.
   claim @machine.tally.is_topped_up_from(before.tally)
   claim @machine.rack.queue.size >= min(before.rack.queue.size, kept_for_screw)
   claim if @can_top_up() { @machine.tally.is_primed_before(grid.cup_count) }
+  claim identical(@cascades, old @cascades)
 
   for cup in 0..grid.cup_count {
     invariant @machine.tally.is_topped_up_from(before.tally)
@@ -95,7 +100,7 @@ fn World.drop_marbles(edit self, cup: Place, count: Int) {
   require cup < grid.cup_count and count <= @machine.rack.queue.size
   spec before = old @machine
   spec dropped = if before.is_flagged() { 0 } else { max(count, 0) }
-  claim @machine.has_dropped(before, cup, dropped)
+  claim @machine.has_dropped(before, cup, dropped) and identical(@cascades, old @cascades)
 
   for done in 0..count {
     invariant @machine.has_dropped(before, cup, if before.is_flagged() { 0 } else { done })
@@ -109,13 +114,14 @@ pub fn World.redraw(edit self, layout: Layout) {
   claim @machine.tally.layout == layout
   claim @machine.cups == old @machine.cups and @machine.trips == old @machine.trips
   claim @machine.rack == old @machine.rack and @machine.screw == old @machine.screw
+  claim identical(@cascades, old @cascades)
 
   if layout != @machine.tally.layout { @machine.redraw(layout) }
 }
 
 // Call this on each frame, with the cup to preview if there is one.
 pub fn World.preview(edit self, cup: Place?, controls: Controls) {
-  claim identical(@machine, old @machine)
+  claim identical(@machine, old @machine) and identical(@cascades, old @cascades)
 
   // There's a preview just when one is asked for on a wall that can run, and it's of that cup.
   claim @hover.outlook?.cup == if @machine.is_flagged() { none } else { cup }
@@ -174,6 +180,7 @@ pub fn World.advance(edit self, seconds: F64, controls: Controls) -> ignorable L
 
     @spare_time -= 1.0
     if controls.is_screw_running { @turn_screw(controls.screw_rate / ticks_per_second) }
+    prove @machine.has_made(tips, old @machine)
     tips.append(@step())
   }
 
@@ -187,7 +194,7 @@ spec fn is_fed_from_above(machine: Machine, before: Machine) -> Bool {
 }
 
 fn World.step(edit self) -> List<Tip> {
-  claim @cascades.has_painted(result, old @cascades)
+  claim @cascades.has_painted(result, old @cascades) and @machine.has_made(result, old @machine)
 
   tips = @machine.step()
   spec stepped = @machine

@@ -43,6 +43,7 @@ pub type Machine {
 }
   // The number of marbles never changes.
   claim count_marbles(@cups, @trips, @rack, @screw) == marble_count
+  claim @screw.size == screw_pockets
   // Each marble is in just one place.
   claim every marble: Marble {
     copies_of(marble, @cups, @trips, @rack, @screw) == Int(marble < marble_count)
@@ -51,8 +52,8 @@ pub type Machine {
   claim accounts_for(@tally, @cups, @trips)
   // No marble is still rolling when its trip should have ended.
   claim every trip in @trips { trip.is_under_way(@now) }
+  // No marble takes longer than `longest_roll` to roll down the rack.
   claim every spare in @rack.queue { spare.due <= @now + longest_roll }
-  claim @screw.size == screw_pockets
   // The next cascade's number isn't in use.
   claim every trip in @trips { trip.cascade <= @last_cascade }
   claim every cup in @cups { cup.cascade <= @last_cascade }

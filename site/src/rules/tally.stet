@@ -23,7 +23,7 @@ pub type Tally {
 
 pub fn Tally.new(take layout: Layout, load: [Int]) -> Tally {
   require load.size == layout.cup_count()
-  require every marbles in load { marbles >= 0 }
+  proved require every marbles in load { marbles >= 0 }
   claim result.layout == layout and result.given == load and result.load == load
 
   Tally { layout, given: load, tips: List.filled(load.size, 0), load }

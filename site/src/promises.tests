@@ -1,0 +1,18 @@
+import ./patterns { Pattern }
+import ./rules/riding_up { a_marble_rides_back_up }
+
+// A story whose conditions could never be met would be proved, and mean nothing.
+test "a real wall can play each story" {
+  set_time_limit(2m)
+  var world = World(Pattern.terraces.layout(), 1)
+  stopped = Controls { is_screw_running: false }
+  a_preview_finishes(edit world, 409, stopped)
+  _ = the_preview_comes_true(world, 409, stopped, [30.0])
+  expect topping_up_tips_nothing(world, stopped, [1.0])
+
+  world.drop_marble(409)
+  var machine = copy world.machine
+  a_cascade_ends(edit machine)
+  expect machine.tally.tips.count(count => count > 0) == 158
+  expect a_marble_rides_back_up(machine, machine.rack.queue[5].marble, List.filled(60, some(0)))
+}
