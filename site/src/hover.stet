@@ -151,7 +151,6 @@ proof fn showing_is_exact(outlook: Outlook, current: Preview, now: Tally) {
   prove every fed: Tally {
     if fed.has_one_more(now, outlook.cup) and fed.is_settled() { outlook.marks_what_tips(now, fed) }
   } by {
-    preview_never_overstates(current, now, fed)
     if current.is_done() { preview_is_exact(current, now, fed) }
   }
 

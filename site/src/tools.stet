@@ -25,8 +25,6 @@ pub fn Tool.stroke(self, edit layout: Layout, from: Vec2, to: Vec2) {
   steps = ((to - from).length() / stride).to_int_clamped(0, 5000) + 1
   var last = from
   for step in 1..=steps {
-    invariant fits_wall(layout) and @may_turn(old layout, layout)
-
     point = from.mix(to, F32(step) / F32(steps))
     match self {
       :drop => {}

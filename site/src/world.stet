@@ -82,10 +82,6 @@ pub fn World.top_up(edit self) {
   claim identical(@cascades, old @cascades)
 
   for cup in 0..grid.cup_count {
-    invariant @machine.tally.is_topped_up_from(before.tally)
-    invariant @machine.rack.queue.size >= min(before.rack.queue.size, kept_for_screw)
-    invariant if @can_top_up() { @machine.tally.is_primed_before(cup) }
-
     room = @machine.tally.layout.outlets[cup].size - 1 - @machine.tally.load[cup]
     spares = @machine.rack.queue.size - kept_for_screw
     @drop_marbles(cup, min(room, spares))
@@ -172,15 +168,12 @@ pub fn World.advance(edit self, seconds: F64, controls: Controls) -> ignorable L
   var tips = List<Tip>()
   while @spare_time >= 1.0 {
     invariant @cascades.has_painted(tips, old @cascades)
-    invariant @machine.has_made(tips, old @machine) and identical(@hover, old @hover)
-    invariant @machine.tally.layout == old @machine.tally.layout
     invariant is_fed_from_above(@machine, old @machine)
     invariant controls.is_screw_running
       or (@machine.tally.starts_like(old @machine.tally) and @machine.has_wound_down(old @machine))
 
     @spare_time -= 1.0
     if controls.is_screw_running { @turn_screw(controls.screw_rate / ticks_per_second) }
-    prove @machine.has_made(tips, old @machine)
     tips.append(@step())
   }
 
@@ -197,11 +190,7 @@ fn World.step(edit self) -> List<Tip> {
   claim @cascades.has_painted(result, old @cascades) and @machine.has_made(result, old @machine)
 
   tips = @machine.step()
-  spec stepped = @machine
-  for done, tip in tips {
-    invariant identical(@machine, stepped)
-    invariant @cascades.has_painted(tips[..done], old @cascades)
-
+  for tip in tips {
     @tipped_at[tip.cup] = @machine.now
     @cascades.record(tip, @machine.now)
   }

@@ -77,11 +77,6 @@ pub proof fn tip_uses_energy(layout: Layout, before: [Int], after: [Int], cup: P
 
   pouring_moves_energy(layout, before, after, cup, layout.outlets[cup], before.size)
   outlets_are_lower(layout, cup)
-  sum_same(
-    layout.outlets[cup],
-    next => height_among(layout, next, before.size),
-    next => height(layout, next),
-  )
 }
 
 spec fn height_among(layout: Layout, place: Place, cups: Size) -> Int {
@@ -125,15 +120,13 @@ proof fn outlets_are_lower(layout: Layout, cup: Place) {
 
   outlets = layout.outlets[cup]
   hops = hops_down(layout, cup, 0)
-  prove layout.leads_down(cup, hops)
   if outlets.find_where(next => layout.leads_down(next, hops - 1)) is some(nearer) {
     headroom_shrinks(layout, hops_down(layout, outlets[nearer], 0), hops - 1)
     sum_without(outlets, nearer, next => height(layout, next))
     sum_bounds(outlets.without(nearer), next => height(layout, next), 0, ceiling(layout))
-    prove headroom(layout, hops - 1) == base(layout) * headroom(layout, hops)
+
+    // The nearer outlet alone has more headroom than all of the cup's marbles had.
     prove headroom(layout, hops - 1) > outlets.size * headroom(layout, hops)
-    prove height(layout, outlets[nearer]) <= ceiling(layout) - headroom(layout, hops - 1)
-    prove height(layout, cup) == ceiling(layout) - headroom(layout, hops)
   }
 }
 

@@ -36,12 +36,6 @@ pub fn neighbor(place: Place, direction: Direction) -> Place? {
 pub fn neighbors(place: Place) -> List<Place> {
   claim are_distinct_neighbors(place, result)
 
-  prove every a: Direction {
-    every b: Direction {
-      a == b or neighbor(place, a) is none or neighbor(place, a) != neighbor(place, b)
-    }
-  }
-
   Direction.all.filter_map(direction => neighbor(place, direction))
 }
 

@@ -237,10 +237,6 @@ fn Machine.tip_full_cups(edit self) -> List<Tip> {
     invariant @tally.starts_like(old @tally) and @has_made(tips, old self)
     invariant @has_only_poured(old self) and @has_passed_on(tips, old self)
     invariant every later in cup..@cups.size { @cups[later] == old @cups[later] }
-    invariant if @tally.layout.drains() { @tally.energy() <= old @tally.energy() - tips.size }
-    invariant every earlier in 0..cup {
-      if (old self).is_full(earlier) { @tally.tips[earlier] > old @tally.tips[earlier] }
-    }
 
     if @is_full(cup) {
       @tip(cup)

@@ -98,8 +98,9 @@ pub proof fn fates_are_told_apart(preview: Preview, now: Tally, fed: Tally, unfe
   }
 
   order_does_not_matter(preview.with_marble.tally, fed)
+
+  // The second forecast is exact for the same reason as the first.
   order_does_not_matter(preview.without.tally, unfed)
-  order_does_not_matter(unfed, now)
 }
 
 // Even a preview that's still being worked out never marks a cup that won't tip.

@@ -11,11 +11,7 @@ pub fn numbered(first: Marble, count: Size) -> List<Marble> {
   }
 
   var marbles = List<Marble>()
-  for k in 0..count {
-    invariant every marble: Marble { marbles.count_of(marble) == Int(first <= marble < first + k) }
-
-    marbles.push(first + k)
-  }
+  for k in 0..count { marbles.push(first + k) }
 
   marbles
 }

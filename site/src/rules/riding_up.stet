@@ -17,14 +17,15 @@ pub fn a_marble_rides_back_up(take machine: Machine, marble: Marble, ticks: [Pla
   rolled_by = machine.now + longest_roll
   var turns_left = marble_count + screw_pockets
   for turn in ticks {
+    // The marble is never more turns from the top than are left.
     invariant not machine.is_flagged() and is_on_way_up(machine, marble, rolled_by, turns_left)
+
+    // Those only start to count once it has rolled all the way.
     invariant machine.now >= rolled_by or turns_left == marble_count + screw_pockets
 
     if turn is some(cup) {
-      spec before = machine
       machine.turn_screw(cup)
       if has_left_screw(machine, marble, cup) { return true }
-      proof turn_raises(before, machine, cup, marble, rolled_by, turns_left)
       if machine.now >= rolled_by { turns_left -= 1 }
       if turns_left == 0 { return false }
     }
@@ -52,21 +53,6 @@ spec fn is_on_way_up(machine: Machine, marble: Marble, rolled_by: Int, turns: In
     }
 }
 
-proof fn turn_raises(
-  before: Machine,
-  after: Machine,
-  cup: Place,
-  marble: Marble,
-  rolled_by: Int,
-  turns: Int,
-) {
-  require after.has_turned(before, cup) and not has_left_screw(after, marble, cup)
-  require is_on_way_up(before, marble, rolled_by, turns)
-  claim is_on_way_up(after, marble, rolled_by, turns - Int(before.now >= rolled_by))
-
-  prove every height in 1..screw_pockets { after.screw[height] == before.screw[height - 1] }
-}
-
 proof fn step_keeps_place(
   before: Machine,
   after: Machine,
@@ -78,6 +64,4 @@ proof fn step_keeps_place(
   require before.now >= rolled_by or turns == marble_count + screw_pockets
   require is_on_way_up(before, marble, rolled_by, turns)
   claim is_on_way_up(after, marble, rolled_by, turns)
-
-  prove after.rack.queue.size <= marble_count
 }

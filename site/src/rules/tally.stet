@@ -105,7 +105,6 @@ pub fn Tally.sweep(edit self) -> Bool {
 
   var has_tipped = false
   for cup in 0..@load.size {
-    invariant @starts_like(old self)
     invariant if @layout.drains() { @energy() <= old @energy() - Int(has_tipped) }
 
     if @can_tip(cup) {

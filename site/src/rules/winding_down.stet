@@ -34,11 +34,4 @@ proof fn tick_winds_down(before: Machine, after: Machine, has_tipped: Bool) {
   require has_tipped or every trip in after.trips { before.trips.has(trip) }
   require has_tipped or before.is_at_rest() or not before.trips.is_empty()
   claim after.has_wound_down(before)
-
-  prove last_landing(after.trips, after.now) <= after.now + longest_trip
-
-  if not has_tipped and not before.is_at_rest() {
-    prove before.trips[0].end >= after.now
-    prove last_landing(after.trips, after.now) <= last_landing(before.trips, before.now)
-  }
 }
