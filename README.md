@@ -12,21 +12,34 @@ A screw lifts marbles to a wall of 2,048 brass cups, which are joined by chutes 
 
 ## Its rules
 
-These are proved, for any layout:
+These are proved, for any layout. Times are the machine's own, at 60 ticks a second.
 
-- **There are always 4,000 marbles** in the cups, on their way somewhere, in the rack or on the screw.
+- **There are always 4,000 marbles,** and each is in just one place: a cup, a trip to somewhere, the rack or the screw.
 - **A cup only tips when it's full, and sends one marble down each outlet.** While the machine runs, a full cup tips by the next tick. A cup with no outlets never tips.
+- **A rolling marble lands where it was going** within four seconds, and one that lands on the floor joins the rack.
+- **A marble in the rack rides back up.** Each turn of the screw takes the marble that's waiting, raises the others, and sends the top one to a cup in the top row. After two and a half minutes to roll down the rack, a marble is back within 4,048 turns. That bound is for a machine that only ticks and turns, with no marble dropped by hand and no redrawing.
 - **The order doesn't matter.** Two walls that had the same layout and the same marbles, and have both come to rest, tipped each cup equally often.
-- **With the screw stopped, a finished preview is exact.** If you drop that marble and leave the wall to come to rest, the cups that tip are just the ones that were marked. Lifts can make a cascade extremely long, so the page may say that it's still counting. Even then, no marked cup fails to tip.
-- **A cup is flagged exactly when no chain of outlets leads from it to the floor.** While any cup is flagged, the machine doesn't step, the screw doesn't turn, and no marble can be dropped.
+- **With the screw stopped, a finished preview is exact.** If you drop that marble and leave the wall to come to rest, the cups that tip are just the ones that were marked. A cup is inked exactly if your marble makes it tip more often, and any other marked cup would have tipped without it. While the page says that it's still counting, all that's proved is that no marked cup fails to tip.
+- **With the screw stopped and no cup flagged, the wall comes to rest, and a preview finishes.** There's no useful limit on when. A few strokes can make an eddy of lifts that outlasts anyone's patience.
+- **A dropped marble goes to the cup that was asked for.** It's refused only if a cup is flagged or the rack is empty.
+- **The machine runs the layout that it's given,** and redrawing moves no marble.
+- **A cup is flagged exactly when no chain of outlets leads from it to the floor.** While any cup is flagged, the machine doesn't step, the screw doesn't turn, no marble can be dropped, and there's no preview.
+- **A wash covers every cup that its cascade tipped, and no other.** It keeps its full strength while any of that cascade's marbles are rolling. Each marble from the screw or the hand starts a new cascade, and passes it on through the cups that it tips.
+- **Top up never brings a cup to tipping,** counting the marbles on their way to it, so on a wall at rest it tips nothing. Unless a cup is flagged, it fills every cup, as far as it can without taking the rack's last 100 marbles.
+- **Each of a cup's outlets leads to a different neighbor,** in every layout that the page can hold. Link removes no outlet, Cut adds none, and only Cut can take a cup's last one.
+- **A saved layout comes back as it was,** from the text that it's saved as.
+
+The proofs are about values, and stop short of the pointer, the browser's storage and the picture. In the page itself, they only cover the order of a frame: the wall is redrawn before it runs, and the preview comes last, with the same controls. They don't rule out a panic. Some indexes, sizes and counters are checked at run time.
 
 These are only tested:
 
-- A cascade always ends if no cup is flagged, and so its preview finishes.
-- Each marble keeps its identity, and one that reaches the floor comes back up.
-- While marbles are rolling, which of the marked cups are inked and which are outlined.
-- The washes, the tools, the ready-made layouts, saving, and the page's controls, numbers and words.
-- The picture. The page's tests look at pixels for cups, chutes, lifts, marbles, the screw, washes, the preview and the flags. They use a software GPU, and it hasn't been run on a real one. The chimes' pitches are tested, but nobody has listened to them.
+- That frames turn into ticks at the chosen speed, and that a running screw turns at its rate.
+- The estimate that's previewed while the screw runs.
+- How a finished wash fades, and the rectangle that it's drawn in.
+- Which outlets a stroke changes, undo, and that the ready-made layouts have a way down.
+- That the page passes on the cup under the pointer and the layout that was drawn, and stores that layout. Also its controls, numbers and words.
+- That nothing panics. One test plays the full wall through random strokes, drops and top-ups, and compares the preview and the real cascade with a plain model.
+- The picture. The page's tests look at pixels for cups, chutes, lifts, marbles, the screw, washes, the preview's ink and outline, and the flags. They use a software GPU, and it hasn't been run on a real one. The chimes' pitches are tested, but nobody has listened to them.
 
 To check it all, run `stet prove --thorough` and `stet test --thorough --scripts`.
 
@@ -35,14 +48,15 @@ To check it all, run `stet prove --thorough` and `stet test --thorough --scripts
 - One stranded cup stops the whole machine, even if no marble could reach it.
 - An outlet goes to one of a cup's six neighbors. Any that isn't downhill is a lift.
 - A marble that's dropped by hand comes out of the rack. If a layout has room for every marble, the screw runs dry, and the page says so.
-- When cascades meet, a tip belongs to the one whose marble landed last.
+- When cascades meet, a tip belongs to the one whose marble landed last. So does a tip that comes from taking an outlet away. If that cascade is over, it gets a new wash.
 
 ## The code
 
 It's all in site/src.
 
-- rules/ has the machine in whole numbers, and its proofs. Start with machine.stet. least_action.stet explains why the order doesn't matter.
+- rules/ has the machine in whole numbers, and its proofs. Start with machine.stet. least_action.stet explains why the order doesn't matter, draining.stet and winding_down.stet why a cascade ends, and riding_up.stet why a marble comes back.
 - world.stet adds time, motion, washes and the preview. The files beside it hold the scene's geometry, the tools and the layouts.
+- promises.stet proves the rules that span several frames, and drawing.stet guards the layout that the page holds.
 - draw/ has the shaders, and painter.stet puts them in order.
 - page/ has the controls and the frame loop, and app.stet arranges them.
 

@@ -13,6 +13,14 @@ test "overlapping cascades are kept apart, and a cup that tips twice counts once
   expect first.bounds == Area { top_left: center_of(3), bottom_right: center_of(67) }
 }
 
+test "a cascade that tips again after it was over, as when an outlet is cut, gets a new wash" {
+  var cascades = Cascades {}
+  cascades.record(Tip { cup: 3, cascade: 1 }, 0)
+  cascades.age([], 1)
+  cascades.record(Tip { cup: 67, cascade: 1 }, 60)
+  expect cascades.visible.map(wash => (wash.size, wash.is_over)) == [(1, true), (1, false)]
+}
+
 test "a wash stays while its marbles roll, and then fades away" {
   var cascades = Cascades {}
   cascades.record(Tip { cup: 3, cascade: 1 }, 0)

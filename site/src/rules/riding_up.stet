@@ -1,5 +1,4 @@
-// Why a marble in the rack gets back to the wall, unless a hand takes it first. The page never
-// calls anything in this file.
+// Why a marble in the rack gets back to the wall. The page never calls anything in this file.
 //
 // While it rolls down the rack, others may land ahead of it. Once it has rolled all the way, none
 // can, and each turn of the screw brings it one place nearer the top.
