@@ -1,4 +1,5 @@
 // Nothing that a builder draws should be lost. Drawing needs no GPU, so these tests go without one.
+import random
 import test_tabs { BrowserTab, open_tab }
 import ./drawing { Drawing }
 import ./looking { drag }
@@ -46,4 +47,38 @@ test "a saved layout that can't be read is set aside before it's replaced" {
   draw_lift(tab, 5)
   expect saved_lifts(tab) == [5]
   expect tab.stored(:local, "layout.unread") == "from a later version"
+}
+
+test "however tabs take turns, a stroke stays saved until the tab that drew it undoes it" {
+  set_time_limit(12m)
+  var rng = random.new(each(1, 2)), lifts = List<Int>()
+  tabs = [open_workshop(), open_workshop(), open_workshop()]
+
+  // A tab can undo the strokes that it has drawn since it loaded, and since another tab drew.
+  var last_to_draw = 0, undoable = 0
+  for column in 0..24 {
+    turn = if rng.chance(0.5) { last_to_draw } else { rng.below(3) }
+    match rng.below(6) {
+      0 => {
+        tabs[turn].reload()
+        tabs[turn].click("Link")
+        if turn == last_to_draw { undoable = 0 }
+      }
+      1 | 2 => {
+        tabs[turn].press("ctrl+z")
+        if turn == last_to_draw and undoable > 0 {
+          _ = lifts.pop()
+          undoable -= 1
+        }
+      }
+      else => {
+        draw_lift(tabs[turn], column)
+        lifts.push(column)
+        undoable = if turn == last_to_draw { undoable + 1 } else { 1 }
+        last_to_draw = turn
+      }
+    }
+
+    expect saved_lifts(tabs[turn]) == lifts
+  }
 }
