@@ -82,3 +82,33 @@ test "however tabs take turns, a stroke stays saved until the tab that drew it u
     expect saved_lifts(tabs[turn]) == lifts
   }
 }
+
+test "a tab that slept through another's stroke doesn't erase it" {
+  set_time_limit(12m)
+  tab = open_workshop()
+  draw_lift(tab, 5)
+  with_lift = tab.stored(:local, "layout")
+  tab.click("Undo")
+  draw_lift(tab, 1)
+  tab.hide()
+  tab.store(:local, "layout", with_lift, is_heard: false)
+  tab.show()
+  if each(false, true) { tab.click("Undo") }
+  draw_lift(tab, 9)
+  expect saved_lifts(tab) == [5, 9]
+}
+
+test "the builder is told when a stroke can't be saved, and it's saved with the next that can" {
+  set_time_limit(12m)
+  tab = open_workshop()
+  draw_lift(tab, 1)
+  tab.set_storage_full(true)
+  draw_lift(tab, 5)
+  expect tab.is_visible("Your changes couldn't be saved on this device.")
+  expect saved_lifts(tab) == [1]
+  tab.hide()
+  tab.show()
+  tab.set_storage_full(false)
+  draw_lift(tab, 9)
+  expect saved_lifts(tab) == [1, 5, 9]
+}

@@ -1,19 +1,25 @@
 // The layout as the builder has drawn it, with its tools and its history.
 import icons { Icon }
 import shading { Vec2 }
+import storage
 import extra/undo
-import widgets/toasts
 import ../drawing { Drawing }
 import ../patterns { Pattern }
 import ../tools { Tool }
 import ./engine
 
-const storage_key = "layout"
-
 // `reached` is the point of the scene that the tool has got to.
 data Stroke { before: Drawing, reached: Vec2 }
 
-pub var drawn = saved_drawing() else Drawing.of(:terraces)
+live saved = storage.slot<Text>(
+  "layout",
+  Drawing.of(:terraces).to_text(),
+  from_text: if_readable,
+  to_text: as_written,
+  on.outside_change: follow_other_tab(),
+)
+
+pub var drawn = saved_drawing()
 pub var tool = Tool.drop
 
 var history = undo.History<Drawing>.new(max_steps: 100)
@@ -21,18 +27,30 @@ var stroke: Stroke? = none
 
 pub live is_stroking = @stroke is not none
 
-fn saved_drawing() -> Drawing? { Drawing.read(try Storage.get(:local, storage_key)) }
+fn if_readable(text: Str) -> Text? { Drawing.read(text)?.to_text() }
+fn as_written(text: Text) -> Text { text }
 
-fn save() {
-  if not Storage.set(:local, storage_key, @drawn.to_text()) {
-    toasts.show("This browser wouldn't save your layout.", kind: :warning)
-  }
+fn saved_drawing() -> Drawing { Drawing.read(@saved.value) else panic("the slot holds a layout") }
+
+fn save() { @saved.set(@drawn.to_text()) }
+
+// Going back to any of this tab's earlier layouts would erase what the other has drawn.
+fn follow_other_tab() {
+  @drawn = saved_drawing()
+  @stroke = none
+  @history.clear()
+}
+
+// Every change starts from the newest layout. A tab that was frozen may not have heard of it.
+fn catch_up() {
+  end_stroke()
+  @saved.read_again()
 }
 
 pub fn pick(chosen: Tool) { @tool = chosen }
 
 pub fn begin_stroke(point: Vec2) {
-  end_stroke()
+  catch_up()
   @stroke = Stroke { before: @drawn, reached: point }
   continue_stroke(point)
 }
@@ -57,19 +75,17 @@ pub fn cancel_stroke() {
 }
 
 pub fn step_back() {
-  end_stroke()
-  @history.undo(edit @drawn)
-  save()
+  catch_up()
+  if @history.undo(edit @drawn) { save() }
 }
 
 pub fn step_forward() {
-  end_stroke()
-  @history.redo(edit @drawn)
-  save()
+  catch_up()
+  if @history.redo(edit @drawn) { save() }
 }
 
 pub fn load(pattern: Pattern) {
-  end_stroke()
+  catch_up()
   @history.change(edit @drawn, it => it = Drawing.of(pattern))
   save()
   engine.ask(:start_over)
