@@ -1,6 +1,6 @@
 // Nothing that a builder draws should be lost. Drawing needs no GPU, so these tests go without one.
 import random
-import test_tabs { BrowserTab, open_tab }
+import test_tabs { BrowserTab, open_blank_tab, open_tab }
 import ./drawing { Drawing }
 import ./looking { drag }
 
@@ -111,4 +111,22 @@ test "the builder is told when a stroke can't be saved, and it's saved with the 
   tab.set_storage_full(false)
   draw_lift(tab, 9)
   expect saved_lifts(tab) == [1, 5, 9]
+}
+
+// Every cup has both chutes and a lift to its left, which is like none of the ready-made layouts.
+const own_layout = "7".repeat(2048)
+
+fn open_own_layout() -> BrowserTab {
+  tab = open_blank_tab()
+  tab.store(:local, "layout", own_layout)
+  tab.visit("/")
+  tab
+}
+
+test "picking a ready-made layout isn't enough to erase the builder's own" {
+  tab = open_own_layout()
+  tab.click("Layouts")
+  tab.click("Rain")
+  tab.reload()
+  expect tab.stored(:local, "layout") == own_layout
 }
