@@ -3,6 +3,7 @@ import random
 import test_tabs { BrowserTab, open_blank_tab, open_tab }
 import ./drawing { Drawing }
 import ./looking { drag }
+import ./patterns { Pattern }
 
 with test_tabs
 
@@ -129,4 +130,28 @@ test "picking a ready-made layout isn't enough to erase the builder's own" {
   tab.click("Rain")
   tab.reload()
   expect tab.stored(:local, "layout") == own_layout
+}
+
+type Fiddle = pick(Pattern) | press_letter(u8) | undo | redo | reload
+
+test "no menu item or key changes the builder's layout, if they say no when they're asked" (
+  steps: [Fiddle; 6],
+) {
+  set_time_limit(12m)
+  tab = open_own_layout()
+  for step in steps {
+    match step {
+      :pick(pattern) => {
+        tab.click("Layouts")
+        tab.click(pattern.title)
+      }
+      :press_letter(number) => tab.press("{Char('a' + number % 26)}")
+      :undo => tab.press("ctrl+z")
+      :redo => tab.press("ctrl+shift+z")
+      :reload => tab.reload()
+    }
+
+    tab.press("escape")
+    expect tab.stored(:local, "layout") == own_layout
+  }
 }
