@@ -7,7 +7,7 @@ A screw lifts marbles to a wall of 2,048 brass cups, which are joined by chutes 
 - **Point** at a cup to see everything that one more marble would tip, and **click** to drop it. On a touch screen, tap twice.
 - **Stop the screw** for an exact preview. The cups that your marble would tip are inked in blue, and any that rolling marbles will tip anyway are outlined. While the screw runs, the preview is only an estimate from what the cups hold.
 - **Redraw** the wall. Link adds outlets, Route makes a path the only way out, Comb turns a wide band, and Cut removes outlets. Cups with no way down turn red. Your layout is kept across a reload, though the marbles start afresh. All of a browser's tabs share it, and drawing in one clears the others' Undo.
-- **Top up** the cups to one marble short of tipping, for as long as the rack has spares, and then drop one. There are six layouts to start from.
+- **Top up** the cups to one marble short of tipping, for as long as the rack has spares, and then drop one. There are six layouts to start from, and the page asks before one replaces yours.
 - Scroll or pinch to zoom, slow time down, or turn on the chimes. Press ? for the keys.
 
 ## Its rules

@@ -1,5 +1,6 @@
 // The page: a title, the wall, and its controls.
 import icons { Icon }
+import widgets/dialog
 import widgets/menus
 import widgets/toasts
 import widgets/tooltips
@@ -36,6 +37,7 @@ view Page() {
         <Help/>
       </div>
     </footer>
+    <dialog.ConfirmDialog/>
     <tooltips.Tooltips/>
     <toasts.ToastList/>
   </main>

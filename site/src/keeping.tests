@@ -132,12 +132,30 @@ test "picking a ready-made layout isn't enough to erase the builder's own" {
   expect tab.stored(:local, "layout") == own_layout
 }
 
-type Fiddle = pick(Pattern) | press_letter(u8) | undo | redo | reload
+test "a yes replaces the builder's layout, a ready-made one goes unasked, and Undo brings both back" {
+  tab = open_own_layout()
+  tab.click("Layouts")
+  tab.click("Rain")
+  tab.click("Replace")
+  expect tab.stored(:local, "layout") == Drawing.of(:rain).to_text()
+  tab.click("Layouts")
+  tab.click("Lakes")
+  expect tab.stored(:local, "layout") == Drawing.of(:lakes).to_text()
+  tab.click("Undo")
+  tab.click("Undo")
+  expect tab.stored(:local, "layout") == Drawing.read(own_layout)?.to_text()
+}
 
-test "no menu item or key changes the builder's layout, if they say no when they're asked" (
-  steps: [Fiddle; 6],
-) {
+type Fiddle = pick(Pattern) | press(Text) | reload
+
+test "no menu item or key changes the builder's layout, if they say no when they're asked" {
   set_time_limit(12m)
+  var steps: List<Fiddle> = [:press("ctrl+z"), :press("ctrl+shift+z"), :reload]
+  for pattern in Pattern.all { steps.push(:pick(pattern)) }
+  for letter in "abcdefghijklmnopqrstuvwxyz".chars { steps.push(:press("{letter}")) }
+  var rng = random.new(each(1, 2, 3))
+  rng.shuffle(edit steps)
+
   tab = open_own_layout()
   for step in steps {
     match step {
@@ -145,9 +163,7 @@ test "no menu item or key changes the builder's layout, if they say no when they
         tab.click("Layouts")
         tab.click(pattern.title)
       }
-      :press_letter(number) => tab.press("{Char('a' + number % 26)}")
-      :undo => tab.press("ctrl+z")
-      :redo => tab.press("ctrl+shift+z")
+      :press(key) => tab.press(key)
       :reload => tab.reload()
     }
 

@@ -3,6 +3,7 @@ import icons { Icon }
 import shading { Vec2 }
 import storage
 import extra/undo
+import widgets/dialog
 import ../drawing { Drawing }
 import ../patterns { Pattern }
 import ../tools { Tool }
@@ -84,11 +85,23 @@ pub fn step_forward() {
   if @history.redo(edit @drawn) { save() }
 }
 
-pub fn load(pattern: Pattern) {
+pub action load(pattern: Pattern) {
+  skip if running
+
   catch_up()
+  if not @drawn.is_ready_made() and not await agrees_to_replace(pattern) { return }
   @history.change(edit @drawn, it => it = Drawing.of(pattern))
   save()
   engine.ask(:start_over)
+}
+
+fn agrees_to_replace(pattern: Pattern) -> Bool {
+  await dialog.confirm(
+    "Replace your layout with {pattern.title}?",
+    detail: "Undo can bring yours back, but not once you've left or reloaded the page.",
+    accept: "Replace",
+    is_destructive: true,
+  )
 }
 
 table label(of: Tool) -> Str {
