@@ -1,8 +1,8 @@
 // Nothing that a builder draws should be lost. Drawing needs no GPU, so these tests go without one.
 import random
-import test_tabs { BrowserTab, open_blank_tab, open_tab }
+import test_tabs { BrowserTab, open_blank_tab, open_tab, wait }
 import ./drawing { Drawing }
-import ./looking { drag }
+import ./looking { drag, slide, touch }
 import ./patterns { Pattern }
 
 with test_tabs
@@ -170,4 +170,16 @@ test "no menu item or key changes the builder's layout, if they say no when they
     tab.press("escape")
     expect tab.stored(:local, "layout") == own_layout
   }
+}
+
+test "a second finger, put down to move the view, doesn't erase the stroke so far" {
+  set_time_limit(12m)
+  tab = open_workshop()
+  touch(tab, 5, 27)
+  slide(tab, 8, 27)
+  wait(2s)
+  touch(tab, 20, 10, finger: 2)
+  tab.finger_up()
+  tab.finger_up(finger: 2)
+  expect saved_lifts(tab) == [5, 6, 7]
 }

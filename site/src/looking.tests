@@ -59,6 +59,16 @@ pub fn point(tab: BrowserTab, x: F64, y: F64) {
   tab.point_at(css("canvas"), left, top)
 }
 
+pub fn touch(tab: BrowserTab, x: F64, y: F64, finger: Int = 1) {
+  (left, top) = on_canvas(tab, x, y)
+  tab.finger_down(css("canvas"), left, top, finger: finger)
+}
+
+pub fn slide(tab: BrowserTab, x: F64, y: F64, finger: Int = 1) {
+  (left, top) = on_canvas(tab, x, y)
+  tab.finger_move(css("canvas"), left, top, finger: finger)
+}
+
 pub fn drag(tab: BrowserTab, path: [(F64, F64)]) {
   for step, (x, y) in path {
     point(tab, x, y)
