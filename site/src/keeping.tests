@@ -183,3 +183,44 @@ test "a second finger, put down to move the view, doesn't erase the stroke so fa
   tab.finger_up(finger: 2)
   expect saved_lifts(tab) == [5, 6, 7]
 }
+
+type Interruption = second_finger | lost_touch | other_tool | undo_and_redo | help
+
+test "a stroke is kept, as one step of Undo, whatever interrupts it" {
+  set_time_limit(12m)
+  tab = open_workshop()
+  touch(tab, 5, 27)
+  slide(tab, 8, 27)
+  wait(500ms)
+  interruption = each(Interruption.all)
+  match interruption {
+    :second_finger => {
+      touch(tab, 20, 10, finger: 2)
+      slide(tab, 30, 10, finger: 2)
+      tab.finger_up(finger: 2)
+    }
+    :lost_touch => tab.cancel_touch()
+    :other_tool => tab.press("d")
+    :undo_and_redo => for key in ["ctrl+z", "ctrl+shift+z"] { tab.press(key) }
+    :help => for key in ["?", "escape"] { tab.press(key) }
+  }
+
+  if interruption != :lost_touch { tab.finger_up() }
+  expect saved_lifts(tab) == [5, 6, 7]
+  tab.click("Undo")
+  expect saved_lifts(tab).is_empty() and tab.is_disabled("Undo")
+}
+
+test "a pinch draws nothing, though one finger lands a moment before the other" {
+  set_time_limit(12m)
+  tab = open_workshop()
+  wait(2s)
+  touch(tab, 5, 27)
+  slide(tab, 6, 27)
+  wait(50ms)
+  touch(tab, 20, 10, finger: 2)
+  tab.finger_up()
+  tab.finger_up(finger: 2)
+  draw_lift(tab, 9)
+  expect saved_lifts(tab) == [9]
+}
