@@ -66,7 +66,7 @@ fn point_of(event: PointerEvent) -> Vec2 { current_camera().point_under(event.x,
 fn press(event: PointerEvent) {
   @pointers.press(event)
   if @pointers.count() > 1 {
-    workshop.cancel_stroke()
+    workshop.interrupt_stroke()
   } else if workshop.tool != :drop and event.button == 0 and not event.shift {
     workshop.begin_stroke(point_of(event))
   }
@@ -84,7 +84,7 @@ fn lift(event: PointerEvent) {
 }
 
 fn cancel(event: PointerEvent) {
-  workshop.cancel_stroke()
+  workshop.interrupt_stroke()
   @pointers.cancel(event)
 }
 

@@ -9,8 +9,11 @@ import ../patterns { Pattern }
 import ../tools { Tool }
 import ./engine
 
+// The fingers of a pinch land within this time of each other.
+const pinch_lag = 300ms
+
 // `reached` is the point of the scene that the tool has got to.
-data Stroke { before: Drawing, reached: Vec2 }
+data Stroke { before: Drawing, reached: Vec2, began: MonotonicTime }
 
 live saved = storage.slot<Text>(
   "layout",
@@ -52,7 +55,7 @@ pub fn pick(chosen: Tool) { @tool = chosen }
 
 pub fn begin_stroke(point: Vec2) {
   catch_up()
-  @stroke = Stroke { before: @drawn, reached: point }
+  @stroke = Stroke { before: @drawn, reached: point, began: Clock.monotonic() }
   continue_stroke(point)
 }
 
@@ -71,8 +74,13 @@ pub fn end_stroke() {
   save()
 }
 
-pub fn cancel_stroke() {
-  if @stroke.take() is some(canceled) { @drawn = canceled.before }
+// A stroke that has only just begun was never meant as one. Any other is kept as far as it got.
+pub fn interrupt_stroke() {
+  if @stroke is some(current) and Clock.monotonic() - current.began < pinch_lag {
+    @drawn = current.before
+  }
+
+  end_stroke()
 }
 
 pub fn step_back() {
