@@ -37,6 +37,10 @@ test "cutting removes the chutes that the stroke crosses" {
     == [(3, [66]), (4, []), (5, [69])]
 }
 
+test "cutting across the lower end of a chute removes it too" {
+  expect changes(rain_after(:cut, vec2(3.2, 0.6), vec2(3.8, 0.6))) == [(3, [66]), (4, [68])]
+}
+
 test "any stroke leaves outlets that go to different neighbors" (tool: Tool, ends: [i8; 4]) {
   layout =
     rain_after(tool, vec2(F32(ends[0]), F32(ends[1])) * 0.3, vec2(F32(ends[2]), F32(ends[3])) * 0.7)
