@@ -1,5 +1,7 @@
-import shading { vec2 }
+import random
+import shading { direction, vec2 }
 import ./patterns { Pattern }
+import ./saving
 
 fn rain_after(tool: Tool, from: Vec2, to: Vec2) -> Layout {
   var layout = Pattern.rain.layout()
@@ -46,5 +48,52 @@ test "any stroke leaves outlets that go to different neighbors" (tool: Tool, end
     rain_after(tool, vec2(F32(ends[0]), F32(ends[1])) * 0.3, vec2(F32(ends[2]), F32(ends[3])) * 0.7)
   for (cup, outlets) in changes(layout) {
     expect outlets == neighbors(cup).filter(next => outlets.has(next))
+  }
+}
+
+fn with_every_outlet() -> Layout {
+  saving.decode("o".repeat(2048)) else panic("that's a layout")
+}
+
+fn points_along(cup: Place, next: Place) -> List<Vec2> {
+  List.filled_by(21, k => scene.track(cup, next).at(F32(k) / 20))
+}
+
+fn tracks_cut(before: Layout, from: Vec2, to: Vec2) -> List<(Place, Place)> {
+  var after = copy before, lost = List<(Place, Place)>()
+  Tool.cut.stroke(edit after, from, to)
+  for cup, outlets in before.outlets {
+    for next in outlets {
+      if not after.outlets[cup].has(next) { lost.push((cup, next)) }
+    }
+  }
+
+  lost
+}
+
+// These are in the corners, on each edge in odd and even rows, and in the middle.
+const varied_cups: List<Place> = [0, 30, 63, 64, 127, 128, 191, 650, 714, 1984, 2010, 2047]
+
+test "a cut takes a track wherever it crosses it, and none that's out of the blade's reach" {
+  set_time_limit(2m)
+  (full, cup) = (with_every_outlet(), each(varied_cups))
+  var rng = random.new(cup)
+  for next in neighbors(cup) {
+    for point in points_along(cup, next) {
+      half = direction(F32(rng.float() * 6.28)) * 0.15
+      lost = tracks_cut(full, point - half * F32(rng.float()), point + half)
+      expect lost.has((cup, next))
+      for (from, to) in lost {
+        expect points_along(from, to).any(near => (near - point).length() < blade_reach + 0.15)
+      }
+    }
+  }
+}
+
+test "on the most crowded wall, each track can be cut by itself" {
+  set_time_limit(2m)
+  (full, cup) = (with_every_outlet(), each(varied_cups))
+  for next in neighbors(cup) {
+    expect points_along(cup, next).any(point => tracks_cut(full, point, point) == [(cup, next)])
   }
 }
