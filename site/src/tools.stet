@@ -7,7 +7,10 @@ import ./scene { center_of, place_near }
 pub type Tool = drop | link | route | comb | cut
 
 pub const comb_radius: F32 = 2.2
-pub const blade_reach: F32 = 0.22
+pub const blade_reach: F32 = 0.12
+
+// No part of a cup's tracks is this far from its center.
+const cup_reach: F32 = 1
 
 // A stroke is followed in steps that are too short to jump over a cup or a chute.
 const stride: F32 = 0.1
@@ -88,16 +91,16 @@ fn cut(edit layout: Layout, point: Vec2) {
   proved require fits_wall(layout)
   claim fits_wall(layout) and has_all_outlets(old layout, layout)
 
-  nearest = place_near(point) else return
-  for cup in neighbors(nearest) + [nearest] {
+  for cup in 0..cup_count {
     invariant fits_wall(layout) and has_all_outlets(old layout, layout)
 
-    if cup >= cup_count { continue }
+    if (center_of(cup) - point).length() > cup_reach + blade_reach { continue }
     layout.outlets[cup] = neighbors(cup)
       .filter(next => layout.outlets[cup].has(next) and not is_on_track(point, cup, next))
   }
 }
 
 fn is_on_track(point: Vec2, cup: Place, next: Place) -> Bool {
-  (scene.track(cup, next).at(0.5) - point).length() < blade_reach
+  track = scene.track(cup, next)
+  (track.at(track.nearest(point)) - point).length() < blade_reach
 }

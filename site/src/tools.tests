@@ -59,8 +59,10 @@ fn points_along(cup: Place, next: Place) -> List<Vec2> {
   List.filled_by(21, k => scene.track(cup, next).at(F32(k) / 20))
 }
 
+// Presses the blade down and then drags it, as the page does.
 fn tracks_cut(before: Layout, from: Vec2, to: Vec2) -> List<(Place, Place)> {
   var after = copy before, lost = List<(Place, Place)>()
+  Tool.cut.stroke(edit after, from, from)
   Tool.cut.stroke(edit after, from, to)
   for cup, outlets in before.outlets {
     for next in outlets {
