@@ -30,3 +30,32 @@ test "a tapped cup is still the one previewed after zooming in" {
   tab.tap("Zoom in")
   expect hint(tab) == "One more marble here tips 528 cups."
 }
+
+type ViewChange = pinch | pan | zoom_button | arrow_key | turn_device | show_all
+
+test "a tapped cup stays chosen, however the view is moved" {
+  set_time_limit(12m)
+  tab = open_primed_wall()
+  tap(tab, 30, 21.6)
+  for change in ViewChange.all {
+    match change {
+      :pinch => {
+        touch(tab, 20, 10)
+        touch(tab, 25, 10, finger: 2)
+        slide(tab, 35, 10, finger: 2)
+        for finger in [1, 2] { tab.finger_up(finger: finger) }
+      }
+      :pan => {
+        touch(tab, 20, 15)
+        slide(tab, 15, 5)
+        tab.finger_up()
+      }
+      :zoom_button => tab.tap("Zoom in")
+      :arrow_key => tab.press_in(css("canvas"), "down")
+      :turn_device => tab.resize(960, 1420)
+      :show_all => tab.tap("Show all")
+    }
+
+    expect (change, hint(tab)) == (change, "One more marble here tips 36 cups.")
+  }
+}
