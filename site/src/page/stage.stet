@@ -15,8 +15,10 @@ pub var canvas: HTMLCanvasElement? = none
 var framing = Zoom.new()
 var pointers = Pointers.new()
 
-// Where the mouse is on the canvas, or where a finger last tapped it.
-var pointer: (F64, F64)? = none
+// The wall slides under a mouse, but the cup that a finger tapped stays chosen when the view moves.
+type Pointer = on_canvas(x: F64, y: F64) | on_cup(Place)
+
+var pointer: Pointer? = none
 
 // The cup that a marble was dropped in, if the pointer hasn't left it since.
 var just_fed: Place? = none
@@ -38,8 +40,10 @@ fn zoom_by(scale: F64) {
 }
 
 pub fn pointed_at() -> Vec2? {
-  (x, y) = try @pointer
-  current_camera().point_under(x, y)
+  match try @pointer {
+    :on_canvas(x, y) => current_camera().point_under(x, y)
+    :on_cup(cup) => scene.center_of(cup)
+  }
 }
 
 pub fn pointed_cup() -> Place? { scene.cup_near(try pointed_at()) }
@@ -50,7 +54,12 @@ pub fn cup_to_preview() -> Place? {
 }
 
 fn point_to(event: PointerEvent) {
-  @pointer = (event.x, event.y)
+  @pointer = if event.touch {
+    scene.cup_near(point_of(event)).map(cup => Pointer.on_cup(cup))
+  } else {
+    :on_canvas(event.x, event.y)
+  }
+
   if pointed_cup() != @just_fed { @just_fed = none }
 }
 
