@@ -1,6 +1,6 @@
 // The preview has to be of the cup that was chosen, whichever way that was done.
 import test_tabs { BrowserTab, css, wait }
-import ./looking { open_wall, slide, touch }
+import ./looking { open_wall, point, slide, touch }
 
 with test_tabs
 
@@ -58,4 +58,20 @@ test "a tapped cup stays chosen, however the view is moved" {
 
     expect (change, hint(tab)) == (change, "One more marble here tips 36 cups.")
   }
+}
+
+fn click(tab: BrowserTab) {
+  tab.pointer_down()
+  tab.pointer_up()
+}
+
+test "the preview comes back when a dropped marble's cascade is over" {
+  set_time_limit(12m)
+  tab = open_primed_wall()
+  point(tab, 30, 27)
+  expect hint(tab) == "One more marble here tips 3 cups."
+  click(tab)
+  expect hint(tab).starts_with("Point at a cup")
+  wait(1s)
+  expect hint(tab) == "One more marble here tips nothing."
 }
