@@ -12,7 +12,9 @@ pub type Drawing { pub readonly layout: Layout }
 
 pub fn Drawing.of(pattern: Pattern) -> Drawing { Drawing { layout: pattern.layout() } }
 
-pub fn Drawing.is_ready_made(self) -> Bool { Pattern.all.any(pattern => pattern.layout() == @layout) }
+pub fn Drawing.is_ready_made(self) -> Bool {
+  Pattern.all.any(pattern => pattern.layout() == @layout)
+}
 
 pub fn Drawing.read(text: Str) -> Drawing? { Drawing { layout: try saving.decode(text) } }
 

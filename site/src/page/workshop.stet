@@ -34,7 +34,9 @@ pub live is_stroking = @stroke is not none
 fn if_readable(text: Str) -> Text? { Drawing.read(text)?.to_text() }
 fn as_written(text: Text) -> Text { text }
 
-fn saved_drawing() -> Drawing { Drawing.read(@saved.value) else panic("the slot holds a layout") }
+fn saved_drawing() -> Drawing {
+  Drawing.read(@saved.value) else panic("the slot holds a layout")
+}
 
 fn save() { @saved.set(@drawn.to_text()) }
 
