@@ -85,6 +85,11 @@ fn update(edit world: World, seconds: F64) {
   claim before carry_out(_, _) { World.redraw called and not World.preview called }
   claim before World.preview(_, _, chosen) { World.advance(controls: chosen) called }
 
+  // When no marble is rolling, the Drop tool previews the cup that it's pointing at.
+  claim before World.preview(shown, cup, _) {
+    not shown.machine.trips.is_empty() or stage.cup_to_drop_in returned cup
+  }
+
   controls = dials.controls
   world.redraw(workshop.drawn.layout)
   for order in replace(edit @orders, []) { carry_out(order, edit world) }

@@ -48,9 +48,14 @@ pub fn pointed_at() -> Vec2? {
 
 pub fn pointed_cup() -> Place? { scene.cup_near(try pointed_at()) }
 
+pub fn cup_to_drop_in() -> Place? {
+  if workshop.tool == :drop { pointed_cup() } else { none }
+}
+
 // The next preview would cover the cascade that was just started, so it waits for another cup.
 pub fn cup_to_preview() -> Place? {
-  if workshop.tool == :drop and pointed_cup() != @just_fed { pointed_cup() } else { none }
+  cup = cup_to_drop_in()
+  if cup != @just_fed { cup } else { none }
 }
 
 fn point_to(event: PointerEvent) {
