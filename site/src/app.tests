@@ -140,6 +140,7 @@ test "the preview inks the cups that will tip, and the real cascade washes the s
   tab.click("3×")
   wait(200ms)
   expect becomes_true(1m, () => count(tab, "rolling") == 0)
+  point(tab, 30, 32)
   look(tab)
   expect count(tab, "largest cascade") == 158
 

@@ -7,7 +7,7 @@ import ./motion
 import ./patterns
 import ./rules/grid
 import ./rules/layout { Layout, Place }
-import ./rules/machine { Machine, Tip }
+import ./rules/machine { Machine, Tip, Trip }
 
 pub const ticks_per_second = 60.0
 
@@ -50,7 +50,8 @@ pub fn World.new(layout: Layout, seed: Int) -> World {
 // The time in ticks, with a fraction so that slow motion is smooth.
 pub fn World.time(self) -> F64 { F64(@machine.now) + @spare_time }
 
-pub fn World.drop_marble(edit self, cup: Place) {
+// Returns the marble's trip, if it could be dropped.
+pub fn World.drop_marble(edit self, cup: Place) -> ignorable Trip? {
   require cup < grid.cup_count
   spec before = old @machine
 
@@ -65,10 +66,12 @@ pub fn World.drop_marble(edit self, cup: Place) {
 
   claim identical(@cascades, old @cascades)
 
+  if not @machine.drop_marble(cup) { return none }
+  trip = @machine.trips.last() else panic("the marble has set off")
+
   // The marble appears above its cup at once, rather than sliding there from the rack.
-  if @machine.drop_marble(cup) and @machine.trips.last() is some(trip) {
-    @marbles[trip.marble] = motion.along(trip, @time())
-  }
+  @marbles[trip.marble] = motion.along(trip, @time())
+  trip
 }
 
 // Fills each cup to one marble short of tipping, from the top down, while the rack has spares.

@@ -7,6 +7,7 @@ import ../draw/painter { Hand, Painter }
 import ../music
 import ../report { Report }
 import ../rules/layout { Place }
+import ../rules/machine { Trip }
 import ../world { Controls, World }
 import ./chimes
 import ./dials
@@ -21,6 +22,9 @@ pub type Order = drop_marble(Place) | top_up | start_over
 var orders: List<Order> = []
 
 pub fn ask(order: Order) { @orders.push(order) }
+
+// The marble that was last dropped, while its cascade runs and the pointer stays on its cup.
+var watched: Trip? = none
 
 pub var latest = Report {}
 
@@ -95,17 +99,33 @@ fn update(edit world: World, seconds: F64) {
   for order in replace(edit @orders, []) { carry_out(order, edit world) }
   tips = world.advance(seconds, controls)
   if music.note_for(tips) is some(note) { chimes.ring(note) }
-  world.preview(stage.cup_to_preview(), controls)
+  world.preview(cup_to_preview(world), controls)
   @latest = Report.of(world)
+}
+
+// The next preview would cover the cascade that was just started, so it waits.
+fn cup_to_preview(world: World) -> Place? {
+  cup = stage.cup_to_drop_in()
+  if @watched is some(dropped)
+      and dropped.to == cup
+      and world.machine.trips.any(trip => trip.cascade == dropped.cascade) {
+    return none
+  }
+
+  @watched = none
+  cup
 }
 
 fn carry_out(order: Order, edit world: World) {
   match order {
     :drop_marble(cup) => {
       if world.machine.rack.queue.is_empty() { toasts.show("The rack has no marbles to spare.") }
-      world.drop_marble(cup)
+      @watched = world.drop_marble(cup)
     }
     :top_up => world.top_up()
-    :start_over => world = new_world()
+    :start_over => {
+      world = new_world()
+      @watched = none
+    }
   }
 }

@@ -20,9 +20,6 @@ type Pointer = on_canvas(x: F64, y: F64) | on_cup(Place)
 
 var pointer: Pointer? = none
 
-// The cup that a marble was dropped in, if the pointer hasn't left it since.
-var just_fed: Place? = none
-
 pub fn current_camera() -> Camera {
   element = @canvas else return Camera {}
   Camera { width: F64(element.client_width), height: F64(element.client_height), zoom: @framing }
@@ -46,16 +43,10 @@ pub fn pointed_at() -> Vec2? {
   }
 }
 
-pub fn pointed_cup() -> Place? { scene.cup_near(try pointed_at()) }
+fn pointed_cup() -> Place? { scene.cup_near(try pointed_at()) }
 
 pub fn cup_to_drop_in() -> Place? {
   if workshop.tool == :drop { pointed_cup() } else { none }
-}
-
-// The next preview would cover the cascade that was just started, so it waits for another cup.
-pub fn cup_to_preview() -> Place? {
-  cup = cup_to_drop_in()
-  if cup != @just_fed { cup } else { none }
 }
 
 fn point_to(event: PointerEvent) {
@@ -64,14 +55,10 @@ fn point_to(event: PointerEvent) {
   } else {
     :on_canvas(event.x, event.y)
   }
-
-  if pointed_cup() != @just_fed { @just_fed = none }
 }
 
 fn leave(event: PointerEvent) {
-  if event.touch { return }
-  @pointer = none
-  @just_fed = none
+  if not event.touch { @pointer = none }
 }
 
 fn point_of(event: PointerEvent) -> Vec2 { current_camera().point_under(event.x, event.y) }
@@ -109,7 +96,6 @@ fn tap(event: PointerEvent) {
   cup = pointed_cup() else return
   if event.touch and cup != previewed { return }
   engine.ask(:drop_marble(cup))
-  @just_fed = cup
 }
 
 fn press_key(event: KeyEvent) {
