@@ -75,3 +75,13 @@ test "the preview comes back when a dropped marble's cascade is over" {
   wait(1s)
   expect hint(tab) == "One more marble here tips nothing."
 }
+
+test "while the screw runs, the page doesn't pass off its estimate as a fact" {
+  set_time_limit(12m)
+  tab = open_primed_wall()
+  point(tab, 30, 27)
+  tab.press("s")
+  expect hint(tab) == "One more marble here may tip 3 cups. Stop the screw to be sure."
+  tab.press("s")
+  expect hint(tab).starts_with("One more marble here tips ")
+}
