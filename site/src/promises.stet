@@ -1,5 +1,6 @@
 // Rules that span several frames. Each function plays a story by the calls that the page makes, and
 // its claim is proved for every world and every run of frames. The page never calls these.
+import ./report { Report }
 import ./rules/grid { cup_count }
 import ./rules/layout { Place }
 import ./rules/machine { Machine, Tip }
@@ -31,6 +32,24 @@ pub fn the_preview_comes_true(
       (shown.fates[other] != :stays) == (tips.count(tip => tip.cup == other) > 0)
     },
   )
+}
+
+// Point at a cup, whether or not the screw is running, and read what the page is given to say.
+pub fn an_estimate_is_called_one(edit world: World, cup: Place, controls: Controls) -> Report {
+  require cup < cup_count and not world.machine.is_flagged()
+  claim result.forecast?.is_estimate == controls.is_screw_running
+
+  // Any other forecast has the numbers of an exact preview.
+  claim if result.forecast is some(said) and not said.is_estimate {
+    world.hover.outlook is some(shown)
+      and shown.is_exact_for(world.machine.tally)
+      and said.is_complete == shown.is_complete
+      and said.tips == shown.fates.count(fate => fate == :tips)
+      and said.tips_anyway == shown.fates.count(fate => fate == :tips_anyway)
+  }
+
+  world.preview(cup, controls)
+  Report.of(world)
 }
 
 // Keep pointing at a cup with the screw stopped.

@@ -7,6 +7,7 @@ test "a real wall can play each story" {
   var world = World(Pattern.terraces.layout(), 1)
   stopped = Controls { is_screw_running: false }
   a_preview_finishes(edit world, 409, stopped)
+  expect an_estimate_is_called_one(edit world, 409, stopped).forecast?.tips == 158
   _ = the_preview_comes_true(world, 409, stopped, [30.0])
   expect topping_up_tips_nothing(world, stopped, [1.0])
 

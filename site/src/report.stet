@@ -3,7 +3,7 @@ import ./rules/machine { marble_count }
 import ./world { World }
 
 // How many cups the preview has marked, in each of its two ways.
-pub data Forecast { tips: Int, tips_anyway: Int, is_complete: Bool }
+pub data Forecast { tips: Int, tips_anyway: Int, is_complete: Bool, is_estimate: Bool = false }
 
 pub data Report {
   in_cups: Int = 0,
