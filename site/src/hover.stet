@@ -53,6 +53,8 @@ pub type Hover {
 
 pub fn Hover.new() -> Hover { Hover {} }
 
+pub fn Hover.is_estimating(self) -> Bool { @snapshot is not none }
+
 // Whether there's a preview in hand for this cup, on this wall.
 pub spec fn Hover.is_following(self, now: Tally, cup: Place) -> Bool {
   @preview is some(current) and current.cup == cup and current.applies_to(now)

@@ -31,6 +31,7 @@ pub fn Report.of(world: World) -> Report {
       tips: outlook.fates.count(fate => fate == :tips),
       tips_anyway: outlook.fates.count(fate => fate == :tips_anyway),
       is_complete: outlook.is_complete,
+      is_estimate: world.hover.is_estimating(),
     }),
   }
 }

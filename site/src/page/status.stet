@@ -41,10 +41,15 @@ pub view Notice() {
 
 fn describe(forecast: Forecast) -> Text {
   if not forecast.is_complete {
-    return "At least {cups(forecast.tips + forecast.tips_anyway)} would tip. Still counting…"
+    verb = if forecast.is_estimate { "may" } else { "would" }
+    return "At least {cups(forecast.tips + forecast.tips_anyway)} {verb} tip. Still counting…"
   }
 
   effect = if forecast.tips == 0 { "nothing" } else { cups(forecast.tips) }
+  if forecast.is_estimate {
+    return "One more marble here may tip {effect}. Stop the screw to be sure."
+  }
+
   others = if forecast.tips_anyway == 0 {
     ""
   } else {
@@ -64,3 +69,6 @@ expect describe(Forecast { tips: 1, tips_anyway: 5, is_complete: true })
 
 expect describe(Forecast { tips: 1200, tips_anyway: 5, is_complete: false })
   == "At least 1,205 cups would tip. Still counting…"
+
+expect describe(Forecast { tips: 1, tips_anyway: 5, is_complete: false, is_estimate: true })
+  == "At least 6 cups may tip. Still counting…"
