@@ -1,6 +1,6 @@
 // The preview has to be of the cup that was chosen, whichever way that was done.
 import test_tabs { BrowserTab, css, wait }
-import ./looking { open_wall, point, slide, touch }
+import ./looking { color, is_white, look, open_wall, point, slide, touch }
 
 with test_tabs
 
@@ -84,4 +84,13 @@ test "while the screw runs, the page doesn't pass off its estimate as a fact" {
   expect hint(tab) == "One more marble here may tip 3 cups. Stop the screw to be sure."
   tab.press("s")
   expect hint(tab).starts_with("One more marble here tips ")
+}
+
+test "the comb's ring shows when it's held over the rail, from where it reaches the top rows" {
+  set_time_limit(12m)
+  tab = open_wall(is_screw_running: false)
+  tab.click("Comb")
+  point(tab, 30, -1)
+  look(tab)
+  expect is_white(color(tab, 32.2, -1))
 }
