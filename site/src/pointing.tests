@@ -86,11 +86,18 @@ test "while the screw runs, the page doesn't pass off its estimate as a fact" {
   expect hint(tab).starts_with("One more marble here tips ")
 }
 
-test "the comb's ring shows when it's held over the rail, from where it reaches the top rows" {
+test "on each side of the wall, a tool that can reach it has its ring" {
   set_time_limit(12m)
   tab = open_wall(is_screw_running: false)
-  tab.click("Comb")
-  point(tab, 30, -1)
-  look(tab)
-  expect is_white(color(tab, 32.2, -1))
+  for (tool, radius, spots) in [
+    ("Comb", 2.2, [(30.0, -1.0), (-1.2, 10.0), (64.5, 10.0), (30.0, 29.0)]),
+    ("Cut", 0.12, [(3.5, -0.37), (-0.05, 0.6), (63.55, 0.4), (30.0, 28.55)]),
+  ] {
+    tab.click(tool)
+    for (x, y) in spots {
+      point(tab, x, y)
+      look(tab)
+      expect [-0.025, 0.025].any(slack => is_white(color(tab, x - radius + slack, y)))
+    }
+  }
 }
