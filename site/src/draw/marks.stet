@@ -68,9 +68,8 @@ fn bounds_of(is_chosen: [Bool]) -> Area? {
 
 // The cursor is a ring round whatever the tool would act on.
 pub fn draw_cursor(edit pass: RenderPass, tool: Tool, point: Vec2, pixel_size: F32) {
-  cup = scene.cup_near(point) else return
   (center, radius): (Vec2, F32) = match tool {
-    :drop | :link | :route => (center_of(cup), 0.55)
+    :drop | :link | :route => (center_of(scene.cup_near(point) else return), 0.55)
     :comb => (point, tools.comb_radius)
     :cut => (point, tools.blade_reach)
   }
