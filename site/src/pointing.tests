@@ -1,6 +1,6 @@
 // The preview has to be of the cup that was chosen, whichever way that was done.
 import test_tabs { BrowserTab, css, wait }
-import ./looking { color, is_white, look, open_wall, point, slide, touch }
+import ./looking { color, count, is_white, look, open_wall, point, slide, touch }
 
 with test_tabs
 
@@ -100,4 +100,18 @@ test "on each side of the wall, a tool that can reach it has its ring" {
       expect [-0.025, 0.025].any(slack => is_white(color(tab, x - radius + slack, y)))
     }
   }
+}
+
+test "the keyboard alone can preview a cup and drop a marble in it" {
+  set_time_limit(12m)
+  tab = open_primed_wall()
+
+  // The ring starts in the middle of the view, 15 rows from the floor.
+  tab.press("n")
+  expect hint(tab) == "One more marble here tips 120 cups."
+  tab.press("n")
+  expect hint(tab) == "One more marble here tips 105 cups."
+  tab.press("j")
+  wait(5s)
+  expect count(tab, "largest cascade") == 105
 }
