@@ -4,7 +4,7 @@ A screw lifts marbles to a wall of 2,048 brass cups, which are joined by chutes 
 
     stet run    # serves it at http://127.0.0.1:8080, for a browser that has WebGPU
 
-- **Point** at a cup to see everything that one more marble would tip, and **click** to drop it. On a touch screen, tap twice.
+- **Point** at a cup to see everything that one more marble would tip, and **click** to drop it. On a touch screen, tap twice. On a keyboard, the six keys round J go from cup to cup, J drops a marble, and Shift redraws as you go.
 - **Stop the screw** for an exact preview. The cups that your marble would tip are inked in blue, and any that rolling marbles will tip anyway are outlined. While the screw runs, the preview is only an estimate from what the cups hold.
 - **Redraw** the wall. Link adds outlets, Route makes a path the only way out, Comb turns a wide band, and Cut removes outlets. Cups with no way down turn red. Your layout is kept across a reload, though the marbles start afresh. All of a browser's tabs share it, and drawing in one clears the others' Undo.
 - **Top up** the cups to one marble short of tipping, for as long as the rack has spares, and then drop one. There are six layouts to start from, and the page asks before one replaces yours.

@@ -40,6 +40,14 @@ pub fn Camera.zoom_after(self, motion: Motion) -> Zoom {
   moved
 }
 
+// Moves the view no more than it takes to bring a point well inside it.
+pub fn Camera.zoom_showing(self, point: Vec2) -> Zoom {
+  shown = @visible()
+  share = ((point - shown.top_left) / shown.size).to_f64()
+  (x, y) = (share.x.clamp(0.2, 0.8) * @width, share.y.clamp(0.2, 0.8) * @height)
+  @zoom_after(Motion { x, y, dx: x - share.x * @width, dy: y - share.y * @height })
+}
+
 // When it's zoomed all the way out, the scene just fits in the canvas.
 fn Camera.extents(self) -> (Extent, Extent) {
   size = everything.size().to_f64()
@@ -52,4 +60,13 @@ test "zooming keeps the point under the pointer where it is" {
   close = Camera { ..wide, zoom: wide.zoom_after(Motion { x: 296, y: 180, scale: 4 }) }
   expect (each(wide, close).point_under(296, 180) - vec2(10, 5)).length() < 0.01
   expect (close.visible().size * 4 - wide.visible().size).length() < 0.01
+}
+
+test "any cup can be brought into view, at the same scale" (number: u16, across: u8, down: u8) {
+  point = scene.center_of(number % 2048)
+  start = Zoom.new(scale: each(1.0, 3.0, max_zoom), x: F64(across) / 255, y: F64(down) / 255)
+  before = Camera { width: each(390.0, 1420.0), height: 600, zoom: start }
+  after = Camera { ..before, zoom: before.zoom_showing(point) }
+  share = (point - after.visible().top_left) / after.visible().size
+  expect 0 < share.x < 1 and 0 < share.y < 1 and after.zoom.scale == start.scale
 }

@@ -2,7 +2,7 @@
 import shading { Vec2 }
 import ./patterns { Pattern }
 import ./rules/grid
-import ./rules/layout { Layout }
+import ./rules/layout { Layout, Place }
 import ./saving
 import ./tools { Tool }
 
@@ -27,4 +27,8 @@ pub fn Drawing.to_text(self) -> Text {
 
 pub fn Drawing.stroke(edit self, tool: Tool, from: Vec2, to: Vec2) {
   tool.stroke(edit @layout, from, to)
+}
+
+pub fn Drawing.step(edit self, tool: Tool, cup: Place, next: Place) {
+  tool.step(edit @layout, cup, next)
 }

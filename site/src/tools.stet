@@ -40,6 +40,20 @@ pub fn Tool.stroke(self, edit layout: Layout, from: Vec2, to: Vec2) {
   }
 }
 
+// Takes the tool from a cup to its neighbor. The blade then cuts just the outlet that goes there.
+pub fn Tool.step(self, edit layout: Layout, cup: Place, next: Place) {
+  proved require fits_wall(layout)
+  claim fits_wall(layout)
+  claim @may_turn(old layout, layout)
+
+  if self == :cut {
+    layout.outlets[cup] =
+      neighbors(cup).filter(other => layout.outlets[cup].has(other) and other != next)
+  } else {
+    @stroke(edit layout, center_of(cup), center_of(next))
+  }
+}
+
 spec fn Tool.may_turn(self, before: Layout, after: Layout) -> Bool {
   match self {
     :drop => after == before

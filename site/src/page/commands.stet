@@ -2,12 +2,23 @@
 import icons { Icon }
 import widgets/dialog
 import widgets/shortcuts { Command }
+import ../rules/grid { Direction }
 import ../tools { Tool }
 import ./dials
 import ./engine
+import ./stage
 import ./workshop
 
-type Action = toggle_screw | pick(Tool) | top_up | undo | redo | help
+type Action =
+  | toggle_screw
+  | pick(Tool)
+  | top_up
+  | undo
+  | redo
+  | help
+  | move(Direction)
+  | draw(Direction)
+  | drop_marble
 
 live commands: List<Command<Action>> = [
   Command { id: Action.toggle_screw, label: "Stop or start the screw", keys: "s" },
@@ -22,11 +33,29 @@ live commands: List<Command<Action>> = [
   Command { id: Action.help, label: "Show this help", keys: "?" },
 ]
 
+// These keys lie round J as a cup's neighbors lie round it. The help gives them in a sentence.
+live ring_commands: List<Command<Action>> = [
+  Command { id: Action.drop_marble, label: "Drop a marble", keys: "j" },
+]
+  + Direction.all.flat_map(direction => [
+    Command { id: Action.move(direction), label: "Move", keys: key_toward(direction) },
+    Command { id: Action.draw(direction), label: "Draw", keys: "shift+{key_toward(direction)}" },
+  ])
+
+table key_toward(direction: Direction) -> Str {
+  :up_left    => "u"
+  :up_right   => "i"
+  :left       => "h"
+  :right      => "k"
+  :down_left  => "n"
+  :down_right => "m"
+}
+
 var listener = shortcuts.Listener()
 var shows_help = false
 
 pub fn press_key(event: KeyEvent) {
-  chosen = @listener.press(event, @commands) else return
+  chosen = @listener.press(event, @commands + @ring_commands) else return
   match chosen {
     :toggle_screw => dials.toggle_screw()
     :pick(tool) => workshop.pick(tool)
@@ -34,6 +63,9 @@ pub fn press_key(event: KeyEvent) {
     :undo => workshop.step_back()
     :redo => workshop.step_forward()
     :help => @shows_help = true
+    :move(direction) => stage.step(direction, draws: false)
+    :draw(direction) => stage.step(direction, draws: true)
+    :drop_marble => stage.drop_marble()
   }
 }
 
@@ -55,6 +87,11 @@ pub view Help() {
       <p>
         "Scroll or pinch to zoom, and drag to move. "
         "While you're redrawing, move with Shift or two fingers."
+      </p>
+      <p>
+        "Without a mouse, go from cup to cup with the six keys round J: "
+        "U and I go up, H and K go sideways, and N and M go down. "
+        "Press J to drop a marble, or hold Shift as you go to redraw."
       </p>
       <shortcuts.Sheet commands={@commands}/>
       <footer><button on.click={@shows_help = false}>"Close"</button></footer>

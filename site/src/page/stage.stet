@@ -5,6 +5,7 @@ import extra/gestures { Motion, Pointers }
 import extra/zoomable/buttons { Buttons }
 import extra/zoomable/zoom { Zoom }
 import ../camera { Camera, max_zoom }
+import ../rules/grid { Direction }
 import ../rules/layout { Place }
 import ../scene
 import ./engine
@@ -15,7 +16,7 @@ pub var canvas: HTMLCanvasElement? = none
 var framing = Zoom.new()
 var pointers = Pointers.new()
 
-// The wall slides under a mouse, but the cup that a finger tapped stays chosen when the view moves.
+// The wall slides under a mouse, but a cup that a finger or a key chose stays chosen.
 type Pointer = on_canvas(x: F64, y: F64) | on_cup(Place)
 
 var pointer: Pointer? = none
@@ -93,9 +94,31 @@ fn cancel(event: PointerEvent) {
 fn tap(event: PointerEvent) {
   previewed = pointed_cup()
   point_to(event)
-  cup = pointed_cup() else return
-  if event.touch and cup != previewed { return }
-  engine.ask(:drop_marble(cup))
+  if not event.touch or pointed_cup() == previewed { drop_marble() }
+}
+
+pub fn drop_marble() {
+  if cup_to_drop_in() is some(cup) { engine.ask(:drop_marble(cup)) }
+}
+
+// Moves the ring to the next cup. If it wasn't on one, it starts in the middle of the view.
+pub fn step(direction: Direction, draws: Bool) {
+  cup = pointed_cup() else return choose(middle_cup())
+  next = grid.neighbor(cup, direction) else return
+  if draws and workshop.tool != :drop { workshop.draw_between(cup, next) }
+  choose(if next < grid.cup_count { next } else { cup })
+}
+
+// If the middle of the view is off the wall, this is the middle of the wall.
+fn middle_cup() -> Place {
+  shown = current_camera().visible()
+  scene.cup_near(shown.top_left + shown.size / 2)
+    else grid.place_at(grid.columns / 2, grid.rows / 2)
+}
+
+fn choose(cup: Place) {
+  @pointer = :on_cup(cup)
+  @framing = current_camera().zoom_showing(scene.center_of(cup))
 }
 
 fn press_key(event: KeyEvent) {

@@ -6,6 +6,7 @@ import extra/undo
 import widgets/dialog
 import ../drawing { Drawing }
 import ../patterns { Pattern }
+import ../rules/layout { Place }
 import ../tools { Tool }
 import ./engine
 
@@ -83,6 +84,13 @@ pub fn interrupt_stroke() {
   }
 
   end_stroke()
+}
+
+pub fn draw_between(cup: Place, next: Place) {
+  catch_up()
+  in_hand = @tool
+  @history.change(edit @drawn, it => it.step(in_hand, cup, next))
+  save()
 }
 
 pub fn step_back() {
