@@ -24,6 +24,7 @@ live commands: List<Command<Action>> = [
   Command { id: Action.toggle_screw, label: "Stop or start the screw", keys: "s" },
   Command { id: Action.top_up, label: "Top up every cup", keys: "t" },
   Command { id: Action.pick(:drop), label: "Drop marbles", keys: "d" },
+  Command { id: Action.drop_marble, label: "Drop one in the ringed cup", keys: "j" },
   Command { id: Action.pick(:link), label: "Link cups", keys: "l" },
   Command { id: Action.pick(:route), label: "Route a path", keys: "r" },
   Command { id: Action.pick(:comb), label: "Comb a current", keys: "c" },
@@ -34,13 +35,10 @@ live commands: List<Command<Action>> = [
 ]
 
 // These keys lie round J as a cup's neighbors lie round it. The help gives them in a sentence.
-live ring_commands: List<Command<Action>> = [
-  Command { id: Action.drop_marble, label: "Drop a marble", keys: "j" },
-]
-  + Direction.all.flat_map(direction => [
-    Command { id: Action.move(direction), label: "Move", keys: key_toward(direction) },
-    Command { id: Action.draw(direction), label: "Draw", keys: "shift+{key_toward(direction)}" },
-  ])
+live ring_commands: List<Command<Action>> = Direction.all.flat_map(direction => [
+  Command { id: Action.move(direction), label: "Move", keys: key_toward(direction) },
+  Command { id: Action.draw(direction), label: "Draw", keys: "shift+{key_toward(direction)}" },
+])
 
 table key_toward(direction: Direction) -> Str {
   :up_left    => "u"
