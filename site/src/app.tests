@@ -266,6 +266,14 @@ test "an undo is saved too, and a damaged layout gives way to the first one" {
   expect tab.count(css(".notice")) == 0 and count(tab, "marbles") == 4000
 }
 
+test "the wall runs what another tab has drawn" {
+  set_time_limit(12m)
+  tab = open_page()
+  tab.store(:local, "layout", "0" + "3".repeat(2047))
+  wait(300ms)
+  expect tab.is_visible("1 cup has no way down to the floor.") and count(tab, "marbles") == 4000
+}
+
 test "keys work the screw and the tools, and open the help" {
   tab = open_tab("/")
   tab.press("s")
