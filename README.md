@@ -5,7 +5,7 @@ A screw lifts marbles to a wall of 2,048 brass cups, which are joined by chutes 
     stet run    # serves it at http://127.0.0.1:8080, for a browser that has WebGPU
 
 - **Point** at a cup to see everything that one more marble would tip, and **click** to drop it. On a touch screen, tap twice. On a keyboard, the six keys round J go from cup to cup, J drops a marble, and Shift redraws as you go.
-- **Stop the screw** for an exact preview. The cups that your marble would tip are inked in blue, and any that rolling marbles will tip anyway are outlined. While the screw runs, the preview is only an estimate from what the cups hold.
+- **Stop the screw** for an exact preview. The cups that your marble would tip are inked in blue, and any that rolling marbles will tip anyway are outlined. While the screw runs, the preview is only an estimate from what the cups hold, and says "may".
 - **Redraw** the wall. Link adds outlets, Route makes a path the only way out, Comb turns a wide band, and Cut removes outlets. Cups with no way down turn red. Your layout is kept across a reload, though the marbles start afresh. All of a browser's tabs share it, and drawing in one clears the others' Undo.
 - **Top up** the cups to one marble short of tipping, for as long as the rack has spares, and then drop one. There are six layouts to start from, and the page asks before one replaces yours.
 - Scroll or pinch to zoom, slow time down, or turn on the chimes. Press ? for the keys.
@@ -20,6 +20,7 @@ These are proved, for any layout. Times are the machine's own, at 60 ticks a sec
 - **A marble in the rack rides back up.** Each turn of the screw takes the marble that's waiting, raises the others, and sends the top one to a cup in the top row. After two and a half minutes to roll down the rack, a marble is back within 4,048 turns. That bound is for a machine that only ticks and turns, with no marble dropped by hand and no redrawing.
 - **The order doesn't matter.** Two walls that had the same layout and the same marbles, and have both come to rest, tipped each cup equally often.
 - **With the screw stopped, a finished preview is exact.** If you drop that marble and leave the wall to come to rest, the cups that tip are just the ones that were marked. A cup is inked exactly if your marble makes it tip more often, and any other marked cup would have tipped without it. While the page says that it's still counting, all that's proved is that no marked cup fails to tip.
+- **An estimate is marked as one,** just while the screw runs. Otherwise the numbers that the page is given are those of the exact preview.
 - **With the screw stopped and no cup flagged, the wall comes to rest, and a preview finishes.** There's no useful limit on when. A few strokes can make an eddy of lifts that outlasts anyone's patience.
 - **A dropped marble goes to the cup that was asked for.** It's refused only if a cup is flagged or the rack is empty.
 - **The machine runs the layout that it's given,** and redrawing moves no marble.
@@ -29,7 +30,7 @@ These are proved, for any layout. Times are the machine's own, at 60 ticks a sec
 - **Each of a cup's outlets leads to a different neighbor,** in every layout that the page can hold. Link removes no outlet, Cut adds none, and only Cut can take a cup's last one.
 - **A saved layout comes back as it was,** from the text that it's saved as.
 
-The proofs are about values, and stop short of the pointer, the browser's storage and the picture. In the page itself, they only cover the order of a frame: the wall is redrawn before it runs, and the preview comes last, with the same controls. They don't rule out a panic. Some indexes, sizes and counters are checked at run time.
+The proofs are about values, and stop short of the pointer, the browser's storage and the picture. In the page itself, they only cover the order of a frame: the wall is redrawn before it runs, and the preview comes last, with the same controls. When no marble is rolling, that preview is of the cup that a marble would be dropped in. They don't rule out a panic. Some indexes, sizes and counters are checked at run time.
 
 These are only tested:
 
@@ -37,18 +38,28 @@ These are only tested:
 - The estimate that's previewed while the screw runs.
 - How a finished wash fades, and the rectangle that it's drawn in.
 - Which outlets a stroke changes, undo, and that the ready-made layouts have a way down.
-- That the page passes on the cup under the pointer and the layout that was drawn, and stores that layout. Also its controls, numbers and words.
+- Which cup a mouse, a finger or a key has chosen, and that the page passes on the layout that was drawn. Also its controls, numbers and words.
+- That the layout is stored, and isn't lost to another tab or an interrupted stroke. If it can't be stored, the page says so.
 - That nothing panics. One test plays the full wall through random strokes, drops and top-ups, and compares the preview and the real cascade with a plain model.
 - The picture. The page's tests look at pixels for cups, chutes, lifts, marbles, the screw, washes, the preview's ink and outline, and the flags. They use a software GPU, and it hasn't been run on a real one. The chimes' pitches are tested, but nobody has listened to them.
 
 To check it all, run `stet prove --thorough` and `stet test --thorough --scripts`.
 
-## Choices where the brief is silent
+## Questions for the owner
 
-- One stranded cup stops the whole machine, even if no marble could reach it.
+The brief leaves these open, and the proofs permit each of them.
+
+- **Should an eddy be flagged?** A few strokes can make lifts that keep marbles circling for hours. There's a way down, so nothing turns red. But the eddy can empty the rack with no notice, and the preview stays at "still counting". The page could warn when no marble has reached the floor for a while.
+- **Should one stranded cup stop the whole machine?** It does, even if no marble from the screw could reach it. The other choice is to mark it and run on.
+- **Should a tip that comes from taking an outlet away start its own cascade?** It counts toward the last marble that landed in the cup, so cuts that are far apart can share a wash. If that cascade is over, it gets a new wash.
+- **Should cascades that meet share their cups?** A tip belongs to the one whose marble landed last. So if other marbles are rolling, a dropped marble's wash can differ from the cups that were inked, though the marked cups are still just the ones that tip.
+- **Should a layout that has room for every marble be flagged?** It runs until the screw is dry, and then the page says so. A reload fills its cups first, so it starts with an empty rack.
+
+## Other choices where the brief is silent
+
 - An outlet goes to one of a cup's six neighbors. Any that isn't downhill is a lift.
-- A marble that's dropped by hand comes out of the rack. If a layout has room for every marble, the screw runs dry, and the page says so.
-- When cascades meet, a tip belongs to the one whose marble landed last. So does a tip that comes from taking an outlet away. If that cascade is over, it gets a new wash.
+- A marble that's dropped by hand comes out of the rack. Its cup has no preview until its cascade is over or the pointer has left, so that the cascade can be seen.
+- A second finger ends a stroke. If it comes within 0.3 seconds, it's a pinch, and nothing is drawn.
 
 ## The code
 
@@ -60,4 +71,4 @@ It's all in site/src.
 - draw/ has the shaders, and painter.stet puts them in order.
 - page/ has the controls and the frame loop, and app.stet arranges them.
 
-The page uses Stet's look, icons, dialog, menus, toasts, tooltips, shortcuts, extra/gestures and extra/undo. It takes extra/zoomable's rules and buttons but not its view, because the canvas has to be redrawn at each scale to stay sharp, and a drag has to be free to draw.
+The page uses Stet's look, icons, dialog, menus, toasts, tooltips, shortcuts, storage, extra/gestures and extra/undo. It takes extra/zoomable's rules and buttons but not its view, because the canvas has to be redrawn at each scale to stay sharp, and a drag has to be free to draw.
