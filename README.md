@@ -53,7 +53,7 @@ The brief leaves these open, and the proofs permit each of them.
 - **Should one stranded cup stop the whole machine?** It does, even if no marble from the screw could reach it. The other choice is to mark it and run on.
 - **Should a tip that comes from taking an outlet away start its own cascade?** It counts toward the last marble that landed in the cup, so cuts that are far apart can share a wash. If that cascade is over, it gets a new wash.
 - **Should cascades that meet share their cups?** A tip belongs to the one whose marble landed last. So if other marbles are rolling, a dropped marble's wash can differ from the cups that were inked, though the marked cups are still just the ones that tip.
-- **Should a layout that has room for every marble be flagged?** It runs until the screw is dry, and then the page says so. A reload fills its cups first, so it starts with an empty rack.
+- **Should a layout that has room for every marble be flagged?** It may run the screw dry, and only then does the page say so. A reload fills its cups first, so it may start with an empty rack.
 
 ## Other choices where the brief is silent
 
