@@ -4,6 +4,7 @@ import random
 import shading { direction }
 import ./drawing { Drawing }
 import ./patterns { Pattern }
+import ./rules/grid { Direction }
 import ./rules/layout { Layout }
 import ./scene { center_of }
 
@@ -45,4 +46,27 @@ pub fn combed_at_random(seed: Int) -> Drawing {
   }
 
   drawn
+}
+
+// A ready-made layout after one stroke of the comb up column 30.
+pub fn combed_up(pattern: Pattern, from_row: Int, to_row: Int) -> Drawing {
+  var drawn = Drawing.of(pattern)
+  drawn.stroke(:comb, center_of(from_row * 64 + 30), center_of(to_row * 64 + 30))
+  drawn
+}
+
+// Each cup has the outlets that it can in the directions that are chosen for it.
+pub fn wall_where(has_outlet: fn(Int, Direction) -> Bool) -> Layout {
+  Layout {
+    outlets: List.filled_by(
+      2048,
+      cup => grid.neighbors_toward(cup, Direction.all.filter(way => has_outlet(cup, way))),
+    ),
+  }
+}
+
+// The only way down snakes along every row, and each cup on it has lifts that undo all the headway.
+// Its journeys are far too long for an F64.
+pub fn snake() -> Layout {
+  wall_where((cup, way) => way.down <= 0 or cup % 128 is 63 | 64)
 }
