@@ -18,18 +18,18 @@ h1 { margin: 0; font: italic 500 1.55rem/1.3 "Iowan Old Style", Palatino, Georgi
 canvas { position: absolute; inset: 0; width: 100%; height: 100%; touch-action: none; outline-offset: -2px; }
 canvas.drawing { cursor: crosshair; }
 
+.notices { position: absolute; inset: 0.5rem 1rem auto; display: grid; justify-items: center; gap: 0.3rem; pointer-events: none; }
+
 .notice {
-  position: absolute;
-  inset: 0.5rem 1rem auto;
-  width: fit-content;
-  margin: 0 auto;
+  margin: 0;
   padding: 0.5rem 1rem;
   border-radius: var(--radius);
   color: white;
   background: #a51d1d;
   box-shadow: 0 2px 12px #0008;
-  pointer-events: none;
 }
+
+.notice.eddy { color: #2b1700; background: #ffab00; }
 
 .counts { display: flex; gap: 1.1rem; margin: 0 0 0 auto; }
 .counts div { display: flex; flex-direction: column-reverse; min-width: 2.6rem; text-align: right; }

@@ -9,7 +9,7 @@ import ./page/commands { Help }
 import ./page/dials { Dials }
 import ./page/engine
 import ./page/stage { Stage }
-import ./page/status { Notice, Status }
+import ./page/status { Notices, Status }
 import ./page/workshop { Toolbox }
 import ./patterns { Pattern }
 import ./report { Report }
@@ -21,7 +21,7 @@ view Page() {
       <Status/>
       <Counts report={engine.latest}/>
     </header>
-    <Stage><Notice/></Stage>
+    <Stage><Notices/></Stage>
     <footer>
       <Dials/>
       <Toolbox/>

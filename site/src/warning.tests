@@ -83,7 +83,7 @@ test "the warning follows the layout, however it changes" {
       :keys => {
         tab.store(:local, "layout", Drawing.of(:switchbacks).to_text())
         point(tab, 30, 23.4)
-        for _ in 0..4 {
+        for _ in 0..6 {
           for key in ["shift+u", "shift+i"] { tab.press(key) }
         }
 

@@ -4,9 +4,10 @@ import gpu
 import graphics
 import widgets/toasts
 import ../draw/painter { Hand, Painter }
+import ../eddies { Eddy }
 import ../music
 import ../report { Report }
-import ../rules/layout { Place }
+import ../rules/layout { Layout, Place }
 import ../rules/machine { Trip }
 import ../world { Controls, World }
 import ./chimes
@@ -27,6 +28,13 @@ pub fn ask(order: Order) { @orders.push(order) }
 var watched: Trip? = none
 
 pub var latest = Report {}
+
+// The layout that was last searched for an eddy, and what was found there.
+var searched: Layout? = none
+var found: Eddy? = none
+
+// A stroke that's under way may have stranded a cup since, and then only that is shown.
+pub live eddy: Eddy? = if @latest.stranded_cups > 0 { none } else { @found }
 
 // This is none until the browser has answered.
 pub var has_gpu: Bool? = none
@@ -101,6 +109,14 @@ fn update(edit world: World, seconds: F64) {
   if music.note_for(tips) is some(note) { chimes.ring(note) }
   world.preview(cup_to_preview(world), controls)
   @latest = Report.of(world)
+  look_for_eddy()
+}
+
+// A stroke changes the layout on nearly every frame, so to keep it smooth, this waits for its end.
+fn look_for_eddy() {
+  if workshop.is_stroking or @searched == workshop.drawn.layout { return }
+  @searched = workshop.drawn.layout
+  @found = eddies.find(workshop.drawn.layout)
 }
 
 // The next preview would cover the cascade that was just started, so it waits.

@@ -1,4 +1,4 @@
-// The words that say what the pointer would do, and why the machine isn't running.
+// The words that say what the pointer would do, and what's wrong with the machine.
 import ../report { Forecast }
 import ../tools { Tool }
 import ./engine
@@ -22,21 +22,31 @@ table advice(tool: Tool) -> Str {
   :cut   => "Drag across chutes and lifts to take them out."
 }
 
-pub view Notice() {
-  if engine.has_gpu == false {
-    <p class="notice" role="alert">"This page needs WebGPU."</p>
-  } else if engine.latest.stranded_cups > 0 {
-    <p class="notice" role="alert">
-      <strong>
-        "{engine.latest.stranded_cups.with_noun("cup has", "cups have")} no way down to the floor."
-      </strong>
-      " Nothing runs until you link a way out, or undo."
-    </p>
-  } else if engine.latest.has_run_dry() {
-    <p class="notice" role="alert">
-      "The cups hold every marble. Cut some outlets, and they'll tip sooner."
-    </p>
-  }
+pub view Notices() {
+  <div class="notices">
+    if engine.has_gpu == false {
+      <p class="notice" role="alert">"This page needs WebGPU."</p>
+    } else if engine.latest.stranded_cups > 0 {
+      <p class="notice" role="alert">
+        <strong>
+          "{engine.latest.stranded_cups.with_noun("cup has", "cups have")} no way down to the floor."
+        </strong>
+        " Nothing runs until you link a way out, or undo."
+      </p>
+    } else {
+      if engine.eddy is not none {
+        <p class="notice eddy" role="alert">
+          <strong>"Marbles will circle for a very long time."</strong>
+          " Link a way out of the amber cups, or undo."
+        </p>
+      }
+      if engine.latest.has_run_dry() {
+        <p class="notice" role="alert">
+          "The cups hold every marble. Cut some outlets, and they'll tip sooner."
+        </p>
+      }
+    }
+  </div>
 }
 
 fn describe(forecast: Forecast) -> Text {
