@@ -10,6 +10,9 @@ import ./rules/layout { Layout, Place }
 // apart, which is half as many as row by row, and makes for a quarter of the work.
 const reach = grid.rows + 1
 
+// A cup's place in that order. With its range known, the browser's sums are several times as fast.
+type Turn = Int where 0 <= it < cup_count
+
 // A journey can be too long for an F64. With this chance of ending at each hop, none is over 1e30,
 // and one of under 1e20 is as good as unchanged.
 const leak = 1e-30
@@ -22,14 +25,14 @@ pub type Journeys {
   leaving: List<F64>,
 }
 
-fn turn_of(cup: Place) -> Int { grid.column_of(cup) * grid.rows + grid.row_of(cup) }
+fn turn_of(cup: Place) -> Turn { grid.column_of(cup) * grid.rows + grid.row_of(cup) }
 
-fn pair(from: Int, to: Int) -> Int { from * 2 * reach + to + reach }
+fn pair(from: Turn, to: Turn) -> Int { from * 2 * reach + to + reach }
 
 pub fn Journeys.new(layout: Layout) -> Journeys {
   proved require grid.fits_wall(layout)
 
-  var chances = List.filled(pair(cup_count, cup_count), 0.0)
+  var chances = List.filled(cup_count * (2 * reach + 1), 0.0)
   var leaving = List.filled(cup_count, leak)
   for cup, outlets in layout.outlets {
     for next in outlets {
@@ -50,7 +53,8 @@ pub fn Journeys.new(layout: Layout) -> Journeys {
       share = chances[pair(from, turn)] / leaving[turn]
       if share == 0.0 { continue }
       leaving[from] += share * falling
-      for to in turn + 1..end { chances[pair(from, to)] += share * chances[pair(turn, to)] }
+      (source, target) = (pair(turn, turn), pair(from, turn))
+      for ahead in 1..end - turn { chances[target + ahead] += share * chances[source + ahead] }
     }
   }
 
@@ -70,7 +74,7 @@ pub fn Journeys.visits_from(self, start: Place) -> List<F64> {
 }
 
 // Passes the amounts on as the cups were taken out, and then puts the cups back, last first.
-fn Journeys.solve(self, take amounts: List<F64>, chance: fn(Int, Int) -> F64) -> List<F64> {
+fn Journeys.solve(self, take amounts: List<F64>, chance: fn(Turn, Turn) -> F64) -> List<F64> {
   for turn in 0..cup_count {
     for other in max(turn - reach, 0)..turn {
       amounts[turn] += chance(turn, other) * amounts[other]
