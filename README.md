@@ -7,8 +7,18 @@ A screw lifts marbles to a wall of 2,048 brass cups, which are joined by chutes 
 - **Point** at a cup to see everything that one more marble would tip, and **click** to drop it. On a touch screen, tap twice. On a keyboard, the six keys round J go from cup to cup, J drops a marble, and Shift redraws as you go.
 - **Stop the screw** for an exact preview. The cups that your marble would tip are inked in blue, and any that rolling marbles will tip anyway are outlined. While the screw runs, the preview is only an estimate from what the cups hold, and says "may".
 - **Redraw** the wall. Link adds outlets, Route makes a path the only way out, Comb turns a wide band, and Cut removes outlets. Cups with no way down turn red. Your layout is kept across a reload, though the marbles start afresh. All of a browser's tabs share it, and drawing in one clears the others' Undo.
+- **Watch for eddies.** If marbles would circle for a very long time, the page warns you and rings the place in amber.
 - **Top up** the cups to one marble short of tipping, for as long as the rack has spares, and then drop one. There are six layouts to start from, and the page asks before one replaces yours.
 - Scroll or pinch to zoom, slow time down, or turn on the chimes. Press ? for the keys.
+
+## Eddies
+
+A cup's *journey* is the average number of chutes and lifts that a marble takes from there to the floor, if every outlet of each cup is equally likely.
+
+- **A layout has an eddy when any journey is over 5,000.** The ready-made layouts' longest are from 32 to 1,349.
+- **A cup is amber if a marble on the longest journey passes through it more often than through the average cup.** So only the worst eddy is marked, and a cup that a marble passes just once never is. Journeys of over 10³⁰ count as equally long.
+- It's only a warning. It depends on the layout alone, and changes nothing that a marble does or a preview marks. It's brought up to date when a stroke ends, and is hidden while any cup is red.
+- **A wall with no warning can still tip for many minutes.** A journey is one marble's average, and a cascade lasts until its slowest marbles are down.
 
 ## Its rules
 
@@ -21,7 +31,7 @@ These are proved, for any layout. Times are the machine's own, at 60 ticks a sec
 - **The order doesn't matter.** Two walls that had the same layout and the same marbles, and have both come to rest, tipped each cup equally often.
 - **With the screw stopped, a finished preview is exact.** If you drop that marble and leave the wall to come to rest, the cups that tip are just the ones that were marked. A cup is inked exactly if your marble makes it tip more often, and any other marked cup would have tipped without it. While the page says that it's still counting, all that's proved is that no marked cup fails to tip.
 - **An estimate is marked as one,** just while the screw runs. Otherwise the numbers that the page is given are those of the exact preview.
-- **With the screw stopped and no cup flagged, the wall comes to rest, and a preview finishes.** There's no useful limit on when. A few strokes can make an eddy of lifts that outlasts anyone's patience.
+- **With the screw stopped and no cup flagged, the wall comes to rest, and a preview finishes.** There's no useful limit on when. An eddy can outlast anyone's patience.
 - **A dropped marble goes to the cup that was asked for.** It's refused only if a cup is flagged or the rack is empty.
 - **The machine runs the layout that it's given,** and redrawing moves no marble.
 - **A cup is flagged exactly when no chain of outlets leads from it to the floor.** While any cup is flagged, the machine doesn't step, the screw doesn't turn, no marble can be dropped, and there's no preview.
@@ -36,12 +46,13 @@ These are only tested:
 
 - That frames turn into ticks at the chosen speed, and that a running screw turns at its rate.
 - The estimate that's previewed while the screw runs.
+- The journeys, the eddy warning and its marks. They're compared with a plain model that follows a marble hop by hop, and with the equations that define a journey.
 - How a finished wash fades, and the rectangle that it's drawn in.
 - Which outlets a stroke changes, undo, and that the ready-made layouts have a way down.
 - Which cup a mouse, a finger or a key has chosen, and that the page passes on the layout that was drawn. Also its controls, numbers and words.
 - That the layout is stored, and isn't lost to another tab or an interrupted stroke. If it can't be stored, the page says so.
 - That nothing panics. One test plays the full wall through random strokes, drops and top-ups, and compares the preview and the real cascade with a plain model.
-- The picture. The page's tests look at pixels for cups, chutes, lifts, marbles, the screw, washes, the preview's ink and outline, and the flags. They use a software GPU, and it hasn't been run on a real one. The chimes' pitches are tested, but nobody has listened to them.
+- The picture. The page's tests look at pixels for cups, chutes, lifts, marbles, the screw, washes, the preview's ink and outline, the flags and an eddy's rings. They use a software GPU, and it hasn't been run on a real one. The chimes' pitches are tested, but nobody has listened to them.
 
 To check it all, run `stet prove --thorough` and `stet test --thorough --scripts`.
 
@@ -49,7 +60,6 @@ To check it all, run `stet prove --thorough` and `stet test --thorough --scripts
 
 The brief leaves these open, and the proofs permit each of them.
 
-- **Should an eddy be flagged?** A few strokes can make lifts that keep marbles circling for hours. There's a way down, so nothing turns red. But the eddy can empty the rack with no notice, and the preview stays at "still counting". The page could warn when no marble has reached the floor for a while.
 - **Should one stranded cup stop the whole machine?** It does, even if no marble from the screw could reach it. The other choice is to mark it and run on.
 - **Should a tip that comes from taking an outlet away start its own cascade?** It counts toward the last marble that landed in the cup, so cuts that are far apart can share a wash. If that cascade is over, it gets a new wash.
 - **Should cascades that meet share their cups?** A tip belongs to the one whose marble landed last. So if other marbles are rolling, a dropped marble's wash can differ from the cups that were inked, though the marked cups are still just the ones that tip.
@@ -67,6 +77,7 @@ It's all in site/src.
 
 - rules/ has the machine in whole numbers, and its proofs. Start with machine.stet. least_action.stet explains why the order doesn't matter, draining.stet and winding_down.stet why a cascade ends, and riding_up.stet why a marble comes back.
 - world.stet adds time, motion, washes and the preview. The files beside it hold the scene's geometry, the tools and the layouts.
+- journeys.stet works out the journeys, and eddies.stet has the two rules about them. The world imports neither.
 - promises.stet proves the rules that span several frames, and drawing.stet guards the layout that the page holds.
 - draw/ has the shaders, and painter.stet puts them in order.
 - page/ has the controls and the frame loop, and app.stet arranges them.

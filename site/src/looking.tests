@@ -111,6 +111,7 @@ pub fn is_pale_gold(color: TestColor) -> Bool {
   color.r > 200 and color.g > 190 and 110 < color.b < 170
 }
 
+pub fn is_amber(color: TestColor) -> Bool { color.r > 225 and 145 < color.g < 180 and color.b < 30 }
 pub fn is_ink(color: TestColor) -> Bool { color.r < 90 and color.b > color.r }
 pub fn is_red(color: TestColor) -> Bool { color.r > 140 and color.g < 90 and color.b < 90 }
 pub fn is_white(color: TestColor) -> Bool { color.r > 245 and color.g > 245 and color.b > 242 }

@@ -1,8 +1,13 @@
 // The page has to warn of an eddy, whichever way the layout came to have one.
 import test_tabs { BrowserTab, css, wait }
 import ./drawing { Drawing }
-import ./looking { drag, open_page, open_wall, point, slide, touch }
-import ./wandering { combed_at_random, has_eddy }
+import ./eddies
+import ./looking {
+  backdrop, color_by_cup, count, drag, is_amber, is_red, look, open_page, open_wall, point, slide,
+  touch,
+}
+import ./scene
+import ./wandering { combed_at_random, combed_up, has_eddy }
 
 with test_tabs
 
@@ -98,5 +103,74 @@ test "the warning follows the layout, however it changes" {
     saved = Drawing.read(tab.stored(:local, "layout") else "") else panic("a layout is saved")
     expect (change, has_eddy(saved.layout)) == (change, expected)
     expect (change, warns(tab)) == (change, expected)
+  }
+}
+
+// Tracks cross a cup's ring, but they don't cover all of these spots.
+fn is_ringed(tab: BrowserTab, cup: Int) -> Bool {
+  [(0.0, -0.42), (0.0, 0.42), (-0.2, 0.37), (0.2, 0.37)].any(
+    ((dx, dy)) => is_amber(color_by_cup(tab, cup, dx, dy))
+  )
+}
+
+// This is in column 28 of row 17.
+const circled_cup = 17 * 64 + 28
+
+test "an eddy's cups are amber, except while a cup is flagged or the stroke is undone" {
+  set_time_limit(12m)
+  tab = open_wall(is_screw_running: false, pattern: "Switchbacks")
+  comb_eddy(tab)
+  expect warns(tab)
+  look(tab)
+
+  // These go down column 28 and along row 17.
+  sample = List.filled_by(32, row => row * 64 + 28) + List.filled_by(32, k => 17 * 64 + 2 * k)
+  eddy = eddies.find(combed_up(:switchbacks, 26, 18).layout) else panic("there is an eddy")
+  expect is_ringed(tab, circled_cup)
+  expect sample.filter(cup => is_ringed(tab, cup)) == sample.filter(cup => eddy.cups[cup])
+
+  // The flag comes with the second cut, while the pointer is still down.
+  tab.click("Cut")
+  cut_cup = 2 * 64 + 60
+  for cuts_so_far, next in [cut_cup + 63, cut_cup + 64] {
+    if cuts_so_far > 0 { tab.pointer_up() }
+    spot = scene.track(cut_cup, next).at(0.275)
+    point(tab, F64(spot.x), F64(spot.y))
+    tab.pointer_down()
+  }
+
+  expect not warns(tab) and tab.is_visible("1 cup has no way down to the floor.")
+  look(tab)
+  expect backdrop(tab, cut_cup).any(is_red) and not is_ringed(tab, circled_cup)
+  tab.pointer_up()
+  expect not warns(tab)
+
+  for _ in 0..2 { tab.click("Undo") }
+  expect warns(tab) and not tab.is_visible("1 cup has no way down to the floor.")
+  look(tab)
+  expect is_ringed(tab, circled_cup)
+  tab.click("Undo")
+  expect not warns(tab)
+  look(tab)
+  expect not is_ringed(tab, circled_cup)
+}
+
+test "the preview, a drop, Top up and the screw all work on a wall with an eddy" {
+  set_time_limit(12m)
+  tab = open_wall(is_screw_running: false, pattern: "Switchbacks")
+  comb_eddy(tab)
+  tab.click("Drop")
+  point(tab, 30, 1.8)
+  expect warns(tab) and tab.has_text(css(".hint"), " tip")
+
+  // No marble rolls as far as the floor in this time, so the rack only loses them.
+  var spares = count(tab, "in the rack") else panic("the rack is counted")
+  tab.pointer_down()
+  tab.pointer_up()
+  expect warns(tab) and count(tab, "in the rack") == spares - 1
+  for button in ["Start the screw", "Top up"] {
+    spares = count(tab, "in the rack") else panic("the rack is counted")
+    tab.click(button)
+    expect warns(tab) and count(tab, "in the rack") is some(left) and left < spares
   }
 }

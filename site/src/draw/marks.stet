@@ -1,14 +1,16 @@
-// What's marked on the board: the preview, the stranded cups, and the cup under the pointer.
+// What's marked on the board: the preview, an eddy, the stranded cups, and the tool's ring.
 import gpu
 import graphics { RenderPass }
 import shading { Quad, Rgb, Rgba, Vec2, abs, fract, saturate, srgb, vec2, white }
+import ../eddies { Eddy }
 import ../hover { Outlook }
 import ../scene { Area, center_of }
 import ../tools { Tool }
-import ./brush { Brush }
+import ./brush { Brush, dark_brass }
 import ./region
 
 const ink = srgb(0x0e2060)
+const amber = srgb(0xffab00)
 
 // A region is filled with diagonal stripes of two colors, and has a line round it.
 data Style { fill: Rgba, stripe: Rgba, line: Rgb }
@@ -29,6 +31,27 @@ const hazard = Style {
 
 pub fn draw_stranded(edit pass: RenderPass, stranded: [Bool], pixel_size: F32) {
   shade(edit pass, stranded, hazard, pixel_size)
+}
+
+// Each cup gets a ring, where the other marks are whole regions. So a preview shows through it.
+pub fn draw_eddy(edit pass: RenderPass, eddy: Eddy, pixel_size: F32) {
+  var centers = List<Vec2>()
+  for cup, is_marked in eddy.cups {
+    if is_marked { centers.push(center_of(cup)) }
+  }
+
+  pass.draw_quads(
+    gpu.Buffer.of(centers),
+    :premultiplied,
+    center => Quad.square(center, 0.7),
+    (pixel, center) => {
+      from_ring = abs((pixel.position_2d() - center).length() - 0.42) - 0.055
+      var brush = Brush { pixel_size }
+      brush.fill(from_ring - 0.025, dark_brass)
+      brush.fill(from_ring, amber)
+      brush.color
+    },
+  )
 }
 
 pub fn draw_preview(edit pass: RenderPass, outlook: Outlook, pixel_size: F32) {

@@ -2,6 +2,7 @@
 import browser
 import graphics { Frame, Texture }
 import shading { Camera2d, Vec2, transparent }
+import ../eddies { Eddy }
 import ../tools { Tool }
 import ../world { World }
 import ./cabinet
@@ -27,6 +28,7 @@ pub fn Painter.draw(
   canvas: HTMLCanvasElement,
   camera: Camera2d,
   world: World,
+  eddy: Eddy?,
   hand: Hand,
 ) {
   @tracks.update(world.machine.tally.layout, hand.tool != :drop)
@@ -40,6 +42,7 @@ pub fn Painter.draw(
       pixel => cabinet.color_at(pixel.position_2d(), pixel_size, pixel.sample(paint, pixel.uv))
     )
     if world.hover.outlook is some(outlook) { marks.draw_preview(edit pass, outlook, pixel_size) }
+    if eddy is some(found) { marks.draw_eddy(edit pass, found, pixel_size) }
     marks.draw_stranded(edit pass, world.machine.stranded, pixel_size)
     fittings.draw(edit pass, F32(world.screw_phase), pixel_size)
     @tracks.draw(edit pass, world.time(), pixel_size)

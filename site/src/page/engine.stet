@@ -87,7 +87,7 @@ fn play_on(canvas: HTMLCanvasElement, edit world: World) {
     last_frame = now
     graphics.resize_to_display(canvas)
     hand = Hand { tool: workshop.tool, point: stage.pointed_at() }
-    painter.draw(canvas, stage.current_camera().visible(), world, hand)
+    painter.draw(canvas, stage.current_camera().visible(), world, @eddy, hand)
   }
 }
 
