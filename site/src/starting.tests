@@ -1,5 +1,7 @@
 // However many marbles a layout has room for, it has to start at rest with some to spare.
+import random
 import ./drawing { Drawing }
+import ./patterns { Pattern }
 import ./rules/grid
 import ./scene { center_of }
 import ./wandering { wall_where }
@@ -19,4 +21,33 @@ test "a wall with every outlet starts at rest, with marbles in the rack and in e
   machine = World(wall_where((_, _) => true), 1).machine
   expect machine.rack.queue.size >= 100 and machine.is_at_rest()
   for row in machine.cups.chunks(64) { expect row.any(cup => not cup.marbles.is_empty()) }
+}
+
+test "on any wall, each row gets the same share of the marbles that it would like" (seed: u32) {
+  set_time_limit(5m)
+  var rng = random.new(seed)
+  odds = List.filled_by(6, _ => 0.5 + rng.float())
+  layout = wall_where((_, way) => rng.float() < odds[Int(way)])
+  machine = World(layout, seed).machine
+  expect machine.is_at_rest() and machine.rack.queue.size >= 100
+
+  // The screw holds 48, which leaves 3,852 for the cups.
+  wanted = patterns.primed_load(layout)
+  share = min(3852.0 / F64(wanted.sum()), 1.0)
+  for row in 0..32 {
+    held = machine.cups.chunk(row, 64).sum(cup => cup.marbles.size)
+    expect (F64(held) - F64(wanted.chunk(row, 64).sum()) * share).abs() < 1.0
+  }
+}
+
+// A number that changes if any cup holds more or fewer.
+fn fingerprint(world: World) -> Int {
+  var hash = 0
+  for cup in world.machine.cups { hash = (hash * 7 + cup.marbles.size) % 1_000_003 }
+  hash
+}
+
+test "the ready-made layouts start as they always have" {
+  expect Pattern.all.map(pattern => fingerprint(World(pattern.layout(), 1)))
+    == [703733, 141572, 175404, 454097, 454975, 144437]
 }

@@ -38,6 +38,9 @@ pub fn World.new(layout: Layout, seed: Int) -> World {
   require layout.cup_count() == grid.cup_count
   claim result.machine.tally.layout == layout and result.cascades.visible.is_empty()
 
+  // Nothing is about to tip by itself, and there are marbles to drop and to feed the screw.
+  claim result.machine.is_at_rest() and result.machine.rack.queue.size >= 100
+
   var world = World {
     machine: Machine(layout, patterns.primed_load(layout)),
     rng: random.new(seed),
