@@ -25,6 +25,7 @@ A cup's *journey* is the average number of chutes and lifts that a marble takes 
 These are proved, for any layout. Times are the machine's own, at 60 ticks a second.
 
 - **There are always 4,000 marbles,** and each is in just one place: a cup, a trip to somewhere, the rack or the screw.
+- **Any layout starts at rest, with at least 100 marbles in the rack.** That's before the screw first turns. The page opens 18 seconds into the run, when the screw has taken 18 of them.
 - **A cup only tips when it's full, and sends one marble down each outlet.** While the machine runs, a full cup tips by the next tick. A cup with no outlets never tips.
 - **A rolling marble lands where it was going** within four seconds, and one that lands on the floor joins the rack.
 - **A marble in the rack rides back up.** Each turn of the screw takes the marble that's waiting, raises the others, and sends the top one to a cup in the top row. After two and a half minutes to roll down the rack, a marble is back within 4,048 turns. That bound is for a machine that only ticks and turns, with no marble dropped by hand and no redrawing.
@@ -46,6 +47,7 @@ These are only tested:
 
 - That frames turn into ticks at the chosen speed, and that a running screw turns at its rate.
 - The estimate that's previewed while the screw runs.
+- How full a fresh wall's cups are. If marbles run short, every row gets the same share of what it would have held. The sum that shares them out is proved.
 - The journeys, the eddy warning and its marks. They're compared with a plain model that follows a marble hop by hop, and with the equations that define a journey.
 - How a finished wash fades, and the rectangle that it's drawn in.
 - Which outlets a stroke changes, undo, and that the ready-made layouts have a way down.
@@ -63,7 +65,7 @@ The brief leaves these open, and the proofs permit each of them.
 - **Should one stranded cup stop the whole machine?** It does, even if no marble from the screw could reach it. The other choice is to mark it and run on.
 - **Should a tip that comes from taking an outlet away start its own cascade?** It counts toward the last marble that landed in the cup, so cuts that are far apart can share a wash. If that cascade is over, it gets a new wash.
 - **Should cascades that meet share their cups?** A tip belongs to the one whose marble landed last. So if other marbles are rolling, a dropped marble's wash can differ from the cups that were inked, though the marked cups are still just the ones that tip.
-- **Should a layout that has room for every marble be flagged?** It may run the screw dry, and only then does the page say so. A reload fills its cups first, so it may start with an empty rack.
+- **Should a layout that has room for every marble be flagged?** It may run the screw dry, and only then does the page say so.
 
 ## Other choices where the brief is silent
 

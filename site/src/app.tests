@@ -321,12 +321,25 @@ test "a wall that has room for every marble says why it has stopped" {
   tab.reload()
   tab.type("Marbles a minute", "480")
   tab.click("3×")
+  expect becomes_true(2m, () => tab.has_text(css("main"), "The cups hold every marble."))
   point(tab, 30, 27)
   tab.pointer_down()
   tab.pointer_up()
   wait(500ms)
   expect tab.is_visible("The rack has no marbles to spare.")
-  expect becomes_true(2m, () => tab.has_text(css("main"), "The cups hold every marble."))
+}
+
+test "a wall with every outlet comes back from a reload with marbles to drop" {
+  set_time_limit(12m)
+  tab = open_page()
+  tab.store(:local, "layout", "o".repeat(2048))
+  tab.reload()
+  tab.click("Stop the screw")
+  wait(500ms)
+  spares = count(tab, "in the rack") else panic("the rack is counted")
+  drag(tab, [(30, 27)])
+  wait(200ms)
+  expect count(tab, "marbles") == 4000 and count(tab, "in the rack") == spares - 1
 }
 
 test "a dropped marble is seen falling, and its cup swings and sends a marble down each chute" {

@@ -89,6 +89,9 @@ fn lakes(column: Int, row: Int) -> List<Direction> {
 // A wall that began empty would take thousands of marbles before much happened. This overfills it
 // and lets it drain, which leaves it as close to tipping as it would be after a long run.
 pub fn primed_load(layout: Layout) -> List<Size> {
+  claim result.size == layout.cup_count()
+  claim every cup, load in result { not layout.tips_with(cup, load) }
+
   // A stranded cup would swallow everything that drained into it.
   if layout.find_stranded().has(true) { return layout.outlets.map(outlets => outlets.size / 2) }
 
@@ -98,5 +101,10 @@ pub fn primed_load(layout: Layout) -> List<Size> {
     if not tally.sweep() { break }
   }
 
-  tally.load.map(load => Size(load))
+  // Lifts can keep a wall tipping for far longer than that, so any cup that's still full is
+  // trimmed.
+  List.filled_by(
+    layout.cup_count(),
+    cup => Size(min(tally.load[cup], max(layout.outlets[cup].size - 1, 0))),
+  )
 }

@@ -1,5 +1,5 @@
 // The page has to warn of an eddy, whichever way the layout came to have one.
-import test_tabs { BrowserTab, css, wait }
+import test_tabs { BrowserTab, becomes_true, css, wait }
 import ./drawing { Drawing }
 import ./eddies
 import ./looking {
@@ -173,4 +173,18 @@ test "the preview, a drop, Top up and the screw all work on a wall with an eddy"
     tab.click(button)
     expect warns(tab) and count(tab, "in the rack") is some(left) and left < spares
   }
+}
+
+test "a wall that has an eddy and has run dry says both" {
+  set_time_limit(12m)
+  tab = open_page()
+
+  // Every cup has each outlet that it can, except the chute down to the right.
+  tab.store(:local, "layout", "m".repeat(2048))
+  tab.reload()
+  tab.type("Marbles a minute", "480")
+  tab.click("3×")
+  expect warns(tab) and tab.count(css(".notice")) == 1
+  expect becomes_true(2m, () => tab.has_text(css("main"), "The cups hold every marble."))
+  expect warns(tab)
 }

@@ -7,7 +7,8 @@ import ./motion
 import ./patterns
 import ./rules/grid
 import ./rules/layout { Layout, Place }
-import ./rules/machine { Machine, Tip, Trip }
+import ./rules/machine { Machine, Tip, Trip, marble_count, screw_pockets }
+import ./rules/sharing { share_out }
 
 pub const ticks_per_second = 60.0
 
@@ -41,11 +42,8 @@ pub fn World.new(layout: Layout, seed: Int) -> World {
   // Nothing is about to tip by itself, and there are marbles to drop and to feed the screw.
   claim result.machine.is_at_rest() and result.machine.rack.queue.size >= 100
 
-  var world = World {
-    machine: Machine(layout, patterns.primed_load(layout)),
-    rng: random.new(seed),
-  }
-
+  load = share_out(patterns.primed_load(layout), marble_count - screw_pockets - kept_for_screw)
+  var world = World { machine: Machine(layout, load), rng: random.new(seed) }
   world.marbles = world.true_positions()
   world
 }

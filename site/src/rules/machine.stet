@@ -92,11 +92,14 @@ spec fn accounts_for(tally: Tally, cups: [Cup], trips: [Trip]) -> Bool {
 // Fills the screw, and then each cup with its load for as long as the marbles last.
 pub fn Machine.new(layout: Layout, load: [Size]) -> Machine {
   require load.size == layout.cup_count()
-  claim result.tally.layout == layout
+  claim result.tally.layout == layout and result.trips.is_empty()
+  claim every place, cup in result.cups { cup.marbles.size <= load[place] }
+  claim result.rack.queue.size == max(marble_count - screw_pockets - load.sum(), 0)
 
   screw: List<Marble?> = numbered(0, screw_pockets).map(marble => some(marble))
   var cups = List<Cup>(), used: Size = screw_pockets
-  for wanted in load {
+  for place, wanted in load {
+    invariant used == min(screw_pockets + load[..place].sum(), marble_count)
     invariant used == screw_pockets + in_cups(cups) and used <= marble_count
     invariant every marble: Marble {
       copies_in_cups(marble, cups) == Int(screw_pockets <= marble < used)
