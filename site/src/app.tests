@@ -227,6 +227,15 @@ test "a chosen layout can be topped up" {
   expect tab.is_visible("One more marble here tips 528 cups.")
 }
 
+test "Top up says how many cups it has left short, and why" {
+  set_time_limit(12m)
+  tab = open_wall(is_screw_running: false, pattern: "Ocean")
+  tab.click("Top up")
+  wait(500ms)
+  expect count(tab, "in the rack") == 100
+  expect tab.has_text(css("main"), "156 cups are still short, because there are no more spares.")
+}
+
 test "a new lift is drawn in its direction's color" {
   set_time_limit(12m)
   tab = open_wall()
