@@ -1,0 +1,52 @@
+// Whenever Top up runs out of spares, the page has to own up to it.
+import test_tabs { BrowserTab, css, wait }
+import ./looking { count, open_page, open_wall }
+import ./patterns { Pattern }
+
+with test_tabs
+
+// Returns what the page says about it. A toast is gone within six seconds.
+fn top_up(tab: BrowserTab) -> Text {
+  wait(6s)
+  tab.click("Top up")
+  wait(300ms)
+  tab.texts(css(".toast")).join(" ")
+}
+
+// How many cups the spares don't stretch to, if they go to each cup in turn.
+fn left_short(pattern: Pattern) -> Int {
+  layout = pattern.layout()
+  load = patterns.primed_load(layout)
+  var spares = 4000 - 48 - 100 - load.sum(), short = 0
+  for cup, outlets in layout.outlets {
+    room = outlets.size - 1 - load[cup]
+    spares -= room
+    if room > 0 and spares < 0 { short += 1 }
+  }
+
+  short
+}
+
+test "on each layout and at each press, Top up tells of just the cups that it leaves short" {
+  set_time_limit(12m)
+  tab = open_wall(is_screw_running: false)
+  for pattern in Pattern.all {
+    for label in ["Layouts", pattern.title] { tab.click(label) }
+    short = left_short(pattern)
+    for _ in 0..2 {
+      said = top_up(tab)
+      expect (pattern, said.is_empty()) == (pattern, short == 0)
+      expect short == 0 or said.starts_with("{short} cups are still short")
+      expect (count(tab, "in the rack") == 100) == (short > 0)
+    }
+  }
+
+  expect left_short(:ocean) == 156 and left_short(:rain) == 0
+}
+
+test "on a flagged wall, Top up doesn't blame the spares" {
+  set_time_limit(12m)
+  tab = open_page()
+  tab.store(:local, "layout", "0" + "o".repeat(2047))
+  expect top_up(tab) == "" and tab.is_visible("1 cup has no way down to the floor.")
+}
