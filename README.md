@@ -8,7 +8,7 @@ A screw lifts marbles to a wall of 2,048 brass cups, which are joined by chutes 
 - **Stop the screw** for an exact preview. The cups that your marble would tip are inked in blue, and any that rolling marbles will tip anyway are outlined. While the screw runs, the preview is only an estimate from what the cups hold, and says "may".
 - **Redraw** the wall. Link adds outlets, Route makes a path the only way out, Comb turns a wide band, and Cut removes outlets. Cups with no way down turn red. Your layout is kept across a reload, though the marbles start afresh. All of a browser's tabs share it, and drawing in one clears the others' Undo.
 - **Watch for eddies.** If marbles would circle for a very long time, the page warns you and rings the place in amber.
-- **Top up** the cups to one marble short of tipping, for as long as the rack has spares, and then drop one. There are six layouts to start from, and the page asks before one replaces yours.
+- **Top up** the cups to one marble short of tipping, for as long as the rack has spares, and then drop one. If the spares run out, the page says how many cups are still short. There are six layouts to start from, and the page asks before one replaces yours.
 - Scroll or pinch to zoom, slow time down, or turn on the chimes. Press ? for the keys.
 
 ## Eddies
@@ -37,7 +37,7 @@ These are proved, for any layout. Times are the machine's own, at 60 ticks a sec
 - **The machine runs the layout that it's given,** and redrawing moves no marble.
 - **A cup is flagged exactly when no chain of outlets leads from it to the floor.** While any cup is flagged, the machine doesn't step, the screw doesn't turn, no marble can be dropped, and there's no preview.
 - **A wash covers every cup that its cascade tipped, and no other.** It keeps its full strength while any of that cascade's marbles are rolling. Each marble from the screw or the hand starts a new cascade, and passes it on through the cups that it tips.
-- **Top up never brings a cup to tipping,** counting the marbles on their way to it, so on a wall at rest it tips nothing. Unless a cup is flagged, it fills every cup, as far as it can without taking the rack's last 100 marbles.
+- **Top up never brings a cup to tipping,** counting the marbles on their way to it, so on a wall at rest it tips nothing. Unless a cup is flagged, it fills every cup, as far as it can without taking the rack's last 100 marbles. It reports a shortage just when it has left some cup short for want of spares. The number of cups that it reports is only tested.
 - **Each of a cup's outlets leads to a different neighbor,** in every layout that the page can hold. Link removes no outlet, Cut adds none, and only Cut can take a cup's last one.
 - **A saved layout comes back as it was,** from the text that it's saved as.
 

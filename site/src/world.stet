@@ -76,7 +76,8 @@ pub fn World.drop_marble(edit self, cup: Place) -> ignorable Trip? {
 }
 
 // Fills each cup to one marble short of tipping, from the top down, while the rack has spares.
-pub fn World.top_up(edit self) {
+// Returns how many cups it left short for want of them.
+pub fn World.top_up(edit self) -> ignorable Int {
   spec before = old @machine
 
   // No cup is brought to tipping, and none is left short unless the spares have run out.
@@ -85,11 +86,20 @@ pub fn World.top_up(edit self) {
   claim if @can_top_up() { @machine.tally.is_primed_before(grid.cup_count) }
   claim identical(@cascades, old @cascades)
 
+  // It owns up to any cup that's left short, and only blames the spares when they have run out.
+  claim before.is_flagged() or (result == 0) == @machine.tally.is_primed_before(grid.cup_count)
+  claim result == 0 or (not before.is_flagged() and @machine.rack.queue.size <= kept_for_screw)
+
+  if @machine.is_flagged() { return 0 }
+  var left_short: Size = 0
   for cup in 0..grid.cup_count {
     room = @machine.tally.layout.outlets[cup].size - 1 - @machine.tally.load[cup]
-    spares = @machine.rack.queue.size - kept_for_screw
+    spares = max(@machine.rack.queue.size - kept_for_screw, 0)
     @drop_marbles(cup, min(room, spares))
+    if room > spares { left_short += 1 }
   }
+
+  left_short
 }
 
 spec fn World.can_top_up(self) -> Bool {
@@ -98,12 +108,12 @@ spec fn World.can_top_up(self) -> Bool {
 
 fn World.drop_marbles(edit self, cup: Place, count: Int) {
   require cup < grid.cup_count and count <= @machine.rack.queue.size
+  proved require not @machine.is_flagged()
   spec before = old @machine
-  spec dropped = if before.is_flagged() { 0 } else { max(count, 0) }
-  claim @machine.has_dropped(before, cup, dropped) and identical(@cascades, old @cascades)
+  claim @machine.has_dropped(before, cup, max(count, 0)) and identical(@cascades, old @cascades)
 
   for done in 0..count {
-    invariant @machine.has_dropped(before, cup, if before.is_flagged() { 0 } else { done })
+    invariant @machine.has_dropped(before, cup, done)
 
     @drop_marble(cup)
   }

@@ -76,8 +76,15 @@ test "topping up tips nothing, and then one marble tips the whole triangle below
 test "topping up leaves some marbles for the screw" {
   set_time_limit(2m)
   var world = World(Pattern.ocean.layout(), 1)
+  expect world.top_up() == 156 and world.machine.rack.queue.size == 100
+}
+
+test "with fewer marbles in the rack than it keeps, topping up counts only the cups that have room" {
+  set_time_limit(2m)
+  var world = World(Pattern.ocean.layout(), 1)
   world.top_up()
-  expect world.machine.rack.queue.size == 100
+  world.drop_marble(0)
+  expect world.top_up() == 156 and world.machine.rack.queue.size == 99
 }
 
 test "topping up counts the marbles that are still falling, so a second press adds none" {

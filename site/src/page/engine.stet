@@ -138,10 +138,18 @@ fn carry_out(order: Order, edit world: World) {
       if world.machine.rack.queue.is_empty() { toasts.show("The rack has no marbles to spare.") }
       @watched = world.drop_marble(cup)
     }
-    :top_up => world.top_up()
+    :top_up => {
+      left_short = world.top_up()
+      if left_short > 0 { toasts.show(describe_shortage(left_short)) }
+    }
     :start_over => {
       world = new_world()
       @watched = none
     }
   }
+}
+
+fn describe_shortage(cups: Int) -> Text {
+  "{cups.with_noun("cup is", "cups are")} still short, because there are no more spares. "
+    + "The rack keeps its last marbles for the screw."
 }
