@@ -40,6 +40,7 @@ canvas.drawing { cursor: crosshair; }
 main > footer { display: flex; flex-wrap: wrap; justify-content: space-between; gap: 0.5rem 1rem; padding: 0.35rem 1rem 0.65rem; }
 main > footer .row { --gap: 0.5rem; }
 footer input[type="range"] { width: 5.5rem; }
+.history { display: flex; gap: var(--gap); }
 .screw { min-width: 9.5rem; }
 .rate { min-width: 5.2rem; font-size: 0.8rem; }
 
@@ -65,4 +66,5 @@ footer input[type="range"] { width: 5.5rem; }
   main > footer { padding-inline: 0.4rem; }
   main > footer .row { --gap: 0.3rem; justify-content: center; }
   footer input[type="range"] { width: 4rem; }
+  .tools button { padding-inline: 0.5rem; }
 }

@@ -140,7 +140,7 @@ table icon(of: Tool) -> icons.Drawing {
 
 pub view Toolbox() {
   <div class="row">
-    <div class="segmented" role="group" aria-label="Tool">
+    <div class="segmented tools" role="group" aria-label="Tool">
       for choice in Tool.all {
         <button aria-pressed={@tool == choice} on.click={pick(choice)}>
           <Icon name={icon(choice)}/>
@@ -148,23 +148,25 @@ pub view Toolbox() {
         </button>
       }
     </div>
-    <button
-      class="ghost icon"
-      aria-label="Undo"
-      data-tip="Undo"
-      disabled={not @history.can_undo()}
-      on.click={step_back()}
-    >
-      <Icon name={icons.undo_2}/>
-    </button>
-    <button
-      class="ghost icon"
-      aria-label="Redo"
-      data-tip="Redo"
-      disabled={not @history.can_redo()}
-      on.click={step_forward()}
-    >
-      <Icon name={icons.redo_2}/>
-    </button>
+    <div class="history">
+      <button
+        class="ghost icon"
+        aria-label="Undo"
+        data-tip="Undo"
+        disabled={not @history.can_undo()}
+        on.click={step_back()}
+      >
+        <Icon name={icons.undo_2}/>
+      </button>
+      <button
+        class="ghost icon"
+        aria-label="Redo"
+        data-tip="Redo"
+        disabled={not @history.can_redo()}
+        on.click={step_forward()}
+      >
+        <Icon name={icons.redo_2}/>
+      </button>
+    </div>
   </div>
 }
