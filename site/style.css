@@ -31,6 +31,25 @@ canvas.drawing { cursor: crosshair; }
 
 .notice.eddy { color: #2b1700; background: #ffab00; }
 
+.key {
+  position: absolute;
+  inset: auto auto 0.5rem 0.5rem;
+  display: grid;
+  grid-template-columns: auto auto;
+  gap: 2px;
+  margin: 0;
+  padding: 0.3rem 0.45rem;
+  border-radius: var(--radius);
+  font-size: 0.7rem;
+  background: #161b22e6;
+  pointer-events: none;
+}
+
+.key li { display: flex; align-items: center; gap: 0.3rem; margin: 0; line-height: 1; }
+.key li:nth-child(odd) { flex-direction: row-reverse; }
+.swatch { display: flex; padding: 1px; border-radius: 3px; color: #161b22; }
+.swatch svg { width: 0.85rem; height: 0.85rem; }
+
 .counts { display: flex; gap: 1.1rem; margin: 0 0 0 auto; }
 .counts div { display: flex; flex-direction: column-reverse; min-width: 2.6rem; text-align: right; }
 .counts dt { margin: 0; font-size: 0.7rem; font-weight: 400; line-height: 1.1; color: var(--muted-foreground); white-space: nowrap; }

@@ -8,6 +8,7 @@ import ./page/chimes { SoundButton }
 import ./page/commands { Help }
 import ./page/dials { Dials }
 import ./page/engine
+import ./page/legend { Legend }
 import ./page/stage { Stage }
 import ./page/status { Notices, Status }
 import ./page/workshop { Toolbox }
@@ -21,7 +22,7 @@ view Page() {
       <Status/>
       <Counts report={engine.latest}/>
     </header>
-    <Stage><Notices/></Stage>
+    <Stage><Notices/><Legend/></Stage>
     <footer>
       <Dials/>
       <Toolbox/>

@@ -39,8 +39,11 @@ fn colors_along(tab: BrowserTab, direction: Direction) -> List<TestColor> {
   cup = grid.place_at(30, 17)
   track = scene.track(cup, grid.neighbor(cup, direction) else panic("it has six neighbors"))
   middle = tab.bounding_box(css("canvas")).height / 2
+
+  // The two chutes into a cup end in the same place, so only the start of one is its own.
+  own_part: F32 = if direction.down > 0 { 0.4 } else { 1 }
   List.filled_by(20, k => {
-    point = track.at(F32(k) / 20).to_f64()
+    point = track.at(own_part * F32(k) / 20).to_f64()
     tab.color_at(css("canvas"), 710.0 + (point.x - 30.7) * 160, middle + (point.y - 15.7) * 160)
   })
 }

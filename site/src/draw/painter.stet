@@ -31,7 +31,7 @@ pub fn Painter.draw(
   eddy: Eddy?,
   hand: Hand,
 ) {
-  @tracks.update(world.machine.tally.layout, hand.tool != :drop)
+  @tracks.update(world.machine.tally.layout, tracks.are_colored_for(hand.tool))
 
   var frame = Frame.new(canvas)
   paint = paint_washes(edit frame, camera, world)

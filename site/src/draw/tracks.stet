@@ -5,6 +5,7 @@ import shading { Quad, Rgb, Rgba, Vec2, abs, fract, mix, smoothstep, srgb }
 import ../rules/grid { Direction }
 import ../rules/layout { Layout }
 import ../scene { Curve }
+import ../tools { Tool }
 import ./brush { Brush, shadow, shadow_offset }
 
 const maple = srgb(0xe6c996)
@@ -13,7 +14,9 @@ const ticks_per_cleat = 30.0
 
 // While the layout is being redrawn, each direction has a color, so the wall reads as a map of
 // flow.
-table signal_color(direction: Direction) -> u32 {
+pub fn are_colored_for(tool: Tool) -> Bool { tool != :drop }
+
+pub table signal_color(direction: Direction) -> u32 {
   :down_left  => 0xf2a65a
   :down_right => 0xe8c547
   :left       => 0xe0457b
