@@ -82,6 +82,10 @@ footer input[type="range"] { width: 5.5rem; }
 
   /* The hint's height is fixed, so that the wall doesn't move under a finger when its words change. */
   .hint { order: 1; width: 100%; height: 2.3em; font-size: 0.8rem; }
+
+  /* A notice ends above the top row of cups, and a toast starts above the controls and the key. */
+  .notice { padding: 0.3rem 0.7rem; font-size: 0.8rem; line-height: 1.25; }
+  .toasts { --toasts-inset: auto 1rem 15rem auto; }
   main > footer { padding-inline: 0.4rem; }
   main > footer .row { --gap: 0.3rem; justify-content: center; }
   footer input[type="range"] { width: 4rem; }

@@ -1,6 +1,6 @@
 // Whenever Top up runs out of spares, the page has to own up to it.
 import test_tabs { BrowserTab, css, wait }
-import ./looking { count, open_page, open_wall }
+import ./looking { count, open_page, open_phone, open_wall }
 import ./patterns { Pattern }
 
 with test_tabs
@@ -49,4 +49,14 @@ test "on a flagged wall, Top up doesn't blame the spares" {
   tab = open_page()
   tab.store(:local, "layout", "0" + "o".repeat(2047))
   expect top_up(tab) == "" and tab.is_visible("1 cup has no way down to the floor.")
+}
+
+test "on a phone, what Top up says covers no control" {
+  set_time_limit(12m)
+  tab = open_phone()
+  for label in ["Layouts", "Ocean", "Link", "Top up"] { tab.tap(label) }
+  wait(500ms)
+  toast = tab.bounding_box(css(".toast"))
+  others = tab.bounding_boxes(css("main > footer button, .stage button, .key"))
+  expect not others.any(box => box.overlaps(toast))
 }
