@@ -58,20 +58,20 @@ These are only tested:
 
 To check it all, run `stet prove --thorough` and `stet test --thorough --scripts`.
 
-## Questions for the owner
+## Choices where the brief is silent
 
-The brief leaves these open, and the proofs permit each of them.
-
-- **Should one stranded cup stop the whole machine?** It does, even if no marble from the screw could reach it. The other choice is to mark it and run on.
-- **Should a tip that comes from taking an outlet away start its own cascade?** It counts toward the last marble that landed in the cup, so cuts that are far apart can share a wash. If that cascade is over, it gets a new wash.
-- **Should cascades that meet share their cups?** A tip belongs to the one whose marble landed last. So if other marbles are rolling, a dropped marble's wash can differ from the cups that were inked, though the marked cups are still just the ones that tip.
-- **Should a layout that has room for every marble be flagged?** It may run the screw dry, and only then does the page say so.
-
-## Other choices where the brief is silent
-
+- One stranded cup stops the whole machine, even if no marble from the screw could reach it.
+- A tip that's caused by a cut counts toward the last marble that landed in the cup, so cuts that are far apart can share a wash. If that cascade is over, it gets a new wash.
+- Where cascades meet, a tip belongs to the one whose marble landed last. So if other marbles are rolling, a dropped marble's wash can differ from the cups that were inked, though the marked cups are still just the ones that tip.
+- A layout with room for every marble isn't flagged. The page says so if it runs dry.
 - An outlet goes to one of a cup's six neighbors. Any that isn't downhill is a lift.
 - A marble that's dropped by hand comes out of the rack. Its cup has no preview until its cascade is over or the pointer has left, so that the cascade can be seen.
 - A second finger ends a stroke. If it comes within 0.3 seconds, it's a pinch, and nothing is drawn.
+
+## Limits
+
+- A browser that's killed may lose its last saves.
+- A stroke that's under way is dropped when another tab saves.
 
 ## The code
 
