@@ -30,6 +30,18 @@ test "a stroke that makes an eddy brings a warning, with no marble dropped" {
   expect warns(tab)
 }
 
+test "the search for an eddy waits for the stroke's end, so that it can't slow the drawing" {
+  set_time_limit(12m)
+  tab = open_wall(is_screw_running: false, pattern: "Switchbacks")
+  tab.click("Comb")
+  point(tab, 30, 23.4)
+  tab.pointer_down()
+  point(tab, 30, 16.2)
+  expect not warns(tab)
+  tab.pointer_up()
+  expect warns(tab)
+}
+
 test "on walls that were combed at random, the page warns just when the model finds an eddy" {
   set_time_limit(12m)
   tab = open_page()
