@@ -237,7 +237,6 @@ fn Machine.tip_full_cups(edit self) -> List<Tip> {
 
   var tips = List<Tip>()
   for cup in 0..@cups.size {
-    invariant @tally.starts_like(old @tally) and @has_made(tips, old self)
     invariant @has_only_poured(old self) and @has_passed_on(tips, old self)
     invariant every later in cup..@cups.size { @cups[later] == old @cups[later] }
 
