@@ -16,7 +16,7 @@ A screw lifts marbles to a wall of 2,048 brass cups, which are joined by chutes 
 A cup's *journey* is the average number of chutes and lifts that a marble takes from there to the floor, if every outlet of each cup is equally likely.
 
 - **A layout has an eddy when any journey is over 5,000.** The ready-made layouts' longest are from 32 to 1,349.
-- **A cup is amber if a marble on the longest journey passes through it more often than through the average cup.** So only the worst eddy is marked, and a cup that a marble passes just once never is. Journeys of over 10³⁰ count as equally long.
+- **A cup is amber if a marble on the longest journey passes through it more often than through the average cup.** So the marks show the worst eddy and may miss others, and a cup that a marble passes just once is never amber. Journeys of over 10³⁰ count as equally long.
 - It's only a warning. It depends on the layout alone, and changes nothing that a marble does or a preview marks. It's brought up to date when a stroke ends, and is hidden while any cup is red.
 - **A wall with no warning can still tip for many minutes.** A journey is one marble's average, and a cascade lasts until its slowest marbles are down.
 
