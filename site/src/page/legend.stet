@@ -31,7 +31,10 @@ pub view Legend() {
       for direction in directions {
         color = tracks.signal_color(direction)
         <li>
-          <span class="swatch" style.background-color="rgb({color >> 16}, {(color >> 8) & 255}, {color & 255})">
+          <span
+            class="swatch"
+            style.background-color="rgb({color >> 16}, {(color >> 8) & 255}, {color & 255})"
+          >
             <Icon name={arrow(direction)}/>
           </span>
           {label(direction)}
