@@ -9,7 +9,20 @@ A screw lifts marbles to a wall of 2,048 brass cups, which are joined by chutes 
 - **Redraw** the wall. Link adds outlets, Route makes a path the only way out, Comb turns a wide band, and Cut removes outlets. With any of those in hand, each direction's tracks have a color, and a key says which. Cups with no way down turn red. Your layout is kept across a reload, though the marbles start afresh. All of a browser's tabs share it, and drawing in one clears the others' Undo.
 - **Watch for eddies.** If marbles would circle for a very long time, the page warns you and rings the place in amber.
 - **Top up** the cups to one marble short of tipping, for as long as the rack has spares, and then drop one. If the spares run out, the page says how many cups are still short. There are six layouts to start from, and the page asks before one replaces yours.
+- **Set a run up** with Fill and Empty, **Rewind** it to try a change, **Keep** it under a name, and **Share** it as an address.
 - Scroll or pinch to zoom, slow time down, or turn on the chimes. Press ? for the keys.
+
+## Set-ups
+
+A *set-up* is a layout, a number of marbles for each cup, and any *starting cup*, which is where you last dropped a marble. In taking one from the wall, a rolling marble counts in the cup that it's bound for.
+
+- **Fill** (F) and **Empty** (E) act on just the cups that a stroke crosses. Fill tops them up by Top up's rules, and says if the spares run out. Empty sends their marbles to the rack, and **Empty all** does that for every cup. None of these changes an outlet, tips a cup, is covered by Undo, or works while a cup is red. On a keyboard, J acts on the ringed cup, and Shift on each cup as you go.
+- **Rewind** (W) puts the marbles back as they were just before your last drop, even in mid-cascade, and makes its cup the starting cup. Each further press goes back another drop, up to 20. Fill, Top up and refused drops don't count. The layout stays as it's now drawn, and a cup that's then full tips as usual. Reloading, or opening a set-up or a ready-made layout, forgets the drops.
+- **Keep** saves the wall's set-up under a name of 1 to 40 characters, once trimmed. Up to 30 are listed under Layouts, to open or delete. Replacing or deleting one asks first. They outlast a reload, and all of a browser's tabs share them. If one can't be kept, the page says why.
+- **Share** copies an address of under 8,000 characters that holds the whole set-up. Visiting it opens that once, so a later reload keeps what you've drawn since. If it's cut short or damaged, the page says so and changes nothing.
+- **Opening a set-up** either way asks before replacing a layout that's neither ready-made nor kept. Undo brings that layout back.
+- **Rewinding and opening** both stop the screw, clear the washes and leave nothing rolling from before, and both work while cups are red. Each cup gets exactly its number. Of the other marbles, the first 100 go to the rack, the next 48 to the screw, and the rest to the rack. The starting cup is brought into view.
+- **Four green arrowheads point at the starting cup.** A fresh wall has none.
 
 ## Eddies
 
