@@ -14,6 +14,7 @@ import ./page/status { Notices, Status }
 import ./page/workshop { Toolbox }
 import ./patterns { Pattern }
 import ./report { Report }
+import ./rules/grid
 
 view Page() {
   <main class="dark" on.keydown={commands.press_key(event)}>
@@ -33,6 +34,12 @@ view Page() {
           on.click={engine.ask(:top_up)}
         >
           <Icon name={icons.arrow_up_to_line}/>"Top up"
+        </button>
+        <button
+          data-tip="Send every cup's marbles to the rack"
+          on.click={engine.ask(:empty(grid.all_cups))}
+        >
+          <Icon name={icons.arrow_down_to_line}/>"Empty all"
         </button>
         <SoundButton/>
         <Help/>

@@ -1,6 +1,6 @@
 // Helpers for the tests that look at the picture. They work out where things should be without
 // asking the camera, so that they'd notice its mistakes.
-import test_tabs { BrowserTab, TestColor, css, open_blank_tab, wait }
+import test_tabs { BrowserTab, TestColor, becomes_true, css, open_blank_tab, wait }
 
 pub fn open_page() -> BrowserTab {
   tab = open_blank_tab()
@@ -41,6 +41,13 @@ pub fn open_wall(is_screw_running: Bool = true, pattern: Str = "Terraces") -> Br
 pub fn count(tab: BrowserTab, label: Str) -> Int? {
   index = try tab.texts(css(".counts dt")).find(label)
   tab.texts(css(".counts dd"))[index].replace(",", "").to_int()
+}
+
+// The marbles in the cups, in the rack and on the screw, once none is rolling.
+pub fn counts_at_rest(tab: BrowserTab) -> (Int?, Int?, Int?) {
+  wait(200ms)
+  expect becomes_true(5m, () => count(tab, "rolling") == 0)
+  (count(tab, "in cups"), count(tab, "in the rack"), count(tab, "on the screw"))
 }
 
 pub fn look(tab: BrowserTab) {

@@ -119,6 +119,20 @@ fn World.drop_marbles(edit self, cup: Place, count: Int) {
   }
 }
 
+pub fn World.empty(edit self, cups: [Place]) {
+  require cups.all(cup => cup < grid.cup_count)
+  spec before = old @machine
+  claim if before.is_flagged() {
+    identical(@machine, before)
+  } else {
+    @machine.has_emptied(before, cups)
+  }
+
+  claim identical(@cascades, old @cascades)
+
+  @machine.empty(cups)
+}
+
 pub fn World.redraw(edit self, layout: Layout) {
   // The machine runs the layout that was drawn, with every marble where it was.
   claim @machine.tally.layout == layout

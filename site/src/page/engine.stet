@@ -18,7 +18,7 @@ import ./workshop
 const head_start_seconds = 18
 
 // The world belongs to the task that plays it, so a handler leaves an order for the next frame.
-pub type Order = drop_marble(Place) | top_up | start_over
+pub type Order = drop_marble(Place) | top_up | empty(List<Place>) | start_over
 
 var orders: List<Order> = []
 
@@ -142,6 +142,7 @@ fn carry_out(order: Order, edit world: World) {
       left_short = world.top_up()
       if left_short > 0 { toasts.show(describe_shortage(left_short)) }
     }
+    :empty(cups) => world.empty(cups)
     :start_over => {
       world = new_world()
       @watched = none

@@ -5,6 +5,8 @@ pub const columns = 64
 pub const rows = 32
 pub const cup_count = columns * rows
 
+pub const all_cups: List<Place> = List.filled_by(cup_count, cup => Place(cup))
+
 // The floor is one more row of places, below the cups.
 pub const place_count = cup_count + columns
 

@@ -419,6 +419,32 @@ pub spec fn Machine.has_dropped(self, before: Machine, cup: Place, count: Int) -
     }
 }
 
+// Sends the marbles that are in these cups to the rack. Any that are on their way still land.
+pub fn Machine.empty(edit self, chosen: [Place]) {
+  require chosen.all(cup => cup < @cups.size)
+  claim if old @is_flagged() { identical(self, old self) } else { @has_emptied(old self, chosen) }
+
+  if @is_flagged() { return }
+  var load = @tally.load
+  for cup in chosen {
+    load[cup] -= @cups[cup].marbles.size
+    for marble in replace(edit @cups[cup].marbles, []) { @rack.put_back(marble, @now) }
+  }
+
+  @tally = Tally(@tally.layout, load)
+}
+
+// Whether just these cups have lost their marbles since then, and only the rack has gained any.
+pub spec fn Machine.has_emptied(self, before: Machine, chosen: [Place]) -> Bool {
+  @tally.layout == before.tally.layout
+    and @trips == before.trips
+    and @screw == before.screw
+    and @cups.size == before.cups.size
+    and every place, cup in @cups {
+      if chosen.has(place) { cup.marbles.is_empty() } else { cup == before.cups[place] }
+    }
+}
+
 // Changes the chutes and lifts. A marble that's already on one still gets to where it was going.
 pub fn Machine.redraw(edit self, layout: Layout) {
   require layout.cup_count() == @cups.size

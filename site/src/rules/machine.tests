@@ -62,8 +62,24 @@ test "a wall that asks for too many marbles gets only those that there are" {
   expect not machine.drop_marble(2)
 }
 
+test "emptying takes what's in the chosen cups, and a marble that's on its way still lands" {
+  var machine = Machine(small_loop, [1, 1, 1])
+  machine.drop_marble(0)
+  spares = machine.rack.queue.size
+  machine.empty([0, 2, 0])
+  expect run_to_rest(edit machine).is_empty() and machine.rack.queue.size == spares + 2
+  expect machine.cups.map(cup => cup.marbles.size) == [1, 1, 0]
+}
+
 type SmallCup = Int where 0 <= it < 3
-type Move = wait(u8) | turn(SmallCup) | drop(SmallCup) | link(SmallCup, SmallCup) | cut(SmallCup)
+
+type Move =
+  | wait(u8)
+  | turn(SmallCup)
+  | drop(SmallCup)
+  | link(SmallCup, SmallCup)
+  | cut(SmallCup)
+  | empty(SmallCup)
 
 test "no marble is ever lost or doubled" (moves: List<Move>) {
   var machine = Machine(small_loop, [1, 1, 1]), layout = small_loop
@@ -74,6 +90,7 @@ test "no marble is ever lost or doubled" (moves: List<Move>) {
       :drop(cup) => machine.drop_marble(cup)
       :link(from, to) => layout.outlets[from].push(to)
       :cut(cup) => _ = layout.outlets[cup].pop()
+      :empty(cup) => machine.empty([cup])
     }
 
     machine.redraw(layout)

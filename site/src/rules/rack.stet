@@ -69,6 +69,17 @@ pub fn Rack.catch_marble(edit self, marble: Marble, column: Int, now: Int) {
   @queue.insert(@queue.partition_point(spare => spare.due <= due), Spare { marble, due })
 }
 
+// A marble that's put back by hand needn't roll, and joins those that are waiting for the screw.
+pub fn Rack.put_back(edit self, marble: Marble, now: Int) {
+  claim @queue.size == old @queue.size + 1 and @keeps_places(old self, now)
+  claim every spare in @queue { (old @queue).has(spare) or spare.due == now }
+  claim every other: Marble {
+    @copies_of(other) == old @copies_of(other) + Int(other == marble)
+  }
+
+  @queue.insert(@queue.partition_point(spare => spare.due <= now), Spare { marble, due: now })
+}
+
 pub fn Rack.take_first(edit self, now: Int) -> Marble? {
   claim result == old @waiting(now)
   claim @queue == (old @queue)[Int(result is not none)..]
@@ -92,4 +103,11 @@ test "a marble that lands nearer the screw gets there first, once it has had tim
   expect rack.take_first(100) is none
   expect rack.take_first(10_000) == 8 and rack.take_first(10_000) == 7
   expect rack.take_first(10_000) is none and rack.take_last() is none
+}
+
+test "a marble that's put back waits behind those that have arrived, and ahead of any still rolling" {
+  var rack = Rack(0, 1)
+  rack.catch_marble(7, 60, 0)
+  rack.put_back(8, 10)
+  expect rack.take_first(10) == 0 and rack.take_first(10) == 8 and rack.take_first(10) is none
 }
