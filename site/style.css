@@ -56,8 +56,9 @@ canvas.drawing { cursor: crosshair; }
 .counts dd { margin: 0; font-size: 1rem; line-height: 1.2; font-variant-numeric: tabular-nums; }
 .counts div:is(:first-child, :last-child) dd { color: #f0d9a6; }
 
-main > footer { display: flex; flex-wrap: wrap; justify-content: space-between; gap: 0.5rem 1rem; padding: 0.35rem 1rem 0.65rem; }
-main > footer .row { --gap: 0.5rem; }
+main > footer { display: grid; grid-template-columns: auto auto; justify-content: space-between; gap: 0.375rem 1rem; padding: 0.35rem 1rem 0.65rem; }
+main > footer > .row { --gap: 0.5rem; }
+main > footer > :nth-child(even) { justify-content: end; }
 footer input[type="range"] { width: 5.5rem; }
 .history { display: flex; gap: var(--gap); }
 .screw { min-width: 9.5rem; }
@@ -65,15 +66,11 @@ footer input[type="range"] { width: 5.5rem; }
 
 .hint { margin: 0; font-size: 0.9rem; line-height: 1.1; color: var(--muted-foreground); }
 .hint strong { font-weight: 500; color: #ffd75e; }
-.toasts { --toasts-inset: auto 1rem 7rem auto; }
-
-@media (width < 1280px) {
-  .segmented svg { display: none; }
-}
+.toasts { --toasts-inset: auto 1rem 9.5rem auto; }
 
 @media (width < 1100px) {
+  :is(.segmented, .marbles) svg { display: none; }
   .counts div:not(:first-child, :nth-child(4), :last-child) { display: none; }
-  main > footer { justify-content: center; }
 }
 
 @media (width < 720px) {
@@ -85,9 +82,9 @@ footer input[type="range"] { width: 5.5rem; }
 
   /* A notice ends above the top row of cups, and a toast starts above the controls and the key. */
   .notice { padding: 0.3rem 0.7rem; font-size: 0.8rem; line-height: 1.25; }
-  .toasts { --toasts-inset: auto 1rem 15rem auto; }
-  main > footer { padding-inline: 0.4rem; }
-  main > footer .row { --gap: 0.3rem; justify-content: center; }
+  .toasts { --toasts-inset: auto 1rem 18rem auto; }
+  main > footer { grid-template-columns: minmax(0, 1fr); padding-inline: 0.4rem; }
+  main > footer > .row { --gap: 0.3rem; justify-content: center; }
   footer input[type="range"] { width: 4rem; }
   .tools button { padding-inline: 0.5rem; }
 }

@@ -11,10 +11,11 @@ import ./page/engine
 import ./page/legend { Legend }
 import ./page/stage { Stage }
 import ./page/status { Notices, Status }
-import ./page/workshop { Toolbox }
+import ./page/workshop { Toolbox, Tools }
 import ./patterns { Pattern }
 import ./report { Report }
 import ./rules/grid
+import ./tools { Tool }
 
 view Page() {
   <main class="dark" on.keydown={commands.press_key(event)}>
@@ -26,21 +27,10 @@ view Page() {
     <Stage><Notices/><Legend/></Stage>
     <footer>
       <Dials/>
+      <MarbleControls/>
       <Toolbox/>
       <div class="row">
         <Patterns/>
-        <button
-          data-tip="Fill each cup to one marble short of tipping"
-          on.click={engine.ask(:top_up)}
-        >
-          <Icon name={icons.arrow_up_to_line}/>"Top up"
-        </button>
-        <button
-          data-tip="Send every cup's marbles to the rack"
-          on.click={engine.ask(:empty(grid.all_cups))}
-        >
-          <Icon name={icons.arrow_down_to_line}/>"Empty all"
-        </button>
         <SoundButton/>
         <Help/>
       </div>
@@ -49,6 +39,21 @@ view Page() {
     <tooltips.Tooltips/>
     <toasts.ToastList/>
   </main>
+}
+
+view MarbleControls() {
+  <div class="row marbles">
+    <Tools aria-label="Marble tool" choices={Tool.all.filter(tool => not tool.redraws())}/>
+    <button data-tip="Fill each cup to one marble short of tipping" on.click={engine.ask(:top_up)}>
+      <Icon name={icons.arrow_up_to_line}/>"Top up"
+    </button>
+    <button
+      data-tip="Send every cup's marbles to the rack"
+      on.click={engine.ask(:empty(grid.all_cups()))}
+    >
+      <Icon name={icons.arrow_down_to_line}/>"Empty all"
+    </button>
+  </div>
 }
 
 view Patterns() {

@@ -1,18 +1,114 @@
 // Fill, Empty and Empty all, as a builder uses them.
-import test_tabs
-import ./looking { counts_at_rest, open_wall }
+import test_tabs { BrowserTab, css, wait }
+import ./drawing { Drawing }
+import ./looking {
+  count, counts_at_rest, cup_at, drag, drop_in, open_firebreak, open_wall, point, preview_at, slide,
+  touch,
+}
+import ./patterns { Pattern }
 
 with test_tabs
 
-test "Empty all sends every cup's marbles to the rack, except while a cup is red" {
+test "Empty all sends every cup's marbles to the rack, and no marble is moved while a cup is red" {
   set_time_limit(12m)
   tab = open_wall(is_screw_running: false, pattern: "Rain")
   tab.click("Empty all")
   expect counts_at_rest(tab) == (0, 3952, 48)
 
-  tab.click("Top up")
-  expect counts_at_rest(tab) == (2016, 1936, 48)
+  tab.click("Fill")
+  drag(tab, [cup_at(20, 10), cup_at(29, 10)])
+  expect counts_at_rest(tab) == (10, 3942, 48)
   tab.store(:local, "layout", "0" + "3".repeat(2047))
+  for label in ["Empty all", "Empty", "Fill"] {
+    tab.click(label)
+    drag(tab, [cup_at(10, 10), cup_at(39, 10)])
+    expect counts_at_rest(tab) == (10, 3942, 48) and tab.count(css(".toast")) == 0
+  }
+}
+
+fn open_empty_wall() -> BrowserTab {
+  tab = open_wall(is_screw_running: false, pattern: "Rain")
   tab.click("Empty all")
-  expect counts_at_rest(tab) == (2016, 1936, 48)
+  tab
+}
+
+test "Fill tops up just the cups that a stroke crosses, and a second stroke adds none" {
+  set_time_limit(12m)
+  tab = open_empty_wall()
+  tab.click("Fill")
+  for _ in 0..2 {
+    for row in 10..=12 { drag(tab, [cup_at(20, row), cup_at(29, row)]) }
+    expect counts_at_rest(tab) == (30, 3922, 48)
+  }
+
+  expect count(tab, "largest cascade") == 0 and tab.count(css(".toast, .key")) == 0
+  expect preview_at(tab, 25, 10) == "One more marble here tips 9 cups."
+  drop_in(tab, 25, 10)
+  expect counts_at_rest(tab).0 == 31 and count(tab, "largest cascade") == 9
+}
+
+test "Empty clears a firebreak, changes no outlet, and isn't a step of Undo" {
+  set_time_limit(12m)
+  tab = open_firebreak()
+  expect counts_at_rest(tab) == (1764, 2188, 48)
+  expect preview_at(tab, 30, 0) == "One more marble here tips 16 cups."
+  expect tab.stored(:local, "layout") == Drawing.of(:rain).to_text()
+  tab.click("Undo")
+  expect tab.stored(:local, "layout") == Drawing.of(:terraces).to_text() and tab.is_disabled("Undo")
+}
+
+test "Fill says once, at the stroke's end, how many of its cups the spares didn't stretch to" {
+  set_time_limit(12m)
+  tab = open_wall(is_screw_running: false, pattern: "Ocean")
+  tab.click("Top up")
+  wait(6s)
+
+  // The spares ran out before the bottom row, whose cups have room for two marbles each.
+  short = patterns.primed_load(Pattern.ocean.layout())[31 * 64..][10..40].count(load => load < 2)
+  tab.click("Fill")
+  for step, column in [10, 39, 17, 39] {
+    point(tab, F64(column) + 0.5, 27.9)
+    if step == 0 { tab.pointer_down() }
+    wait(200ms)
+  }
+
+  expect tab.count(css(".toast")) == 0
+  tab.pointer_up()
+  expect counts_at_rest(tab).1 == 100 and tab.count(css(".toast")) == 1
+  expect tab.texts(css(".toast"))[0]
+    .starts_with("{short} cups are still short, because there are no more")
+}
+
+test "the keys fill and empty the ringed cup, and with Shift both ends of a step" {
+  set_time_limit(12m)
+  tab = open_empty_wall()
+  for (keys, in_cups) in [("f k j", 1), ("k k shift+k shift+n", 4), ("e j", 3), ("i shift+h", 1)] {
+    for key in keys.words() { tab.press(key) }
+    expect (keys, counts_at_rest(tab).0) == (keys, in_cups)
+  }
+}
+
+test "a finger empties the cups that it crosses, but a pinch empties none" {
+  set_time_limit(12m)
+  tab = open_wall(is_screw_running: false, pattern: "Rain")
+  for label in ["Top up", "Empty"] { tab.click(label) }
+  wait(1s)
+  touch(tab, 5, 27)
+  slide(tab, 8, 27)
+  wait(150ms)
+  touch(tab, 20, 10, finger: 2)
+  for finger in [1, 2] { tab.finger_up(finger: finger) }
+  wait(1s)
+  expect counts_at_rest(tab).0 == 2016
+
+  // A quick tap counts, and a finger that stays down doesn't have to lift.
+  touch(tab, 5, 27)
+  tab.finger_up()
+  expect counts_at_rest(tab).0 == 2015
+  touch(tab, 10, 27)
+  slide(tab, 13, 27)
+  wait(500ms)
+  expect counts_at_rest(tab).0 == 2011
+  slide(tab, 15, 27)
+  expect counts_at_rest(tab).0 == 2009
 }

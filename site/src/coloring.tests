@@ -56,7 +56,7 @@ test "with each tool, there's a key just if the tracks are colored, and it has t
   key = key_colors(tab)
   expect key.size == 6
   for tool in Tool.all {
-    tab.click(css("[aria-label=Tool] button:nth-child({Int(tool) + 1})"))
+    tab.click(tool.name[..1].upper_ascii() + tool.name[1..])
     look(tab)
     shown = key_colors(tab)
     expect shown.is_empty() or shown == key

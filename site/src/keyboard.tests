@@ -14,6 +14,8 @@ table key_for_tool(tool: Tool) -> Str {
   :route => "r"
   :comb  => "c"
   :cut   => "x"
+  :fill  => "f"
+  :empty => "e"
 }
 
 table key_toward(direction: Direction) -> Str {
@@ -42,9 +44,9 @@ test "each tool does the same by key as by mouse, in each direction" {
     tab.press("k")
     tab.press("shift+{key_toward(direction)}")
     by_key = tab.stored(:local, "layout")
-    expect (by_key == start) == (tool == :drop)
+    expect (by_key == start) == (tool is :drop | :fill | :empty)
     tab.press("ctrl+z")
-    expect (tab.stored(:local, "layout") == by_key) == (tool == :drop)
+    expect (tab.stored(:local, "layout") == by_key) == (tool is :drop | :fill | :empty)
 
     next = grid.neighbor(middle_cup, direction) else panic("a cup in the middle has six neighbors")
     path: List<Vec2> = if tool == :cut {

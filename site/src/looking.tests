@@ -86,6 +86,33 @@ pub fn drag(tab: BrowserTab, path: [(F64, F64)]) {
   point(tab, 30, 32)
 }
 
+// Where the cup in this column and row is, in the scene.
+pub fn cup_at(column: Int, row: Int) -> (F64, F64) {
+  (F64(column) + F64(row % 2) / 2, F64(row) * 0.9)
+}
+
+pub fn drop_in(tab: BrowserTab, column: Int, row: Int) { drag(tab, [cup_at(column, row)]) }
+
+// What the page says, with Drop in hand and the mouse on this cup.
+pub fn preview_at(tab: BrowserTab, column: Int, row: Int) -> Text {
+  tab.click("Drop")
+  (x, y) = cup_at(column, row)
+  point(tab, x, y)
+  wait(300ms)
+  tab.texts(css(".hint")).join(" ")
+}
+
+// Rain, topped up, with rows 4 to 7 emptied.
+pub fn open_firebreak() -> BrowserTab {
+  tab = open_wall(is_screw_running: false, pattern: "Rain")
+  tab.click("Top up")
+  expect counts_at_rest(tab).0 == 2016
+  expect preview_at(tab, 30, 0) == "One more marble here tips 528 cups."
+  tab.click("Empty")
+  for row in 4..=7 { drag(tab, [cup_at(0, row), cup_at(63, row)]) }
+  tab
+}
+
 // The color at a point of the scene.
 pub fn color(tab: BrowserTab, x: F64, y: F64) -> TestColor {
   (left, top) = on_canvas(tab, x, y)

@@ -1,10 +1,13 @@
-// The tools, and what a stroke of each does to the layout.
+// The tools, what a stroke of each does to the layout, and which cups it crosses.
 import shading { Vec2 }
 import ./rules/grid { cup_count, fits_wall, neighbors }
 import ./rules/layout { Layout, Place }
 import ./scene { center_of, place_near }
 
-pub type Tool = drop | link | route | comb | cut
+pub type Tool = drop | link | route | comb | cut | fill | empty
+
+// The other tools only move marbles.
+pub fn Tool.redraws(self) -> Bool { self is :link | :route | :comb | :cut }
 
 pub const comb_radius: F32 = 2.2
 pub const blade_reach: F32 = 0.12
@@ -25,12 +28,12 @@ pub fn Tool.stroke(self, edit layout: Layout, from: Vec2, to: Vec2) {
   claim fits_wall(layout)
   claim @may_turn(old layout, layout)
 
-  steps = ((to - from).length() / stride).to_int_clamped(0, 5000) + 1
+  steps = steps_between(from, to)
   var last = from
   for step in 1..=steps {
     point = from.mix(to, F32(step) / F32(steps))
     match self {
-      :drop => {}
+      :drop | :fill | :empty => {}
       :link | :route => join(edit layout, last, point, keeps_others: self == :link)
       :comb => if step % 4 == 0 { comb(edit layout, point, (to - from).normalize_or_zero()) }
       :cut => cut(edit layout, point)
@@ -38,6 +41,22 @@ pub fn Tool.stroke(self, edit layout: Layout, from: Vec2, to: Vec2) {
 
     last = point
   }
+}
+
+fn steps_between(from: Vec2, to: Vec2) -> Int {
+  ((to - from).length() / stride).to_int_clamped(0, 5000) + 1
+}
+
+// The cups that the ring goes round on the way from one point to another, in that order.
+pub fn cups_crossed(from: Vec2, to: Vec2) -> List<Place> {
+  steps = steps_between(from, to)
+  var cups = List<Place>()
+  for step in 0..=steps {
+    cup = scene.cup_near(from.mix(to, F32(step) / F32(steps))) else continue
+    if cups.last() != cup { cups.push(cup) }
+  }
+
+  cups
 }
 
 // Takes the tool from a cup to its neighbor. The blade then cuts just the outlet that goes there.
@@ -56,7 +75,7 @@ pub fn Tool.step(self, edit layout: Layout, cup: Place, next: Place) {
 
 spec fn Tool.may_turn(self, before: Layout, after: Layout) -> Bool {
   match self {
-    :drop => after == before
+    :drop | :fill | :empty => after == before
     :link => has_all_outlets(after, before)
     :route | :comb => blocks_no_cup(after, before)
     :cut => has_all_outlets(before, after)

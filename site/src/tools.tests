@@ -43,6 +43,15 @@ test "cutting across the lower end of a chute removes it too" {
   expect changes(rain_after(:cut, vec2(3.2, 0.6), vec2(3.8, 0.6))) == [(3, [66]), (4, [68])]
 }
 
+test "a stroke crosses the cups along it, from end to end, and none off the wall" {
+  expect cups_crossed(center_of(70), center_of(67)) == [70, 69, 68, 67]
+  expect cups_crossed(center_of(70), center_of(70)) == [70]
+  expect cups_crossed(center_of(3), center_of(196)) == [3, 67, 132, 196]
+  expect cups_crossed(vec2(-4, 0), center_of(1)) == [0, 1]
+  expect cups_crossed(center_of(1990), center_of(2054)) == [1990]
+  expect cups_crossed(vec2(0, -2), vec2(60, -2)).is_empty()
+}
+
 test "any stroke leaves outlets that go to different neighbors" (tool: Tool, ends: [i8; 4]) {
   layout =
     rain_after(tool, vec2(F32(ends[0]), F32(ends[1])) * 0.3, vec2(F32(ends[2]), F32(ends[3])) * 0.7)

@@ -90,13 +90,35 @@ pub fn World.top_up(edit self) -> ignorable Int {
   claim before.is_flagged() or (result == 0) == @machine.tally.is_primed_before(grid.cup_count)
   claim result == 0 or (not before.is_flagged() and @machine.rack.queue.size <= kept_for_screw)
 
-  if @machine.is_flagged() { return 0 }
-  var left_short: Size = 0
-  for cup in 0..grid.cup_count {
+  @fill(grid.all_cups()).size
+}
+
+// Tops up these cups in turn, and returns the ones that it left short.
+pub fn World.fill(edit self, cups: [Place]) -> ignorable List<Place> {
+  require cups.all(cup => cup < grid.cup_count)
+  spec before = old @machine
+
+  // It keeps to Top up's rules, and leaves every other cup alone.
+  claim @machine.tally.is_topped_up_from(before.tally)
+  claim @machine.rack.queue.size >= min(before.rack.queue.size, kept_for_screw)
+  claim every cup, load in @machine.tally.load { cups.has(cup) or load == before.tally.load[cup] }
+  claim identical(@cascades, old @cascades)
+  claim if before.is_flagged() { identical(self, old self) and result.is_empty() }
+
+  // It names just the cups that are still short, and there are only any if the spares ran out.
+  claim before.is_flagged() or every cup: Place {
+    result.has(cup) == (cups.has(cup) and @machine.tally.is_short(cup))
+  }
+
+  claim result.is_empty() or @machine.rack.queue.size <= kept_for_screw
+
+  if @machine.is_flagged() { return [] }
+  var left_short = List<Place>()
+  for cup in cups {
     room = @machine.tally.layout.outlets[cup].size - 1 - @machine.tally.load[cup]
     spares = max(@machine.rack.queue.size - kept_for_screw, 0)
     @drop_marbles(cup, min(room, spares))
-    if room > spares { left_short += 1 }
+    if room > spares { left_short.push(cup) }
   }
 
   left_short

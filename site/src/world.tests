@@ -94,3 +94,21 @@ test "topping up counts the marbles that are still falling, so a second press ad
   world.top_up()
   expect falling > 0 and world.machine.trips.size == falling
 }
+
+test "filling goes by the order of the cups that it's given, and names those that it leaves short" {
+  set_time_limit(2m)
+  var world = World(Pattern.ocean.layout(), 1)
+  world.top_up()
+
+  // Each of these cups has three outlets, and the first three hold two marbles each.
+  world.advance(1.0, Controls { is_screw_running: false })
+  world.empty([70, 71, 72])
+  world.drop_marble(70)
+  expect world.fill([72, 72, 71]).is_empty()
+  world.empty([73])
+  expect world.fill([73, 70]).is_empty() and world.machine.rack.queue.size == 100
+  world.empty([74])
+  world.drop_marble(70)
+  expect world.fill([71, 74]) == [74]
+  expect world.machine.tally.load[70..76] == [3, 2, 2, 2, 1, 2]
+}

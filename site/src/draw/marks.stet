@@ -92,7 +92,7 @@ fn bounds_of(is_chosen: [Bool]) -> Area? {
 // The cursor is a ring round whatever the tool would act on.
 pub fn draw_cursor(edit pass: RenderPass, tool: Tool, point: Vec2, pixel_size: F32) {
   (center, radius): (Vec2, F32) = match tool {
-    :drop | :link | :route => (center_of(scene.cup_near(point) else return), 0.55)
+    :drop | :fill | :empty | :link | :route => (center_of(scene.cup_near(point) else return), 0.55)
     :comb => (point, tools.comb_radius)
     :cut => (point, tools.blade_reach)
   }

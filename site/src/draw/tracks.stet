@@ -14,7 +14,7 @@ const ticks_per_cleat = 30.0
 
 // While the layout is being redrawn, each direction has a color, so the wall reads as a map of
 // flow.
-pub fn are_colored_for(tool: Tool) -> Bool { tool != :drop }
+pub fn are_colored_for(tool: Tool) -> Bool { tool.redraws() }
 
 pub table signal_color(direction: Direction) -> u32 {
   :down_left  => 0xf2a65a

@@ -18,13 +18,15 @@ type Action =
   | help
   | move(Direction)
   | draw(Direction)
-  | drop_marble
+  | use_tool
 
 live commands: List<Command<Action>> = [
   Command { id: Action.toggle_screw, label: "Stop or start the screw", keys: "s" },
   Command { id: Action.top_up, label: "Top up every cup", keys: "t" },
   Command { id: Action.pick(:drop), label: "Drop marbles", keys: "d" },
-  Command { id: Action.drop_marble, label: "Drop one in the ringed cup", keys: "j" },
+  Command { id: Action.pick(:fill), label: "Fill cups", keys: "f" },
+  Command { id: Action.pick(:empty), label: "Empty cups", keys: "e" },
+  Command { id: Action.use_tool, label: "Drop in, fill or empty the ringed cup", keys: "j" },
   Command { id: Action.pick(:link), label: "Link cups", keys: "l" },
   Command { id: Action.pick(:route), label: "Route a path", keys: "r" },
   Command { id: Action.pick(:comb), label: "Comb a current", keys: "c" },
@@ -63,7 +65,7 @@ pub fn press_key(event: KeyEvent) {
     :help => @shows_help = true
     :move(direction) => stage.step(direction, draws: false)
     :draw(direction) => stage.step(direction, draws: true)
-    :drop_marble => stage.drop_marble()
+    :use_tool => stage.use_tool()
   }
 }
 

@@ -18,7 +18,7 @@ import ./workshop
 const head_start_seconds = 18
 
 // The world belongs to the task that plays it, so a handler leaves an order for the next frame.
-pub type Order = drop_marble(Place) | top_up | empty(List<Place>) | start_over
+pub type Order = drop_marble(Place) | top_up | fill(List<Place>) | empty(List<Place>) | start_over
 
 var orders: List<Order> = []
 
@@ -26,6 +26,9 @@ pub fn ask(order: Order) { @orders.push(order) }
 
 // The marble that was last dropped, while its cascade runs and the pointer stays on its cup.
 var watched: Trip? = none
+
+// The cups that Fill has left short in the stroke that's under way.
+var unfilled = Set<Place>()
 
 pub var latest = Report {}
 
@@ -110,6 +113,13 @@ fn update(edit world: World, seconds: F64) {
   world.preview(cup_to_preview(world), controls)
   @latest = Report.of(world)
   look_for_eddy()
+  tell_of_unfilled()
+}
+
+fn tell_of_unfilled() {
+  if workshop.is_stroking or @unfilled.is_empty() { return }
+  toasts.show(describe_shortage(@unfilled.size))
+  @unfilled.clear()
 }
 
 // A stroke changes the layout on nearly every frame, so to keep it smooth, this waits for its end.
@@ -142,6 +152,7 @@ fn carry_out(order: Order, edit world: World) {
       left_short = world.top_up()
       if left_short > 0 { toasts.show(describe_shortage(left_short)) }
     }
+    :fill(cups) => for cup in world.fill(cups) { @unfilled.add(cup) }
     :empty(cups) => world.empty(cups)
     :start_over => {
       world = new_world()

@@ -70,7 +70,7 @@ fn press(event: PointerEvent) {
   if @pointers.count() > 1 {
     workshop.interrupt_stroke()
   } else if workshop.tool != :drop and event.button == 0 and not event.shift {
-    workshop.begin_stroke(point_of(event))
+    workshop.begin_stroke(point_of(event), event.touch)
   }
 }
 
@@ -97,8 +97,14 @@ fn tap(event: PointerEvent) {
   if not event.touch or pointed_cup() == previewed { drop_marble() }
 }
 
-pub fn drop_marble() {
+fn drop_marble() {
   if cup_to_drop_in() is some(cup) { engine.ask(:drop_marble(cup)) }
+}
+
+// Drops a marble in the ringed cup, or fills or empties it.
+pub fn use_tool() {
+  drop_marble()
+  if pointed_cup() is some(cup) { workshop.work_on([cup]) }
 }
 
 // Moves the ring to the next cup. If it wasn't on one, it starts in the middle of the view.

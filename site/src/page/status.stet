@@ -20,6 +20,8 @@ table advice(tool: Tool) -> Str {
   :route => "Drag a path, and it becomes the only way out of the cups along it."
   :comb  => "Sweep across the wall to turn a wide band of outlets that way."
   :cut   => "Drag across chutes and lifts to take them out."
+  :fill  => "Drag across cups to fill them to one marble short of tipping."
+  :empty => "Drag across cups to send their marbles to the rack."
 }
 
 pub view Notices() {

@@ -6,15 +6,23 @@ import extra/undo
 import widgets/dialog
 import ../drawing { Drawing }
 import ../patterns { Pattern }
+import ../rules/grid
 import ../rules/layout { Place }
 import ../tools { Tool }
-import ./engine
+import ./engine { Order }
 
 // The fingers of a pinch land within this time of each other.
 const pinch_lag = 300ms
 
-// `reached` is the point of the scene that the tool has got to.
-data Stroke { before: Drawing, reached: Vec2, began: MonotonicTime }
+data Stroke {
+  before: Drawing,
+  // The point of the scene that the tool has got to.
+  reached: Vec2,
+  began: MonotonicTime,
+  // Moving marbles can't be taken back, so a finger's orders are held while it may start a pinch.
+  may_pinch: Bool,
+  held: List<Order> = [],
+}
 
 live saved = storage.slot<Text>(
   "layout",
@@ -56,9 +64,15 @@ fn catch_up() {
 
 pub fn pick(chosen: Tool) { @tool = chosen }
 
-pub fn begin_stroke(point: Vec2) {
+pub fn begin_stroke(point: Vec2, is_finger: Bool) {
   catch_up()
-  @stroke = Stroke { before: @drawn, reached: point, began: Clock.monotonic() }
+  @stroke = Stroke {
+    before: @drawn,
+    reached: point,
+    began: Clock.monotonic(),
+    may_pinch: is_finger,
+  }
+
   continue_stroke(point)
 }
 
@@ -66,11 +80,44 @@ pub fn continue_stroke(point: Vec2) {
   if edit @stroke is some(current)
       and (point - current.reached).length() >= @tool.shortest_stroke() {
     @drawn.stroke(@tool, current.reached, point)
+    if not @tool.redraws()
+        and order_for(tools.cups_crossed(current.reached, point)) is some(order) {
+      if current.may_pinch { current.held.push(order) } else { engine.ask(order) }
+    }
+
     current.reached = point
   }
 }
 
+// What the tool in hand does to the marbles of the cups that it crosses.
+fn order_for(cups: [Place]) -> Order? {
+  match @tool {
+    :fill => :fill(cups)
+    :empty => :empty(cups)
+    else => none
+  }
+}
+
+pub fn work_on(cups: [Place]) {
+  if order_for(cups) is some(order) { engine.ask(order) }
+}
+
+task wait_out_pinch {
+  run while @stroke?.may_pinch == true
+
+  await sleep(pinch_lag)
+  release_orders()
+}
+
+fn release_orders() {
+  if edit @stroke is some(current) {
+    current.may_pinch = false
+    for order in replace(edit current.held, []) { engine.ask(order) }
+  }
+}
+
 pub fn end_stroke() {
+  release_orders()
   finished = @stroke.take() else return
   if finished.before == @drawn { return }
   @history.record(finished.before)
@@ -79,14 +126,19 @@ pub fn end_stroke() {
 
 // A stroke that has only just begun was never meant as one. Any other is kept as far as it got.
 pub fn interrupt_stroke() {
-  if @stroke is some(current) and Clock.monotonic() - current.began < pinch_lag {
+  if edit @stroke is some(current) and Clock.monotonic() - current.began < pinch_lag {
     @drawn = current.before
+    current.held.clear()
   }
 
   end_stroke()
 }
 
 pub fn draw_between(cup: Place, next: Place) {
+  if not @tool.redraws() {
+    return work_on([cup, next].filter(place => place < grid.cup_count))
+  }
+
   catch_up()
   in_hand = @tool
   @history.change(edit @drawn, it => it.step(in_hand, cup, next))
@@ -128,6 +180,8 @@ table label(of: Tool) -> Str {
   :route => "Route"
   :comb  => "Comb"
   :cut   => "Cut"
+  :fill  => "Fill"
+  :empty => "Empty"
 }
 
 table icon(of: Tool) -> icons.Drawing {
@@ -136,18 +190,24 @@ table icon(of: Tool) -> icons.Drawing {
   :route => icons.route
   :comb  => icons.wind
   :cut   => icons.scissors
+  :fill  => icons.paint_bucket
+  :empty => icons.eraser
+}
+
+pub view Tools(choices: [Tool], ...div) {
+  <div class="segmented tools" role="group" ...>
+    for choice in choices {
+      <button aria-pressed={@tool == choice} on.click={pick(choice)}>
+        <Icon name={icon(choice)}/>
+        {label(choice)}
+      </button>
+    }
+  </div>
 }
 
 pub view Toolbox() {
   <div class="row">
-    <div class="segmented tools" role="group" aria-label="Tool">
-      for choice in Tool.all {
-        <button aria-pressed={@tool == choice} on.click={pick(choice)}>
-          <Icon name={icon(choice)}/>
-          {label(choice)}
-        </button>
-      }
-    </div>
+    <Tools aria-label="Drawing tool" choices={Tool.all.filter(choice => choice.redraws())}/>
     <div class="history">
       <button
         class="ghost icon"

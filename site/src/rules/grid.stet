@@ -5,8 +5,6 @@ pub const columns = 64
 pub const rows = 32
 pub const cup_count = columns * rows
 
-pub const all_cups: List<Place> = List.filled_by(cup_count, cup => Place(cup))
-
 // The floor is one more row of places, below the cups.
 pub const place_count = cup_count + columns
 
@@ -19,6 +17,8 @@ pub table Direction | across: Int | down: Int {
   up_left           | -1          | -1
   up_right          | 1           | -1
 }
+
+pub fn all_cups() -> List<Place> { List.filled_by(cup_count, cup => Place(cup)) }
 
 pub fn place_at(column: Int, row: Int) -> Place { row * columns + column }
 pub fn column_of(place: Place) -> Int { place % columns }

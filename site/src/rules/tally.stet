@@ -70,6 +70,11 @@ pub spec fn Tally.is_primed_before(self, end: Int) -> Bool {
   every cup, load in @load { cup >= end or load >= @layout.outlets[cup].size - 1 }
 }
 
+// Whether a cup could take another marble, and still not tip.
+pub spec fn Tally.is_short(self, cup: Place) -> Bool {
+  cup < @load.size and @load[cup] < @layout.outlets[cup].size - 1
+}
+
 pub fn Tally.add(edit self, cup: Place) {
   require cup < @load.size
   claim @has_one_more(old self, cup) and @tips == old @tips
