@@ -80,6 +80,8 @@ pub spec fn Cascades.has_finished(self, wash: Cascade) -> Bool {
 
 pub fn Cascades.new() -> Cascades { Cascades {} }
 
+pub fn Cascades.clear_washes(edit self) { @visible.clear() }
+
 pub fn Cascades.record(edit self, tip: Tip, now: Int) {
   claim @has_painted([tip], old self)
 

@@ -1,6 +1,7 @@
 // The machine, along with everything else that the picture of it needs.
 import random { Rng }
 import shading { Vec2 }
+import ./arrangement { Arrangement }
 import ./cascades { Cascades }
 import ./hover { Hover }
 import ./motion
@@ -14,6 +15,8 @@ pub const ticks_per_second = 60.0
 
 // A marble takes a minute or two to roll down the rack, so the screw needs these in the meantime.
 const kept_for_screw = 100
+
+const most_rewinds = 20
 
 // `screw_rate` is in marbles a second, and `speed` scales time for the whole machine.
 pub data Controls { is_screw_running: Bool = true, screw_rate: F64 = 1.0, speed: F64 = 1.0 }
@@ -31,8 +34,14 @@ pub type World {
   // The part of a tick that has passed since the machine's last one.
   spare_time: F64 = 0.0,
   rng: Rng,
+  // The starting cup, which is where a marble was last dropped.
+  pub readonly start: Place? = none,
+  // The marbles as they were just before each recent drop, with its cup. The latest comes last.
+  pub readonly drops: List<Arrangement> = [],
 }
   claim @machine.cups.size == grid.cup_count
+  claim if @start is some(cup) { cup < grid.cup_count }
+  claim @drops.size <= 20
 
 // The seed decides which cups the screw feeds.
 pub fn World.new(layout: Layout, seed: Int) -> World {
@@ -41,6 +50,7 @@ pub fn World.new(layout: Layout, seed: Int) -> World {
 
   // Nothing is about to tip by itself, and there are marbles to drop and to feed the screw.
   claim result.machine.is_at_rest() and result.machine.rack.queue.size >= 100
+  claim result.start is none and result.drops.is_empty()
 
   load = share_out(patterns.primed_load(layout), marble_count - screw_pockets - kept_for_screw)
   var world = World { machine: Machine(layout, load), rng: random.new(seed) }
@@ -67,6 +77,31 @@ pub fn World.drop_marble(edit self, cup: Place) -> ignorable Trip? {
 
   claim identical(@cascades, old @cascades)
 
+  // Only a drop that happens is remembered, and only the twenty-first latest is forgotten.
+  claim if before.is_flagged() or before.rack.queue.is_empty() {
+    @remembers_as(old self)
+  } else {
+    @start == cup
+      and @drops.last() is some(latest)
+      and latest.matches(before)
+      and latest.start == cup
+      and @drops == (old @drops)[Int(old @drops.size == 20)..] + [latest]
+  }
+
+  arranged = Arrangement.of(@machine, cup)
+  trip = try @let_fall(cup)
+  if @drops.size == most_rewinds { _ = @drops.remove(0) }
+  @drops.push(arranged)
+  @start = cup
+  trip
+}
+
+// Whether it has the same starting cup, and the same drops to go back to.
+pub spec fn World.remembers_as(self, other: World) -> Bool {
+  @start == other.start and @drops == other.drops
+}
+
+fn World.let_fall(edit self, cup: Place) -> ignorable Trip? {
   if not @machine.drop_marble(cup) { return none }
   trip = @machine.trips.last() else panic("the marble has set off")
 
@@ -84,7 +119,7 @@ pub fn World.top_up(edit self) -> ignorable Int {
   claim @machine.tally.is_topped_up_from(before.tally)
   claim @machine.rack.queue.size >= min(before.rack.queue.size, kept_for_screw)
   claim if @can_top_up() { @machine.tally.is_primed_before(grid.cup_count) }
-  claim identical(@cascades, old @cascades)
+  claim identical(@cascades, old @cascades) and @remembers_as(old self)
 
   // It owns up to any cup that's left short, and only blames the spares when they have run out.
   claim before.is_flagged() or (result == 0) == @machine.tally.is_primed_before(grid.cup_count)
@@ -102,7 +137,7 @@ pub fn World.fill(edit self, cups: [Place]) -> ignorable List<Place> {
   claim @machine.tally.is_topped_up_from(before.tally)
   claim @machine.rack.queue.size >= min(before.rack.queue.size, kept_for_screw)
   claim every cup, load in @machine.tally.load { cups.has(cup) or load == before.tally.load[cup] }
-  claim identical(@cascades, old @cascades)
+  claim identical(@cascades, old @cascades) and @remembers_as(old self)
   claim if before.is_flagged() { identical(self, old self) and result.is_empty() }
 
   // It names just the cups that are still short, and there are only any if the spares ran out.
@@ -133,11 +168,12 @@ fn World.drop_marbles(edit self, cup: Place, count: Int) {
   proved require not @machine.is_flagged()
   spec before = old @machine
   claim @machine.has_dropped(before, cup, max(count, 0)) and identical(@cascades, old @cascades)
+  claim @remembers_as(old self)
 
   for done in 0..count {
     invariant @machine.has_dropped(before, cup, done)
 
-    @drop_marble(cup)
+    @let_fall(cup)
   }
 }
 
@@ -150,9 +186,62 @@ pub fn World.empty(edit self, cups: [Place]) {
     @machine.has_emptied(before, cups)
   }
 
-  claim identical(@cascades, old @cascades)
+  claim identical(@cascades, old @cascades) and @remembers_as(old self)
 
   @machine.empty(cups)
+}
+
+pub fn World.arrangement(self) -> Arrangement {
+  claim result.matches(@machine) and result.start == @start
+
+  Arrangement.of(@machine, @start)
+}
+
+pub fn World.can_rewind(self) -> Bool { not @drops.is_empty() }
+
+// Puts the marbles back as they were just before the last drop, and forgets that drop.
+pub fn World.rewind(edit self) {
+  claim @machine.tally.layout == old @machine.tally.layout
+  claim if (old @drops).last() is some(latest) {
+    @is_set_to(latest) and @drops + [latest] == old @drops
+  } else {
+    identical(self, old self)
+  }
+
+  if @drops.pop() is some(latest) { @put_back(latest) }
+}
+
+// Gives the wall a set-up's marbles. Like a fresh wall, it then has no drops and no largest
+// cascade.
+pub fn World.open(edit self, arranged: Arrangement) {
+  claim @machine.tally.layout == old @machine.tally.layout
+  claim @is_set_to(arranged) and @drops.is_empty()
+
+  @drops.clear()
+  @cascades = Cascades()
+  @put_back(arranged)
+}
+
+// Whether each cup holds exactly its number, with nothing rolling and no wash. Of the other marbles
+// the first 100 are in the rack, the next 48 on the screw, and the rest in the rack.
+pub spec fn World.is_set_to(self, arranged: Arrangement) -> Bool {
+  others = 4000 - arranged.counts.sum()
+  @start == arranged.start
+    and (every place, cup in @machine.cups { cup.marbles.size == arranged.counts[place] })
+    and @machine.trips.is_empty()
+    and @cascades.visible.is_empty()
+    and @machine.rack.queue.size == min(others, 100) + max(others - 148, 0)
+}
+
+fn World.put_back(edit self, arranged: Arrangement) {
+  spares = marble_count - arranged.counts.sum() - kept_for_screw
+  @machine =
+    Machine(@machine.tally.layout, arranged.counts, on_screw: spares.clamp(0, screw_pockets))
+  @start = arranged.start
+  @cascades.clear_washes()
+  @hover = Hover()
+  @tipped_at.fill(none)
+  @marbles = @true_positions()
 }
 
 pub fn World.redraw(edit self, layout: Layout) {
@@ -160,7 +249,7 @@ pub fn World.redraw(edit self, layout: Layout) {
   claim @machine.tally.layout == layout
   claim @machine.cups == old @machine.cups and @machine.trips == old @machine.trips
   claim @machine.rack == old @machine.rack and @machine.screw == old @machine.screw
-  claim identical(@cascades, old @cascades)
+  claim identical(@cascades, old @cascades) and @remembers_as(old self)
 
   if layout != @machine.tally.layout { @machine.redraw(layout) }
 }
@@ -168,6 +257,7 @@ pub fn World.redraw(edit self, layout: Layout) {
 // Call this on each frame, with the cup to preview if there is one.
 pub fn World.preview(edit self, cup: Place?, controls: Controls) {
   claim identical(@machine, old @machine) and identical(@cascades, old @cascades)
+  claim @remembers_as(old self)
 
   // There's a preview just when one is asked for on a wall that can run, and it's of that cup.
   claim @hover.outlook?.cup == if @machine.is_flagged() { none } else { cup }
@@ -202,6 +292,7 @@ pub fn World.advance(edit self, seconds: F64, controls: Controls) -> ignorable L
   claim @machine.tally.layout == old @machine.tally.layout
   claim if old @machine.is_flagged() { identical(self, old self) and result.is_empty() }
   claim @machine.has_made(result, old @machine) and identical(@hover, old @hover)
+  claim @remembers_as(old self)
 
   // Each wash covers every cup that its cascade has tipped, and no other.
   claim old @machine.is_flagged() or @cascades.has_followed(result, @machine.trips, old @cascades)

@@ -89,20 +89,25 @@ spec fn accounts_for(tally: Tally, cups: [Cup], trips: [Trip]) -> Bool {
   }
 }
 
-// Fills the screw, and then each cup with its load for as long as the marbles last.
-pub fn Machine.new(layout: Layout, load: [Size]) -> Machine {
-  require load.size == layout.cup_count()
+// Fills the screw from its foot, and then each cup with its load for as long as the marbles last.
+pub fn Machine.new(layout: Layout, load: [Size], on_screw: Size = screw_pockets) -> Machine {
+  require load.size == layout.cup_count() and on_screw <= screw_pockets
   claim result.tally.layout == layout and result.trips.is_empty()
   claim every place, cup in result.cups { cup.marbles.size <= load[place] }
-  claim result.rack.queue.size == max(marble_count - screw_pockets - load.sum(), 0)
+  claim if on_screw + load.sum() <= marble_count {
+    every place, cup in result.cups { cup.marbles.size == load[place] }
+  }
 
-  screw: List<Marble?> = numbered(0, screw_pockets).map(marble => some(marble))
-  var cups = List<Cup>(), used: Size = screw_pockets
+  claim result.rack.queue.size == max(marble_count - on_screw - load.sum(), 0)
+
+  var screw: List<Marble?> = numbered(0, on_screw).map(marble => some(marble))
+  screw.grow_by(screw_pockets - on_screw, none)
+  var cups = List<Cup>(), used = on_screw
   for place, wanted in load {
-    invariant used == min(screw_pockets + load[..place].sum(), marble_count)
-    invariant used == screw_pockets + in_cups(cups) and used <= marble_count
+    invariant used == min(on_screw + load[..place].sum(), marble_count)
+    invariant used == on_screw + in_cups(cups) and used <= marble_count
     invariant every marble: Marble {
-      copies_in_cups(marble, cups) == Int(screw_pockets <= marble < used)
+      copies_in_cups(marble, cups) == Int(on_screw <= marble < used)
     }
 
     count = min(wanted, marble_count - used)
@@ -117,6 +122,19 @@ pub fn Machine.new(layout: Layout, load: [Size]) -> Machine {
     rack: Rack(used, marble_count - used),
     screw,
   }
+}
+
+// How many marbles are in each cup or on their way to it.
+pub fn Machine.count_loads(self) -> List<Size> {
+  claim result.size == @cups.size and result.sum() <= marble_count
+  claim every cup, count in result { count == @tally.load[cup] }
+
+  var counts: List<Size> = @cups.map(cup => cup.marbles.size)
+  for trip in @trips {
+    if trip.to < counts.size { counts[trip.to] += 1 }
+  }
+
+  counts
 }
 
 // Nothing moves while any cup has no way down to the floor.
