@@ -53,6 +53,13 @@ view MarbleControls() {
     >
       <Icon name={icons.arrow_down_to_line}/>"Empty all"
     </button>
+    <button
+      data-tip="Put the marbles back as they were before your last drop"
+      disabled={not engine.latest.can_rewind}
+      on.click={engine.rewind()}
+    >
+      <Icon name={icons.rewind}/>"Rewind"
+    </button>
   </div>
 }
 

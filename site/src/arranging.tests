@@ -52,6 +52,7 @@ test "Empty clears a firebreak, changes no outlet, and isn't a step of Undo" {
   tab = open_firebreak()
   expect counts_at_rest(tab) == (1764, 2188, 48)
   expect preview_at(tab, 30, 0) == "One more marble here tips 16 cups."
+  expect tab.is_disabled("Rewind")
   expect tab.stored(:local, "layout") == Drawing.of(:rain).to_text()
   tab.click("Undo")
   expect tab.stored(:local, "layout") == Drawing.of(:terraces).to_text() and tab.is_disabled("Undo")

@@ -128,6 +128,13 @@ pub fn backdrop(tab: BrowserTab, cup: Int) -> List<TestColor> {
   [(-0.2, -0.12), (0.2, -0.12), (0.0, -0.2)].map(((dx, dy)) => color_by_cup(tab, cup, dx, dy))
 }
 
+// Whether all four of the starting cup's arrowheads point at this one. Call `look` first.
+pub fn is_marked(tab: BrowserTab, column: Int, row: Int) -> Bool {
+  [(-0.8, -0.8), (0.8, -0.8), (-0.8, 0.8), (0.8, 0.8)].all(
+    ((dx, dy)) => is_lime(color_by_cup(tab, row * 64 + column, dx, dy))
+  )
+}
+
 pub fn is_paper(color: TestColor) -> Bool {
   color.r > 235 and color.g > 228 and 205 < color.b < 235
 }
@@ -146,6 +153,7 @@ pub fn is_pale_gold(color: TestColor) -> Bool {
 }
 
 pub fn is_amber(color: TestColor) -> Bool { color.r > 225 and 145 < color.g < 180 and color.b < 30 }
+pub fn is_lime(color: TestColor) -> Bool { 110 < color.r < 140 and color.g > 240 and color.b < 60 }
 pub fn is_ink(color: TestColor) -> Bool { color.r < 90 and color.b > color.r }
 pub fn is_red(color: TestColor) -> Bool { color.r > 140 and color.g < 90 and color.b < 90 }
 pub fn is_white(color: TestColor) -> Bool { color.r > 245 and color.g > 245 and color.b > 242 }

@@ -17,10 +17,17 @@ const stopped = Controls { is_screw_running: false }
 // can work out in one frame.
 const most_tips = 250_000
 
+// What each cup and each spot on the floor would hold, if the rolling marbles landed.
+fn held_on_landing(world: World) -> List<Int> {
+  var held = world.machine.cups.map(cup => Int(cup.marbles.size)) + List.filled(64, 0)
+  for trip in world.machine.trips { held[trip.to] += 1 }
+  held
+}
+
 // How often each cup would tip, if the rolling marbles landed and these cups got one more.
 fn tips_to_come(world: World, layout: Layout, fed: [Place]) -> List<Int>? {
-  var held = world.machine.cups.map(cup => Int(cup.marbles.size)) + List.filled(64, 0)
-  for place in world.machine.trips.map(trip => trip.to) + fed { held[place] += 1 }
+  var held = held_on_landing(world)
+  for place in fed { held[place] += 1 }
   var tips = List.filled(2048, 0), pending = List.filled_by(2048, cup => Size(cup))
   var count = 0
   while pending.pop() is some(cup) {
@@ -135,4 +142,63 @@ test "one marble on a resting wall leaves one wash, over just the cups that the 
 
   // Nothing is drawn outside its bounds.
   expect tipped.all(cup => wash.bounds.including(center_of(cup)) == wash.bounds)
+}
+
+// Fills, empties, drops and rewinds on a running wall. `drops` is the model's memory.
+fn rearrange(edit world: World, edit drops: List<(List<Int>, Place)>, edit rng: Rng) {
+  var expected = held_on_landing(world)[..2048].map(count => count)
+  from = some_point(edit rng)
+  cups = tools.cups_crossed(from, from.mix(some_point(edit rng), 0.5))
+  match rng.below(4) {
+    0 => {
+      var spares = world.machine.rack.queue.size - 100
+      for cup in cups {
+        while spares > 0 and expected[cup] + 1 < world.machine.tally.layout.outlets[cup].size {
+          expected[cup] += 1
+          spares -= 1
+        }
+      }
+
+      world.fill(cups)
+    }
+    1 => {
+      for cup in cups {
+        expected[cup] = world.machine.trips.count(trip => trip.to == cup)
+      }
+
+      world.empty(cups)
+    }
+    2 => {
+      cup = rng.below(2048)
+      drops.push((expected, cup))
+      expected[cup] += 1
+      world.drop_marble(cup)
+    }
+    else => {
+      world.rewind()
+      if drops.pop() is some((counts, cup)) {
+        expect world.machine.trips.is_empty() and world.start == cup
+        expected = counts
+      }
+    }
+  }
+
+  expect held_on_landing(world)[..2048] == expected
+}
+
+test "Fill, Empty and Rewind agree with the model, and so does a preview straight after them" (
+  pattern: Pattern,
+  seed: u32,
+) {
+  set_time_limit(5m)
+  var rng = random.new(seed), world = World(pattern.layout(), seed)
+  var drops = List<(List<Int>, Place)>()
+  cup = rng.below(2048)
+  for _ in 0..10 {
+    world.advance(rng.float() * 0.3, Controls { screw_rate: 8.0 })
+    world.preview(cup, stopped)
+    rearrange(edit world, edit drops, edit rng)
+  }
+
+  compare_with_model(world, pattern.layout(), cup)
 }

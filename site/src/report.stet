@@ -13,6 +13,7 @@ pub data Report {
   largest_cascade: Int = 0,
   stranded_cups: Int = 0,
   forecast: Forecast? = none,
+  can_rewind: Bool = false,
 }
 
 pub fn Report.of(world: World) -> Report {
@@ -33,6 +34,7 @@ pub fn Report.of(world: World) -> Report {
       is_complete: outlook.is_complete,
       is_estimate: world.hover.is_estimating(),
     }),
+    can_rewind: world.can_rewind(),
   }
 }
 

@@ -1,9 +1,11 @@
-// What's marked on the board: the preview, an eddy, the stranded cups, and the tool's ring.
+// What's marked on the board: the preview, an eddy, the stranded cups, the starting cup, and the
+// tool's ring.
 import gpu
 import graphics { RenderPass }
 import shading { Quad, Rgb, Rgba, Vec2, abs, fract, saturate, srgb, vec2, white }
 import ../eddies { Eddy }
 import ../hover { Outlook }
+import ../rules/layout { Place }
 import ../scene { Area, center_of }
 import ../tools { Tool }
 import ./brush { Brush, dark_brass }
@@ -11,6 +13,8 @@ import ./region
 
 const ink = srgb(0x0e2060)
 const amber = srgb(0xffab00)
+const lime = srgb(0x7dff2a)
+const soot = srgb(0x1c1a10)
 
 // A region is filled with diagonal stripes of two colors, and has a line round it.
 data Style { fill: Rgba, stripe: Rgba, line: Rgb }
@@ -87,6 +91,26 @@ fn bounds_of(is_chosen: [Bool]) -> Area? {
   }
 
   bounds
+}
+
+// Four arrowheads point at the starting cup. They stop shrinking once a column is 20 CSS pixels
+// wide, so that they can be found on a small screen.
+pub fn draw_start(edit pass: RenderPass, cup: Place, pixel_size: F32, css_pixel_size: F32) {
+  (center, scale) = (center_of(cup), max(css_pixel_size * 20, 1))
+  pass.draw_quads(
+    gpu.Buffer.of([Quad.square(center, 1.6 * scale)]),
+    :premultiplied,
+    quad => quad,
+    (pixel, _) => {
+      offset = (pixel.position_2d() - center).abs() / scale
+      (along, across) = ((offset.x + offset.y) * 0.707, abs(offset.x - offset.y) * 0.707)
+      from_arrow = max(across * 0.87 - (along - 0.72) * 0.5, along - 1.45) * scale
+      var brush = Brush { pixel_size }
+      brush.fill(from_arrow - 0.08 * scale, soot)
+      brush.fill(from_arrow, lime)
+      brush.color
+    },
+  )
 }
 
 // The cursor is a ring round whatever the tool would act on.

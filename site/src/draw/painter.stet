@@ -36,6 +36,7 @@ pub fn Painter.draw(
   var frame = Frame.new(canvas)
   paint = paint_washes(edit frame, camera, world)
   pixel_size = camera.size.y / F32(frame.height)
+  css_pixel_size = camera.size.y / F32(max(canvas.client_height, 1))
   frame.render_to_screen(cabinet.room, (edit pass) => {
     pass.camera = camera
     pass.fill(
@@ -49,6 +50,7 @@ pub fn Painter.draw(
     cups.draw(edit pass, world, pixel_size)
     streaks.draw(edit pass, world)
     marbles.draw(edit pass, world.marbles, pixel_size)
+    if world.start is some(cup) { marks.draw_start(edit pass, cup, pixel_size, css_pixel_size) }
     if hand.point is some(point) { marks.draw_cursor(edit pass, hand.tool, point, pixel_size) }
   })
 }

@@ -13,6 +13,7 @@ type Action =
   | toggle_screw
   | pick(Tool)
   | top_up
+  | rewind
   | undo
   | redo
   | help
@@ -23,6 +24,7 @@ type Action =
 live commands: List<Command<Action>> = [
   Command { id: Action.toggle_screw, label: "Stop or start the screw", keys: "s" },
   Command { id: Action.top_up, label: "Top up every cup", keys: "t" },
+  Command { id: Action.rewind, label: "Rewind to before the last drop", keys: "w" },
   Command { id: Action.pick(:drop), label: "Drop marbles", keys: "d" },
   Command { id: Action.pick(:fill), label: "Fill cups", keys: "f" },
   Command { id: Action.pick(:empty), label: "Empty cups", keys: "e" },
@@ -60,6 +62,7 @@ pub fn press_key(event: KeyEvent) {
     :toggle_screw => dials.toggle_screw()
     :pick(tool) => workshop.pick(tool)
     :top_up => engine.ask(:top_up)
+    :rewind => engine.rewind()
     :undo => workshop.step_back()
     :redo => workshop.step_forward()
     :help => @shows_help = true

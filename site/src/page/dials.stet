@@ -20,6 +20,8 @@ pub live controls = Controls {
 
 pub fn toggle_screw() { @is_screw_running = not @is_screw_running }
 
+pub fn stop_screw() { @is_screw_running = false }
+
 pub view Dials() {
   <div class="row">
     <button class="primary screw" on.click={toggle_screw()}>

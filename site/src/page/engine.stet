@@ -18,11 +18,23 @@ import ./workshop
 const head_start_seconds = 18
 
 // The world belongs to the task that plays it, so a handler leaves an order for the next frame.
-pub type Order = drop_marble(Place) | top_up | fill(List<Place>) | empty(List<Place>) | start_over
+pub type Order =
+  | drop_marble(Place)
+  | top_up
+  | fill(List<Place>)
+  | empty(List<Place>)
+  | rewind
+  | start_over
 
 var orders: List<Order> = []
 
 pub fn ask(order: Order) { @orders.push(order) }
+
+pub fn rewind() {
+  if not @latest.can_rewind and not @orders.any(order => order is :drop_marble(_)) { return }
+  dials.stop_screw()
+  ask(:rewind)
+}
 
 // The marble that was last dropped, while its cascade runs and the pointer stays on its cup.
 var watched: Trip? = none
@@ -154,11 +166,21 @@ fn carry_out(order: Order, edit world: World) {
     }
     :fill(cups) => for cup in world.fill(cups) { @unfilled.add(cup) }
     :empty(cups) => world.empty(cups)
+    :rewind => {
+      world.rewind()
+      show_start(world)
+    }
     :start_over => {
       world = new_world()
       @watched = none
     }
   }
+}
+
+// Once the marbles are put back, there's no cascade left to watch.
+fn show_start(world: World) {
+  @watched = none
+  if world.start is some(cup) { stage.bring_into_view(cup) }
 }
 
 fn describe_shortage(cups: Int) -> Text {

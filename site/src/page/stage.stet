@@ -124,6 +124,10 @@ fn middle_cup() -> Place {
 
 fn choose(cup: Place) {
   @pointer = :on_cup(cup)
+  bring_into_view(cup)
+}
+
+pub fn bring_into_view(cup: Place) {
   @framing = current_camera().zoom_showing(scene.center_of(cup))
 }
 
