@@ -9,6 +9,7 @@ import ./page/commands { Help }
 import ./page/dials { Dials }
 import ./page/engine
 import ./page/legend { Legend }
+import ./page/share { ShareButton }
 import ./page/stage { Stage }
 import ./page/status { Notices, Status }
 import ./page/workshop { Toolbox, Tools }
@@ -31,6 +32,7 @@ view Page() {
       <Toolbox/>
       <div class="row">
         <Patterns/>
+        <ShareButton/>
         <SoundButton/>
         <Help/>
       </div>

@@ -2,10 +2,10 @@
 // asking the camera, so that they'd notice its mistakes.
 import test_tabs { BrowserTab, TestColor, becomes_true, css, open_blank_tab, wait }
 
-pub fn open_page() -> BrowserTab {
-  tab = open_blank_tab()
+pub fn open_page(address: Str = "/", browser: Str = "tab") -> BrowserTab {
+  tab = open_blank_tab(browser: browser)
   tab.resize(1420, 960)
-  visit_with_gpu(tab)
+  visit_with_gpu(tab, address)
   tab
 }
 
@@ -13,16 +13,16 @@ pub fn open_phone() -> BrowserTab {
   tab = open_blank_tab()
   tab.resize(390, 800)
   tab.add_touch_screen()
-  visit_with_gpu(tab)
+  visit_with_gpu(tab, "/")
   tab
 }
 
 // The software GPU is slow, so nothing is drawn except in `look`.
-fn visit_with_gpu(tab: BrowserTab) {
+fn visit_with_gpu(tab: BrowserTab, address: Str) {
   tab.add_gpu()
   tab.set_frame_rate(10)
   tab.set_gpu_drawing(false)
-  tab.visit("/")
+  tab.visit(address)
   wait(300ms)
 }
 
@@ -100,6 +100,15 @@ pub fn preview_at(tab: BrowserTab, column: Int, row: Int) -> Text {
   point(tab, x, y)
   wait(300ms)
   tab.texts(css(".hint")).join(" ")
+}
+
+// Presses Share, and returns what follows the # in the address that's copied.
+pub fn shared_text(tab: BrowserTab) -> Text {
+  tab.click("Share")
+  wait(200ms)
+  address = tab.copied() else panic("an address is copied")
+  expect address.starts_with("http") and address.size < 8000
+  address.cut('#').1 else panic("it holds a set-up")
 }
 
 // Rain, topped up, with rows 4 to 7 emptied.

@@ -1,5 +1,4 @@
 import random
-import ./patterns { Pattern }
 import ./report { Report }
 import ./world { Controls, World }
 

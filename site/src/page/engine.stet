@@ -3,12 +3,14 @@ import browser
 import gpu
 import graphics
 import widgets/toasts
+import ../arrangement { Arrangement }
 import ../draw/painter { Hand, Painter }
 import ../eddies { Eddy }
 import ../music
 import ../report { Report }
 import ../rules/layout { Layout, Place }
 import ../rules/machine { Trip }
+import ../set_up { SetUp }
 import ../world { Controls, World }
 import ./chimes
 import ./dials
@@ -24,6 +26,7 @@ pub type Order =
   | fill(List<Place>)
   | empty(List<Place>)
   | rewind
+  | open(Arrangement)
   | start_over
 
 var orders: List<Order> = []
@@ -34,6 +37,19 @@ pub fn rewind() {
   if not @latest.can_rewind and not @orders.any(order => order is :drop_marble(_)) { return }
   dials.stop_screw()
   ask(:rewind)
+}
+
+pub fn open(arrangement: Arrangement) {
+  dials.stop_screw()
+  ask(:open(arrangement))
+}
+
+// This is kept ready, since a browser may only let the page copy it straight after a click.
+var arranged: Arrangement? = none
+
+pub fn current_set_up() -> SetUp {
+  await until @orders.is_empty() and @arranged is not none
+  SetUp { drawing: workshop.drawn, arrangement: @arranged else panic("it has been waited for") }
 }
 
 // The marble that was last dropped, while its cascade runs and the pointer stays on its cup.
@@ -75,7 +91,13 @@ task play {
   var world = new_world()
   loop {
     _ = await Window.next_frame()
-    if @has_gpu == true and stage.canvas is some(canvas) { await play_on(canvas, edit world) }
+    if @has_gpu == true and stage.canvas is some(canvas) {
+      await play_on(canvas, edit world)
+    } else if not @orders.is_empty() or @arranged is none {
+      // The wall stands still, but its set-up can be opened, kept and shared.
+      follow_orders(edit world)
+      @arranged = world.arrangement()
+    }
   }
 }
 
@@ -118,14 +140,19 @@ fn update(edit world: World, seconds: F64) {
   }
 
   controls = dials.controls
-  world.redraw(workshop.drawn.layout)
-  for order in replace(edit @orders, []) { carry_out(order, edit world) }
+  follow_orders(edit world)
   tips = world.advance(seconds, controls)
   if music.note_for(tips) is some(note) { chimes.ring(note) }
   world.preview(cup_to_preview(world), controls)
   @latest = Report.of(world)
+  @arranged = world.arrangement()
   look_for_eddy()
   tell_of_unfilled()
+}
+
+fn follow_orders(edit world: World) {
+  world.redraw(workshop.drawn.layout)
+  for order in replace(edit @orders, []) { carry_out(order, edit world) }
 }
 
 fn tell_of_unfilled() {
@@ -168,6 +195,10 @@ fn carry_out(order: Order, edit world: World) {
     :empty(cups) => world.empty(cups)
     :rewind => {
       world.rewind()
+      show_start(world)
+    }
+    :open(arrangement) => {
+      world.open(arrangement)
       show_start(world)
     }
     :start_over => {

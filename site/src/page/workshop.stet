@@ -8,6 +8,7 @@ import ../drawing { Drawing }
 import ../patterns { Pattern }
 import ../rules/grid
 import ../rules/layout { Place }
+import ../set_up { SetUp }
 import ../tools { Tool }
 import ./engine { Order }
 
@@ -159,15 +160,32 @@ pub action load(pattern: Pattern) {
   skip if running
 
   catch_up()
-  if not @drawn.is_ready_made() and not await agrees_to_replace(pattern) { return }
-  @history.change(edit @drawn, it => it = Drawing.of(pattern))
-  save()
+  if not @drawn.is_ready_made() and not await agrees_to_replace(pattern.title) { return }
+  replace_with(Drawing.of(pattern))
   engine.ask(:start_over)
 }
 
-fn agrees_to_replace(pattern: Pattern) -> Bool {
+// `title` is what the question calls the set-up.
+pub action open(set_up: SetUp, title: Text) {
+  restart if running
+
+  catch_up()
+  is_safe = @drawn == set_up.drawing or @drawn.is_ready_made()
+  if not is_safe and not await agrees_to_replace(title) { return }
+  replace_with(set_up.drawing)
+  engine.open(set_up.arrangement)
+}
+
+// Another tab may have drawn while the question was up, and Undo has to bring that back.
+fn replace_with(drawing: Drawing) {
+  catch_up()
+  @history.change(edit @drawn, it => it = drawing)
+  save()
+}
+
+fn agrees_to_replace(title: Str) -> Bool {
   await dialog.confirm(
-    "Replace your layout with {pattern.title}?",
+    "Replace your layout with {title}?",
     detail: "Undo can bring yours back, but not once you've left or reloaded the page.",
     accept: "Replace",
     is_destructive: true,
