@@ -61,6 +61,8 @@ main > footer > .row { --gap: 0.5rem; }
 main > footer > :nth-child(even) { justify-content: end; }
 footer input[type="range"] { width: 5.5rem; }
 .history { display: flex; gap: var(--gap); }
+.kept { display: grid; grid-template-columns: minmax(0, 1fr) auto; max-width: 20rem; }
+.kept > :first-child { white-space: pre-wrap; overflow-wrap: anywhere; }
 .screw { min-width: 9.5rem; }
 .rate { min-width: 5.2rem; font-size: 0.8rem; }
 

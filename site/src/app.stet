@@ -10,6 +10,7 @@ import ./page/dials { Dials }
 import ./page/engine
 import ./page/legend { Legend }
 import ./page/share { ShareButton }
+import ./page/shelf { KeepButton, KeptItems }
 import ./page/stage { Stage }
 import ./page/status { Notices, Status }
 import ./page/workshop { Toolbox, Tools }
@@ -32,6 +33,7 @@ view Page() {
       <Toolbox/>
       <div class="row">
         <Patterns/>
+        <KeepButton/>
         <ShareButton/>
         <SoundButton/>
         <Help/>
@@ -74,6 +76,7 @@ view Patterns() {
     for pattern in Pattern.all {
       <menus.MenuItem on.click={workshop.load(pattern)}>{pattern.title}</menus.MenuItem>
     }
+    <KeptItems/>
   </menus.Menu>
 }
 

@@ -111,6 +111,13 @@ pub fn shared_text(tab: BrowserTab) -> Text {
   address.cut('#').1 else panic("it holds a set-up")
 }
 
+pub fn keep_as(tab: BrowserTab, name: Str) {
+  tab.click("Keep")
+  wait(200ms)
+  tab.type("Name", name)
+  tab.click("Keep it")
+}
+
 // Rain, topped up, with rows 4 to 7 emptied.
 pub fn open_firebreak() -> BrowserTab {
   tab = open_wall(is_screw_running: false, pattern: "Rain")

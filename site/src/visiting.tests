@@ -1,11 +1,10 @@
 // Sharing a set-up, and visiting its address. Tests that don't watch the wall go without a GPU.
 import test_tabs { BrowserTab, css, open_blank_tab, wait }
-import ./arrangement { Arrangement }
 import ./drawing { Drawing }
 import ./looking {
   count, counts_at_rest, drag, drop_in, is_marked, look, open_page, open_wall, shared_text,
 }
-import ./set_up { SetUp }
+import ./samples { own_layout, sample }
 
 with test_tabs
 
@@ -37,16 +36,6 @@ test "an address carries a cascade on in another browser, and opens only once" {
   expect with_cut != Drawing.of(:terraces).to_text()
     and visitor.stored(:local, "layout") == with_cut
   expect visitor.count(css("dialog")) == 0 and not is_marked(visitor, 30, 8)
-}
-
-const own_layout = "7".repeat(2048)
-
-fn sample(outlets: Str) -> SetUp {
-  SetUp {
-    drawing: Drawing.read(outlets) else panic("that's a layout"),
-    arrangement: Arrangement.checked(List.filled_by(2048, cup => Size(cup % 3)), 77)
-      else panic("there are marbles enough"),
-  }
 }
 
 // The address is either the tab's first, or pasted in once the page is open.

@@ -11,6 +11,7 @@ import ../rules/layout { Place }
 import ../set_up { SetUp }
 import ../tools { Tool }
 import ./engine { Order }
+import ./shelf
 
 // The fingers of a pinch land within this time of each other.
 const pinch_lag = 300ms
@@ -170,7 +171,7 @@ pub action open(set_up: SetUp, title: Text) {
   restart if running
 
   catch_up()
-  is_safe = @drawn == set_up.drawing or @drawn.is_ready_made()
+  is_safe = @drawn == set_up.drawing or @drawn.is_ready_made() or shelf.has_layout(@drawn)
   if not is_safe and not await agrees_to_replace(title) { return }
   replace_with(set_up.drawing)
   engine.open(set_up.arrangement)
