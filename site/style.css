@@ -58,35 +58,84 @@ canvas.drawing { cursor: crosshair; }
 
 main > footer { display: grid; grid-template-columns: auto auto; justify-content: space-between; gap: 0.375rem 1rem; padding: 0.35rem 1rem 0.65rem; }
 main > footer > .row { --gap: 0.5rem; }
-main > footer > :nth-child(even) { justify-content: end; }
 footer input[type="range"] { width: 5.5rem; }
 .history { display: flex; gap: var(--gap); }
 .kept { display: grid; grid-template-columns: minmax(0, 1fr) auto; max-width: 20rem; }
 .kept > :first-child { white-space: pre-wrap; overflow-wrap: anywhere; }
 .screw { min-width: 9.5rem; }
+dialog h2:focus { outline: none; }
 .rate { min-width: 5.2rem; font-size: 0.8rem; }
 
 .hint { margin: 0; font-size: 0.9rem; line-height: 1.1; color: var(--muted-foreground); }
 .hint strong { font-weight: 500; color: #ffd75e; }
 .toasts { --toasts-inset: auto 1rem 9.5rem auto; }
 
-@media (width < 1100px) {
+/* These may hold a name that has no spaces in it. */
+.toast, dialog.confirm { overflow-wrap: anywhere; }
+
+/* With room for two columns, the drawing tools stand under the other tools. */
+@media (width >= 720px), (height < 500px) {
+  main > footer > :nth-child(3) { order: 1; }
+  main > footer > :is(:nth-child(2), :nth-child(3)) { justify-content: end; }
+}
+
+@media (width < 1280px) {
   :is(.segmented, .marbles) svg { display: none; }
+}
+
+@media (width < 1100px) {
   .counts div:not(:first-child, :nth-child(4), :last-child) { display: none; }
+  main > footer { --control-font: 0.875rem; column-gap: 0.3rem; padding-inline: 0.4rem; }
+  main > footer > .row { --gap: 0.3rem; }
+  main > footer > .row > button:not(.icon), .segmented button { flex: none; min-width: 2.6em; padding-inline: 0.55em; font-size: var(--control-font); }
+  main > footer > .row > button.screw { min-width: 10em; }
+  footer input[type="range"] { width: 4rem; }
+}
+
+@media (width < 900px) {
+  .rate { display: none; }
 }
 
 @media (width < 720px) {
-  main > header { flex-wrap: wrap; column-gap: 0.5rem; }
-  h1 { font-size: 1.3rem; }
+  main > header { column-gap: 0.5rem; }
+  h1 { font-size: min(1.3rem, 5.3vw); }
+  .hint { font-size: 0.8rem; }
+
+  /* A notice ends above the top row of cups. */
+  .notice { padding: 0.3rem 0.7rem; font-size: 0.8rem; line-height: 1.25; }
+}
+
+/* A phone that's held upright. */
+@media (width < 720px) and (height >= 500px) {
+  main > header { flex-wrap: wrap; }
 
   /* The hint's height is fixed, so that the wall doesn't move under a finger when its words change. */
-  .hint { order: 1; width: 100%; height: 2.3em; font-size: 0.8rem; }
+  .hint { order: 1; width: 100%; height: 2.3em; }
 
-  /* A notice ends above the top row of cups, and a toast starts above the controls and the key. */
-  .notice { padding: 0.3rem 0.7rem; font-size: 0.8rem; line-height: 1.25; }
+  /* A toast starts above the controls and the key, or keeps clear of a dialog's buttons. */
   .toasts { --toasts-inset: auto 1rem 18rem auto; }
-  main > footer { grid-template-columns: minmax(0, 1fr); padding-inline: 0.4rem; }
-  main > footer > .row { --gap: 0.3rem; justify-content: center; }
-  footer input[type="range"] { width: 4rem; }
-  .tools button { padding-inline: 0.5rem; }
+  :root:has(:modal) .toasts { --toasts-inset: 0.5rem 1rem auto auto; }
+  main > footer { --control-font: min(3.75vw, 0.95rem); grid-template-columns: minmax(0, 1fr); }
+  main > footer > .row { justify-content: center; }
+}
+
+/* The rest is for the smallest phones, where the wall still has to get over half of the height. */
+@media (width < 390px) {
+  main > header { padding-inline: 0.4rem; }
+  h1 { font-size: 4.8vw; }
+  .counts { gap: 0.5rem; }
+}
+
+@media (width < 720px) and (height < 620px) {
+  main > footer { --control-font: 0.75rem; }
+  main > footer > .row > button, .history button { min-height: 0; height: 2.25rem; }
+  main > footer .icon { min-width: 0; width: 2.25rem; }
+  .segmented button { min-height: 0; height: 1.875rem; }
+  footer input[type="range"] { min-height: 0; height: 2.25rem; width: 2.5rem; }
+}
+
+@media (width < 720px) and (height < 500px) {
+  h1, main > footer > .row > button:not(.icon) svg { display: none; }
+  main > footer { --control-font: min(2vw, 0.75rem); }
+  main > footer > .row > button.screw { min-width: 8.5em; }
 }

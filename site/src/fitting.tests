@@ -1,5 +1,7 @@
 // The controls have to fit the window, whatever its size.
-import test_tabs { BrowserTab, css, open_blank_tab }
+import test_tabs { BrowserTab, css, open_blank_tab, wait }
+import ./looking { keep_as, open_phone }
+import ./samples { own_layout, sample }
 
 with test_tabs
 
@@ -34,4 +36,59 @@ test "at any width, Redo is beside Undo, and no control is cut off or covered by
       expect not boxes[..i].any(other => other.overlaps(box))
     }
   }
+}
+
+test "on a phone of any size, held either way, the wall has over half of the height" {
+  set_time_limit(12m)
+  tab = open_phone()
+  for (short, long) in [(320, 568), (360, 640), (375, 667), (390, 664), (390, 800), (430, 932)] {
+    for (width, height) in [(short, long), (long, short)] {
+      tab.resize(width, height)
+      wall = tab.bounding_box(css("canvas"))
+      expect (width, height, wall.height > F64(height) / 2) == (width, height, true)
+      expect not tab.overflows_horizontally(css("main, main > footer"))
+    }
+  }
+}
+
+fn fits_phone(tab: BrowserTab, target: Str) -> Bool {
+  not tab.overflows_horizontally(target)
+    and tab.bounding_boxes(target).all(box => box.x >= 0.0 and box.x + box.width <= 390.0)
+}
+
+test "on a phone, the last of 30 set-ups can be kept, opened and deleted, with the longest name" {
+  set_time_limit(12m)
+  tab = open_window(390, 800, has_touch: true)
+  for k in 10..38 {
+    tab.store(:local, "set-up/Run {k}", sample(own_layout).to_text())
+  }
+
+  name = "W".repeat(40)
+  for typed in ["Another", name] { keep_as(tab, typed) }
+  expect fits_phone(tab, css(".toast"))
+  tab.tap("Layouts")
+  expect fits_phone(tab, css("[role=menu], [role=menuitem]"))
+  tab.tap(name)
+  expect tab.is_visible("Start the screw")
+  wait(1s)
+  for label in ["Layouts", "Delete {name}"] { tab.tap(label) }
+  expect fits_phone(tab, css("dialog"))
+  wait(1s)
+  tab.tap("Delete")
+  expect tab.stored(:local, "set-up/{name}") is none
+}
+
+test "a touch screen's hint says to tap twice, and its help opens at the top" {
+  set_time_limit(12m)
+  has_touch = each(true, false)
+  tab = open_window(390, 800, has_touch)
+  hint = tab.texts(css(".hint")).join(" ")
+  expect hint.contains("Tap twice") == has_touch
+  expect ["Point", "Click"].all(word => hint.contains(word) != has_touch)
+
+  tab.click("Help")
+  expect tab.bounding_box(css("dialog h2")).y >= 0.0
+  expect ["Fill cups", "Empty cups", "Rewind to before the last drop"].all(
+    key => tab.is_visible(key)
+  )
 }

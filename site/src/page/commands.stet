@@ -78,7 +78,8 @@ pub view Help() {
   </button>
   if @shows_help {
     <dialog.Dialog aria-label="How it works" on.close={@shows_help = false}>
-      <h2>"How it works"</h2>
+      // With the focus on Close, the help would open at its end.
+      <h2 tabindex="-1" autofocus>"How it works"</h2>
       <p>
         "A cup tips once it holds a marble for each of its outlets, and sends one down each. "
         "Marbles that reach the floor roll through the rack and ride the screw back up."
@@ -88,13 +89,30 @@ pub view Help() {
         "or top up the wall first. On a touch screen, tap once to preview and again to drop."
       </p>
       <p>
+        "To set a run up, drag Fill across cups to top them up, or Empty to send their marbles to "
+        "the rack. Empty all clears every cup. Undo doesn't cover these, and they don't work while "
+        "a cup is red."
+      </p>
+      <p>
+        "Green arrowheads point at the starting cup, where you last dropped a marble. Rewind stops "
+        "the screw and puts the marbles back as they were before that drop, for up to 20 drops. "
+        "It leaves the layout as it's now drawn, so you can change something and try again."
+      </p>
+      <p>
+        "A set-up is the layout, each cup's marbles and the starting cup. Keep saves it under a "
+        "name, and Layouts lists up to 30 of those, to open or delete. Share copies an address that "
+        "opens it in any browser. Opening a set-up, or reloading, forgets your drops, and a reload "
+        "starts the marbles afresh."
+      </p>
+      <p>
         "Scroll or pinch to zoom, and drag to move. "
-        "While you're redrawing, move with Shift or two fingers."
+        "With any tool but Drop, move with Shift or two fingers."
       </p>
       <p>
         "Without a mouse, go from cup to cup with the six keys round J: "
         "U and I go up, H and K go sideways, and N and M go down. "
-        "Press J to drop a marble, or hold Shift as you go to redraw."
+        "Press J to drop a marble in the ringed cup, or to fill or empty it. "
+        "Hold Shift as you go to redraw, fill or empty."
       </p>
       <shortcuts.Sheet commands={@commands}/>
       <footer><button on.click={@shows_help = false}>"Close"</button></footer>

@@ -5,9 +5,13 @@ import ./engine
 import ./workshop
 
 pub view Status() {
+  var has_touch_screen = Window.matches_media("(pointer: coarse)")
+
   <p class="hint">
     if engine.latest.forecast is some(forecast) {
       <strong>{describe(forecast)}</strong>
+    } else if @has_touch_screen and workshop.tool == :drop {
+      "Tap a cup to see what one more marble would tip. Tap twice to drop it."
     } else {
       {advice(workshop.tool)}
     }
