@@ -19,6 +19,7 @@ pub fn Arrangement.checked(take counts: List<Size>, start: Place?) -> Arrangemen
 pub fn Arrangement.of(machine: Machine, start: Place?) -> Arrangement {
   proved require machine.cups.size == cup_count and if start is some(cup) { cup < cup_count }
   claim result.matches(machine) and result.start == start
+  claim result.counts.sum() <= marble_count - machine.rack.queue.size
 
   Arrangement { counts: machine.count_loads(), start }
 }

@@ -6,16 +6,20 @@ pub const checksum_size = 6
 
 pub fn write(values: [u8]) -> Text {
   proved require values.all(value => value < base)
-  claim result.size == values.size + checksum_size
+  claim result.size == values.size + checksum_size and read(result) == values
 
+  checked = values + checksum(values)
   var text = ""
-  for value in values + checksum(values) { text.push(digit(value)) }
+  for value in checked { text.push(digit(value)) }
+  prove text.bytes.map(code => value_of(code)) == checked
   text
 }
 
 // Returns none unless every character is a digit, and the checksum is right.
 pub fn read(text: [u8]) -> List<u8>? {
-  claim if result is some(values) { values.all(value => value < base) }
+  claim if result is some(values) {
+    values.size == text.size - checksum_size and values.all(value => value < base)
+  }
 
   if text.size < checksum_size or text.any(code => value_of(code) == base) { return none }
   found = text.map(code => value_of(code))

@@ -4,7 +4,7 @@ import ./report { Report }
 import ./rules/grid { cup_count }
 import ./rules/layout { Place }
 import ./rules/machine { Machine, Tip }
-import ./rules/tally { order_does_not_matter }
+import ./rules/tally { history_does_not_matter, order_does_not_matter }
 import ./world { Controls, World }
 
 // Preview a cup with the screw stopped, drop a marble in it, and let the wall come to rest.
@@ -95,10 +95,44 @@ pub fn topping_up_tips_nothing(take world: World, controls: Controls, frames: [F
   world.machine.tally.tips == before.tips
 }
 
+// With the screw stopped, drop a marble and let the wall come to rest. Rewind, and do that again.
+pub fn a_rewound_run_repeats(
+  take world: World,
+  cup: Place,
+  controls: Controls,
+  frames: [F64],
+  later_frames: [F64],
+) -> ProofOnly<Bool> {
+  require cup < cup_count and not controls.is_screw_running
+  require not world.machine.is_flagged() and not world.machine.rack.queue.is_empty()
+
+  // The second drop isn't refused, and tips every cup as often as the first did.
+  claim result
+
+  spec start = world.machine.tally
+  world.drop_marble(cup)
+  first = play(edit world, controls, frames)
+  if not world.machine.is_at_rest() { return proof_only(true) }
+  spec end = world.machine.tally
+
+  world.rewind()
+  spec rewound = world.machine.tally
+  if world.drop_marble(cup) is none { return proof_only(false) }
+  second = play(edit world, controls, later_frames)
+  if not world.machine.is_at_rest() { return proof_only(true) }
+
+  proof history_does_not_matter(start, end, rewound, world.machine.tally, cup)
+  proof_only(
+    every other in 0..cup_count {
+      first.count(tip => tip.cup == other) == second.count(tip => tip.cup == other)
+    }
+  )
+}
+
 // Each frame is a number of seconds.
 fn play(edit world: World, controls: Controls, frames: [F64]) -> List<Tip> {
   claim controls.is_screw_running or world.machine.tally.starts_like(old world.machine.tally)
-  claim world.machine.has_made(result, old world.machine)
+  claim world.machine.has_made(result, old world.machine) and world.remembers_as(old world)
 
   var tips = List<Tip>()
   for seconds in frames { tips.append(world.advance(seconds, controls)) }

@@ -76,6 +76,7 @@ pub fn World.drop_marble(edit self, cup: Place) -> ignorable Trip? {
   }
 
   claim identical(@cascades, old @cascades)
+  claim (result is none) == (before.is_flagged() or before.rack.queue.is_empty())
 
   // Only a drop that happens is remembered, and only the twenty-first latest is forgotten.
   claim if before.is_flagged() or before.rack.queue.is_empty() {
@@ -85,6 +86,7 @@ pub fn World.drop_marble(edit self, cup: Place) -> ignorable Trip? {
       and @drops.last() is some(latest)
       and latest.matches(before)
       and latest.start == cup
+      and latest.counts.sum() < marble_count
       and @drops == (old @drops)[Int(old @drops.size == 20)..] + [latest]
   }
 
@@ -222,12 +224,13 @@ pub fn World.open(edit self, arranged: Arrangement) {
   @put_back(arranged)
 }
 
-// Whether each cup holds exactly its number, with nothing rolling and no wash. Of the other marbles
-// the first 100 are in the rack, the next 48 on the screw, and the rest in the rack.
+// Whether each cup holds exactly its number, with nothing tipped, rolling or washed. Of the other
+// marbles the first 100 are in the rack, the next 48 on the screw, and the rest in the rack.
 pub spec fn World.is_set_to(self, arranged: Arrangement) -> Bool {
   others = 4000 - arranged.counts.sum()
   @start == arranged.start
     and (every place, cup in @machine.cups { cup.marbles.size == arranged.counts[place] })
+    and (every tips in @machine.tally.tips { tips == 0 })
     and @machine.trips.is_empty()
     and @cascades.visible.is_empty()
     and @machine.rack.queue.size == min(others, 100) + max(others - 148, 0)

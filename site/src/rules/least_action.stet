@@ -74,3 +74,24 @@ pub proof fn one_more_tip(
     one_more_tip(layout, before, after, tipped, cup, senders - 1)
   }
 }
+
+// If two pairs of plans differ by the same tips, then so do the marbles that a cup receives.
+pub proof fn same_tips_send_the_same(
+  layout: Layout,
+  from: [Int],
+  to: [Int],
+  other_from: [Int],
+  other_to: [Int],
+  cup: Place,
+  senders: Size,
+) {
+  require from.size == to.size == other_from.size == other_to.size == layout.outlets.size
+  require senders <= from.size
+  require every k in 0..from.size { to[k] - from[k] == other_to[k] - other_from[k] }
+  claim received(layout, to, cup, senders) - received(layout, from, cup, senders)
+    == received(layout, other_to, cup, senders) - received(layout, other_from, cup, senders)
+
+  if senders > 0 {
+    same_tips_send_the_same(layout, from, to, other_from, other_to, cup, senders - 1)
+  }
+}

@@ -126,11 +126,15 @@ pub fn Machine.new(layout: Layout, load: [Size], on_screw: Size = screw_pockets)
 
 // How many marbles are in each cup or on their way to it.
 pub fn Machine.count_loads(self) -> List<Size> {
-  claim result.size == @cups.size and result.sum() <= marble_count
+  claim result.size == @cups.size and result.sum() <= marble_count - @rack.queue.size
   claim every cup, count in result { count == @tally.load[cup] }
 
   var counts: List<Size> = @cups.map(cup => cup.marbles.size)
-  for trip in @trips {
+  for done, trip in @trips {
+    invariant counts.size == @cups.size and every cup, count in counts {
+      count == @cups[cup].marbles.size + bound_for(@trips[..done], cup)
+    }
+
     if trip.to < counts.size { counts[trip.to] += 1 }
   }
 
@@ -444,9 +448,15 @@ pub fn Machine.empty(edit self, chosen: [Place]) {
 
   if @is_flagged() { return }
   var load = @tally.load
-  for cup in chosen {
+  for done, cup in chosen {
+    invariant @has_emptied(old self, chosen[..done])
+    invariant every marble: Marble {
+      copies_in_cups(marble, @cups) + @rack.copies_of(marble)
+        == copies_in_cups(marble, old @cups) + old @rack.copies_of(marble)
+    }
+
     load[cup] -= @cups[cup].marbles.size
-    for marble in replace(edit @cups[cup].marbles, []) { @rack.put_back(marble, @now) }
+    @rack.put_back(replace(edit @cups[cup].marbles, []), @now)
   }
 
   @tally = Tally(@tally.layout, load)

@@ -69,15 +69,17 @@ pub fn Rack.catch_marble(edit self, marble: Marble, column: Int, now: Int) {
   @queue.insert(@queue.partition_point(spare => spare.due <= due), Spare { marble, due })
 }
 
-// A marble that's put back by hand needn't roll, and joins those that are waiting for the screw.
-pub fn Rack.put_back(edit self, marble: Marble, now: Int) {
-  claim @queue.size == old @queue.size + 1 and @keeps_places(old self, now)
+// Marbles that are put back by hand needn't roll, and join those that are waiting for the screw.
+pub fn Rack.put_back(edit self, marbles: [Marble], now: Int) {
+  claim @queue.size == old @queue.size + marbles.size
   claim every spare in @queue { (old @queue).has(spare) or spare.due == now }
-  claim every other: Marble {
-    @copies_of(other) == old @copies_of(other) + Int(other == marble)
+  claim every marble: Marble {
+    @copies_of(marble) == old @copies_of(marble) + marbles.count_of(marble)
   }
 
-  @queue.insert(@queue.partition_point(spare => spare.due <= now), Spare { marble, due: now })
+  for marble in marbles {
+    @queue.insert(@queue.partition_point(spare => spare.due <= now), Spare { marble, due: now })
+  }
 }
 
 pub fn Rack.take_first(edit self, now: Int) -> Marble? {
@@ -108,6 +110,6 @@ test "a marble that lands nearer the screw gets there first, once it has had tim
 test "a marble that's put back waits behind those that have arrived, and ahead of any still rolling" {
   var rack = Rack(0, 1)
   rack.catch_marble(7, 60, 0)
-  rack.put_back(8, 10)
+  rack.put_back([8], 10)
   expect rack.take_first(10) == 0 and rack.take_first(10) == 8 and rack.take_first(10) is none
 }

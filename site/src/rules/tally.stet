@@ -2,7 +2,9 @@
 // keep a Tally, and tip its cups in orders of their own. The last lemma shows that they agree.
 import ./draining { energy, is_poured, tip_uses_energy }
 import ./layout { Layout, Place }
-import ./least_action { are_forced, left_in, one_more_tip, settles, tip_is_forced }
+import ./least_action {
+  are_forced, left_in, one_more_tip, same_tips_send_the_same, settles, tip_is_forced,
+}
 
 pub type Tally {
   pub readonly layout: Layout,
@@ -140,4 +142,55 @@ pub proof fn order_does_not_matter(settled: Tally, other: Tally) {
 
   // The settled wall's tips are a plan that settles it, so they include all that were forced.
   prove settles(settled.layout, settled.given, settled.tips)
+}
+
+// Whether this wall has come to rest since the other was given one more marble in this cup.
+pub spec fn Tally.has_run_from(self, before: Tally, cup: Place) -> Bool {
+  @has_one_more(before, cup)
+    and @is_settled()
+    and every other, tips in @tips { tips >= before.tips[other] }
+}
+
+// Give a fresh wall the marbles that another holds, however that came by them. After the same drop,
+// the two tip each cup equally often.
+pub proof fn history_does_not_matter(
+  start: Tally,
+  end: Tally,
+  fresh: Tally,
+  fresh_end: Tally,
+  cup: Place,
+) {
+  require start.layout == fresh.layout and start.load == fresh.load
+  require every tips in fresh.tips { tips == 0 }
+  require end.has_run_from(start, cup) and fresh_end.has_run_from(fresh, cup)
+  claim every k, tips in fresh_end.tips { tips == end.tips[k] - start.tips[k] }
+
+  since = List.filled_by(start.tips.size, k => end.tips[k] - start.tips[k])
+  copying_settles(fresh, fresh_end, start, end, cup, since)
+  in_all = List.filled_by(start.tips.size, k => start.tips[k] + fresh_end.tips[k])
+  copying_settles(start, end, fresh, fresh_end, cup, in_all)
+}
+
+// Copying the tips of a twin that held the same marbles is a plan that settles a wall. So the wall
+// never tips a cup more often than that.
+proof fn copying_settles(
+  start: Tally,
+  end: Tally,
+  twin: Tally,
+  twin_end: Tally,
+  cup: Place,
+  plan: List<Int>,
+) {
+  require start.layout == twin.layout and start.load == twin.load and plan.size == start.tips.size
+  require end.has_run_from(start, cup) and twin_end.has_run_from(twin, cup)
+  require every k in 0..plan.size { plan[k] - start.tips[k] == twin_end.tips[k] - twin.tips[k] }
+  claim every k in 0..plan.size { end.tips[k] <= plan[k] }
+
+  prove every k in 0..plan.size { left_in(end.layout, end.given, plan, k) == twin_end.load[k] } by {
+    same_tips_send_the_same(end.layout, start.tips, plan, twin.tips, twin_end.tips, k, plan.size)
+    prove (plan[k] - start.tips[k]) * end.layout.outlets[k].size
+      == (twin_end.tips[k] - twin.tips[k]) * end.layout.outlets[k].size
+  }
+
+  prove settles(end.layout, end.given, plan)
 }
