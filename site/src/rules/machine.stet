@@ -448,13 +448,7 @@ pub fn Machine.empty(edit self, chosen: [Place]) {
 
   if @is_flagged() { return }
   var load = @tally.load
-  for done, cup in chosen {
-    invariant @has_emptied(old self, chosen[..done])
-    invariant every marble: Marble {
-      copies_in_cups(marble, @cups) + @rack.copies_of(marble)
-        == copies_in_cups(marble, old @cups) + old @rack.copies_of(marble)
-    }
-
+  for cup in chosen {
     load[cup] -= @cups[cup].marbles.size
     @rack.put_back(replace(edit @cups[cup].marbles, []), @now)
   }

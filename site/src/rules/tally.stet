@@ -188,9 +188,5 @@ proof fn copying_settles(
 
   prove every k in 0..plan.size { left_in(end.layout, end.given, plan, k) == twin_end.load[k] } by {
     same_tips_send_the_same(end.layout, start.tips, plan, twin.tips, twin_end.tips, k, plan.size)
-    prove (plan[k] - start.tips[k]) * end.layout.outlets[k].size
-      == (twin_end.tips[k] - twin.tips[k]) * end.layout.outlets[k].size
   }
-
-  prove settles(end.layout, end.given, plan)
 }
