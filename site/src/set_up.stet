@@ -29,6 +29,11 @@ pub fn SetUp.to_text(self) -> Text {
   digits.write(values)
 }
 
+// How the text of each set-up that has this layout begins.
+pub fn opening_for(drawing: Drawing) -> Text {
+  digits.write(drawing.to_text().bytes.map(code => code - '0')).first_bytes(cup_count)
+}
+
 pub fn SetUp.read(text: Str) -> SetUp? {
   // A text that's cut short is never taken for a set-up.
   claim result is none or text.size == 6152

@@ -23,6 +23,7 @@ test "any set-up reads back as it was" (seed: u32, marbles: u16, has_start: Bool
   }
 
   expect SetUp.read(set_up.to_text()) == set_up
+  expect set_up.to_text()[..2048] == opening_for(set_up.drawing)
 }
 
 test "the text keeps its form, so that old addresses still open" {

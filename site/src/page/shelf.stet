@@ -26,8 +26,10 @@ fn stored(name: Str) -> Text? { Storage.get(:local, prefix + name) }
 
 fn kept(name: Str) -> SetUp? { SetUp.read(try stored(name)) }
 
+// Reading 30 set-ups would stall the wall, so this only reads one that begins in the right way.
 pub fn has_layout(drawing: Drawing) -> Bool {
-  stored_names().any(name => kept(name)?.drawing == drawing)
+  opening = set_up.opening_for(drawing)
+  stored_names().any(name => stored(name)?.starts_with(opening) == true and kept(name) is not none)
 }
 
 fn open(name: Str) {
