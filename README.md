@@ -22,7 +22,7 @@ A *set-up* is a layout, a number of marbles for each cup, and any *starting cup*
 - **Share** copies an address of under 8,000 characters that holds the whole set-up. Visiting it opens that once, so a later reload keeps what you've drawn since. If it's cut short or damaged, the page says so and changes nothing.
 - **Opening a set-up** either way asks before replacing a layout that's neither ready-made nor kept. Undo brings that layout back.
 - **Rewinding and opening** both stop the screw, clear the washes and leave nothing rolling from before, and both work while cups are red. Each cup gets exactly its number. Of the other marbles, the first 100 go to the rack, the next 48 to the screw, and the rest to the rack. The starting cup is brought into view.
-- **Four green arrowheads point at the starting cup.** A fresh wall has none.
+- **Four green arrowheads point at the starting cup.** Each drop moves them. A fresh wall has none.
 
 ## Eddies
 
@@ -40,7 +40,7 @@ These are proved, for any layout. Times are the machine's own, at 60 ticks a sec
 - **There are always 4,000 marbles,** and each is in just one place: a cup, a trip to somewhere, the rack or the screw.
 - **Any layout starts at rest, with at least 100 marbles in the rack.** That's before the screw first turns. The page opens 18 seconds into the run, when the screw has taken 18 of them.
 - **A cup only tips when it's full, and sends one marble down each outlet.** While the machine runs, a full cup tips by the next tick. A cup with no outlets never tips.
-- **A rolling marble lands where it was going** within four seconds, and one that lands on the floor joins the rack.
+- **A rolling marble lands where it was going** within four seconds, and one that lands on the floor joins the rack. Only Rewind, or opening a set-up or a layout, cuts its trip short.
 - **A marble in the rack rides back up.** Each turn of the screw takes the marble that's waiting, raises the others, and sends the top one to a cup in the top row. After two and a half minutes to roll down the rack, a marble is back within 4,048 turns. That bound is for a machine that only ticks and turns, with no marble dropped by hand and no redrawing.
 - **The order doesn't matter.** Two walls that had the same layout and the same marbles, and have both come to rest, tipped each cup equally often.
 - **With the screw stopped, a finished preview is exact.** If you drop that marble and leave the wall to come to rest, the cups that tip are just the ones that were marked. A cup is inked exactly if your marble makes it tip more often, and any other marked cup would have tipped without it. While the page says that it's still counting, all that's proved is that no marked cup fails to tip.
@@ -51,6 +51,12 @@ These are proved, for any layout. Times are the machine's own, at 60 ticks a sec
 - **A cup is flagged exactly when no chain of outlets leads from it to the floor.** While any cup is flagged, the machine doesn't step, the screw doesn't turn, no marble can be dropped, and there's no preview.
 - **A wash covers every cup that its cascade tipped, and no other.** It keeps its full strength while any of that cascade's marbles are rolling. Each marble from the screw or the hand starts a new cascade, and passes it on through the cups that it tips.
 - **Top up never brings a cup to tipping,** counting the marbles on their way to it, so on a wall at rest it tips nothing. Unless a cup is flagged, it fills every cup, as far as it can without taking the rack's last 100 marbles. It reports a shortage just when it has left some cup short for want of spares. The number of cups that it reports is only tested.
+- **Fill keeps to Top up's rules,** and changes no cup but those that it's given. It names just the ones that it has left short, and there are only any if the spares have run out.
+- **Empty sends the marbles in the cups that it's given to the rack, and moves no other.** Neither Fill nor Empty changes an outlet or tips a cup, and neither does anything while a cup is flagged.
+- **The wall remembers the marbles from before each of the last 20 drops,** with each rolling marble counted in the cup that it was bound for. Fill, Empty, Top up, redrawing, the screw and a refused drop change neither that nor the starting cup. Rewind goes back one drop, and opening a set-up forgets them all.
+- **When marbles are put back, each cup gets exactly its number,** and the rest are shared between the rack and the screw as above. Nothing is rolling, there's no wash, the starting cup is the set-up's, and the layout is left as it's drawn. The rules about the 4,000 marbles, the flags and the preview hold straight afterward.
+- **A rewound run repeats.** With the screw stopped, drop a marble, let the wall come to rest, and rewind. The same drop isn't refused, and tips every cup as often as before. That it does so after a rewind in mid-cascade is only tested.
+- **A set-up comes back as it was,** from the 6,152 characters that it's kept and shared as. A text of any other length is refused, and no text can give the cups more than 4,000 marbles.
 - **Each of a cup's outlets leads to a different neighbor,** in every layout that the page can hold. Link removes no outlet, Cut adds none, and only Cut can take a cup's last one.
 - **A saved layout comes back as it was,** from the text that it's saved as.
 
@@ -63,11 +69,14 @@ These are only tested:
 - How full a fresh wall's cups are. If marbles run short, every row gets the same share of what it would have held. The sum that shares them out is proved.
 - The journeys, the eddy warning and its marks. They're compared with a plain model that follows a marble hop by hop, and with the equations that define a journey.
 - How a finished wash fades, and the rectangle that it's drawn in.
-- Which outlets a stroke changes, undo, and that the ready-made layouts have a way down.
+- Which outlets a stroke changes, which cups it fills or empties, undo, and that the ready-made layouts have a way down.
 - Which cup a mouse, a finger or a key has chosen, and that the page passes on the layout that was drawn. Also its controls, numbers and words.
 - That the layout is stored, and isn't lost to another tab or an interrupted stroke. If it can't be stored, the page says so.
-- That nothing panics. One test plays the full wall through random strokes, drops and top-ups, and compares the preview and the real cascade with a plain model.
-- The picture. The page's tests look at pixels for cups, chutes, lifts, marbles, the screw, washes, the preview's ink and outline, the flags and an eddy's rings. They use a software GPU, and it hasn't been run on a real one. The chimes' pitches are tested, but nobody has listened to them.
+- That a text with a character changed is refused. It ends in a CRC-32, which is checked each time that it's read.
+- Keep, Share and opening in the page: the names, the questions, several tabs at once, a full device, the address, stopping the screw, and bringing the starting cup into view. If the browser won't copy an address, a dialog shows it. That has been looked at, but has no test.
+- That a phone gives the wall over half of its height, at sizes from 320 by 568 up, held either way.
+- That nothing panics. Two tests play the full wall through random strokes, drops, top-ups and rewinds, and compare the preview and the real cascade with a plain model.
+- The picture. The page's tests look at pixels for cups, chutes, lifts, marbles, the screw, washes, the preview's ink and outline, the flags, an eddy's rings and the starting cup's mark. They use a software GPU, and it hasn't been run on a real one. The chimes' pitches are tested, but nobody has listened to them.
 
 To check it all, run `stet prove --thorough` and `stet test --thorough --scripts`.
 
@@ -79,22 +88,32 @@ To check it all, run `stet prove --thorough` and `stet test --thorough --scripts
 - A layout with room for every marble isn't flagged. The page says so if it runs dry.
 - An outlet goes to one of a cup's six neighbors. Any that isn't downhill is a lift.
 - A marble that's dropped by hand comes out of the rack. Its cup has no preview until its cascade is over or the pointer has left, so that the cascade can be seen.
-- A second finger ends a stroke. If it comes within 0.3 seconds, it's a pinch, and nothing is drawn.
+- A second finger ends a stroke. If it comes within 0.3 seconds, it's a pinch, and nothing is drawn, filled or emptied. So a finger's Fill or Empty waits that long to begin, unless it lifts sooner.
+- Empty takes the marbles that are in a cup. Any that are rolling toward it still land.
+- A stroke of Fill or Empty crosses each cup that its ring goes round, so a straight line leaves no gaps. The tracks aren't colored for those two tools.
+- Rewind leaves the count of the largest cascade alone. Opening a set-up resets it, as a ready-made layout does.
+- The cups that are full when marbles are put back share one wash.
+- Keep saves the wall as it was when Keep was pressed, and not when the name was finished. Names that differ in case are different names, and an accented letter or an emoji is one character.
+- Opening a set-up doesn't ask if it has the layout that's already there. Choosing a ready-made layout asks as it always has, even if yours is kept.
+- A kept set-up that's damaged stays in the list until it's deleted, and the page says so if it's chosen.
 
 ## Limits
 
 - A browser that's killed may lose its last saves.
-- A stroke that's under way is dropped when another tab saves.
+- A stroke that's under way is dropped when another tab saves the layout.
+- Browsers have no lock on their storage. If two tabs keep a set-up within a few milliseconds, there may be 31, or if they use one name, the later wins unasked.
+- Some chat programs won't carry an address of over 6,000 characters.
 
 ## The code
 
 It's all in site/src.
 
 - rules/ has the machine in whole numbers, and its proofs. Start with machine.stet. least_action.stet explains why the order doesn't matter, draining.stet and winding_down.stet why a cascade ends, and riding_up.stet why a marble comes back.
-- world.stet adds time, motion, washes and the preview. The files beside it hold the scene's geometry, the tools and the layouts.
+- world.stet adds time, motion, washes, the preview and the drops to rewind. The files beside it hold the scene's geometry, the tools and the layouts.
+- arrangement.stet has a set-up's marbles, set_up.stet and digits.stet its text, and naming.stet the rules for its name.
 - journeys.stet works out the journeys, and eddies.stet has the two rules about them. The world imports neither.
 - promises.stet proves the rules that span several frames, and drawing.stet guards the layout that the page holds.
 - draw/ has the shaders, and painter.stet puts them in order.
 - page/ has the controls and the frame loop, and app.stet arranges them.
 
-The page uses Stet's look, icons, dialog, menus, toasts, tooltips, shortcuts, storage, extra/gestures and extra/undo. It takes extra/zoomable's rules and buttons but not its view, because the canvas has to be redrawn at each scale to stay sharp, and a drag has to be free to draw.
+The page uses Stet's look, icons, dialog, menus, toasts, tooltips, shortcuts, storage, extra/gestures and extra/undo. It takes extra/zoomable's rules and buttons but not its view, because the canvas has to be redrawn at each scale to stay sharp, and a drag has to be free to draw. Kept set-ups have a key each in `Storage`, and not `storage.records`, which lists an item before it knows whether it could be saved.
