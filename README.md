@@ -12,6 +12,16 @@ A screw lifts marbles to a wall of 2,048 brass cups, which are joined by chutes 
 - **Set a run up** with Fill and Empty, **Rewind** it to try a change, **Keep** it under a name, and **Share** it as an address.
 - Scroll or pinch to zoom, slow time down, or turn on the chimes. Press ? for the keys.
 
+## Handfuls
+
+The *handful* is how many marbles a drop has. It's the number beside Drop, from 1 to 20.
+
+- **Press the number to choose another,** or use [ and ] for one fewer or one more. It's 1 each time that the page loads, and nothing else changes it. It isn't part of a set-up.
+- **A click, a second tap or J drops that many** into the cup, all together, out of the rack. If the rack has fewer, those are dropped, and the page says how many. With an empty rack or a red cup, the drop is refused.
+- **A handful is one drop.** It starts one cascade, with one wash, makes its cup the starting cup, and is taken back by one Rewind.
+- **The preview is of what a click would drop,** which is the handful, or as much of it as the rack has. So with the screw stopped, it still marks exactly the cups that will tip. The page says how many marbles it's for.
+- The handful makes no difference to Fill, Top up or the screw.
+
 ## Set-ups
 
 A *set-up* is a layout, a number of marbles for each cup, and any *starting cup*, which is where you last dropped a marble. In taking one from the wall, a rolling marble counts in the cup that it's bound for.
