@@ -103,7 +103,7 @@ test "a browser with no GPU is told so" {
 // The cups that really tip when a marble is dropped in the first wall.
 fn tipped_from(cup: Size) -> Set<Size> {
   var machine = copy World(Pattern.terraces.layout(), 1).machine, tipped = Set<Size>()
-  machine.drop_marble(cup)
+  machine.drop(cup)
   while not machine.is_at_rest() {
     for tip in machine.step() { tipped.add(tip.cup) }
   }

@@ -18,7 +18,7 @@ pub data Outlook { cup: Place, fates: List<Fate>, is_complete: Bool }
 // Whether this is right about every way that the wall could come to rest after the one marble.
 pub spec fn Outlook.is_exact_for(self, now: Tally) -> Bool {
   @fates.size == now.tips.size and every fed: Tally {
-    if fed.has_one_more(now, @cup) and fed.is_settled() {
+    if fed.has_more(now, @cup, 1) and fed.is_settled() {
       @marks_what_tips(now, fed) and (not @is_complete or @inks_what_it_adds(now, fed))
     }
   }
@@ -151,13 +151,13 @@ proof fn showing_is_exact(outlook: Outlook, current: Preview, now: Tally) {
   claim outlook.is_exact_for(now)
 
   prove every fed: Tally {
-    if fed.has_one_more(now, outlook.cup) and fed.is_settled() { outlook.marks_what_tips(now, fed) }
+    if fed.has_more(now, outlook.cup, 1) and fed.is_settled() { outlook.marks_what_tips(now, fed) }
   } by {
     if current.is_done() { preview_is_exact(current, now, fed) }
   }
 
   prove every fed: Tally {
-    if fed.has_one_more(now, outlook.cup) and fed.is_settled() and outlook.is_complete {
+    if fed.has_more(now, outlook.cup, 1) and fed.is_settled() and outlook.is_complete {
       outlook.inks_what_it_adds(now, fed)
     }
   } by {

@@ -15,7 +15,7 @@ test "the outlook follows the pointer, and the wall" {
 
 test "while the screw runs, a marble only counts once it has landed" {
   var machine = Machine(Layout { outlets: [[1], [2, 3]] }, [0, 0]), hover = Hover()
-  machine.drop_marble(1)
+  machine.drop(1)
   hover.follow_roughly(machine, 0)
   expect marked(hover) == 1
   for _ in 0..30 {

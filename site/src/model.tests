@@ -53,7 +53,7 @@ fn some_point(edit rng: Rng) -> Vec2 {
 fn meddle(edit world: World, edit drawn: Drawing, edit rng: Rng) {
   match rng.below(8) {
     0 => world.top_up()
-    1 | 2 => world.drop_marble(rng.below(2048))
+    1 | 2 => world.drop(rng.below(2048))
     else => {
       (before, from) = (copy drawn, some_point(edit rng))
       drawn.stroke(Tool.all[rng.below(5)], from, from.mix(some_point(edit rng), 0.2))
@@ -97,7 +97,7 @@ fn compare_with_model(take world: World, layout: Layout, cup: Place) -> ignorabl
   expect world.hover.outlook?.fates == List.filled_by(2048, k => fate_of(fed[k], unfed[k]))
 
   // Most walls are at rest within a minute. On the others, the model says what's left to tip.
-  world.drop_marble(cup)
+  world.drop(cup)
   var tips = List<Tip>()
   for _ in 0..60 {
     if not world.machine.is_at_rest() { tips.append(world.advance(1.0, stopped)) }
@@ -123,7 +123,7 @@ test "a cascade that lifts keep going for ages is said to be still counting" {
   expect not world.machine.is_flagged() and not compare_with_model(world, layout, cup)
 }
 
-test "one marble on a resting wall leaves one wash, over just the cups that the model tips" {
+test "one drop on a resting wall leaves one wash, over just the cups that the model tips" {
   set_time_limit(2m)
   layout = each(Pattern.all).layout()
   var world = World(layout, 1)
@@ -131,10 +131,11 @@ test "one marble on a resting wall leaves one wash, over just the cups that the 
   first = cups[600..].first_where(
     cup => world.machine.cups[cup].marbles.size + 1 == layout.outlets[cup].size
   ) else panic("some cup is nearly full")
-  tips = tips_to_come(world, layout, [first]) else panic("the cascade is short")
+  handful = each(1, 20)
+  tips = tips_to_come(world, layout, List.filled(handful, first)) else panic("the cascade is short")
   tipped = cups.filter(cup => tips[cup] > 0)
 
-  world.drop_marble(first)
+  world.drop(first, handful: handful)
   while not world.machine.is_at_rest() { world.advance(0.1, stopped) }
   [wash] = world.cascades.visible else panic("there is one wash")
   expect cups.filter(cup => wash.reached_after[cup] >= 0) == tipped
@@ -169,10 +170,11 @@ fn rearrange(edit world: World, edit drops: List<(List<Int>, Place)>, edit rng: 
       world.empty(cups)
     }
     2 => {
-      cup = rng.below(2048)
-      drops.push((expected, cup))
-      expected[cup] += 1
-      world.drop_marble(cup)
+      (cup, handful) = (rng.below(2048), 1 + rng.below(20))
+      spares = world.machine.rack.queue.size
+      if spares > 0 { drops.push((expected, cup)) }
+      expected[cup] += min(handful, spares)
+      world.drop(cup, handful: handful)
     }
     else => {
       world.rewind()

@@ -3,7 +3,7 @@
 import ./report { Report }
 import ./rules/grid { cup_count }
 import ./rules/layout { Place }
-import ./rules/machine { Machine, Tip }
+import ./rules/machine { Handful, Machine, Tip }
 import ./rules/tally { history_does_not_matter, order_does_not_matter }
 import ./world { Controls, World }
 
@@ -22,7 +22,7 @@ pub fn the_preview_comes_true(
 
   world.preview(cup, controls)
   shown = copy (world.hover.outlook else return proof_only(false))
-  world.drop_marble(cup)
+  world.drop(cup)
   tips = play(edit world, controls, frames)
   if not shown.is_complete or not world.machine.is_at_rest() { return proof_only(true) }
 
@@ -95,10 +95,11 @@ pub fn topping_up_tips_nothing(take world: World, controls: Controls, frames: [F
   world.machine.tally.tips == before.tips
 }
 
-// With the screw stopped, drop a marble and let the wall come to rest. Rewind, and do that again.
+// With the screw stopped, drop a handful and let the wall come to rest. Rewind, and do that again.
 pub fn a_rewound_run_repeats(
   take world: World,
   cup: Place,
+  handful: Handful,
   controls: Controls,
   frames: [F64],
   later_frames: [F64],
@@ -106,22 +107,22 @@ pub fn a_rewound_run_repeats(
   require cup < cup_count and not controls.is_screw_running
   require not world.machine.is_flagged() and not world.machine.rack.queue.is_empty()
 
-  // The second drop isn't refused, and tips every cup as often as the first did.
+  // The second drop has as many marbles, and tips every cup as often as the first did.
   claim result
 
   spec start = world.machine.tally
-  world.drop_marble(cup)
+  dropped = world.drop(cup, handful: handful).size
   first = play(edit world, controls, frames)
   if not world.machine.is_at_rest() { return proof_only(true) }
   spec end = world.machine.tally
 
   world.rewind()
   spec rewound = world.machine.tally
-  if world.drop_marble(cup) is none { return proof_only(false) }
+  if world.drop(cup, handful: handful).size != dropped { return proof_only(false) }
   second = play(edit world, controls, later_frames)
   if not world.machine.is_at_rest() { return proof_only(true) }
 
-  proof history_does_not_matter(start, end, rewound, world.machine.tally, cup)
+  proof history_does_not_matter(start, end, rewound, world.machine.tally, cup, dropped)
   proof_only(
     every other in 0..cup_count {
       first.count(tip => tip.cup == other) == second.count(tip => tip.cup == other)

@@ -9,10 +9,10 @@ test "a real wall can play each story" {
   a_preview_finishes(edit world, 409, stopped)
   expect an_estimate_is_called_one(edit world, 409, stopped).forecast?.tips == 158
   _ = the_preview_comes_true(world, 409, stopped, [30.0])
-  _ = a_rewound_run_repeats(world, 409, stopped, [30.0], [30.0])
+  _ = a_rewound_run_repeats(world, 409, 20, stopped, [30.0], [30.0])
   expect topping_up_tips_nothing(world, stopped, [1.0])
 
-  world.drop_marble(409)
+  world.drop(409)
   var machine = copy world.machine
   a_cascade_ends(edit machine)
   expect machine.tally.tips.count(count => count > 0) == 158

@@ -39,10 +39,10 @@ fn primed_lakes() -> World {
 test "a rewind in mid-cascade puts the marbles back, and the same drop tips each cup as often" {
   set_time_limit(5m)
   var world = primed_lakes(), first_try = primed_lakes()
-  first_try.drop_marble(lake_cup)
+  first_try.drop(lake_cup)
   expect counts(world) == (3666, 0, 286, 48) and world.start is none
 
-  world.drop_marble(lake_cup)
+  world.drop(lake_cup)
   world.advance(3.0, Controls {})
   largest = world.cascades.largest
   world.rewind()
@@ -50,9 +50,23 @@ test "a rewind in mid-cascade puts the marbles back, and the same drop tips each
   expect world.cascades.visible.is_empty() and world.cascades.largest == largest
   expect world.tipped_at.all(tick => tick is none) and not world.can_rewind()
 
-  world.drop_marble(lake_cup)
+  world.drop(lake_cup)
   tips = settle(edit world)
   expect tips == settle(edit first_try) and tipped(tips) == 698 and counts(world).0 == 3309
+}
+
+test "a handful has one wash, and one rewind takes all of it back, even while it's falling" {
+  set_time_limit(5m)
+  var world = primed_lakes()
+  world.drop(lake_cup, handful: 20)
+  expect counts(world) == (3666, 20, 266, 48)
+  world.advance(each(0.0, 3.0), stopped)
+  world.rewind()
+  expect counts(world) == (3666, 0, 286, 48) and world.start == lake_cup and not world.can_rewind()
+
+  world.drop(lake_cup, handful: 20)
+  expect tipped(settle(edit world)) == 698 and counts(world) == (3256, 0, 696, 48)
+  expect world.cascades.visible.map(wash => wash.size) == [698]
 }
 
 fn cut(edit world: World, cup: Place, chutes: Int) {
@@ -64,7 +78,7 @@ fn cut(edit world: World, cup: Place, chutes: Int) {
 test "a rewind keeps the layout as it's now drawn, whether a cup is then full or red" {
   set_time_limit(5m)
   var world = primed_lakes()
-  world.drop_marble(lake_cup)
+  world.drop(lake_cup)
   _ = settle(edit world)
   chutes = each(1, 2)
   cut(edit world, place_at(30, 2), chutes)
@@ -83,11 +97,11 @@ test "each rewind goes back one drop, up to 20, and nothing else counts as a dro
   set_time_limit(2m)
   var world = World(Pattern.rain.layout(), 1)
   world.empty(grid.all_cups())
-  for column in 10..=30 { world.drop_marble(place_at(column, 5)) }
+  for column in 10..=30 { world.drop(place_at(column, 5)) }
   world.top_up()
   world.fill([0])
   cut(edit world, 5, 2)
-  expect world.drop_marble(7) is none and world.start == place_at(30, 5)
+  expect world.drop(7).is_empty() and world.start == place_at(30, 5)
 
   for column in reverse 11..=30 {
     expect world.can_rewind()
@@ -108,7 +122,7 @@ test "of the marbles that no cup gets, 100 go to the rack, 48 to the screw, and 
 
   // Opening also forgets the drops, and the largest cascade of the wall that it replaces.
   var world = World(Pattern.rain.layout(), 1)
-  world.drop_marble(5)
+  world.drop(5)
   world.advance(5.0, Controls {})
   world.open(Arrangement.checked(wanted, none) else panic("there are marbles enough"))
   expect counts(world) == (in_cups, 0, in_rack, on_screw)

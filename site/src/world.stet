@@ -8,7 +8,7 @@ import ./motion
 import ./patterns
 import ./rules/grid
 import ./rules/layout { Layout, Place }
-import ./rules/machine { Machine, Tip, Trip, marble_count, screw_pockets }
+import ./rules/machine { Handful, Machine, Tip, Trip, marble_count, screw_pockets }
 import ./rules/sharing { share_out }
 
 pub const ticks_per_second = 60.0
@@ -61,22 +61,24 @@ pub fn World.new(layout: Layout, seed: Int) -> World {
 // The time in ticks, with a fraction so that slow motion is smooth.
 pub fn World.time(self) -> F64 { F64(@machine.now) + @spare_time }
 
-// Returns the marble's trip, if it could be dropped.
-pub fn World.drop_marble(edit self, cup: Place) -> ignorable Trip? {
+// Returns the trips of the marbles that could be dropped.
+pub fn World.drop(edit self, cup: Place, handful: Handful = 1) -> ignorable List<Trip> {
   require cup < grid.cup_count
   spec before = old @machine
+  spec count = min(handful, before.rack.queue.size)
 
-  // One marble goes to the cup that was asked for, unless the wall is flagged or the rack is empty.
+  // The handful goes to the cup that was asked for, as far as the rack allows, unless the wall is
+  // flagged.
   claim if before.is_flagged() or before.rack.queue.is_empty() {
     identical(@machine, before)
   } else {
-    @machine.has_sent(before, :hand, cup)
-      and @machine.tally.has_one_more(before.tally, cup)
-      and @machine.has_dropped(before, cup, 1)
+    @machine.has_sent(before, :hand, cup, count)
+      and @machine.tally.has_more(before.tally, cup, count)
+      and @machine.has_dropped(before, cup, count)
   }
 
   claim identical(@cascades, old @cascades)
-  claim (result is none) == (before.is_flagged() or before.rack.queue.is_empty())
+  claim result.size == if before.is_flagged() { 0 } else { count }
 
   // Only a drop that happens is remembered, and only the twenty-first latest is forgotten.
   claim if before.is_flagged() or before.rack.queue.is_empty() {
@@ -86,16 +88,17 @@ pub fn World.drop_marble(edit self, cup: Place) -> ignorable Trip? {
       and @drops.last() is some(latest)
       and latest.matches(before)
       and latest.start == cup
-      and latest.counts.sum() < marble_count
+      and latest.counts.sum() <= marble_count - before.rack.queue.size
       and @drops == (old @drops)[Int(old @drops.size == 20)..] + [latest]
   }
 
   arranged = Arrangement.of(@machine, cup)
-  trip = try @let_fall(cup)
+  trips = @let_fall(cup, handful)
+  if trips.is_empty() { return [] }
   if @drops.size == most_rewinds { _ = @drops.remove(0) }
   @drops.push(arranged)
   @start = cup
-  trip
+  trips
 }
 
 // Whether it has the same starting cup, and the same drops to go back to.
@@ -103,13 +106,12 @@ pub spec fn World.remembers_as(self, other: World) -> Bool {
   @start == other.start and @drops == other.drops
 }
 
-fn World.let_fall(edit self, cup: Place) -> ignorable Trip? {
-  if not @machine.drop_marble(cup) { return none }
-  trip = @machine.trips.last() else panic("the marble has set off")
+fn World.let_fall(edit self, cup: Place, handful: Handful) -> ignorable List<Trip> {
+  trips = @machine.drop(cup, handful: handful)
 
-  // The marble appears above its cup at once, rather than sliding there from the rack.
-  @marbles[trip.marble] = motion.along(trip, @time())
-  trip
+  // The marbles appear above their cup at once, rather than sliding there from the rack.
+  for trip in trips { @marbles[trip.marble] = motion.along(trip, @time()) }
+  trips
 }
 
 // Fills each cup to one marble short of tipping, from the top down, while the rack has spares.
@@ -154,7 +156,7 @@ pub fn World.fill(edit self, cups: [Place]) -> ignorable List<Place> {
   for cup in cups {
     room = @machine.tally.layout.outlets[cup].size - 1 - @machine.tally.load[cup]
     spares = max(@machine.rack.queue.size - kept_for_screw, 0)
-    @drop_marbles(cup, min(room, spares))
+    @drop_singly(cup, min(room, spares))
     if room > spares { left_short.push(cup) }
   }
 
@@ -165,7 +167,7 @@ spec fn World.can_top_up(self) -> Bool {
   not @machine.is_flagged() and @machine.rack.queue.size > kept_for_screw
 }
 
-fn World.drop_marbles(edit self, cup: Place, count: Int) {
+fn World.drop_singly(edit self, cup: Place, count: Int) {
   require cup < grid.cup_count and count <= @machine.rack.queue.size
   proved require not @machine.is_flagged()
   spec before = old @machine
@@ -175,7 +177,7 @@ fn World.drop_marbles(edit self, cup: Place, count: Int) {
   for done in 0..count {
     invariant @machine.has_dropped(before, cup, done)
 
-    @let_fall(cup)
+    @let_fall(cup, 1)
   }
 }
 

@@ -44,7 +44,7 @@ test "with the screw stopped, exactly the previewed cups tip" {
   fates = copy (world.hover.outlook?.fates else panic("there is a preview"))
 
   dropped_at = world.machine.now
-  world.drop_marble(cup)
+  world.drop(cup)
   while not world.machine.is_at_rest() { world.advance(1.0, stopped) }
   expect world.tipped_at.map(tick => (tick else 0) > dropped_at)
     == fates.map(fate => fate != :stays)
@@ -54,7 +54,7 @@ test "with the screw stopped, exactly the previewed cups tip" {
 test "a stopped screw's preview counts a marble that's still falling, and a running one's doesn't" {
   var world = World(Pattern.rain.layout(), 1)
   cup = 1 + (world.machine.tally.load[1..].find(0) else panic("some cup is empty"))
-  world.drop_marble(cup)
+  world.drop(cup)
   for is_screw_running in [true, false, true] {
     world.preview(cup, Controls { is_screw_running })
     expect world.hover.outlook is some(shown) and (shown.fates[cup] == :stays) == is_screw_running
@@ -68,7 +68,7 @@ test "topping up tips nothing, and then one marble tips the whole triangle below
   world.top_up()
   world.advance(1.0, stopped)
   expect world.machine.is_at_rest() and world.cascades.largest == 0
-  world.drop_marble(30)
+  world.drop(30)
   world.advance(10.0, stopped)
   expect world.cascades.largest == 32 * 33 / 2
 }
@@ -83,7 +83,7 @@ test "with fewer marbles in the rack than it keeps, topping up counts only the c
   set_time_limit(2m)
   var world = World(Pattern.ocean.layout(), 1)
   world.top_up()
-  world.drop_marble(0)
+  world.drop(0)
   expect world.top_up() == 156 and world.machine.rack.queue.size == 99
 }
 
@@ -103,12 +103,12 @@ test "filling goes by the order of the cups that it's given, and names those tha
   // Each of these cups has three outlets, and the first three hold two marbles each.
   world.advance(1.0, Controls { is_screw_running: false })
   world.empty([70, 71, 72])
-  world.drop_marble(70)
+  world.drop(70)
   expect world.fill([72, 72, 71]).is_empty()
   world.empty([73])
   expect world.fill([73, 70]).is_empty() and world.machine.rack.queue.size == 100
   world.empty([74])
-  world.drop_marble(70)
+  world.drop(70)
   expect world.fill([71, 74]) == [74]
   expect world.machine.tally.load[70..76] == [3, 2, 2, 2, 1, 2]
 }

@@ -185,7 +185,7 @@ fn carry_out(order: Order, edit world: World) {
   match order {
     :drop_marble(cup) => {
       if world.machine.rack.queue.is_empty() { toasts.show("The rack has no marbles to spare.") }
-      @watched = world.drop_marble(cup)
+      @watched = world.drop(cup).last()
     }
     :top_up => {
       left_short = world.top_up()

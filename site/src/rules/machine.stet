@@ -11,11 +11,16 @@ part lineage, winding_down
 pub const marble_count = 4000
 pub const screw_pockets = 48
 
+pub const largest_handful = 20
+
+// How many marbles are dropped at once.
+pub type Handful = Int where 1 <= it <= largest_handful
+
 // No trip takes more ticks than this, which is four seconds.
 pub const longest_trip = 240
 
-// Each marble from the screw or the hand begins a cascade, and passes its number on to all the
-// marbles that it sets rolling.
+// Each marble from the screw, and each handful, begins a cascade, and passes its number on to all
+// the marbles that it sets rolling.
 pub type CascadeId = Int
 
 // `cascade` is that of the last marble to land in the cup.
@@ -395,38 +400,49 @@ pub spec fn Machine.has_turned(self, before: Machine, cup: Place) -> Bool {
     and @rack.queue == before.rack.queue[Int(boarded is not none)..]
     and @screw == [boarded] + before.screw[..screw_pockets - 1]
     and if before.screw[screw_pockets - 1] is some(marble) {
-      @has_sent(before, :screw, cup)
+      @has_sent(before, :screw, cup, 1)
         and @trips.last()?.marble == marble
-        and @tally.has_one_more(before.tally, cup)
+        and @tally.has_more(before.tally, cup, 1)
     } else {
       @trips == before.trips and @tally == before.tally
     }
 }
 
-// Takes a marble from the rack and drops it in a cup. Returns whether it could.
-pub fn Machine.drop_marble(edit self, cup: Place) -> ignorable Bool {
+// Takes a handful from the rack, or all that it has, and drops them in a cup. Returns their trips.
+pub fn Machine.drop(edit self, cup: Place, handful: Handful = 1) -> ignorable List<Trip> {
   require cup < @cups.size
-  claim result == (not old @is_flagged() and old @rack.queue.size > 0)
-  claim if result { @tally.has_one_more(old @tally, cup) } else { identical(self, old self) }
-  claim if result {
-    @has_sent(old self, :hand, cup) and @has_dropped(old self, cup, 1)
+  claim result.size == if old @is_flagged() { 0 } else { min(handful, old @rack.queue.size) }
+  claim if result.is_empty() {
+    identical(self, old self)
+  } else {
+    @has_sent(old self, :hand, cup, result.size)
+      and @tally.has_more(old @tally, cup, result.size)
+      and @has_dropped(old self, cup, result.size)
   }
 
-  if @is_flagged() { return false }
-  marble = @rack.take_last() else return false
+  if @is_flagged() or @rack.queue.is_empty() { return [] }
   @last_cascade += 1
-  @tally.add(cup)
-  @trips.push(set_off(marble, :hand, cup, @last_cascade, @now))
-  true
+  var trips = List<Trip>()
+  for _ in 0..handful {
+    marble = @rack.take_last() else break
+    trips.push(set_off(marble, :hand, cup, @last_cascade, @now))
+  }
+
+  @tally.add(cup, count: trips.size)
+  @trips.extend(trips)
+  trips
 }
 
-// Whether just one marble has set off since then, from this source to this cup, as a new cascade.
-pub spec fn Machine.has_sent(self, before: Machine, from: Source, cup: Place) -> Bool {
-  @trips.last() is some(trip)
-    and @trips == before.trips + [trip]
-    and trip.from == from
-    and trip.to == cup
-    and trip.cascade > before.last_cascade
+// Whether just this many marbles have set off since then, from this source to this cup. They're all
+// of one new cascade, and will land together.
+pub spec fn Machine.has_sent(self, before: Machine, from: Source, cup: Place, count: Int) -> Bool {
+  @trips.size == before.trips.size + count
+    and @trips[..before.trips.size] == before.trips
+    and @trips.last() is some(last)
+    and last.cascade > before.last_cascade
+    and every trip in @trips[before.trips.size..] {
+      trip.from == from and trip.to == cup and trip.cascade == last.cascade and trip.end == last.end
+    }
 }
 
 // Whether this many marbles have left the rack for a cup since then, and nothing has tipped.
@@ -480,7 +496,7 @@ pub fn Machine.redraw(edit self, layout: Layout) {
 // this covers every machine that has come to rest after the previewed marble was dropped.
 pub proof fn preview_comes_true(preview: Preview, before: Machine, after: Machine) {
   require preview.applies_to(before.tally) and preview.is_done()
-  require after.tally.has_one_more(before.tally, preview.cup) and after.is_at_rest()
+  require after.tally.has_more(before.tally, preview.cup, 1) and after.is_at_rest()
   claim every cup in 0..before.cups.size {
     (preview.fate(before.tally, cup) != :stays) == (after.tally.tips[cup] > before.tally.tips[cup])
   }

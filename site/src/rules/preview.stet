@@ -20,7 +20,7 @@ fn Forecast.sweep(edit self) {
 }
 
 pub type Preview { pub readonly cup: Place, with_marble: Forecast, without: Forecast }
-  claim @with_marble.tally.has_one_more(@without.tally, @cup)
+  claim @with_marble.tally.has_more(@without.tally, @cup, 1)
 
 pub fn Preview.new(now: Tally, cup: Place) -> Preview {
   require cup < now.load.size
@@ -75,7 +75,7 @@ pub fn Preview.fate(self, now: Tally, cup: Place) -> Fate {
 // it tipped are exactly those that the preview marked.
 pub proof fn preview_is_exact(preview: Preview, now: Tally, at_rest: Tally) {
   require preview.applies_to(now) and preview.is_done()
-  require at_rest.has_one_more(now, preview.cup) and at_rest.is_settled()
+  require at_rest.has_more(now, preview.cup, 1) and at_rest.is_settled()
   claim every cup in 0..now.tips.size {
     (preview.fate(now, cup) != :stays) == (at_rest.tips[cup] > now.tips[cup])
   }
@@ -87,7 +87,7 @@ pub proof fn preview_is_exact(preview: Preview, now: Tally, at_rest: Tally) {
 // marble exactly if it tipped more often in the first, and any other marked cup tips in both.
 pub proof fn fates_are_told_apart(preview: Preview, now: Tally, fed: Tally, unfed: Tally) {
   require preview.applies_to(now) and preview.is_done()
-  require fed.has_one_more(now, preview.cup) and fed.is_settled()
+  require fed.has_more(now, preview.cup, 1) and fed.is_settled()
   require unfed.starts_like(now) and unfed.is_settled()
   claim every cup in 0..now.tips.size {
     (preview.fate(now, cup) == :tips) == (fed.tips[cup] > unfed.tips[cup])
@@ -106,7 +106,7 @@ pub proof fn fates_are_told_apart(preview: Preview, now: Tally, fed: Tally, unfe
 // Even a preview that's still being worked out never marks a cup that won't tip.
 pub proof fn preview_never_overstates(preview: Preview, now: Tally, at_rest: Tally) {
   require preview.applies_to(now)
-  require at_rest.has_one_more(now, preview.cup) and at_rest.is_settled()
+  require at_rest.has_more(now, preview.cup, 1) and at_rest.is_settled()
   claim every cup in 0..now.tips.size {
     if preview.fate(now, cup) != :stays { at_rest.tips[cup] > now.tips[cup] }
   }

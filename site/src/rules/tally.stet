@@ -53,11 +53,12 @@ pub fn Tally.starts_like(self, other: Tally) -> Bool {
   @given == other.given and @layout == other.layout
 }
 
-// Whether this wall has the other's outlets, and was given its marbles and one more in this cup.
-pub spec fn Tally.has_one_more(self, other: Tally, cup: Place) -> Bool {
+// Whether this wall has the other's outlets, and was given its marbles and `count` more in this
+// cup.
+pub spec fn Tally.has_more(self, other: Tally, cup: Place, count: Int) -> Bool {
   cup < other.given.size
     and @layout == other.layout
-    and @given == other.given.with_item_at(cup, other.given[cup] + 1)
+    and @given == other.given.with_item_at(cup, other.given[cup] + count)
 }
 
 // Whether the only change from the other wall is some more marbles, in cups that still can't tip.
@@ -77,13 +78,13 @@ pub spec fn Tally.is_short(self, cup: Place) -> Bool {
   cup < @load.size and @load[cup] < @layout.outlets[cup].size - 1
 }
 
-pub fn Tally.add(edit self, cup: Place) {
+pub fn Tally.add(edit self, cup: Place, count: Size = 1) {
   require cup < @load.size
-  claim @has_one_more(old self, cup) and @tips == old @tips
-  claim @load == (old @load).with_item_at(cup, old @load[cup] + 1)
+  claim @has_more(old self, cup, count) and @tips == old @tips
+  claim @load == (old @load).with_item_at(cup, old @load[cup] + count)
 
-  @given[cup] += 1
-  @load[cup] += 1
+  @given[cup] += count
+  @load[cup] += count
 }
 
 pub fn Tally.tip(edit self, cup: Place) {
@@ -144,9 +145,9 @@ pub proof fn order_does_not_matter(settled: Tally, other: Tally) {
   prove settles(settled.layout, settled.given, settled.tips)
 }
 
-// Whether this wall has come to rest since the other was given one more marble in this cup.
-pub spec fn Tally.has_run_from(self, before: Tally, cup: Place) -> Bool {
-  @has_one_more(before, cup)
+// Whether this wall has come to rest since the other was given `count` more marbles in this cup.
+pub spec fn Tally.has_run_from(self, before: Tally, cup: Place, count: Int) -> Bool {
+  @has_more(before, cup, count)
     and @is_settled()
     and every other, tips in @tips { tips >= before.tips[other] }
 }
@@ -159,16 +160,17 @@ pub proof fn history_does_not_matter(
   fresh: Tally,
   fresh_end: Tally,
   cup: Place,
+  count: Int,
 ) {
   require start.layout == fresh.layout and start.load == fresh.load
   require every tips in fresh.tips { tips == 0 }
-  require end.has_run_from(start, cup) and fresh_end.has_run_from(fresh, cup)
+  require end.has_run_from(start, cup, count) and fresh_end.has_run_from(fresh, cup, count)
   claim every k, tips in fresh_end.tips { tips == end.tips[k] - start.tips[k] }
 
   since = List.filled_by(start.tips.size, k => end.tips[k] - start.tips[k])
-  copying_settles(fresh, fresh_end, start, end, cup, since)
+  copying_settles(fresh, fresh_end, start, end, cup, count, since)
   in_all = List.filled_by(start.tips.size, k => start.tips[k] + fresh_end.tips[k])
-  copying_settles(start, end, fresh, fresh_end, cup, in_all)
+  copying_settles(start, end, fresh, fresh_end, cup, count, in_all)
 }
 
 // Copying the tips of a twin that held the same marbles is a plan that settles a wall. So the wall
@@ -179,10 +181,11 @@ proof fn copying_settles(
   twin: Tally,
   twin_end: Tally,
   cup: Place,
+  count: Int,
   plan: List<Int>,
 ) {
   require start.layout == twin.layout and start.load == twin.load and plan.size == start.tips.size
-  require end.has_run_from(start, cup) and twin_end.has_run_from(twin, cup)
+  require end.has_run_from(start, cup, count) and twin_end.has_run_from(twin, cup, count)
   require every k in 0..plan.size { plan[k] - start.tips[k] == twin_end.tips[k] - twin.tips[k] }
   claim every k in 0..plan.size { end.tips[k] <= plan[k] }
 
