@@ -12,13 +12,16 @@ import ./rules/tally { Tally }
 const sweeps_per_frame = 120
 const frames_per_snapshot = 10
 
-// What the viewer is shown. If it isn't complete, more cups may tip than those that are marked.
-pub data Outlook { cup: Place, fates: List<Fate>, is_complete: Bool }
+// What the viewer is shown of a drop of some marbles in a cup. If it isn't complete, more cups may
+// tip than those that are marked.
+pub data Outlook { cup: Place, marbles: Size, fates: List<Fate>, is_complete: Bool }
 
-// Whether this is right about every way that the wall could come to rest after the one marble.
+fn Outlook.is_of(self, cup: Place, marbles: Size) -> Bool { @cup == cup and @marbles == marbles }
+
+// Whether this is right about every way that the wall could come to rest after the drop.
 pub spec fn Outlook.is_exact_for(self, now: Tally) -> Bool {
   @fates.size == now.tips.size and every fed: Tally {
-    if fed.has_more(now, @cup, 1) and fed.is_settled() {
+    if fed.has_more(now, @cup, @marbles) and fed.is_settled() {
       @marks_what_tips(now, fed) and (not @is_complete or @inks_what_it_adds(now, fed))
     }
   }
@@ -32,7 +35,7 @@ pub spec fn Outlook.marks_what_tips(self, now: Tally, fed: Tally) -> Bool {
   }
 }
 
-// The inked cups are those that tip more often with the marble, and the outlined ones tip without.
+// The inked cups are those that tip more often with the drop, and the outlined ones tip without.
 spec fn Outlook.inks_what_it_adds(self, now: Tally, fed: Tally) -> Bool {
   @fates.size == now.tips.size == fed.tips.size and every unfed: Tally {
     if unfed.starts_like(now) and unfed.is_settled() {
@@ -55,9 +58,9 @@ pub fn Hover.new() -> Hover { Hover {} }
 
 pub fn Hover.is_estimating(self) -> Bool { @snapshot is not none }
 
-// Whether there's a preview in hand for this cup, on this wall.
-pub spec fn Hover.is_following(self, now: Tally, cup: Place) -> Bool {
-  @preview is some(current) and current.cup == cup and current.applies_to(now)
+// Whether there's a preview in hand for this drop, on this wall.
+pub spec fn Hover.is_following(self, now: Tally, cup: Place, marbles: Size) -> Bool {
+  @preview is some(current) and current.is_of(now, cup, marbles)
 }
 
 pub spec fn Hover.sweeps_left(self) -> Int {
@@ -67,33 +70,32 @@ pub spec fn Hover.sweeps_left(self) -> Int {
 }
 
 // Call this on each frame while the screw is stopped.
-pub fn Hover.follow_exactly(edit self, now: Tally, cup: Place) {
-  // What's shown is never left over from another cup, or from the wall as it used to be.
+pub fn Hover.follow_exactly(edit self, now: Tally, cup: Place, marbles: Size) {
+  // What's shown is never left over from another drop, or from the wall as it used to be.
   claim @preview is some(current)
-    and current.cup == cup
-    and current.applies_to(now)
+    and current.is_of(now, cup, marbles)
     and @outlook is some(shown)
     and shown.shows(current, now)
-  claim @outlook is some(shown) and shown.cup == cup and shown.is_exact_for(now)
-  claim if (old self).is_following(now, cup) and now.layout.drains() {
+  claim @outlook is some(shown) and shown.is_of(cup, marbles) and shown.is_exact_for(now)
+  claim if (old self).is_following(now, cup, marbles) and now.layout.drains() {
     @outlook?.is_complete == true or @sweeps_left() < old @sweeps_left()
   }
 
-  current = continue_preview(@preview.take(), now, cup)
+  current = continue_preview(@preview.take(), now, cup, marbles)
   @outlook = outlook_from(current, now)
   @preview = current
   @snapshot = none
 }
 
 // Call this on each frame while the screw runs.
-pub fn Hover.follow_roughly(edit self, machine: Machine, cup: Place) {
-  claim @outlook is some(shown) and shown.cup == cup
+pub fn Hover.follow_roughly(edit self, machine: Machine, cup: Place, marbles: Size) {
+  claim @outlook is some(shown) and shown.is_of(cup, marbles)
 
   now = @recent_snapshot(machine)
-  current = continue_preview(@preview.take(), now, cup)
+  current = continue_preview(@preview.take(), now, cup, marbles)
 
   // So that the picture doesn't flicker, the last answer stays up until the next is ready.
-  has_answer = @outlook is some(shown) and shown.cup == cup and shown.is_complete
+  has_answer = @outlook is some(shown) and shown.is_of(cup, marbles) and shown.is_complete
   if current.is_done() or not has_answer or @snapshot_age > frames_per_snapshot {
     @outlook = outlook_from(current, now)
   }
@@ -114,15 +116,15 @@ fn Hover.recent_snapshot(edit self, machine: Machine) -> Tally {
 }
 
 // Works on the last preview if that still applies, and otherwise on a new one.
-fn continue_preview(take last: Preview?, now: Tally, cup: Place) -> Preview {
-  claim result.cup == cup and result.applies_to(now)
-  claim if old last is some(kept) and kept.cup == cup and kept.applies_to(now) {
+fn continue_preview(take last: Preview?, now: Tally, cup: Place, marbles: Size) -> Preview {
+  claim result.is_of(now, cup, marbles)
+  claim if old last is some(kept) and kept.is_of(now, cup, marbles) {
     result.has_worked(kept, sweeps_per_frame)
   }
 
   var current = match take last {
-    some(kept) if kept.cup == cup and kept.applies_to(now) => kept
-    else => Preview(now, cup)
+    some(kept) if kept.is_of(now, cup, marbles) => kept
+    else => Preview(now, cup, marbles)
   }
 
   current.work(sweeps_per_frame)
@@ -134,13 +136,19 @@ fn outlook_from(current: Preview, now: Tally) -> Outlook {
   claim result.shows(current, now) and result.is_exact_for(now)
 
   fates = List.filled_by(now.tips.size, cup => current.fate(now, cup))
-  outlook = Outlook { cup: current.cup, fates, is_complete: current.is_done() }
+  outlook = Outlook {
+    cup: current.cup,
+    marbles: current.marbles,
+    fates,
+    is_complete: current.is_done(),
+  }
+
   proof showing_is_exact(outlook, current, now)
   outlook
 }
 
 spec fn Outlook.shows(self, current: Preview, now: Tally) -> Bool {
-  @cup == current.cup
+  @is_of(current.cup, current.marbles)
     and @is_complete == current.is_done()
     and @fates.size == now.tips.size
     and every cup, fate in @fates { fate == current.fate(now, cup) }
@@ -151,13 +159,17 @@ proof fn showing_is_exact(outlook: Outlook, current: Preview, now: Tally) {
   claim outlook.is_exact_for(now)
 
   prove every fed: Tally {
-    if fed.has_more(now, outlook.cup, 1) and fed.is_settled() { outlook.marks_what_tips(now, fed) }
+    if fed.has_more(now, outlook.cup, outlook.marbles) and fed.is_settled() {
+      outlook.marks_what_tips(now, fed)
+    }
   } by {
     if current.is_done() { preview_is_exact(current, now, fed) }
   }
 
   prove every fed: Tally {
-    if fed.has_more(now, outlook.cup, 1) and fed.is_settled() and outlook.is_complete {
+    if fed.has_more(now, outlook.cup, outlook.marbles)
+        and fed.is_settled()
+        and outlook.is_complete {
       outlook.inks_what_it_adds(now, fed)
     }
   } by {

@@ -5,7 +5,7 @@ import shading { Vec2, vec2 }
 import ./drawing { Drawing }
 import ./patterns { Pattern }
 import ./rules/layout { Layout, Place }
-import ./rules/machine { Tip }
+import ./rules/machine { Handful, Tip }
 import ./rules/preview { Fate }
 import ./scene { Area, center_of }
 import ./tools { Tool }
@@ -83,21 +83,28 @@ fn fate_of(tips_if_fed: Int, tips_if_unfed: Int) -> Fate {
 }
 
 // Returns false if the cascade was too long for the model.
-fn compare_with_model(take world: World, layout: Layout, cup: Place) -> ignorable Bool {
-  fed = tips_to_come(world, layout, [cup]) else {
-    world.preview(none, stopped)
-    world.preview(cup, stopped)
+fn compare_with_model(
+  take world: World,
+  layout: Layout,
+  cup: Place,
+  handful: Handful,
+) -> ignorable Bool {
+  controls = Controls { ..stopped, handful }
+  dropped = List.filled(min(handful, world.machine.rack.queue.size), cup)
+  fed = tips_to_come(world, layout, dropped) else {
+    world.preview(none, controls)
+    world.preview(cup, controls)
     expect world.hover.outlook?.is_complete == false
     return false
   }
 
   unfed = tips_to_come(world, layout, []) else panic("fewer marbles tip less")
-  world.preview(cup, stopped)
-  while world.hover.outlook?.is_complete != true { world.preview(cup, stopped) }
+  world.preview(cup, controls)
+  while world.hover.outlook?.is_complete != true { world.preview(cup, controls) }
   expect world.hover.outlook?.fates == List.filled_by(2048, k => fate_of(fed[k], unfed[k]))
 
   // Most walls are at rest within a minute. On the others, the model says what's left to tip.
-  world.drop(cup)
+  world.drop(cup, handful: handful)
   var tips = List<Tip>()
   for _ in 0..60 {
     if not world.machine.is_at_rest() { tips.append(world.advance(1.0, stopped)) }
@@ -112,15 +119,16 @@ fn compare_with_model(take world: World, layout: Layout, cup: Place) -> ignorabl
 test "after any meddling, the preview and the real cascade agree with the model" (
   pattern: Pattern,
   seed: u32,
+  handful: Handful,
 ) {
   set_time_limit(5m)
   (world, layout, cup) = meddled(pattern, seed)
-  compare_with_model(world, layout, cup)
+  compare_with_model(world, layout, cup, each(1, handful))
 }
 
 test "a cascade that lifts keep going for ages is said to be still counting" {
   (world, layout, cup) = meddled(:switchbacks, 14)
-  expect not world.machine.is_flagged() and not compare_with_model(world, layout, cup)
+  expect not world.machine.is_flagged() and not compare_with_model(world, layout, cup, 1)
 }
 
 test "one drop on a resting wall leaves one wash, over just the cups that the model tips" {
@@ -191,6 +199,7 @@ fn rearrange(edit world: World, edit drops: List<(List<Int>, Place)>, edit rng: 
 test "Fill, Empty and Rewind agree with the model, and so does a preview straight after them" (
   pattern: Pattern,
   seed: u32,
+  handful: Handful,
 ) {
   set_time_limit(5m)
   var rng = random.new(seed), world = World(pattern.layout(), seed)
@@ -202,5 +211,5 @@ test "Fill, Empty and Rewind agree with the model, and so does a preview straigh
     rearrange(edit world, edit drops, edit rng)
   }
 
-  compare_with_model(world, pattern.layout(), cup)
+  compare_with_model(world, pattern.layout(), cup, each(1, handful))
 }

@@ -3,11 +3,11 @@
 import ./report { Report }
 import ./rules/grid { cup_count }
 import ./rules/layout { Place }
-import ./rules/machine { Handful, Machine, Tip }
+import ./rules/machine { Machine, Tip }
 import ./rules/tally { history_does_not_matter, order_does_not_matter }
 import ./world { Controls, World }
 
-// Preview a cup with the screw stopped, drop a marble in it, and let the wall come to rest.
+// Preview a cup with the screw stopped, drop the handful in it, and let the wall come to rest.
 pub fn the_preview_comes_true(
   take world: World,
   cup: Place,
@@ -22,7 +22,7 @@ pub fn the_preview_comes_true(
 
   world.preview(cup, controls)
   shown = copy (world.hover.outlook else return proof_only(false))
-  world.drop(cup)
+  world.drop(cup, handful: controls.handful)
   tips = play(edit world, controls, frames)
   if not shown.is_complete or not world.machine.is_at_rest() { return proof_only(true) }
 
@@ -43,6 +43,7 @@ pub fn an_estimate_is_called_one(edit world: World, cup: Place, controls: Contro
   claim if result.forecast is some(said) and not said.is_estimate {
     world.hover.outlook is some(shown)
       and shown.is_exact_for(world.machine.tally)
+      and said.marbles == shown.marbles
       and said.is_complete == shown.is_complete
       and said.tips == shown.fates.count(fate => fate == :tips)
       and said.tips_anyway == shown.fates.count(fate => fate == :tips_anyway)
@@ -59,9 +60,10 @@ pub fn a_preview_finishes(edit world: World, cup: Place, controls: Controls) {
   claim world.hover.outlook?.is_complete == true
 
   world.preview(cup, controls)
+  spec marbles = world.hover.outlook?.marbles else 0
   loop {
     invariant identical(world.machine, old world.machine)
-      and world.hover.is_following(world.machine.tally, cup)
+      and world.hover.is_following(world.machine.tally, cup, marbles)
     decreases world.hover.sweeps_left()
 
     world.preview(cup, controls)
@@ -99,7 +101,6 @@ pub fn topping_up_tips_nothing(take world: World, controls: Controls, frames: [F
 pub fn a_rewound_run_repeats(
   take world: World,
   cup: Place,
-  handful: Handful,
   controls: Controls,
   frames: [F64],
   later_frames: [F64],
@@ -111,14 +112,14 @@ pub fn a_rewound_run_repeats(
   claim result
 
   spec start = world.machine.tally
-  dropped = world.drop(cup, handful: handful).size
+  dropped = world.drop(cup, handful: controls.handful).size
   first = play(edit world, controls, frames)
   if not world.machine.is_at_rest() { return proof_only(true) }
   spec end = world.machine.tally
 
   world.rewind()
   spec rewound = world.machine.tally
-  if world.drop(cup, handful: handful).size != dropped { return proof_only(false) }
+  if world.drop(cup, handful: controls.handful).size != dropped { return proof_only(false) }
   second = play(edit world, controls, later_frames)
   if not world.machine.is_at_rest() { return proof_only(true) }
 

@@ -8,8 +8,11 @@ test "a real wall can play each story" {
   stopped = Controls { is_screw_running: false }
   a_preview_finishes(edit world, 409, stopped)
   expect an_estimate_is_called_one(edit world, 409, stopped).forecast?.tips == 158
-  _ = the_preview_comes_true(world, 409, stopped, [30.0])
-  _ = a_rewound_run_repeats(world, 409, 20, stopped, [30.0], [30.0])
+  for controls in [stopped, Controls { ..stopped, handful: 20 }] {
+    _ = the_preview_comes_true(world, 409, controls, [30.0])
+    _ = a_rewound_run_repeats(world, 409, controls, [30.0], [30.0])
+  }
+
   expect topping_up_tips_nothing(world, stopped, [1.0])
 
   world.drop(409)

@@ -2,8 +2,14 @@
 import ./rules/machine { marble_count }
 import ./world { World }
 
-// How many cups the preview has marked, in each of its two ways.
-pub data Forecast { tips: Int, tips_anyway: Int, is_complete: Bool, is_estimate: Bool = false }
+// How many marbles the preview is of, and how many cups it has marked in each of its two ways.
+pub data Forecast {
+  marbles: Int = 1,
+  tips: Int,
+  tips_anyway: Int,
+  is_complete: Bool,
+  is_estimate: Bool = false,
+}
 
 pub data Report {
   in_cups: Int = 0,
@@ -29,6 +35,7 @@ pub fn Report.of(world: World) -> Report {
     largest_cascade: world.cascades.largest,
     stranded_cups: machine.stranded.count(is_stranded => is_stranded),
     forecast: world.hover.outlook.map(outlook => Forecast {
+      marbles: outlook.marbles,
       tips: outlook.fates.count(fate => fate == :tips),
       tips_anyway: outlook.fates.count(fate => fate == :tips_anyway),
       is_complete: outlook.is_complete,

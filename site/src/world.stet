@@ -19,7 +19,12 @@ const kept_for_screw = 100
 const most_rewinds = 20
 
 // `screw_rate` is in marbles a second, and `speed` scales time for the whole machine.
-pub data Controls { is_screw_running: Bool = true, screw_rate: F64 = 1.0, speed: F64 = 1.0 }
+pub data Controls {
+  is_screw_running: Bool = true,
+  screw_rate: F64 = 1.0,
+  speed: F64 = 1.0,
+  handful: Handful = 1,
+}
 
 pub type World {
   pub readonly machine: Machine,
@@ -267,23 +272,31 @@ pub fn World.preview(edit self, cup: Place?, controls: Controls) {
   // There's a preview just when one is asked for on a wall that can run, and it's of that cup.
   claim @hover.outlook?.cup == if @machine.is_flagged() { none } else { cup }
 
-  // A stopped screw gets the exact one.
-  claim if @hover.outlook is some(shown) and not controls.is_screw_running {
-    shown.is_exact_for(@machine.tally) and @hover.is_following(@machine.tally, shown.cup)
+  // It's of as many marbles as a drop would have, or of one if the rack is empty.
+  claim if @hover.outlook is some(shown) {
+    spares = @machine.rack.queue.size
+    shown.marbles == if spares == 0 { 1 } else { min(controls.handful, spares) }
   }
 
-  // While the pointer stays on one cup, each frame gets that preview nearer to its end.
+  // A stopped screw gets the exact one.
+  claim if @hover.outlook is some(shown) and not controls.is_screw_running {
+    shown.is_exact_for(@machine.tally)
+      and @hover.is_following(@machine.tally, shown.cup, shown.marbles)
+  }
+
+  // While the cup and that number stay the same, each frame gets that preview nearer to its end.
   claim if @hover.outlook is some(shown)
       and not controls.is_screw_running
-      and (old @hover).is_following(@machine.tally, shown.cup) {
+      and (old @hover).is_following(@machine.tally, shown.cup, shown.marbles) {
     shown.is_complete or @hover.sweeps_left() < old @hover.sweeps_left()
   }
 
   if cup is some(chosen) and not @machine.is_flagged() {
+    marbles = @machine.rack.queue.size.clamp(1, controls.handful)
     if controls.is_screw_running {
-      @hover.follow_roughly(@machine, chosen)
+      @hover.follow_roughly(@machine, chosen, marbles)
     } else {
-      @hover.follow_exactly(@machine.tally, chosen)
+      @hover.follow_exactly(@machine.tally, chosen, marbles)
     }
   } else {
     @hover = Hover()

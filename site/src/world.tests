@@ -61,6 +61,19 @@ test "a stopped screw's preview counts a marble that's still falling, and a runn
   }
 }
 
+test "a preview is of as much of the handful as the rack has, or of one marble if it has none" {
+  set_time_limit(2m)
+  (spares, previewed, tipped) = each((0, 1, 0), (1, 1, 0), (3, 3, 1), (5, 5, 4), (6, 5, 4))
+
+  // All the other marbles are in a cup on the bottom row, where they tip no other.
+  var counts = List.filled(2048, Size(0)), world = World(Pattern.rain.layout(), 1)
+  counts[2000] = 4000 - spares
+  world.open(Arrangement.checked(counts, none) else panic("there are marbles enough"))
+  world.preview(30, Controls { is_screw_running: each(true, false), handful: 5 })
+  shown = world.hover.outlook else panic("there is a preview")
+  expect shown.marbles == previewed and shown.fates.count(fate => fate == :tips) == tipped
+}
+
 test "topping up tips nothing, and then one marble tips the whole triangle below it" {
   set_time_limit(2m)
   var world = World(Pattern.rain.layout(), 1)

@@ -62,8 +62,14 @@ fn describe(forecast: Forecast) -> Text {
   }
 
   effect = if forecast.tips == 0 { "nothing" } else { cups(forecast.tips) }
+  (drop, tip) = if forecast.marbles == 1 {
+    ("One more marble", "tips")
+  } else {
+    ("{forecast.marbles} more marbles", "tip")
+  }
+
   if forecast.is_estimate {
-    return "One more marble here may tip {effect}. Stop the screw to be sure."
+    return "{drop} here may tip {effect}. Stop the screw to be sure."
   }
 
   others = if forecast.tips_anyway == 0 {
@@ -72,7 +78,7 @@ fn describe(forecast: Forecast) -> Text {
     " Those now rolling will tip {forecast.tips_anyway.with_commas()} more."
   }
 
-  "One more marble here tips {effect}.{others}"
+  "{drop} here {tip} {effect}.{others}"
 }
 
 fn cups(count: Int) -> Text { count.with_noun("cup", "cups") }
@@ -82,6 +88,17 @@ expect describe(Forecast { tips: 0, tips_anyway: 0, is_complete: true })
 
 expect describe(Forecast { tips: 1, tips_anyway: 5, is_complete: true })
   == "One more marble here tips 1 cup. Those now rolling will tip 5 more."
+
+expect describe(Forecast { marbles: 5, tips: 528, tips_anyway: 0, is_complete: true })
+  == "5 more marbles here tip 528 cups."
+
+expect describe(Forecast {
+  marbles: 20,
+  tips: 0,
+  tips_anyway: 0,
+  is_complete: true,
+  is_estimate: true,
+}) == "20 more marbles here may tip nothing. Stop the screw to be sure."
 
 expect describe(Forecast { tips: 1200, tips_anyway: 5, is_complete: false })
   == "At least 1,205 cups would tip. Still counting…"

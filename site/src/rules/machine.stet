@@ -493,10 +493,10 @@ pub fn Machine.redraw(edit self, layout: Layout) {
 }
 
 // With the screw stopped, the machine only steps, and no step changes what its cups were given. So
-// this covers every machine that has come to rest after the previewed marble was dropped.
+// this covers every machine that has come to rest after the previewed marbles were dropped.
 pub proof fn preview_comes_true(preview: Preview, before: Machine, after: Machine) {
   require preview.applies_to(before.tally) and preview.is_done()
-  require after.tally.has_more(before.tally, preview.cup, 1) and after.is_at_rest()
+  require after.tally.has_more(before.tally, preview.cup, preview.marbles) and after.is_at_rest()
   claim every cup in 0..before.cups.size {
     (preview.fate(before.tally, cup) != :stays) == (after.tally.tips[cup] > before.tally.tips[cup])
   }

@@ -1,8 +1,8 @@
-// What one more marble would tip, which is worked out by running copies of the tally to their ends.
+// What a drop would tip, which is worked out by running copies of the tally to their ends.
 import ./layout { Place }
 import ./tally { Tally, order_does_not_matter }
 
-// A cup tips `anyway` if marbles that are already rolling will tip it, and this one adds no tip.
+// A cup tips `anyway` if marbles that are already rolling will tip it, and the drop adds no tip.
 pub type Fate = stays | tips | tips_anyway
 
 type Forecast { tally: Tally, is_done: Bool = false }
@@ -19,20 +19,30 @@ fn Forecast.sweep(edit self) {
   if not @is_done { @is_done = not @tally.sweep() }
 }
 
-pub type Preview { pub readonly cup: Place, with_marble: Forecast, without: Forecast }
-  claim @with_marble.tally.has_more(@without.tally, @cup, 1)
+pub type Preview {
+  pub readonly cup: Place,
+  // How many marbles the drop has.
+  pub readonly marbles: Size,
+  with_drop: Forecast,
+  without: Forecast,
+}
+  claim @with_drop.tally.has_more(@without.tally, @cup, @marbles)
 
-pub fn Preview.new(now: Tally, cup: Place) -> Preview {
+pub fn Preview.new(now: Tally, cup: Place, marbles: Size) -> Preview {
   require cup < now.load.size
-  claim result.cup == cup and result.applies_to(now)
+  claim result.is_of(now, cup, marbles)
 
   var tally = now
-  tally.add(cup)
-  Preview { cup, with_marble: Forecast { tally }, without: Forecast { tally: now } }
+  tally.add(cup, count: marbles)
+  Preview { cup, marbles, with_drop: Forecast { tally }, without: Forecast { tally: now } }
 }
 
 // A preview stays good while the wall runs, until a marble is added or a chute is redrawn.
 pub fn Preview.applies_to(self, now: Tally) -> Bool { @without.tally.starts_like(now) }
+
+pub fn Preview.is_of(self, now: Tally, cup: Place, marbles: Size) -> Bool {
+  @cup == cup and @marbles == marbles and @applies_to(now)
+}
 
 // Lifts can make a cascade last almost for ever, so the work is done a few sweeps at a time.
 pub fn Preview.work(edit self, sweeps: Size) {
@@ -41,7 +51,7 @@ pub fn Preview.work(edit self, sweeps: Size) {
   for done in 0..sweeps {
     invariant @has_worked(old self, done)
 
-    @with_marble.sweep()
+    @with_drop.sweep()
     @without.sweep()
   }
 }
@@ -50,44 +60,43 @@ pub fn Preview.work(edit self, sweeps: Size) {
 pub spec fn Preview.sweeps_left(self) -> Int {
   claim result >= 0 and (result == 0) == @is_done()
 
-  max(@with_marble.sweeps_left(), @without.sweeps_left())
+  max(@with_drop.sweeps_left(), @without.sweeps_left())
 }
 
 pub spec fn Preview.has_worked(self, before: Preview, sweeps: Int) -> Bool {
-  @cup == before.cup
-    and @applies_to(before.without.tally)
+  @is_of(before.without.tally, before.cup, before.marbles)
     and if @without.tally.layout.drains() {
       @sweeps_left() <= max(before.sweeps_left() - sweeps, 0)
     }
 }
 
-pub fn Preview.is_done(self) -> Bool { @with_marble.is_done and @without.is_done }
+pub fn Preview.is_done(self) -> Bool { @with_drop.is_done and @without.is_done }
 
 pub fn Preview.fate(self, now: Tally, cup: Place) -> Fate {
   require cup < now.tips.size and now.tips.size == @without.tally.tips.size
 
-  final_tips = @with_marble.tally.tips[cup]
+  final_tips = @with_drop.tally.tips[cup]
   if final_tips <= now.tips[cup] { return :stays }
   if final_tips > @without.tally.tips[cup] { :tips } else { :tips_anyway }
 }
 
-// Take any wall that has come to rest after getting the one marble, and no others. The cups that
-// it tipped are exactly those that the preview marked.
+// Take any wall that has come to rest after getting the drop's marbles, and no others. The cups
+// that it tipped are exactly those that the preview marked.
 pub proof fn preview_is_exact(preview: Preview, now: Tally, at_rest: Tally) {
   require preview.applies_to(now) and preview.is_done()
-  require at_rest.has_more(now, preview.cup, 1) and at_rest.is_settled()
+  require at_rest.has_more(now, preview.cup, preview.marbles) and at_rest.is_settled()
   claim every cup in 0..now.tips.size {
     (preview.fate(now, cup) != :stays) == (at_rest.tips[cup] > now.tips[cup])
   }
 
-  order_does_not_matter(preview.with_marble.tally, at_rest)
+  order_does_not_matter(preview.with_drop.tally, at_rest)
 }
 
-// Take the wall at rest with the one marble, and at rest without it. A cup is put down to that
-// marble exactly if it tipped more often in the first, and any other marked cup tips in both.
+// Take the wall at rest with the drop, and at rest without it. A cup is put down to the
+// drop exactly if it tipped more often in the first, and any other marked cup tips in both.
 pub proof fn fates_are_told_apart(preview: Preview, now: Tally, fed: Tally, unfed: Tally) {
   require preview.applies_to(now) and preview.is_done()
-  require fed.has_more(now, preview.cup, 1) and fed.is_settled()
+  require fed.has_more(now, preview.cup, preview.marbles) and fed.is_settled()
   require unfed.starts_like(now) and unfed.is_settled()
   claim every cup in 0..now.tips.size {
     (preview.fate(now, cup) == :tips) == (fed.tips[cup] > unfed.tips[cup])
@@ -97,7 +106,7 @@ pub proof fn fates_are_told_apart(preview: Preview, now: Tally, fed: Tally, unfe
     if preview.fate(now, cup) == :tips_anyway { unfed.tips[cup] > now.tips[cup] }
   }
 
-  order_does_not_matter(preview.with_marble.tally, fed)
+  order_does_not_matter(preview.with_drop.tally, fed)
 
   // The second forecast is exact for the same reason as the first.
   order_does_not_matter(preview.without.tally, unfed)
@@ -106,13 +115,13 @@ pub proof fn fates_are_told_apart(preview: Preview, now: Tally, fed: Tally, unfe
 // Even a preview that's still being worked out never marks a cup that won't tip.
 pub proof fn preview_never_overstates(preview: Preview, now: Tally, at_rest: Tally) {
   require preview.applies_to(now)
-  require at_rest.has_more(now, preview.cup, 1) and at_rest.is_settled()
+  require at_rest.has_more(now, preview.cup, preview.marbles) and at_rest.is_settled()
   claim every cup in 0..now.tips.size {
     if preview.fate(now, cup) != :stays { at_rest.tips[cup] > now.tips[cup] }
   }
 }
 
-// On a wall that's at rest, every marked cup is the one marble's doing.
+// On a wall that's at rest, every marked cup is the drop's doing.
 pub proof fn nothing_tips_by_itself(preview: Preview, now: Tally) {
   require preview.applies_to(now) and now.is_settled()
   claim every cup in 0..now.tips.size { preview.fate(now, cup) != :tips_anyway }

@@ -5,8 +5,8 @@ fn fates(preview: Preview, now: Tally) -> List<Fate> {
   List.filled_by(now.load.size, cup => preview.fate(now, cup))
 }
 
-fn finished(now: Tally, cup: Place) -> Preview {
-  var preview = Preview(now, cup)
+fn finished(now: Tally, cup: Place, marbles: Size = 1) -> Preview {
+  var preview = Preview(now, cup, marbles)
   while not preview.is_done() { preview.work(10) }
   preview
 }
@@ -29,7 +29,7 @@ test "a cup that was going to tip is put down to the marble if that makes it tip
 
 test "a long cascade takes more than one turn of work" {
   now = Tally(Layout { outlets: [[3], [0], [1]] }, [0, 0, 0])
-  var preview = Preview(now, 2)
+  var preview = Preview(now, 2, 1)
   preview.work(2)
   expect not preview.is_done() and fates(preview, now) == [:stays, :tips, :tips]
   preview.work(2)
@@ -55,10 +55,10 @@ test "on a wall with no stranded cup, a random order ends, and tips what the pre
 
   while layout.find_stranded().find(true) is some(cup) { layout.outlets[cup].push(8) }
   now = Tally(layout, List.filled_by(8, _ => rng.below(4)))
-  preview = finished(now, rng.below(8))
+  preview = finished(now, rng.below(8), marbles: each(1, 2 + rng.below(19)))
 
   var later = copy now
-  later.add(preview.cup)
+  for _ in 0..preview.marbles { later.add(preview.cup) }
   cups = List.filled_by(8, cup => cup)
   while rng.choice(cups.filter(cup => later.can_tip(cup))) is some(cup) { later.tip(cup) }
   for cup in cups {
