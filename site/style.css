@@ -66,6 +66,14 @@ footer input[type="range"] { width: 5.5rem; }
 dialog h2:focus { outline: none; }
 .rate { min-width: 5.2rem; font-size: 0.8rem; }
 
+/* The handful's width is fixed, so that no control moves when its number changes. */
+.segmented button.handful { width: 3.2em; gap: 0.1em; padding-inline: 0; color: #f0d9a6; }
+.segmented .handful svg { display: block; width: 0.9em; height: 0.9em; }
+.handfuls { display: grid; grid-template: repeat(5, auto) / repeat(4, 2.75rem); grid-auto-flow: column; }
+.handfuls button { justify-content: center; }
+.handfuls button::after { display: none; }
+.handfuls [aria-checked="true"] { color: #161b22; background: #f0d9a6; }
+
 .hint { margin: 0; font-size: 0.9rem; line-height: 1.1; color: var(--muted-foreground); }
 .hint strong { font-weight: 500; color: #ffd75e; }
 .toasts { --toasts-inset: auto 1rem 9.5rem auto; }
@@ -80,7 +88,7 @@ dialog h2:focus { outline: none; }
 }
 
 @media (width < 1280px) {
-  :is(.segmented, .marbles) svg { display: none; }
+  :is(.segmented, .marbles, .rewind) svg { display: none; }
 }
 
 @media (width < 1100px) {
@@ -124,6 +132,7 @@ dialog h2:focus { outline: none; }
   main > header { padding-inline: 0.4rem; }
   h1 { font-size: 4.8vw; }
   .counts { gap: 0.5rem; }
+  .history .icon { min-width: 0; width: 2.25rem; }
 }
 
 @media (width < 720px) and (height < 620px) {

@@ -30,7 +30,7 @@ view Page() {
     <footer>
       <Dials/>
       <MarbleControls/>
-      <Toolbox/>
+      <Toolbox><RewindButton/></Toolbox>
       <div class="row">
         <Patterns/>
         <KeepButton/>
@@ -57,14 +57,18 @@ view MarbleControls() {
     >
       <Icon name={icons.arrow_down_to_line}/>"Empty all"
     </button>
-    <button
-      data-tip="Put the marbles back as they were before your last drop"
-      disabled={not engine.latest.can_rewind}
-      on.click={engine.rewind()}
-    >
-      <Icon name={icons.rewind}/>"Rewind"
-    </button>
   </div>
+}
+
+view RewindButton() {
+  <button
+    class="rewind"
+    data-tip="Put the marbles back as they were before your last drop"
+    disabled={not engine.latest.can_rewind}
+    on.click={engine.rewind()}
+  >
+    <Icon name={icons.rewind}/>"Rewind"
+  </button>
 }
 
 view Patterns() {

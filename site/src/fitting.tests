@@ -51,6 +51,29 @@ test "on a phone of any size, held either way, the wall has over half of the hei
   }
 }
 
+test "at any size, the handful is beside Drop, its menu fits, and its number moves nothing" {
+  set_time_limit(12m)
+  tab = open_window(390, 800, has_touch: true)
+  for (width, height) in [(320, 568), (568, 320), (360, 640), (390, 800), (720, 800), (1420, 960)] {
+    tab.resize(width, height)
+    (drop, handful) = (tab.bounding_box("Drop"), tab.bounding_box("Handful of 1"))
+    expect handful.y == drop.y and 0.0 <= handful.x - (drop.x + drop.width) < 10.0
+    boxes = tab.bounding_boxes(css("canvas, main > footer button"))
+
+    tab.tap("Handful of 1")
+    wait(500ms)
+    for box in tab.bounding_boxes(css(".handfuls button")) {
+      expect box.x >= 0.0 and box.x + box.width <= F64(width) and box.y >= 0.0
+      expect box.y + box.height <= F64(height)
+    }
+
+    tab.tap("20")
+    expect not tab.overflows_horizontally("Handful of 20")
+    expect (width, tab.bounding_boxes(css("canvas, main > footer button"))) == (width, boxes)
+    for label in ["Handful of 20", "1"] { tab.tap(label) }
+  }
+}
+
 fn fits_phone(tab: BrowserTab, target: Str) -> Bool {
   not tab.overflows_horizontally(target)
     and tab.bounding_boxes(target).all(box => box.x >= 0.0 and box.x + box.width <= 390.0)

@@ -1,6 +1,8 @@
 // Helpers for the tests that look at the picture. They work out where things should be without
 // asking the camera, so that they'd notice its mistakes.
 import test_tabs { BrowserTab, TestColor, becomes_true, css, open_blank_tab, wait }
+import ./rules/grid { Direction }
+import ./scene
 
 pub fn open_page(address: Str = "/", browser: Str = "tab") -> BrowserTab {
   tab = open_blank_tab(browser: browser)
@@ -93,6 +95,15 @@ pub fn cup_at(column: Int, row: Int) -> (F64, F64) {
 
 pub fn drop_in(tab: BrowserTab, column: Int, row: Int) { drag(tab, [cup_at(column, row)]) }
 
+// Cuts one of the chutes that leave this cup.
+pub fn cut(tab: BrowserTab, column: Int, row: Int, direction: Direction) {
+  cup = grid.place_at(column, row)
+  next = grid.neighbor(cup, direction) else panic("it has six neighbors")
+  spot = scene.track(cup, next).at(0.275)
+  tab.click("Cut")
+  drag(tab, [(F64(spot.x), F64(spot.y))])
+}
+
 // What the page says, with Drop in hand and the mouse on this cup.
 pub fn preview_at(tab: BrowserTab, column: Int, row: Int) -> Text {
   tab.click("Drop")
@@ -116,6 +127,18 @@ pub fn keep_as(tab: BrowserTab, name: Str) {
   wait(200ms)
   tab.type("Name", name)
   tab.click("Keep it")
+}
+
+pub fn open_primed_lakes() -> BrowserTab {
+  tab = open_wall(is_screw_running: false, pattern: "Lakes")
+  tab.click("Top up")
+  expect counts_at_rest(tab) == (3666, 286, 48) and tab.is_disabled("Rewind")
+  tab
+}
+
+pub fn rewind(tab: BrowserTab) {
+  tab.click("Rewind")
+  wait(200ms)
 }
 
 // Rain, topped up, with rows 4 to 7 emptied.

@@ -1,34 +1,12 @@
 // Rewind and the starting cup's mark, as a builder sees them.
 import test_tabs { BrowserTab, css, wait }
 import ./looking {
-  backdrop, color_by_cup, count, counts_at_rest, drag, drop_in, is_lime, is_marked, is_paper,
-  is_red, look, open_phone, open_wall, preview_at,
+  backdrop, color_by_cup, count, counts_at_rest, cut, drop_in, is_lime, is_marked, is_paper, is_red,
+  look, open_phone, open_primed_lakes, open_wall, preview_at, rewind,
 }
 import ./rules/grid { Direction }
-import ./scene
 
 with test_tabs
-
-fn open_primed_lakes() -> BrowserTab {
-  tab = open_wall(is_screw_running: false, pattern: "Lakes")
-  tab.click("Top up")
-  expect counts_at_rest(tab) == (3666, 286, 48) and tab.is_disabled("Rewind")
-  tab
-}
-
-fn rewind(tab: BrowserTab) {
-  tab.click("Rewind")
-  wait(200ms)
-}
-
-// The chute is one of those that leave the cup at (30, 2).
-fn cut(tab: BrowserTab, direction: Direction) {
-  cup = grid.place_at(30, 2)
-  next = grid.neighbor(cup, direction) else panic("it has six neighbors")
-  spot = scene.track(cup, next).at(0.275)
-  tab.click("Cut")
-  drag(tab, [(F64(spot.x), F64(spot.y))])
-}
 
 // This looks between the tracks, four rows below the starting cup.
 fn shows_bare_board(tab: BrowserTab) -> Bool {
@@ -53,7 +31,7 @@ test "Rewind undoes a cascade that's under way, and the run can be tried again, 
   tab.click("3×")
   drop_in(tab, 30, 8)
   expect counts_at_rest(tab).0 == 3309 and count(tab, "largest cascade") == 698
-  cut(tab, :down_left)
+  cut(tab, 30, 2, :down_left)
   with_cut = tab.stored(:local, "layout")
   rewind(tab)
   expect counts_at_rest(tab).0 == 3308 and count(tab, "largest cascade") == 705
@@ -65,7 +43,7 @@ test "Rewind works while a cup is red, and then nothing moves" {
   tab = open_primed_lakes()
   drop_in(tab, 30, 8)
   wait(3s)
-  for direction in [Direction.down_left, Direction.down_right] { cut(tab, direction) }
+  for direction in [Direction.down_left, Direction.down_right] { cut(tab, 30, 2, direction) }
   rewind(tab)
   expect count(tab, "rolling") == 0 and count(tab, "in cups") == 3666
   look(tab)

@@ -6,12 +6,14 @@ import ../rules/grid { Direction }
 import ../tools { Tool }
 import ./dials
 import ./engine
+import ./handful
 import ./stage
 import ./workshop
 
 type Action =
   | toggle_screw
   | pick(Tool)
+  | change_handful(Int)
   | top_up
   | rewind
   | undo
@@ -26,6 +28,8 @@ live commands: List<Command<Action>> = [
   Command { id: Action.top_up, label: "Top up every cup", keys: "t" },
   Command { id: Action.rewind, label: "Rewind to before the last drop", keys: "w" },
   Command { id: Action.pick(:drop), label: "Drop marbles", keys: "d" },
+  Command { id: Action.change_handful(-1), label: "One marble fewer in the handful", keys: "[" },
+  Command { id: Action.change_handful(1), label: "One marble more in the handful", keys: "]" },
   Command { id: Action.pick(:fill), label: "Fill cups", keys: "f" },
   Command { id: Action.pick(:empty), label: "Empty cups", keys: "e" },
   Command { id: Action.use_tool, label: "Drop in, fill or empty the ringed cup", keys: "j" },
@@ -61,6 +65,7 @@ pub fn press_key(event: KeyEvent) {
   match chosen {
     :toggle_screw => dials.toggle_screw()
     :pick(tool) => workshop.pick(tool)
+    :change_handful(marbles) => handful.change_by(marbles)
     :top_up => engine.ask(:top_up)
     :rewind => engine.rewind()
     :undo => workshop.step_back()

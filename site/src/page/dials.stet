@@ -1,6 +1,7 @@
 // The controls for the screw and for the speed of time.
 import icons { Icon }
 import ../world { Controls }
+import ./handful
 
 table Speed | label: Str | factor: F64 {
   slow      | "¼×"       | 0.25
@@ -16,6 +17,7 @@ pub live controls = Controls {
   is_screw_running: @is_screw_running,
   screw_rate: F64(@marbles_a_minute) / 60.0,
   speed: @speed.factor,
+  handful: handful.size,
 }
 
 pub fn toggle_screw() { @is_screw_running = not @is_screw_running }

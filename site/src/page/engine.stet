@@ -9,7 +9,7 @@ import ../eddies { Eddy }
 import ../music
 import ../report { Report }
 import ../rules/layout { Layout, Place }
-import ../rules/machine { Trip }
+import ../rules/machine { Handful, Trip }
 import ../set_up { SetUp }
 import ../world { Controls, World }
 import ./chimes
@@ -21,7 +21,7 @@ const head_start_seconds = 18
 
 // The world belongs to the task that plays it, so a handler leaves an order for the next frame.
 pub type Order =
-  | drop_marble(Place)
+  | drop(Place, Handful)
   | top_up
   | fill(List<Place>)
   | empty(List<Place>)
@@ -34,7 +34,7 @@ var orders: List<Order> = []
 pub fn ask(order: Order) { @orders.push(order) }
 
 pub fn rewind() {
-  if not @latest.can_rewind and not @orders.any(order => order is :drop_marble(_)) { return }
+  if not @latest.can_rewind and not @orders.any(order => order is :drop(_, _)) { return }
   dials.stop_screw()
   ask(:rewind)
 }
@@ -52,7 +52,7 @@ pub fn current_set_up() -> SetUp {
   SetUp { drawing: workshop.drawn, arrangement: @arranged else panic("it has been waited for") }
 }
 
-// The marble that was last dropped, while its cascade runs and the pointer stays on its cup.
+// A marble from the last drop, while its cascade runs and the pointer stays on its cup.
 var watched: Trip? = none
 
 // The cups that Fill has left short in the stroke that's under way.
@@ -183,9 +183,11 @@ fn cup_to_preview(world: World) -> Place? {
 
 fn carry_out(order: Order, edit world: World) {
   match order {
-    :drop_marble(cup) => {
+    :drop(cup, handful) => {
       if world.machine.rack.queue.is_empty() { toasts.show("The rack has no marbles to spare.") }
-      @watched = world.drop(cup).last()
+      dropped = world.drop(cup, handful: handful)
+      if 0 < dropped.size < handful { toasts.show(describe_short_drop(dropped.size)) }
+      @watched = dropped.last()
     }
     :top_up => {
       left_short = world.top_up()
@@ -213,6 +215,12 @@ fn show_start(world: World) {
   @watched = none
   if world.start is some(cup) { stage.bring_into_view(cup) }
 }
+
+fn describe_short_drop(marbles: Int) -> Text {
+  "Only {marbles.with_noun("marble was", "marbles were")} dropped, because the rack had no more."
+}
+
+expect describe_short_drop(1) == "Only 1 marble was dropped, because the rack had no more."
 
 fn describe_shortage(cups: Int) -> Text {
   "{cups.with_noun("cup is", "cups are")} still short, because there are no more spares. "

@@ -9,6 +9,7 @@ import ../rules/grid { Direction }
 import ../rules/layout { Place }
 import ../scene
 import ./engine
+import ./handful
 import ./workshop
 
 pub var canvas: HTMLCanvasElement? = none
@@ -94,16 +95,16 @@ fn cancel(event: PointerEvent) {
 fn tap(event: PointerEvent) {
   previewed = pointed_cup()
   point_to(event)
-  if not event.touch or pointed_cup() == previewed { drop_marble() }
+  if not event.touch or pointed_cup() == previewed { drop_handful() }
 }
 
-fn drop_marble() {
-  if cup_to_drop_in() is some(cup) { engine.ask(:drop_marble(cup)) }
+fn drop_handful() {
+  if cup_to_drop_in() is some(cup) { engine.ask(:drop(cup, handful.size)) }
 }
 
-// Drops a marble in the ringed cup, or fills or empties it.
+// Drops the handful in the ringed cup, or fills or empties it.
 pub fn use_tool() {
-  drop_marble()
+  drop_handful()
   if pointed_cup() is some(cup) { workshop.work_on([cup]) }
 }
 

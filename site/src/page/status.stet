@@ -2,6 +2,7 @@
 import ../report { Forecast }
 import ../tools { Tool }
 import ./engine
+import ./handful
 import ./workshop
 
 pub view Status() {
@@ -11,21 +12,27 @@ pub view Status() {
     if engine.latest.forecast is some(forecast) {
       <strong>{describe(forecast)}</strong>
     } else if @has_touch_screen and workshop.tool == :drop {
-      "Tap a cup to see what one more marble would tip. Tap twice to drop it."
+      "Tap a cup to see what {name_of(handful.size)} would tip. Tap twice to drop it."
     } else {
-      {advice(workshop.tool)}
+      {advice(workshop.tool, name_of(handful.size))}
     }
   </p>
 }
 
-table advice(tool: Tool) -> Str {
-  :drop  => "Point at a cup to see what one more marble would tip. Click to drop it."
-  :link  => "Drag from cup to cup to add outlets: chutes downhill, and lifts otherwise."
-  :route => "Drag a path, and it becomes the only way out of the cups along it."
-  :comb  => "Sweep across the wall to turn a wide band of outlets that way."
-  :cut   => "Drag across chutes and lifts to take them out."
-  :fill  => "Drag across cups to fill them to one marble short of tipping."
-  :empty => "Drag across cups to send their marbles to the rack."
+fn name_of(marbles: Int) -> Text {
+  if marbles == 1 { "one more marble" } else { "a handful of {marbles}" }
+}
+
+fn advice(tool: Tool, in_hand: Str) -> Text {
+  match tool {
+    :drop => "Point at a cup to see what {in_hand} would tip. Click to drop it."
+    :link => "Drag from cup to cup to add outlets: chutes downhill, and lifts otherwise."
+    :route => "Drag a path, and it becomes the only way out of the cups along it."
+    :comb => "Sweep across the wall to turn a wide band of outlets that way."
+    :cut => "Drag across chutes and lifts to take them out."
+    :fill => "Drag across cups to fill them to one marble short of tipping."
+    :empty => "Drag across cups to send their marbles to the rack."
+  }
 }
 
 pub view Notices() {

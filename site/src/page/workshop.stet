@@ -11,6 +11,7 @@ import ../rules/layout { Place }
 import ../set_up { SetUp }
 import ../tools { Tool }
 import ./engine { Order }
+import ./handful { HandfulPicker }
 import ./shelf
 
 // The fingers of a pinch land within this time of each other.
@@ -220,11 +221,12 @@ pub view Tools(choices: [Tool], ...div) {
         <Icon name={icon(choice)}/>
         {label(choice)}
       </button>
+      if choice == :drop { <HandfulPicker/> }
     }
   </div>
 }
 
-pub view Toolbox() {
+pub view Toolbox(children: view()) {
   <div class="row">
     <Tools aria-label="Drawing tool" choices={Tool.all.filter(choice => choice.redraws())}/>
     <div class="history">
@@ -247,5 +249,6 @@ pub view Toolbox() {
         <Icon name={icons.redo_2}/>
       </button>
     </div>
+    children()
   </div>
 }
