@@ -1,5 +1,5 @@
 // Where each marble is seen. The rules only say which part of the machine has it.
-import shading { Vec2, exp, mix, saturate, vec2 }
+import shading { Vec2, direction, exp, mix, saturate, vec2 }
 import ./rules/grid
 import ./rules/machine { Machine, Trip, marble_count }
 import ./rules/rack { Rack, ticks_per_marble }
@@ -49,6 +49,9 @@ fn seat_offset(seat: Int, marbles: Int) -> Vec2 {
   vec2(x, y - F32(seat / 5) * 0.433)
 }
 
+// A handful's marbles lie round its first one, like the seeds of a sunflower.
+fn in_hand(seat: Int) -> Vec2 { direction(F32(seat) * 2.4) * (F32(seat).sqrt() * 0.17) }
+
 // Where a marble on this trip is at the given time.
 pub fn along(trip: Trip, time: F64) -> Vec2 {
   (ticks, length) = (F32(time - F64(trip.start)), F32(trip.end - trip.start))
@@ -60,7 +63,7 @@ pub fn along(trip: Trip, time: F64) -> Vec2 {
       track = scene.track(cup, trip.to)
       track.at(saturate(progress * 1.4 - 0.15)).mix(landing, saturate(progress * 5 - 4))
     }
-    :hand => landing - vec2(0, 1.2 * (1 - progress * progress))
+    :hand => landing + (in_hand(trip.seat) - vec2(0, 1.2)) * (1 - progress * progress)
     :screw => {
       rolled = saturate(ticks / (length - ticks_to_fall))
       fallen = saturate(1 - (length - ticks) / ticks_to_fall)

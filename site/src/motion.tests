@@ -17,6 +17,17 @@ test "a trip starts where its marble was, and ends in its cup or on the floor" {
   expect is_near(along(trip(:cup(1990), 2054), 160.0), vec2(6, floor_y))
 }
 
+test "each marble of a handful can be seen above its cup, and they all end in it" {
+  var machine = Machine(Pattern.rain.layout(), List.filled(grid.cup_count, 0))
+  trips = machine.drop(3, handful: 20)
+  starts = trips.map(dropped => along(dropped, 0.0))
+  expect is_near(starts[0], vec2(3, -1.2))
+  for seat, start in starts {
+    expect (start - starts[0]).length() < 0.8 and is_near(along(trips[seat], 14.0), vec2(3, 0))
+    expect starts[..seat].all(other => (start - other).length() > scene.marble_radius)
+  }
+}
+
 test "a marble joins the rack at the spot where it landed" {
   var rack = Rack(0, 0), found = [Vec2.zero()]
   rack.catch_marble(0, 6, 160)

@@ -29,7 +29,16 @@ pub data Cup { marbles: List<Marble>, cascade: CascadeId = 0 }
 pub type Source = cup(Place) | screw | hand
 
 // A marble that's on its way to a cup or to the floor. Its times are in ticks.
-pub data Trip { marble: Marble, from: Source, to: Place, cascade: CascadeId, start: Int, end: Int }
+pub data Trip {
+  marble: Marble,
+  from: Source,
+  to: Place,
+  cascade: CascadeId,
+  start: Int,
+  end: Int,
+  // Its place in a handful, which only matters to the picture.
+  seat: Size = 0,
+}
 
 spec fn Trip.is_under_way(self, now: Int) -> Bool { @start <= now < @end <= @start + longest_trip }
 
@@ -423,9 +432,9 @@ pub fn Machine.drop(edit self, cup: Place, handful: Handful = 1) -> ignorable Li
   if @is_flagged() or @rack.queue.is_empty() { return [] }
   @last_cascade += 1
   var trips = List<Trip>()
-  for _ in 0..handful {
+  for seat in 0..handful {
     marble = @rack.take_last() else break
-    trips.push(set_off(marble, :hand, cup, @last_cascade, @now))
+    trips.push(Trip { ..set_off(marble, :hand, cup, @last_cascade, @now), seat })
   }
 
   @tally.add(cup, count: trips.size)
