@@ -55,6 +55,13 @@ test "the menu and the keys give each handful from 1 to 20, and no other" {
   expect handful(tab) == 12
 }
 
+test "the help explains the handful, and lists its keys" {
+  tab = open_tab("/")
+  tab.click("Help")
+  expect tab.has_text(css("dialog"), "The number beside Drop is the handful")
+  expect ["fewer", "more"].all(way => tab.is_visible("One marble {way} in the handful"))
+}
+
 test "the handful isn't part of a set-up" {
   set_time_limit(12m)
   text = sample("3".repeat(2048)).to_text()

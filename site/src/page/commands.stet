@@ -94,6 +94,12 @@ pub view Help() {
         "or top up the wall first. On a touch screen, tap once to preview and again to drop."
       </p>
       <p>
+        "The number beside Drop is the handful: how many marbles each drop has, from 1 to 20. Press "
+        "it to choose another. The preview is of the whole handful, or as much of it as the rack "
+        "has. A handful starts one cascade, and one Rewind takes it all back. It makes no "
+        "difference to Fill, Top up or the screw."
+      </p>
+      <p>
         "To set a run up, drag Fill across cups to top them up, or Empty to send their marbles to "
         "the rack. Empty all clears every cup. Undo doesn't cover these, and they don't work while "
         "a cup is red."
@@ -116,7 +122,7 @@ pub view Help() {
       <p>
         "Without a mouse, go from cup to cup with the six keys round J: "
         "U and I go up, H and K go sideways, and N and M go down. "
-        "Press J to drop a marble in the ringed cup, or to fill or empty it. "
+        "Press J to drop the handful in the ringed cup, or to fill or empty it. "
         "Hold Shift as you go to redraw, fill or empty."
       </p>
       <shortcuts.Sheet commands={@commands}/>
