@@ -97,7 +97,30 @@ pub fn topping_up_tips_nothing(take world: World, controls: Controls, frames: [F
   world.machine.tally.tips == before.tips
 }
 
-// With the screw stopped, drop a handful and let the wall come to rest. Rewind, and do that again.
+// Drop a handful, let the wall run for any time, with or without the screw, and rewind once.
+pub fn one_rewind_takes_a_handful_back(
+  edit world: World,
+  cup: Place,
+  controls: Controls,
+  frames: [F64],
+) {
+  require cup < cup_count
+  require not world.machine.is_flagged() and not world.machine.rack.queue.is_empty()
+
+  // No marble of the handful is left on the wall, and no cup is short of one that it had.
+  claim world.machine.trips.is_empty() and world.start == cup
+  claim every place, held in world.machine.cups {
+    held.marbles.size == old world.machine.tally.load[place]
+  }
+
+  world.drop(cup, handful: controls.handful)
+  _ = play(edit world, controls, frames)
+  world.rewind()
+}
+
+// With the screw stopped, drop a handful and let the wall come to rest. Rewind, and drop as many
+// again. That's the same handful, unless the rack cut it short: a rewind may leave more in the
+// rack.
 pub fn a_rewound_run_repeats(
   take world: World,
   cup: Place,
@@ -108,7 +131,7 @@ pub fn a_rewound_run_repeats(
   require cup < cup_count and not controls.is_screw_running
   require not world.machine.is_flagged() and not world.machine.rack.queue.is_empty()
 
-  // The second drop has as many marbles, and tips every cup as often as the first did.
+  // The second drop isn't refused or cut short, and tips every cup as often as the first did.
   claim result
 
   spec start = world.machine.tally
@@ -119,7 +142,7 @@ pub fn a_rewound_run_repeats(
 
   world.rewind()
   spec rewound = world.machine.tally
-  if world.drop(cup, handful: controls.handful).size != dropped { return proof_only(false) }
+  if world.drop(cup, handful: dropped).size != dropped { return proof_only(false) }
   second = play(edit world, controls, later_frames)
   if not world.machine.is_at_rest() { return proof_only(true) }
 

@@ -11,6 +11,9 @@ test "a real wall can play each story" {
   for controls in [stopped, Controls { ..stopped, handful: 20 }] {
     _ = the_preview_comes_true(world, 409, controls, [30.0])
     _ = a_rewound_run_repeats(world, 409, controls, [30.0], [30.0])
+    var rewound = copy world
+    one_rewind_takes_a_handful_back(edit rewound, 409, controls, [1.0])
+    expect rewound.machine.tally.load == world.machine.tally.load
   }
 
   expect topping_up_tips_nothing(world, stopped, [1.0])

@@ -1,5 +1,6 @@
 // A rewind has to put back just what the drop spent.
 import ./arrangement { Arrangement }
+import ./drawing { Drawing }
 import ./motion
 import ./patterns { Pattern }
 import ./rules/grid { place_at }
@@ -67,6 +68,23 @@ test "a handful has one wash, and one rewind takes all of it back, even while it
   world.drop(lake_cup, handful: 20)
   expect tipped(settle(edit world)) == 698 and counts(world) == (3256, 0, 696, 48)
   expect world.cascades.visible.map(wash => wash.size) == [698]
+}
+
+test "a rewind refills the rack from the screw, so a handful that was cut short may then be whole" {
+  set_time_limit(2m)
+  var world = World(Drawing.read("o".repeat(2048))?.layout else panic("that's a layout"), 1)
+
+  // These cups have six outlets, so five marbles each tip nothing.
+  world.empty(grid.all_cups())
+  var cups = grid.all_cups().filter(cup => world.machine.tally.layout.outlets[cup].size == 6)
+  while world.machine.rack.queue.size > 5 and cups.pop() is some(cup) {
+    world.drop(cup, handful: 5)
+  }
+
+  _ = settle(edit world)
+  expect counts(world) == (3950, 0, 2, 48) and world.drop(lake_cup, handful: 5).size == 2
+  world.rewind()
+  expect counts(world) == (3950, 0, 50, 0) and world.drop(lake_cup, handful: 5).size == 5
 }
 
 fn cut(edit world: World, cup: Place, chutes: Int) {
