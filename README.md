@@ -5,7 +5,8 @@ A screw lifts marbles to a wall of 2,048 brass cups, which are joined by chutes 
     stet run    # serves it at http://127.0.0.1:8080, for a browser that has WebGPU
 
 - **Point** at a cup to see everything that one more marble would tip, and **click** to drop it. On a touch screen, tap twice. On a keyboard, the six keys round J go from cup to cup, J drops a marble, and Shift redraws as you go.
-- **Stop the screw** for an exact preview. The cups that your marble would tip are inked in blue, and any that rolling marbles will tip anyway are outlined. While the screw runs, the preview is only an estimate from what the cups hold, and says "may".
+- **Drop a handful** of up to 20 with one click, by choosing the number beside Drop.
+- **Stop the screw** for an exact preview. The cups that your drop would tip are inked in blue, and any that rolling marbles will tip anyway are outlined. While the screw runs, the preview is only an estimate from what the cups hold, and says "may".
 - **Redraw** the wall. Link adds outlets, Route makes a path the only way out, Comb turns a wide band, and Cut removes outlets. With any of those in hand, each direction's tracks have a color, and a key says which. Cups with no way down turn red. Your layout is kept across a reload, though the marbles start afresh. All of a browser's tabs share it, and drawing in one clears the others' Undo.
 - **Watch for eddies.** If marbles would circle for a very long time, the page warns you and rings the place in amber.
 - **Top up** the cups to one marble short of tipping, for as long as the rack has spares, and then drop one. If the spares run out, the page says how many cups are still short. There are six layouts to start from, and the page asks before one replaces yours.
@@ -20,6 +21,7 @@ The *handful* is how many marbles a drop has. It's the number beside Drop, from 
 - **A click, a second tap or J drops that many** into the cup, all together, out of the rack. If the rack has fewer, those are dropped, and the page says how many. With an empty rack or a red cup, the drop is refused.
 - **A handful is one drop.** It starts one cascade, with one wash, makes its cup the starting cup, and is taken back by one Rewind.
 - **The preview is of what a click would drop,** which is the handful, or as much of it as the rack has. So with the screw stopped, it still marks exactly the cups that will tip. The page says how many marbles it's for.
+- **A handful that the rack cut short may be larger after Rewind,** which refills the rack before the screw. To repeat that run, set the handful to the number that was dropped.
 - The handful makes no difference to Fill, Top up or the screw.
 
 ## Set-ups
@@ -53,19 +55,20 @@ These are proved, for any layout. Times are the machine's own, at 60 ticks a sec
 - **A rolling marble lands where it was going** within four seconds, and one that lands on the floor joins the rack. Only Rewind, or opening a set-up or a layout, cuts its trip short.
 - **A marble in the rack rides back up.** Each turn of the screw takes the marble that's waiting, raises the others, and sends the top one to a cup in the top row. After two and a half minutes to roll down the rack, a marble is back within 4,048 turns. That bound is for a machine that only ticks and turns, with no marble dropped by hand and no redrawing.
 - **The order doesn't matter.** Two walls that had the same layout and the same marbles, and have both come to rest, tipped each cup equally often.
-- **With the screw stopped, a finished preview is exact.** If you drop that marble and leave the wall to come to rest, the cups that tip are just the ones that were marked. A cup is inked exactly if your marble makes it tip more often, and any other marked cup would have tipped without it. While the page says that it's still counting, all that's proved is that no marked cup fails to tip.
+- **With the screw stopped, a finished preview is exact.** It's of as many marbles as a drop would have. If you drop that handful and leave the wall to come to rest, the cups that tip are just the ones that were marked. A cup is inked exactly if your drop makes it tip more often, and any other marked cup would have tipped without it. While the page says that it's still counting, all that's proved is that no marked cup fails to tip.
 - **An estimate is marked as one,** just while the screw runs. Otherwise the numbers that the page is given are those of the exact preview.
 - **With the screw stopped and no cup flagged, the wall comes to rest, and a preview finishes.** There's no useful limit on when. An eddy can outlast anyone's patience.
-- **A dropped marble goes to the cup that was asked for.** It's refused only if a cup is flagged or the rack is empty.
+- **A handful goes whole to the cup that was asked for,** as far as the rack allows. Its marbles come out of the rack, and land together. It's refused only if a cup is flagged or the rack is empty.
 - **The machine runs the layout that it's given,** and redrawing moves no marble.
 - **A cup is flagged exactly when no chain of outlets leads from it to the floor.** While any cup is flagged, the machine doesn't step, the screw doesn't turn, no marble can be dropped, and there's no preview.
-- **A wash covers every cup that its cascade tipped, and no other.** It keeps its full strength while any of that cascade's marbles are rolling. Each marble from the screw or the hand starts a new cascade, and passes it on through the cups that it tips.
+- **A wash covers every cup that its cascade tipped, and no other.** It keeps its full strength while any of that cascade's marbles are rolling. Each marble from the screw, and each handful, starts one new cascade, and passes it on through the cups that it tips.
 - **Top up never brings a cup to tipping,** counting the marbles on their way to it, so on a wall at rest it tips nothing. Unless a cup is flagged, it fills every cup, as far as it can without taking the rack's last 100 marbles. It reports a shortage just when it has left some cup short for want of spares. The number of cups that it reports is only tested.
 - **Fill keeps to Top up's rules,** and changes no cup but those that it's given. It names just the ones that it has left short, and there are only any if the spares have run out.
 - **Empty sends the marbles in the cups that it's given to the rack, and moves no other.** Neither Fill nor Empty changes an outlet or tips a cup, and neither does anything while a cup is flagged.
 - **The wall remembers the marbles from before each of the last 20 drops,** with each rolling marble counted in the cup that it was bound for. Fill, Empty, Top up, redrawing, the screw and a refused drop change neither that nor the starting cup. Rewind goes back one drop, and opening a set-up forgets them all.
+- **One Rewind takes a whole handful back.** However long the wall has run since, with or without the screw, each cup has the number that it had before the drop, and nothing is rolling.
 - **When marbles are put back, each cup gets exactly its number,** and the rest are shared between the rack and the screw as above. Nothing is rolling, there's no wash, the starting cup is the set-up's, and the layout is left as it's drawn. The rules about the 4,000 marbles, the flags and the preview hold straight afterward.
-- **A rewound run repeats.** With the screw stopped, drop a marble, let the wall come to rest, and rewind. The same drop isn't refused, and tips every cup as often as before. That it does so after a rewind in mid-cascade is only tested.
+- **A rewound run repeats.** With the screw stopped, drop a handful, let the wall come to rest, and rewind. A drop of as many marbles in that cup isn't refused or cut short, and tips every cup as often as before. That it does so after a rewind in mid-cascade is only tested.
 - **A set-up comes back as it was,** from the 6,152 characters that it's kept and shared as. A text of any other length is refused, and no text can give the cups more than 4,000 marbles.
 - **Each of a cup's outlets leads to a different neighbor,** in every layout that the page can hold. Link removes no outlet, Cut adds none, and only Cut can take a cup's last one.
 - **A saved layout comes back as it was,** from the text that it's saved as.
@@ -81,6 +84,7 @@ These are only tested:
 - How a finished wash fades, and the rectangle that it's drawn in.
 - Which outlets a stroke changes, which cups it fills or empties, undo, and that the ready-made layouts have a way down.
 - Which cup a mouse, a finger or a key has chosen, and that the page passes on the layout that was drawn. Also its controls, numbers and words.
+- Choosing the handful, that the page drops and previews the one that's shown, what it says of a short one, and that Fill, Top up and the screw ignore it.
 - That the layout is stored, and isn't lost to another tab or an interrupted stroke. If it can't be stored, the page says so.
 - That a text with a character changed is refused. It ends in a CRC-32, which is checked each time that it's read.
 - Keep, Share and opening in the page: the names, the questions, several tabs at once, a full device, the address, stopping the screw, and bringing the starting cup into view. If the browser won't copy an address, a dialog shows it. That has been looked at, but has no test.
@@ -98,6 +102,8 @@ To check it all, run `stet prove --thorough` and `stet test --thorough --scripts
 - A layout with room for every marble isn't flagged. The page says so if it runs dry.
 - An outlet goes to one of a cup's six neighbors. Any that isn't downhill is a lift.
 - A marble that's dropped by hand comes out of the rack. Its cup has no preview until its cascade is over or the pointer has left, so that the cascade can be seen.
+- With an empty rack, the preview is of one marble, whatever the handful.
+- The handful is shown, and can be changed, whichever tool is in hand. Changing it doesn't pick up Drop.
 - A second finger ends a stroke. If it comes within 0.3 seconds, it's a pinch, and nothing is drawn, filled or emptied. So a finger's Fill or Empty waits that long to begin, unless it lifts sooner.
 - Empty takes the marbles that are in a cup. Any that are rolling toward it still land.
 - A stroke of Fill or Empty crosses each cup that its ring goes round, so a straight line leaves no gaps. The tracks aren't colored for those two tools.
@@ -126,4 +132,4 @@ It's all in site/src.
 - draw/ has the shaders, and painter.stet puts them in order.
 - page/ has the controls and the frame loop, and app.stet arranges them.
 
-The page uses Stet's look, icons, dialog, menus, toasts, tooltips, shortcuts, storage, extra/gestures and extra/undo. It takes extra/zoomable's rules and buttons but not its view, because the canvas has to be redrawn at each scale to stay sharp, and a drag has to be free to draw. Kept set-ups have a key each in `Storage`, and not `storage.records`, which lists an item before it knows whether it could be saved.
+The page uses Stet's look, icons, dialog, menus, toasts, tooltips, shortcuts, storage, extra/gestures and extra/undo. It takes extra/zoomable's rules and buttons but not its view, because the canvas has to be redrawn at each scale to stay sharp, and a drag has to be free to draw. The handful is a `menus.Menu` and not a `menus.Select`, which takes the page's shortcuts as typing while it has the focus. Kept set-ups have a key each in `Storage`, and not `storage.records`, which lists an item before it knows whether it could be saved.
