@@ -47,33 +47,34 @@ A cup's *journey* is the average number of chutes and lifts that a marble takes 
 
 ## Its rules
 
-These are proved, for any layout. Times are the machine's own, at 60 ticks a second.
+These are proved, for any layout. A *flagged* cup is one that's shown in red. A wall is *at rest* when no marble is rolling and no cup is full. Times are the machine's own, at 60 ticks a second, and its clock stands still while a cup is flagged.
 
 - **There are always 4,000 marbles,** and each is in just one place: a cup, a trip to somewhere, the rack or the screw.
 - **Any layout starts at rest, with at least 100 marbles in the rack.** That's before the screw first turns. The page opens 18 seconds into the run, when the screw has taken 18 of them.
 - **A cup only tips when it's full, and sends one marble down each outlet.** While the machine runs, a full cup tips by the next tick. A cup with no outlets never tips.
 - **A rolling marble lands where it was going** within four seconds, and one that lands on the floor joins the rack. Only Rewind, or opening a set-up or a layout, cuts its trip short.
-- **A marble in the rack rides back up.** Each turn of the screw takes the marble that's waiting, raises the others, and sends the top one to a cup in the top row. After two and a half minutes to roll down the rack, a marble is back within 4,048 turns. That bound is for a machine that only ticks and turns, with no marble dropped by hand and no redrawing.
-- **The order doesn't matter.** Two walls that had the same layout and the same marbles, and have both come to rest, tipped each cup equally often.
-- **With the screw stopped, a finished preview is exact.** It's of as many marbles as a drop would have. If you drop that handful and leave the wall to come to rest, the cups that tip are just the ones that were marked. A cup is inked exactly if your drop makes it tip more often, and any other marked cup would have tipped without it. While the page says that it's still counting, all that's proved is that no marked cup fails to tip.
-- **An estimate is marked as one,** just while the screw runs. Otherwise the numbers that the page is given are those of the exact preview.
-- **With the screw stopped and no cup flagged, the wall comes to rest, and a preview finishes.** There's no useful limit on when. An eddy can outlast anyone's patience.
+- **A marble in the rack rides back up.** Each turn of the screw takes the marble that's waiting, raises the others, and sends the top one to a cup in the top row. If you leave the machine alone, a marble rolls down the rack within two and a half minutes, and leaves the top of the screw within 4,048 more turns.
+- **The order of tipping doesn't matter.** If two walls have the same layout and are given the same marbles, then once both are at rest, they've tipped each cup equally often.
+- **With the screw stopped, a finished preview is exact.** Drop the handful and leave the wall to come to rest, and the cups that tip are just the ones that were marked. The inked cups are those that your drop makes tip more often, and the outlined ones would tip without it. While the page is still counting, every marked cup will tip, but others may too.
+- **The preview is of as many marbles as a click would drop.** With an empty rack it's of one marble, though none can be dropped.
+- **A preview counts as an estimate just while the screw runs.** Nothing is proved about how close an estimate is.
+- **Left alone, with the screw stopped and no cup flagged, the wall comes to rest, and a preview finishes.** There's no useful limit on when. An eddy can outlast anyone's patience.
 - **A handful goes whole to the cup that was asked for,** as far as the rack allows. Its marbles come out of the rack, and land together. It's refused only if a cup is flagged or the rack is empty.
-- **The machine runs the layout that it's given,** and redrawing moves no marble.
+- **The machine runs the layout that it's given.** Redrawing moves no marble by itself. But a cup that loses an outlet may then be full and tip, and Undo doesn't put those marbles back.
 - **A cup is flagged exactly when no chain of outlets leads from it to the floor.** While any cup is flagged, the machine doesn't step, the screw doesn't turn, no marble can be dropped, and there's no preview.
-- **A wash covers every cup that its cascade tipped, and no other.** It keeps its full strength while any of that cascade's marbles are rolling. Each marble from the screw, and each handful, starts one new cascade, and passes it on through the cups that it tips.
-- **Top up never brings a cup to tipping,** counting the marbles on their way to it, so on a wall at rest it tips nothing. Unless a cup is flagged, it fills every cup, as far as it can without taking the rack's last 100 marbles. It reports a shortage just when it has left some cup short for want of spares. The number of cups that it reports is only tested.
-- **Fill keeps to Top up's rules,** and changes no cup but those that it's given. It names just the ones that it has left short, and there are only any if the spares have run out.
-- **Empty sends the marbles in the cups that it's given to the rack, and moves no other.** Neither Fill nor Empty changes an outlet or tips a cup, and neither does anything while a cup is flagged.
-- **The wall remembers the marbles from before each of the last 20 drops,** with each rolling marble counted in the cup that it was bound for. Fill, Empty, Top up, redrawing, the screw and a refused drop change neither that nor the starting cup. Rewind goes back one drop, and opening a set-up forgets them all.
-- **One Rewind takes a whole handful back.** However long the wall has run since, with or without the screw, each cup has the number that it had before the drop, and nothing is rolling.
-- **When marbles are put back, each cup gets exactly its number,** and the rest are shared between the rack and the screw as above. Nothing is rolling, there's no wash, the starting cup is the set-up's, and the layout is left as it's drawn. The rules about the 4,000 marbles, the flags and the preview hold straight afterward.
-- **A rewound run repeats.** With the screw stopped, drop a handful, let the wall come to rest, and rewind. A drop of as many marbles in that cup isn't refused or cut short, and tips every cup as often as before. That it does so after a rewind in mid-cascade is only tested.
+- **A wash covers every cup that its cascade tipped, and no other.** It keeps its full strength while any of that cascade's marbles are rolling. Each marble from the screw, and each handful, starts one new cascade, and passes it on through the cups that it tips. Where cascades meet, a tip belongs to just one of them, so a drop's wash can differ from its preview if other marbles are rolling.
+- **Top up never brings a cup to tipping,** counting the marbles on their way to it. So with the wall at rest and the screw stopped, it tips nothing. Unless a cup is flagged, it fills every cup, as far as it can without taking the rack's last 100 marbles.
+- **Fill keeps to Top up's rules,** and changes no other cups than those chosen. What the page says of a shortage, after either one, is only tested.
+- **Empty sends the chosen cups' marbles to the rack, and moves no others.** Neither Fill nor Empty changes an outlet or tips a cup, and neither does anything while a cup is flagged.
+- **The wall remembers each cup's number of marbles from before each of the last 20 drops.** A marble that was rolling toward a cup counts as in it. Fill, Empty, Top up, redrawing, the screw and a refused drop change neither what's remembered nor the starting cup. Rewind goes back one drop, and opening a set-up forgets them all.
+- **One Rewind takes a whole handful back,** however long the wall has run since, with or without the screw. Each cup gets the number that was remembered.
+- **Rewinding or opening a set-up gives each cup exactly its number,** and shares the rest between the rack and the screw, as "Set-ups" says. It leaves no wash and nothing rolling from before, and sets the starting cup. Rewind leaves the layout as it's drawn. Any cup that's then full tips at once, so after a drop among rolling marbles, Rewind may not leave the wall still.
+- **A rewound run repeats.** With the screw stopped, drop a handful and let the wall come to rest. Rewind, and at once drop the same number of marbles in that cup. That drop isn't refused or cut short, and every cup tips as often as before. If the rack cut the first handful short, "the same number" is the number that fell. Repeating a run that was rewound in mid-cascade is only tested.
 - **A set-up comes back as it was,** from the 6,152 characters that it's kept and shared as. A text of any other length is refused, and no text can give the cups more than 4,000 marbles.
 - **Each of a cup's outlets leads to a different neighbor,** in every layout that the page can hold. Link removes no outlet, Cut adds none, and only Cut can take a cup's last one.
 - **A saved layout comes back as it was,** from the text that it's saved as.
 
-The proofs are about values, and stop short of the pointer, the browser's storage and the picture. In the page itself, they only cover the order of a frame: the wall is redrawn before it runs, and the preview comes last, with the same controls. When no marble is rolling, that preview is of the cup that a marble would be dropped in. They don't rule out a panic. Some indexes, sizes and counters are checked at run time.
+The proofs stop short of the pointer, the browser's storage, the page's words and the picture. Of the page itself, two things are proved. Each frame takes up the drawn layout, runs the wall and then makes the preview, in that order and with the same controls. And when no marble is rolling, that preview is of the cup that Drop is pointing at. The proofs don't rule out a panic, since some indexes, sizes and counters are only checked as the page runs.
 
 These are only tested:
 
