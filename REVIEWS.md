@@ -45,3 +45,50 @@ These follow from what README.md says, but each could hurt a builder.
 - 120 random steps, with no panic.
 
 I didn't try a killed browser, two tabs that keep a set-up within milliseconds, or the chimes.
+
+## 2027-01-08, a second review, of commit aafb183
+
+This looked where the first didn't, and doesn't repeat its findings. Cups are given and cases begin in the same way. The built page was run in a headless Chromium, at 1,420 by 960 unless it says otherwise. The GPU was in software, and the fingers and the pen were simulated.
+
+### Bugs, worst first
+
+**4. If the mouse stirs while a finger is on the wall, the tool acts on everything between the two.**
+
+- *Input:* This needs a touch screen and a mouse or trackpad, as on many laptops. On Rain, press Top up: 2,016 in cups. Pick Empty, and leave the mouse over (5, 5). Put a finger on (50, 25), move the mouse by one pixel with no button down, and lift the finger.
+- *Right answer:* 2,015 in cups, as it is if the mouse stays still. README.md says that Fill and Empty "act on just the cups that a stroke crosses", and the finger touched one.
+- *What it did:* It emptied 66 cups, which left 1,950, and neither Undo nor Rewind covers that. A test tab gives the same, with `touch` and then `point` from looking.tests.
+- With Cut, it took outlets from 66 cups, saved that layout, and turned 227 cups red. Undo does bring those back. A pen that hovered in place of the mouse took outlets from 67.
+
+**5. When many marbles reach the floor at once, the rack's queue is drawn on the wall, and hides the lowest cups.**
+
+- *Input:* Choose Rain, and then Ocean. Press Top up, and once nothing is rolling, press Undo. Look eight seconds later.
+- *Right answer:* The marbles are on the floor or the rack's shelves, and every cup can be seen. README.md says that marbles that reach the floor "roll down a rack", and the rack has room for all 4,000.
+- *What it did:* The page said that 3,765 were in the rack, but nearly all of its shelves were bare. About 3,000 marbles were in a dozen lines above the floor, on no shelf, and they covered rows 29 to 31 from side to side. On the world alone, some were above the floor for 112 seconds. The counts were right, so it's only the picture.
+- Without Top up, row 31 was hidden ten seconds after Undo, and could be seen again at 60. Ordinary play gives a smaller case, of a line or so: on Lakes, press Top up and comb down from (32, 5) to (32, 31).
+
+**6. With a pen, the first tap drops the marble, though the page says that it will only preview it.**
+
+- *Input:* On a touch screen of 1,024 by 768, choose Lakes and press Top up: 3,666 in cups. The hint says "Tap a cup to see what one more marble would tip. Tap twice to drop it." Tap (30, 8) once, with a pen that doesn't hover.
+- *Right answer:* A preview of 698 cups, and still 3,666 in cups, as the hint says. README.md and the help also say to tap twice on a touch screen.
+- *What it did:* It dropped the marble, 698 cups tipped, and 3,309 were left in cups. It's an ordinary drop, so there's a Rewind for it.
+
+### For the owner to decide
+
+- **Should a replaced layout be lost after 100 steps of Undo?** The question says "Undo can bring yours back, but not once you've left or reloaded the page", and neither it nor README.md gives another limit. I replaced my own layout with Lakes, and drew 104 steps with Link and Shift, which is under two rows with a key held down. Undo was disabled after 100 presses, and my layout never came back.
+- **Should a stroke act where the pointer didn't go, or where it can't be seen?** Zoomed in on Rain, I held the button down with Cut, scrolled out, and moved one pixel. That took outlets from 38 cups, in a line from (26, 4) to (0, 14). And a stroke of Empty that ran off the bottom of the wall's view, over the controls, went on emptying the cups behind them.
+- **Should a held W go on rewinding?** Each repeat of the key takes back another drop, and there's no way forward again. One press and three repeats took back four of five drops.
+- **Should a double click on "Keep it" reach the wall?** On Lakes, after Top up, the first click kept the set-up and closed the dialog. The second dropped a marble, and 698 cups tipped.
+- **Should names that look alike be one name?** "Café" with its accent as one code point and as two were kept side by side, with no question. A name of just a zero-width space was kept too.
+
+### What else I tried, and found right
+
+- A double click or double tap on "Keep it" doesn't answer "Replace?", even where the two buttons overlap. Shortcuts do nothing behind the question about replacing a layout. A click or tap that closes Help, Keep or the handful's menu doesn't reach the wall.
+- With the browser's storage blocked, drawing, Undo and Share work, and both the page and Keep say that they can't save.
+- A killed browser lost a stroke and a set-up from three seconds before, as README.md warns, and still had a set-up from about 15 seconds before.
+- Going to another page and back, a drop and Rewind across the loss of the GPU, letting go of the button off the wall, and windows so short that the wall has no height.
+- An address with a query, with a full stop after it, with a broken % escape, and of 200,000 characters.
+- Layouts with no outlets, with all of them, with a journey of five million million, and with one path through all 2,048 cups. Each loaded in about a second, and no frame's script took over 60 ms.
+- Fifteen minutes of the machine's time on Ocean, at 480 marbles a minute. There were 4,000 marbles at each of six looks, and the page's memory didn't grow.
+- The chimes start notes that fall in pitch with a cascade, and stop when they're turned off. Nobody listened.
+
+I didn't try a real GPU, phone or pen, any browser but Chromium, or two tabs that keep a set-up within milliseconds.
