@@ -1,7 +1,10 @@
 // A stroke is one pointer's doing, and a pinch is no stroke at all.
-import test_tabs { BrowserTab, wait }
+import random { Rng }
+import test_tabs { BrowserTab, css, wait }
 import ./drawing { Drawing }
-import ./looking { count, counts_at_rest, open_wall, slide, touch }
+import ./looking {
+  count, counts_at_rest, cup_at, drag, open_wall, point, shared_text, slide, touch,
+}
 
 with test_tabs
 
@@ -50,4 +53,62 @@ test "a quick tap with Cut takes the chute out, as one step of Undo" {
   expect Drawing.read(tab.stored(:local, "layout") else "")?.layout.outlets[30] == [64 + 29]
   tab.click("Undo")
   expect tab.stored(:local, "layout") == Drawing.of(:rain).to_text()
+}
+
+// A point among the cups, well inside the view.
+fn any_spot(edit rng: Rng) -> (F64, F64) { (5.0 + rng.float() * 50.0, 2.0 + rng.float() * 22.0) }
+
+test "however a pinch goes, it changes no outlet, moves no marble and adds no step" {
+  set_time_limit(12m)
+  tab = open_primed_rain()
+
+  // With an empty row, Fill has something to do too.
+  tab.click("Empty")
+  drag(tab, [cup_at(0, 15), cup_at(63, 15)])
+  before = shared_text(tab)
+  var rng = random.new(1)
+  for round in 0..21 {
+    tab.click(tool_labels[round % 7])
+    for step in 0..=1 + rng.below(2) {
+      (x, y) = any_spot(edit rng)
+      if step == 0 { touch(tab, x, y) } else { slide(tab, x, y) }
+      wait(Duration.from_ms(30 + rng.below(65)))
+    }
+
+    var fingers: List<Int> = if rng.chance(0.3) { [1, 2, 3] } else { [1, 2] }
+    for finger in fingers[1..] {
+      (x, y) = any_spot(edit rng)
+      touch(tab, x, y, finger: finger)
+    }
+
+    // The fingers may outstay the wait, and each may go on moving after another has lifted.
+    if rng.chance(0.3) { wait(400ms) }
+    rng.shuffle(edit fingers)
+    for finger in fingers {
+      (x, y) = any_spot(edit rng)
+      slide(tab, x, y, finger: finger)
+      tab.finger_up(finger: finger)
+    }
+
+    tab.press_in(css("canvas"), "0")
+    expect (round, shared_text(tab) == before, count(tab, "largest cascade")) == (round, true, 0)
+  }
+
+  tab.click("Undo")
+  expect tab.stored(:local, "layout") == Drawing.of(:terraces).to_text()
+}
+
+// Taking such a stroke back would hide the cause of whatever it had tipped.
+test "a mouse's stroke acts at once, so it's kept however soon a finger interrupts it" {
+  set_time_limit(12m)
+  tab = open_primed_rain()
+  tab.click("Cut")
+  point(tab, 30.43, 0.12)
+  tab.pointer_down()
+  wait(150ms)
+  touch(tab, 40, 10)
+  tab.finger_up()
+  tab.pointer_up()
+  expect count(tab, "largest cascade") != 0
+  expect Drawing.read(tab.stored(:local, "layout") else "")?.layout.outlets[30] == [64 + 29]
 }
