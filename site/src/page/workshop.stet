@@ -10,21 +10,24 @@ import ../rules/grid
 import ../rules/layout { Place }
 import ../set_up { SetUp }
 import ../tools { Tool }
-import ./engine { Order }
+import ./engine
 import ./handful { HandfulPicker }
 import ./shelf
 
 // The fingers of a pinch land within this time of each other.
 const pinch_lag = 300ms
 
+// A straight part of a stroke, with the tool that was in hand for it.
+data Leg { tool: Tool, from: Vec2, to: Vec2 }
+
 data Stroke {
   before: Drawing,
   // The point of the scene that the tool has got to.
   reached: Vec2,
-  began: MonotonicTime,
-  // Moving marbles can't be taken back, so a finger's orders are held while it may start a pinch.
+  // Any tool can move marbles, which can't be taken back. So a finger's legs are held while it may
+  // start a pinch.
   may_pinch: Bool,
-  held: List<Order> = [],
+  held: List<Leg> = [],
 }
 
 live saved = storage.slot<Text>(
@@ -69,71 +72,62 @@ pub fn pick(chosen: Tool) { @tool = chosen }
 
 pub fn begin_stroke(point: Vec2, is_finger: Bool) {
   catch_up()
-  @stroke = Stroke {
-    before: @drawn,
-    reached: point,
-    began: Clock.monotonic(),
-    may_pinch: is_finger,
-  }
-
+  @stroke = Stroke { before: @drawn, reached: point, may_pinch: is_finger }
   continue_stroke(point)
 }
 
 pub fn continue_stroke(point: Vec2) {
   if edit @stroke is some(current)
       and (point - current.reached).length() >= @tool.shortest_stroke() {
-    @drawn.stroke(@tool, current.reached, point)
-    if not @tool.redraws()
-        and order_for(tools.cups_crossed(current.reached, point)) is some(order) {
-      if current.may_pinch { current.held.push(order) } else { engine.ask(order) }
-    }
-
+    leg = Leg { tool: @tool, from: current.reached, to: point }
     current.reached = point
+    if current.may_pinch { current.held.push(leg) } else { carry_out(leg) }
   }
 }
 
-// What the tool in hand does to the marbles of the cups that it crosses.
-fn order_for(cups: [Place]) -> Order? {
-  match @tool {
-    :fill => :fill(cups)
-    :empty => :empty(cups)
-    else => none
+fn carry_out(leg: Leg) {
+  if leg.tool.redraws() {
+    @drawn.stroke(leg.tool, leg.from, leg.to)
+  } else {
+    move_marbles(leg.tool, tools.cups_crossed(leg.from, leg.to))
   }
 }
 
-pub fn work_on(cups: [Place]) {
-  if order_for(cups) is some(order) { engine.ask(order) }
+fn move_marbles(in_hand: Tool, cups: [Place]) {
+  match in_hand {
+    :fill => engine.ask(:fill(cups))
+    :empty => engine.ask(:empty(cups))
+    else => {}
+  }
 }
+
+pub fn work_on(cups: [Place]) { move_marbles(@tool, cups) }
 
 task wait_out_pinch {
   run while @stroke?.may_pinch == true
 
   await sleep(pinch_lag)
-  release_orders()
+  release_legs()
 }
 
-fn release_orders() {
+fn release_legs() {
   if edit @stroke is some(current) {
     current.may_pinch = false
-    for order in replace(edit current.held, []) { engine.ask(order) }
+    for leg in replace(edit current.held, []) { carry_out(leg) }
   }
 }
 
 pub fn end_stroke() {
-  release_orders()
+  release_legs()
   finished = @stroke.take() else return
   if finished.before == @drawn { return }
   @history.record(finished.before)
   save()
 }
 
-// A stroke that has only just begun was never meant as one. Any other is kept as far as it got.
+// A stroke that's still held was never meant as one. Any other is kept as far as it got.
 pub fn interrupt_stroke() {
-  if edit @stroke is some(current) and Clock.monotonic() - current.began < pinch_lag {
-    @drawn = current.before
-    current.held.clear()
-  }
-
+  if edit @stroke is some(current) { current.held.clear() }
   end_stroke()
 }
 
