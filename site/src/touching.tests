@@ -112,3 +112,18 @@ test "a mouse's stroke acts at once, so it's kept however soon a finger interrup
   expect count(tab, "largest cascade") != 0
   expect Drawing.read(tab.stored(:local, "layout") else "")?.layout.outlets[30] == [64 + 29]
 }
+
+test "a mouse that stirs doesn't join a finger's stroke, or end it" {
+  set_time_limit(12m)
+  (last_column, in_cups) = each((50, 2015), (54, 2011))
+  tab = open_primed_rain()
+  tab.click("Empty")
+
+  // The mouse is over (5, 5), and the finger lands on (50, 25).
+  point(tab, 5.5, 4.5)
+  touch(tab, 50.5, 22.5)
+  point(tab, 5.55, 4.5)
+  if last_column != 50 { slide(tab, F64(last_column) + 0.5, 22.5) }
+  tab.finger_up()
+  expect counts_at_rest(tab).0 == in_cups
+}
