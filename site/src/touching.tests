@@ -1,6 +1,6 @@
 // A stroke is one pointer's doing, and a pinch is no stroke at all.
 import random { Rng }
-import test_tabs { BrowserTab, css, wait }
+import test_tabs { BrowserTab, css, open_tab, wait }
 import ./drawing { Drawing }
 import ./looking {
   count, counts_at_rest, cup_at, drag, open_wall, point, shared_text, slide, touch,
@@ -126,4 +126,48 @@ test "a mouse that stirs doesn't join a finger's stroke, or end it" {
   if last_column != 50 { slide(tab, F64(last_column) + 0.5, 22.5) }
   tab.finger_up()
   expect counts_at_rest(tab).0 == in_cups
+}
+
+// What a mouse can do over the wall without pressing on it.
+type Stir = hover | leave | let_go
+
+fn stir(tab: BrowserTab, how: Stir, x: F64, y: F64) {
+  if how != :hover { tab.hover(css("h1")) }
+  if how == :let_go { tab.pointer_down() }
+  if how != :leave { point(tab, x, y) }
+  if how == :let_go { tab.pointer_up() }
+}
+
+// Share gives the outlets and the marbles without a GPU.
+test "a finger's stroke does just the same, whatever the mouse does meanwhile" {
+  set_time_limit(12m)
+  (calm, stirred) = (open_tab("/", browser: "calm"), open_tab("/", browser: "stirred"))
+  for tab in [calm, stirred] {
+    tab.resize(1420, 960)
+    for label in ["Stop the screw", "Layouts", "Rain"] { tab.click(label) }
+  }
+
+  var rng = random.new(2), last = shared_text(calm)
+
+  // Fill and Empty go first, since they do nothing once a cup is stranded.
+  for label in ["Empty", "Fill", "Link", "Route", "Comb", "Cut"] {
+    for tab in [calm, stirred] { tab.click(label) }
+    var stirs = Stir.all.map(how => how)
+    rng.shuffle(edit stirs)
+    for step in 0..=stirs.size {
+      (x, y) = any_spot(edit rng)
+      for tab in [calm, stirred] {
+        if step == 0 { touch(tab, x, y) } else { slide(tab, x, y) }
+      }
+
+      (mouse_x, mouse_y) = any_spot(edit rng)
+      if stirs.get(step) is some(how) { stir(stirred, how, mouse_x, mouse_y) }
+      wait(Duration.from_ms(rng.below(250)))
+    }
+
+    for tab in [calm, stirred] { tab.finger_up() }
+    drawn = shared_text(calm)
+    expect (label, shared_text(stirred) == drawn, drawn != last) == (label, true, true)
+    last = drawn
+  }
 }
