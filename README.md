@@ -105,6 +105,7 @@ To check it all, run `stet prove --thorough` and `stet test --thorough --scripts
 - A marble that's dropped by hand comes out of the rack. Its cup has no preview until its cascade is over or the pointer has left, so that the cascade can be seen.
 - With an empty rack, the preview is of one marble, whatever the handful.
 - The handful is shown, and can be changed, whichever tool is in hand. Changing it doesn't pick up Drop.
+- A stroke follows only the finger, mouse or pen that began it. Another that hovers or moves neither extends nor ends it, but one that's pressed on the wall counts as a second finger.
 - A second finger ends a stroke. If it comes within 0.3 seconds of the first, it's a pinch, which changes no outlet and moves no marble. So a finger's stroke waits that long to take effect, unless it lifts sooner. A mouse's or a pen's acts at once, and is kept as far as it got.
 - Empty takes the marbles that are in a cup. Any that are rolling toward it still land.
 - A stroke of Fill or Empty crosses each cup that its ring goes round, so a straight line leaves no gaps. The tracks aren't colored for those two tools.

@@ -71,23 +71,23 @@ fn press(event: PointerEvent) {
   if @pointers.count() > 1 {
     workshop.interrupt_stroke()
   } else if workshop.tool != :drop and event.button == 0 and not event.shift {
-    workshop.begin_stroke(point_of(event), event.touch)
+    workshop.begin_stroke(event.id, point_of(event), event.touch)
   }
 }
 
 fn move(event: PointerEvent) {
   if not event.touch { point_to(event) }
-  workshop.continue_stroke(point_of(event))
+  if workshop.is_stroking_with(event.id) { workshop.continue_stroke(point_of(event)) }
   if @pointers.move(event) is some(motion) and not workshop.is_stroking { follow(motion) }
 }
 
 fn lift(event: PointerEvent) {
-  workshop.end_stroke()
+  if workshop.is_stroking_with(event.id) { workshop.end_stroke() }
   if @pointers.lift(event) and event.button == 0 and workshop.tool == :drop { tap(event) }
 }
 
 fn cancel(event: PointerEvent) {
-  workshop.interrupt_stroke()
+  if workshop.is_stroking_with(event.id) { workshop.interrupt_stroke() }
   @pointers.cancel(event)
 }
 

@@ -21,6 +21,8 @@ const pinch_lag = 300ms
 data Leg { tool: Tool, from: Vec2, to: Vec2 }
 
 data Stroke {
+  // The id of the finger, mouse or pen that began it.
+  pointer: Int,
   before: Drawing,
   // The point of the scene that the tool has got to.
   reached: Vec2,
@@ -70,9 +72,11 @@ fn catch_up() {
 
 pub fn pick(chosen: Tool) { @tool = chosen }
 
-pub fn begin_stroke(point: Vec2, is_finger: Bool) {
+pub fn is_stroking_with(pointer: Int) -> Bool { @stroke?.pointer == pointer }
+
+pub fn begin_stroke(pointer: Int, point: Vec2, is_finger: Bool) {
   catch_up()
-  @stroke = Stroke { before: @drawn, reached: point, may_pinch: is_finger }
+  @stroke = Stroke { pointer, before: @drawn, reached: point, may_pinch: is_finger }
   continue_stroke(point)
 }
 
