@@ -1,0 +1,74 @@
+// Undo has to reach each layout that the builder agreed to replace. These tests need no GPU.
+import test_tabs { BrowserTab, css, open_tab }
+
+with test_tabs
+
+fn layout(tab: BrowserTab) -> Text { tab.stored(:local, "layout") else panic("it has been saved") }
+
+fn press_times(tab: BrowserTab, key: Str, times: Int) {
+  for _ in 0..times { tab.press(key) }
+}
+
+// Takes the ring to the top left corner, and from there to this cup.
+fn go_to(tab: BrowserTab, column: Int, row: Int) {
+  for _ in 0..16 {
+    for key in ["u", "i"] { tab.press(key) }
+  }
+
+  press_times(tab, "h", 64)
+  for above in 0..row {
+    tab.press(if above % 2 == 0 { "m" } else { "n" })
+  }
+
+  press_times(tab, "k", column)
+}
+
+fn choose(tab: BrowserTab, pattern: Str) {
+  for label in ["Layouts", pattern] { tab.click(label) }
+}
+
+// Each layout that the button leads to, until it's disabled.
+fn layouts_by(tab: BrowserTab, button: Str) -> List<Text> {
+  var seen = List<Text>()
+  while tab.is_enabled(button) {
+    tab.click(button)
+    seen.push(layout(tab))
+  }
+
+  seen
+}
+
+test "Undo reaches two replaced layouts, though three rows were drawn after each" {
+  set_time_limit(12m)
+  tab = open_tab("/")
+  choose(tab, "Rain")
+  tab.click("Link")
+  go_to(tab, 10, 10)
+  tab.press("shift+k")
+  var drawn: List<Text> = [layout(tab)]
+  for pattern in ["Lakes", "Ocean"] {
+    choose(tab, pattern)
+    tab.click("Replace")
+    go_to(tab, 0, 2)
+    for (key, times) in [("k", 63), ("m", 1), ("h", 63), ("m", 1), ("k", 63)] {
+      press_times(tab, "shift+{key}", times)
+    }
+
+    drawn.push(layout(tab))
+  }
+
+  undone = layouts_by(tab, "Undo")
+  expect undone.filter_map(text => drawn.find(text)) == [1, 0]
+  expect layouts_by(tab, "Redo").last() == drawn[2]
+}
+
+test "the question names all that ends the chance to undo" {
+  tab = open_tab("/")
+  for key in ["l", "k", "shift+i"] { tab.press(key) }
+  choose(tab, "Lakes")
+  expect tab.has_text(
+    css("dialog"),
+    "Undo can bring yours back, but not once you've left or reloaded the page, "
+      + "or drawn or changed the layout in another tab.",
+  )
+}
