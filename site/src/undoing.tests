@@ -1,5 +1,7 @@
 // Undo has to reach each layout that the builder agreed to replace. These tests need no GPU.
-import test_tabs { BrowserTab, css, open_tab }
+import random { Rng }
+import test_tabs { BrowserTab, css, open_tab, wait }
+import ./samples { own_layout, sample }
 
 with test_tabs
 
@@ -71,4 +73,39 @@ test "the question names all that ends the chance to undo" {
     "Undo can bring yours back, but not once you've left or reloaded the page, "
       + "or drawn or changed the layout in another tab.",
   )
+}
+
+// Links the ring's cup to a neighbor, again and again, until the layout has changed this often.
+fn scribble(tab: BrowserTab, edit rng: Rng, steps: Int) {
+  for _ in 0..steps {
+    before = layout(tab)
+    while layout(tab) == before { tab.press("shift+{Char("uihknm"[rng.below(6)])}") }
+  }
+}
+
+test "whatever is drawn, undone and redone, no layout that was replaced is lost" {
+  set_time_limit(12m)
+  var rng = random.new(each(1, 2, 3)), replaced = List<Text>()
+  tab = open_tab("/")
+  choose(tab, "Rain")
+  tab.click("Link")
+  for _ in 0..5 {
+    scribble(tab, edit rng, [1, 3, 105][rng.below(3)])
+    replaced.push(layout(tab))
+    if rng.chance(0.5) {
+      choose(tab, "Lakes")
+    } else {
+      tab.visit("/#{sample(own_layout).to_text()}")
+    }
+
+    wait(100ms)
+    tab.click("Replace")
+    scribble(tab, edit rng, [0, 2, 105][rng.below(3)])
+    press_times(tab, "ctrl+z", [0, 1, 4, 120][rng.below(4)])
+    press_times(tab, "ctrl+shift+z", [0, 0, 2][rng.below(3)])
+  }
+
+  scribble(tab, edit rng, 1)
+  undone = layouts_by(tab, "Undo")
+  expect replaced.map(text => undone.has(text)) == List.filled(5, true)
 }
