@@ -8,6 +8,7 @@ A screw lifts marbles to a wall of 2,048 brass cups, which are joined by chutes 
 - **Drop a handful** of up to 20 with one click, by choosing the number beside Drop.
 - **Stop the screw** for an exact preview. The cups that your drop would tip are inked in blue, and any that rolling marbles will tip anyway are outlined. While the screw runs, the preview is only an estimate from what the cups hold, and says "may".
 - **Redraw** the wall. Link adds outlets, Route makes a path the only way out, Comb turns a wide band, and Cut removes outlets. With any of those in hand, each direction's tracks have a color, and a key says which. Cups with no way down turn red. Your layout is kept across a reload, though the marbles start afresh. All of a browser's tabs share it, and drawing in one clears the others' Undo.
+- **Undo** goes back through your last 100 steps, and then through each older layout that you agreed to replace, however much you've drawn since. Leaving, reloading or changing the layout in another tab clears it.
 - **Watch for eddies.** If marbles would circle for a very long time, the page warns you and rings the place in amber.
 - **Top up** the cups to one marble short of tipping, for as long as the rack has spares, and then drop one. If the spares run out, the page says how many cups are still short. There are six layouts to start from, and the page asks before one replaces yours.
 - **Set a run up** with Fill and Empty, **Rewind** it to try a change, **Keep** it under a name, and **Share** it as an address.
@@ -113,6 +114,7 @@ To check it all, run `stet prove --thorough` and `stet test --thorough --scripts
 - The cups that are full when marbles are put back share one wash.
 - Keep saves the wall as it was when Keep was pressed, and not when the name was finished. Names that differ in case are different names, and an accented letter or an emoji is one character.
 - Opening a set-up doesn't ask if it has the layout that's already there. Choosing a ready-made layout asks as it always has, even if yours is kept.
+- If you undo past a layout that you agreed to replace, and then draw, Redo is cleared but that layout isn't lost. Undo comes to it after all the other steps.
 - A kept set-up that's damaged stays in the list until it's deleted, and the page says so if it's chosen.
 
 ## Limits
@@ -130,8 +132,9 @@ It's all in site/src.
 - world.stet adds time, motion, washes, the preview and the drops to rewind. The files beside it hold the scene's geometry, the tools and the layouts.
 - arrangement.stet has a set-up's marbles, set_up.stet and digits.stet its text, and naming.stet the rules for its name.
 - journeys.stet works out the journeys, and eddies.stet has the two rules about them. The world imports neither.
+- history.stet has Undo and Redo.
 - promises.stet proves the rules that span several frames, and drawing.stet guards the layout that the page holds.
 - draw/ has the shaders, and painter.stet puts them in order.
 - page/ has the controls and the frame loop, and app.stet arranges them.
 
-The page uses Stet's look, icons, dialog, menus, toasts, tooltips, shortcuts, storage, extra/gestures and extra/undo. It takes extra/zoomable's rules and buttons but not its view, because the canvas has to be redrawn at each scale to stay sharp, and a drag has to be free to draw. The handful is a `menus.Menu` and not a `menus.Select`, which takes the page's shortcuts as typing while it has the focus. Kept set-ups have a key each in `Storage`, and not `storage.records`, which lists an item before it knows whether it could be saved.
+The page uses Stet's look, icons, dialog, menus, toasts, tooltips, shortcuts, storage and extra/gestures. It leaves extra/undo, which forgets its oldest step whatever that holds, and so can't spare a replaced layout. It takes extra/zoomable's rules and buttons but not its view, because the canvas has to be redrawn at each scale to stay sharp, and a drag has to be free to draw. The handful is a `menus.Menu` and not a `menus.Select`, which takes the page's shortcuts as typing while it has the focus. Kept set-ups have a key each in `Storage`, and not `storage.records`, which lists an item before it knows whether it could be saved.

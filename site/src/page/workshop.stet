@@ -2,9 +2,9 @@
 import icons { Icon }
 import shading { Vec2 }
 import storage
-import extra/undo
 import widgets/dialog
 import ../drawing { Drawing }
+import ../history { History }
 import ../patterns { Pattern }
 import ../rules/grid
 import ../rules/layout { Place }
@@ -43,7 +43,7 @@ live saved = storage.slot<Text>(
 pub var drawn = saved_drawing()
 pub var tool = Tool.drop
 
-var history = undo.History<Drawing>.new(max_steps: 100)
+var history = History<Drawing>.new()
 var stroke: Stroke? = none
 
 pub live is_stroking = @stroke is not none
@@ -61,7 +61,7 @@ fn save() { @saved.set(@drawn.to_text()) }
 fn follow_other_tab() {
   @drawn = saved_drawing()
   @stroke = none
-  @history.clear()
+  @history = History<Drawing>.new()
 }
 
 // Every change starts from the newest layout. A tab that was frozen may not have heard of it.
@@ -160,8 +160,9 @@ pub action load(pattern: Pattern) {
   skip if running
 
   catch_up()
-  if not @drawn.is_ready_made() and not await agrees_to_replace(pattern.title) { return }
-  replace_with(Drawing.of(pattern))
+  is_safe = @drawn.is_ready_made()
+  if not is_safe and not await agrees_to_replace(pattern.title) { return }
+  replace_with(Drawing.of(pattern), was_asked: not is_safe)
   engine.ask(:start_over)
 }
 
@@ -172,13 +173,14 @@ pub action open(set_up: SetUp, title: Text) {
   catch_up()
   is_safe = @drawn == set_up.drawing or @drawn.is_ready_made() or shelf.has_layout(@drawn)
   if not is_safe and not await agrees_to_replace(title) { return }
-  replace_with(set_up.drawing)
+  replace_with(set_up.drawing, was_asked: not is_safe)
   engine.open(set_up.arrangement)
 }
 
 // Another tab may have drawn while the question was up, and Undo has to bring that back.
-fn replace_with(drawing: Drawing) {
+fn replace_with(drawing: Drawing, was_asked: Bool) {
   catch_up()
+  if was_asked { @history.pin_present() }
   @history.change(edit @drawn, it => it = drawing)
   save()
 }
@@ -186,7 +188,8 @@ fn replace_with(drawing: Drawing) {
 fn agrees_to_replace(title: Str) -> Bool {
   await dialog.confirm(
     "Replace your layout with {title}?",
-    detail: "Undo can bring yours back, but not once you've left or reloaded the page.",
+    detail: "Undo can bring yours back, but not once you've left or reloaded the page, "
+      + "or drawn or changed the layout in another tab.",
     accept: "Replace",
     is_destructive: true,
   )
