@@ -1,3 +1,4 @@
+import random
 import ./patterns { Pattern }
 import ./rules/machine { Source }
 
@@ -40,4 +41,43 @@ test "no two marbles at rest are in the same place" {
   places = positions(machine, 100.0, 0.5)
     .map(at => ((at.x * 10).round().to_int_clamped(), (at.y * 10).round().to_int_clamped()))
   expect Set.of(places).size == 4000
+}
+
+// How many columns a point of the rack's track is from the lowest shelf's left end, give or take
+// the turns.
+fn way_to_go(seen: Vec2) -> F32 {
+  shelf = (34 - seen.y) / 0.3
+  across = seen.x + 1
+  shelf * 66 + if shelf.round().to_int_clamped() % 2 == 0 { across } else { 65.5 - across }
+}
+
+test "however they arrive, the rack's marbles keep apart, and roll on until they join the queue" {
+  set_time_limit(5m)
+
+  // So many marbles are waiting for the screw, and so many more land within so many ticks.
+  (waiting, landing, ticks) = each((0, 4000, 1), (100, 3800, 480), (2000, 2000, 60), (0, 300, 900))
+  var rng = random.new(1), rack = Rack(0, waiting)
+  var found = List.filled(4000, Vec2.zero()), last = List.filled(4000, F32(9999))
+  for now in 0..10_500 by 60 {
+    while rack.queue.size < waiting + min(landing * now / ticks, landing) {
+      rack.catch_marble(rack.queue.size, rng.below(64), now - rng.below(min(ticks, 60)))
+    }
+
+    line_up(rack, F64(now), 0, edit found)
+    var is_queuing = true
+    for place, spare in rack.queue {
+      seen = found[spare.marble]
+      gap = (
+        seen - if place == 0 { way_back.screw_foot } else { found[rack.queue[place - 1].marble] }
+      ).length()
+      expect (now, seen.y > 29.199, gap > 0.2) == (now, true, true)
+
+      // A marble only stands still behind one that the screw could take.
+      is_queuing = is_queuing and gap < 0.26 and rack.queue[0].due <= now
+      expect is_queuing or way_to_go(seen) < last[spare.marble]
+      last[spare.marble] = way_to_go(seen)
+    }
+
+    expect is_queuing or now < 10_000
+  }
 }
