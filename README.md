@@ -108,6 +108,7 @@ To check it all, run `stet prove --thorough` and `stet test --thorough --scripts
 - The handful is shown, and can be changed, whichever tool is in hand. Changing it doesn't pick up Drop.
 - A stroke follows only the finger, mouse or pen that began it. Another that hovers or moves neither extends nor ends it, but one that's pressed on the wall counts as a second finger.
 - A second finger ends a stroke. If it comes within 0.3 seconds of the first, it's a pinch, which changes no outlet and moves no marble. So a finger's stroke waits that long to take effect, unless it lifts sooner. A mouse's or a pen's acts at once, and is kept as far as it got.
+- The rack's marbles are only ever seen on the floor or the shelves. Those that land in a crowd push the ones ahead along, and those from an emptied cup go straight to the floor. That's only the picture, and none gets onto the screw any sooner. If Top up or a drop takes the back of a crowd, the rest slip back to where they'd have been.
 - Empty takes the marbles that are in a cup. Any that are rolling toward it still land.
 - A stroke of Fill or Empty crosses each cup that its ring goes round, so a straight line leaves no gaps. The tracks aren't colored for those two tools.
 - Rewind leaves the count of the largest cascade alone. Opening a set-up resets it, as a ready-made layout does.

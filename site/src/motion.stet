@@ -8,6 +8,10 @@ import ./way_back { on_rack, on_rail, on_screw, screw_distance, screw_top }
 
 const ticks_to_fall: F32 = 14
 
+// A marble that's pushed along the rack still has this share of its own way to go, so it doesn't
+// reach the screw before the screw can take it. With much more, 4,000 wouldn't fit on the track.
+const way_left_when_pushed: F32 = 0.1
+
 // Every marble's position, by its number. `time` is in ticks.
 pub fn positions(machine: Machine, time: F64, screw_phase: F32) -> List<Vec2> {
   var found = List.filled(marble_count, Vec2.zero())
@@ -26,11 +30,19 @@ pub fn positions(machine: Machine, time: F64, screw_phase: F32) -> List<Vec2> {
   found
 }
 
-// Each marble rolls down the rack until it meets the one ahead. The first creeps up to the screw.
+// Each marble rolls down the rack until it meets the queue, whose first creeps up to the screw.
+// Marbles that land in a crowd push those ahead along, since there's no more track behind them.
 fn line_up(rack: Rack, time: F64, screw_phase: F32, edit found: [Vec2]) {
+  alone = rack.queue.map(spare => F32((F64(spare.due) - time) / F64(ticks_per_marble)))
+  var pushed = copy alone
+  for place in reverse 1..pushed.size {
+    pushed[place - 1] = min(pushed[place - 1], pushed[place] - 1)
+  }
+
   var distance = screw_distance - screw_phase
-  for spare in rack.queue {
-    distance = max(distance + 1, F32((F64(spare.due) - time) / F64(ticks_per_marble)))
+  for place, spare in rack.queue {
+    nearest = min(alone[place], alone[place] * way_left_when_pushed)
+    distance = max(distance + 1, max(pushed[place], nearest))
     found[spare.marble] = on_rack(distance)
   }
 }
@@ -77,4 +89,10 @@ pub fn along(trip: Trip, time: F64) -> Vec2 {
 pub fn ease(edit seen: [Vec2], goals: [Vec2], ticks: F32) {
   share = 1 - exp(-ticks * 0.7)
   for marble, goal in goals { seen[marble] = seen[marble].mix(goal, share) }
+}
+
+// A marble that has just joined the rack eases to its place from the floor, and not from the wall,
+// where it would pass over the cups.
+pub fn bring_down(rack: Rack, edit seen: [Vec2]) {
+  for spare in rack.queue { seen[spare.marble].y = max(seen[spare.marble].y, floor_y) }
 }

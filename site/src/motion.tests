@@ -46,9 +46,9 @@ test "no two marbles at rest are in the same place" {
 // How many columns a point of the rack's track is from the lowest shelf's left end, give or take
 // the turns.
 fn way_to_go(seen: Vec2) -> F32 {
-  shelf = (34 - seen.y) / 0.3
+  shelf = ((34 - seen.y) / 0.3).round()
   across = seen.x + 1
-  shelf * 66 + if shelf.round().to_int_clamped() % 2 == 0 { across } else { 65.5 - across }
+  shelf * 66 + if shelf.to_int_clamped() % 2 == 0 { across } else { 65.5 - across }
 }
 
 test "however they arrive, the rack's marbles keep apart, and roll on until they join the queue" {

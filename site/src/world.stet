@@ -198,6 +198,7 @@ pub fn World.empty(edit self, cups: [Place]) {
   claim identical(@cascades, old @cascades) and @remembers_as(old self)
 
   @machine.empty(cups)
+  motion.bring_down(@machine.rack, edit @marbles)
 }
 
 pub fn World.arrangement(self) -> Arrangement {
@@ -338,6 +339,7 @@ pub fn World.advance(edit self, seconds: F64, controls: Controls) -> ignorable L
 
   @cascades.age(@machine.trips, F32(seconds * controls.speed))
   motion.ease(edit @marbles, @true_positions(), F32(ticks))
+  motion.bring_down(@machine.rack, edit @marbles)
   tips
 }
 
