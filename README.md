@@ -6,7 +6,7 @@ A screw lifts marbles to a wall of 2,048 brass cups, which are joined by chutes 
 
 - **Point** at a cup to see everything that one more marble would tip, and **click** to drop it. On a touch screen, tap twice. On a keyboard, the six keys round J go from cup to cup, J drops a marble, and Shift redraws as you go.
 - **Drop a handful** of up to 20 with one click, by choosing the number beside Drop.
-- **Stop the screw** for an exact preview. The cups that your drop would tip are inked in blue, and any that rolling marbles will tip anyway are outlined. While the screw runs, the preview is only an estimate from what the cups hold, and says "may".
+- **Stop the screw** for an exact preview. The cups that your drop would tip are inked in blue, and any that rolling marbles will tip anyway are outlined. While the screw runs, the preview is only an estimate from what the cups hold, and says "may". It starts afresh whenever you choose another cup or handful, or use Fill, Empty, Empty all or Top up, and again when the marbles of Fill or Top up land. Between those, a long count may go on from the wall as it was.
 - **Redraw** the wall. Link adds outlets, Route makes a path the only way out, Comb turns a wide band, and Cut removes outlets. With any of those in hand, each direction's tracks have a color, and a key says which. Cups with no way down turn red. Your layout is kept across a reload, though the marbles start afresh. All of a browser's tabs share it, and drawing in one clears the others' Undo.
 - **Undo** goes back through your last 100 steps, and then through each older layout that you agreed to replace, however much you've drawn since. Leaving, reloading or changing the layout in another tab clears it.
 - **Watch for eddies.** If marbles would circle for a very long time, the page warns you and rings the place in amber.

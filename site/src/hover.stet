@@ -52,11 +52,18 @@ pub type Hover {
   preview: Preview? = none,
   snapshot: Tally? = none,
   snapshot_age: Int = 0,
+  // If marbles were falling from the hand when the snapshot was taken, the tick at which they land.
+  landing: Int? = none,
 }
 
 pub fn Hover.new() -> Hover { Hover {} }
 
 pub fn Hover.is_estimating(self) -> Bool { @snapshot is not none }
+
+// An exact preview notices for itself when the wall is given marbles or loses some.
+pub fn Hover.forget_estimate(edit self) {
+  if @is_estimating() { self = Hover() }
+}
 
 // Whether there's a preview in hand for this drop, on this wall.
 pub spec fn Hover.is_following(self, now: Tally, cup: Place, marbles: Size) -> Bool {
@@ -91,6 +98,7 @@ pub fn Hover.follow_exactly(edit self, now: Tally, cup: Place, marbles: Size) {
 pub fn Hover.follow_roughly(edit self, machine: Machine, cup: Place, marbles: Size) {
   claim @outlook is some(shown) and shown.is_of(cup, marbles)
 
+  if @landing is some(tick) and tick <= machine.now { @forget_estimate() }
   now = @recent_snapshot(machine)
   current = continue_preview(@preview.take(), now, cup, marbles)
 
@@ -112,6 +120,7 @@ fn Hover.recent_snapshot(edit self, machine: Machine) -> Tally {
   }
 
   @snapshot_age = 0
+  @landing = machine.trips.filter(trip => trip.from == :hand).map(trip => trip.end).max()
   Tally(machine.tally.layout, machine.cups.map(cup => Int(cup.marbles.size)))
 }
 

@@ -30,6 +30,8 @@ pub type World {
   pub readonly machine: Machine,
   pub readonly cascades: Cascades = Cascades.new(),
   pub readonly hover: Hover = Hover.new(),
+  // The cup and the handful that a preview was last asked for.
+  previewed: (Place?, Handful) = (none, 1),
   // Where each marble is seen, by its number.
   pub readonly marbles: List<Vec2> = [],
   // The tick at which each cup last tipped.
@@ -157,6 +159,7 @@ pub fn World.fill(edit self, cups: [Place]) -> ignorable List<Place> {
   claim result.is_empty() or @machine.rack.queue.size <= kept_for_screw
 
   if @machine.is_flagged() { return [] }
+  @hover.forget_estimate()
   var left_short = List<Place>()
   for cup in cups {
     room = @machine.tally.layout.outlets[cup].size - 1 - @machine.tally.load[cup]
@@ -198,6 +201,7 @@ pub fn World.empty(edit self, cups: [Place]) {
   claim identical(@cascades, old @cascades) and @remembers_as(old self)
 
   @machine.empty(cups)
+  @hover.forget_estimate()
   motion.bring_down(@machine.rack, edit @marbles)
 }
 
@@ -295,6 +299,7 @@ pub fn World.preview(edit self, cup: Place?, controls: Controls) {
   if cup is some(chosen) and not @machine.is_flagged() {
     marbles = @machine.rack.queue.size.clamp(1, controls.handful)
     if controls.is_screw_running {
+      if @previewed != (cup, controls.handful) { @hover = Hover() }
       @hover.follow_roughly(@machine, chosen, marbles)
     } else {
       @hover.follow_exactly(@machine.tally, chosen, marbles)
@@ -302,6 +307,8 @@ pub fn World.preview(edit self, cup: Place?, controls: Controls) {
   } else {
     @hover = Hover()
   }
+
+  @previewed = (cup, controls.handful)
 }
 
 // Returns the cups that tipped in that time.
