@@ -35,7 +35,7 @@ A *set-up* is a layout, a number of marbles for each cup, and any *starting cup*
 - **Share** copies an address of under 8,000 characters that holds the whole set-up. Visiting it opens that once, so a later reload keeps what you've drawn since. If it's cut short or damaged, the page says so and changes nothing.
 - **Opening a set-up** either way asks before replacing a layout that's neither ready-made nor kept. Undo brings that layout back.
 - **Rewinding and opening** both stop the screw, clear the washes and leave nothing rolling from before, and both work while cups are red. Each cup gets exactly its number. Of the other marbles, the first 100 go to the rack, the next 48 to the screw, and the rest to the rack. The starting cup is brought into view.
-- **Four green arrowheads point at the starting cup.** Each drop moves them. A fresh wall has none.
+- **Four green arrowheads point at the starting cup.** Each drop moves them. A fresh wall has none. Zooming in doesn't enlarge them, and they stay close to their cup.
 
 ## Eddies
 

@@ -93,18 +93,23 @@ fn bounds_of(is_chosen: [Bool]) -> Area? {
   bounds
 }
 
-// Four arrowheads point at the starting cup. They stop shrinking once a column is 20 CSS pixels
-// wide, so that they can be found on a small screen.
+// Four arrowheads point at the starting cup. Zooming in leaves them the size on the screen that they
+// have with the whole wall shown. They're never smaller than with a column of 20 CSS pixels, so that
+// they can be found on a small screen.
 pub fn draw_start(edit pass: RenderPass, cup: Place, pixel_size: F32, css_pixel_size: F32) {
-  (center, scale) = (center_of(cup), max(css_pixel_size * 20, 1))
+  shown = pass.camera.size / scene.everything.size()
+  (center, scale) = (center_of(cup), max(css_pixel_size * 20, min(shown.x, shown.y)))
+
+  // However small they are, their tips stay outside the cup.
+  tip = max(0.72 * scale, 0.38 + 0.34 * scale)
   pass.draw_quads(
-    gpu.Buffer.of([Quad.square(center, 1.6 * scale)]),
+    gpu.Buffer.of([Quad.square(center, tip + 0.88 * scale)]),
     :premultiplied,
     quad => quad,
     (pixel, _) => {
-      offset = (pixel.position_2d() - center).abs() / scale
+      offset = (pixel.position_2d() - center).abs()
       (along, across) = ((offset.x + offset.y) * 0.707, abs(offset.x - offset.y) * 0.707)
-      from_arrow = max(across * 0.87 - (along - 0.72) * 0.5, along - 1.45) * scale
+      from_arrow = max(across * 0.87 - (along - tip) * 0.5, along - tip - 0.73 * scale)
       var brush = Brush { pixel_size }
       brush.fill(from_arrow - 0.08 * scale, soot)
       brush.fill(from_arrow, lime)

@@ -50,8 +50,8 @@ pub fn Painter.draw(
     cups.draw(edit pass, world, pixel_size)
     streaks.draw(edit pass, world)
     marbles.draw(edit pass, world.marbles, pixel_size)
-    if world.start is some(cup) { marks.draw_start(edit pass, cup, pixel_size, css_pixel_size) }
     if hand.point is some(point) { marks.draw_cursor(edit pass, hand.tool, point, pixel_size) }
+    if world.start is some(cup) { marks.draw_start(edit pass, cup, pixel_size, css_pixel_size) }
   })
 }
 
