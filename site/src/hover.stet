@@ -60,6 +60,19 @@ pub fn Hover.new() -> Hover { Hover {} }
 
 pub fn Hover.is_estimating(self) -> Bool { @snapshot is not none }
 
+// Whether nothing is left of any earlier answer, or of the wall that it was for.
+pub spec fn Hover.is_blank(self) -> Bool { @outlook is none and @snapshot is none }
+
+// Whether what's shown is exact for a wall that has just the marbles that are now in the cups.
+pub spec fn Hover.is_fresh(self, machine: Machine) -> Bool {
+  @snapshot is some(held)
+    and held.layout == machine.tally.layout
+    and held.load.size == machine.cups.size
+    and (every place, cup in machine.cups { held.load[place] == cup.marbles.size })
+    and @outlook is some(shown)
+    and shown.is_exact_for(held)
+}
+
 // An exact preview notices for itself when the wall is given marbles or loses some.
 pub fn Hover.forget_estimate(edit self) {
   if @is_estimating() { self = Hover() }
@@ -97,6 +110,7 @@ pub fn Hover.follow_exactly(edit self, now: Tally, cup: Place, marbles: Size) {
 // Call this on each frame while the screw runs.
 pub fn Hover.follow_roughly(edit self, machine: Machine, cup: Place, marbles: Size) {
   claim @outlook is some(shown) and shown.is_of(cup, marbles)
+  claim if (old self).is_blank() { @is_fresh(machine) }
 
   if @landing is some(tick) and tick <= machine.now { @forget_estimate() }
   now = @recent_snapshot(machine)

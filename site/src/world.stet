@@ -31,7 +31,7 @@ pub type World {
   pub readonly cascades: Cascades = Cascades.new(),
   pub readonly hover: Hover = Hover.new(),
   // The cup and the handful that a preview was last asked for.
-  previewed: (Place?, Handful) = (none, 1),
+  pub readonly previewed: (Place?, Handful) = (none, 1),
   // Where each marble is seen, by its number.
   pub readonly marbles: List<Vec2> = [],
   // The tick at which each cup last tipped.
@@ -130,6 +130,7 @@ pub fn World.top_up(edit self) -> ignorable Int {
   claim @machine.tally.is_topped_up_from(before.tally)
   claim @machine.rack.queue.size >= min(before.rack.queue.size, kept_for_screw)
   claim if @can_top_up() { @machine.tally.is_primed_before(grid.cup_count) }
+  claim before.is_flagged() or @has_forgotten_estimate(old self)
   claim identical(@cascades, old @cascades) and @remembers_as(old self)
 
   // It owns up to any cup that's left short, and only blames the spares when they have run out.
@@ -150,6 +151,7 @@ pub fn World.fill(edit self, cups: [Place]) -> ignorable List<Place> {
   claim every cup, load in @machine.tally.load { cups.has(cup) or load == before.tally.load[cup] }
   claim identical(@cascades, old @cascades) and @remembers_as(old self)
   claim if before.is_flagged() { identical(self, old self) and result.is_empty() }
+  claim before.is_flagged() or @has_forgotten_estimate(old self)
 
   // It names just the cups that are still short, and there are only any if the spares ran out.
   claim before.is_flagged() or every cup: Place {
@@ -169,6 +171,11 @@ pub fn World.fill(edit self, cups: [Place]) -> ignorable List<Place> {
   }
 
   left_short
+}
+
+// Whether any estimate that was under way is gone, so that the next one starts afresh.
+pub spec fn World.has_forgotten_estimate(self, before: World) -> Bool {
+  not before.hover.is_estimating() or @hover.is_blank()
 }
 
 spec fn World.can_top_up(self) -> Bool {
@@ -199,6 +206,7 @@ pub fn World.empty(edit self, cups: [Place]) {
   }
 
   claim identical(@cascades, old @cascades) and @remembers_as(old self)
+  claim before.is_flagged() or @has_forgotten_estimate(old self)
 
   @machine.empty(cups)
   @hover.forget_estimate()
@@ -294,6 +302,15 @@ pub fn World.preview(edit self, cup: Place?, controls: Controls) {
       and not controls.is_screw_running
       and (old @hover).is_following(@machine.tally, shown.cup, shown.marbles) {
     shown.is_complete or @hover.sweeps_left() < old @hover.sweeps_left()
+  }
+
+  // A running screw's estimate is from what the cups now hold, if the last one was forgotten or was
+  // for another cup or handful.
+  claim @previewed == (cup, controls.handful)
+  claim if @hover.outlook is not none
+      and controls.is_screw_running
+      and ((old @hover).is_blank() or @previewed != old @previewed) {
+    @hover.is_fresh(@machine)
   }
 
   if cup is some(chosen) and not @machine.is_flagged() {

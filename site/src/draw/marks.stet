@@ -93,9 +93,9 @@ fn bounds_of(is_chosen: [Bool]) -> Area? {
   bounds
 }
 
-// Four arrowheads point at the starting cup. Zooming in leaves them the size on the screen that they
-// have with the whole wall shown. They're never smaller than with a column of 20 CSS pixels, so that
-// they can be found on a small screen.
+// Four arrowheads point at the starting cup. Zooming in leaves them the size on the screen that
+// they have with the whole wall shown. They're never smaller than with a column of 20 CSS pixels,
+// so that they can be found on a small screen.
 pub fn draw_start(edit pass: RenderPass, cup: Place, pixel_size: F32, css_pixel_size: F32) {
   shown = pass.camera.size / scene.everything.size()
   (center, scale) = (center_of(cup), max(css_pixel_size * 20, min(shown.x, shown.y)))
