@@ -59,6 +59,7 @@ These are proved, for any layout. A *flagged* cup is one that's shown in red. A 
 - **With the screw stopped, a finished preview is exact.** Drop the handful and leave the wall to come to rest, and the cups that tip are just the ones that were marked. The inked cups are those that your drop makes tip more often, and the outlined ones would tip without it. While the page is still counting, every marked cup will tip, but others may too.
 - **The preview is of as many marbles as a click would drop.** With an empty rack it's of one marble, though none can be dropped.
 - **A preview counts as an estimate just while the screw runs.** Nothing is proved about how close an estimate is.
+- **An estimate starts from what the cups then hold** when it's asked for another cup or handful, and when Fill, Empty or Top up has interrupted one. That it starts again when their marbles land is only tested.
 - **Left alone, with the screw stopped and no cup flagged, the wall comes to rest, and a preview finishes.** There's no useful limit on when. An eddy can outlast anyone's patience.
 - **A handful goes whole to the cup that was asked for,** as far as the rack allows. Its marbles come out of the rack, and land together. It's refused only if a cup is flagged or the rack is empty.
 - **The machine runs the layout that it's given.** Redrawing moves no marble by itself. But a cup that loses an outlet may then be full and tip, and Undo doesn't put those marbles back.
@@ -73,6 +74,7 @@ These are proved, for any layout. A *flagged* cup is one that's shown in red. A 
 - **A rewound run repeats.** With the screw stopped, drop a handful and let the wall come to rest. Rewind, and at once drop the same number of marbles in that cup. That drop isn't refused or cut short, and every cup tips as often as before. If the rack cut the first handful short, "the same number" is the number that fell. Repeating a run that was rewound in mid-cascade is only tested.
 - **A set-up comes back as it was,** from the 6,152 characters that it's kept and shared as. A text of any other length is refused, and no text can give the cups more than 4,000 marbles.
 - **Each of a cup's outlets leads to a different neighbor,** in every layout that the page can hold. Link removes no outlet, Cut adds none, and only Cut can take a cup's last one.
+- **Undo's history loses no layout that's marked as replaced.** Each new step leaves all of those in Undo's reach, along with the last 100 steps. Undo and Redo move by one layout, and drop none. That the page marks a layout when you agree to replace it, and adds a step for each change, is only tested.
 - **A saved layout comes back as it was,** from the text that it's saved as.
 
 The proofs stop short of the pointer, the browser's storage, the page's words and the picture. Of the page itself, two things are proved. Each frame takes up the drawn layout, runs the wall and then makes the preview, in that order and with the same controls. And when no marble is rolling, that preview is of the cup that Drop is pointing at. The proofs don't rule out a panic, since some indexes, sizes and counters are only checked as the page runs.
@@ -80,11 +82,13 @@ The proofs stop short of the pointer, the browser's storage, the page's words an
 These are only tested:
 
 - That frames turn into ticks at the chosen speed, and that a running screw turns at its rate.
-- The estimate that's previewed while the screw runs.
+- How the estimate follows the wall while the screw runs, between its fresh starts.
 - How full a fresh wall's cups are. If marbles run short, every row gets the same share of what it would have held. The sum that shares them out is proved.
 - The journeys, the eddy warning and its marks. They're compared with a plain model that follows a marble hop by hop, and with the equations that define a journey.
 - How a finished wash fades, and the rectangle that it's drawn in.
-- Which outlets a stroke changes, which cups it fills or empties, undo, and that the ready-made layouts have a way down.
+- Which outlets a stroke changes, which cups it fills or empties, and that the ready-made layouts have a way down.
+- That a pinch changes no outlet and moves no marble, and that a mouse doesn't join or end a finger's stroke. The fingers are simulated, and no test has a pen.
+- That the rack's marbles are seen on the floor or the shelves and never over a cup, and that a crowd keeps apart and rolls toward the screw.
 - Which cup a mouse, a finger or a key has chosen, and that the page passes on the layout that was drawn. Also its controls, numbers and words.
 - Choosing the handful, that the page drops and previews the one that's shown, what it says of a short one, and that Fill, Top up and the screw ignore it.
 - That the layout is stored, and isn't lost to another tab or an interrupted stroke. If it can't be stored, the page says so.
@@ -124,6 +128,13 @@ To check it all, run `stet prove --thorough` and `stet test --thorough --scripts
 - A stroke that's under way is dropped when another tab saves the layout.
 - Browsers have no lock on their storage. If two tabs keep a set-up within a few milliseconds, there may be 31, or if they use one name, the later wins unasked.
 - Some chat programs won't carry an address of over 6,000 characters.
+- Tabs share a layout, so changing it in one, even by an address, can tip another's cups. Keep a set-up first.
+- Nothing takes back the tips that a cut causes.
+- A pen acts as a mouse, so its first tap drops.
+- Fill's message counts every cup that the stroke left short at any point.
+- A stroke goes on while the view moves, and past the view's edge.
+- A held W goes on rewinding, and a double click on "Keep it" can reach the wall.
+- Names that only look alike are different names.
 
 ## The code
 
