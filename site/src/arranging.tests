@@ -113,3 +113,38 @@ test "a finger empties the cups that it crosses, but a pinch empties none" {
   slide(tab, 15, 27)
   expect counts_at_rest(tab).0 == 2009
 }
+
+test "a step toward the floor with Shift acts on the ringed cup, and leaves the ring there" {
+  set_time_limit(12m)
+  tab = open_wall(is_screw_running: false, pattern: "Rain")
+  tab.click("Top up")
+  expect counts_at_rest(tab).0 == 2016
+  tab.click("Empty")
+  point(tab, 30.5, 27.9)
+  for (keys, in_cups) in [("shift+n", 2015), ("f j", 2016), ("r shift+n", 2015)] {
+    for key in keys.words() { tab.press(key) }
+    expect (keys, counts_at_rest(tab).0) == (keys, in_cups)
+  }
+
+  expect count(tab, "largest cascade") == 1
+}
+
+test "Fill by key says once that the spares didn't stretch to the ringed cup" {
+  set_time_limit(12m)
+  tab = open_wall(is_screw_running: false, pattern: "Ocean")
+  tab.click("Top up")
+  expect counts_at_rest(tab).0 == 3852
+  tab.click("Empty")
+  drag(tab, [cup_at(30, 31)])
+  expect counts_at_rest(tab) == (3850, 102, 48)
+  tab.click("Top up")
+  wait(6s)
+  expect tab.count(css(".toast")) == 0
+
+  tab.click("Fill")
+  point(tab, 30.5, 27.9)
+  tab.press("j")
+  expect counts_at_rest(tab) == (3852, 100, 48) and tab.count(css(".toast")) == 1
+  expect tab.texts(css(".toast"))[0]
+    .starts_with("1 cup is still short, because there are no more spares.")
+}

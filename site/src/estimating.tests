@@ -1,7 +1,7 @@
 // The estimate that's shown while the screw runs mustn't be of marbles that are gone.
 import random
 import test_tabs { BrowserTab, becomes_true, css, wait }
-import ./looking { cup_at, drag, open_wall, touch }
+import ./looking { cup_at, drag, open_wall, point, touch }
 import ./arrangement { Arrangement }
 import ./hover { Hover }
 import ./rules/grid { Direction }
@@ -52,6 +52,24 @@ test "Empty all starts the chosen cup's estimate afresh" with test_tabs {
   wait(5s)
   tab.tap("Empty all")
   expect soon_estimates(tab, 14)
+}
+
+test "under a still mouse, the estimate follows Top up and the handful" with test_tabs {
+  set_time_limit(12m)
+  tab = open_wall(is_screw_running: false, pattern: "Rain")
+  tab.click("Empty all")
+  point(tab, 30, 21.6)
+  tab.press("s")
+  wait(200ms)
+  expect hint(tab) == "One more marble here may tip nothing. Stop the screw to be sure."
+  tab.press("t")
+  wait(1s)
+  expect hint(tab) == "One more marble here may tip 36 cups. Stop the screw to be sure."
+  for _ in 0..2 { tab.press("]") }
+  expect becomes_true(
+    500ms,
+    () => hint(tab) == "3 more marbles here may tip 36 cups. Stop the screw to be sure.",
+  )
 }
 
 type Change = other_cup | other_handful | fill | empty | empty_all | top_up

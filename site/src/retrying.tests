@@ -2,7 +2,7 @@
 import test_tabs { BrowserTab, css, wait }
 import ./looking {
   backdrop, color_by_cup, count, counts_at_rest, cut, drop_in, is_lime, is_marked, is_paper, is_red,
-  look, open_phone, open_primed_lakes, open_wall, preview_at, rewind,
+  look, open_phone, open_primed_lakes, open_wall, preview_at, rewind, shared_text,
 }
 import ./rules/grid { Direction }
 
@@ -105,4 +105,18 @@ fn shows_mark(tab: BrowserTab) -> Bool {
   height = tab.bounding_box(css("canvas")).height
   y = height * (4.0 + 17 * 0.9) / 39.4 - 16.0
   List.filled_by(65, k => F64(k * 6)).any(x => is_lime(tab.color_at(css("canvas"), x, y)))
+}
+
+test "README.md's first run goes just as it says" {
+  set_time_limit(12m)
+  tab = open_wall(is_screw_running: false, pattern: "Rain")
+  tab.click("Top up")
+  expect counts_at_rest(tab).0 == 2016
+  expect preview_at(tab, 30, 0) == "One more marble here tips 528 cups."
+  drop_in(tab, 30, 0)
+  expect counts_at_rest(tab) == (1953, 1999, 48) and count(tab, "largest cascade") == 528
+  rewind(tab)
+  expect counts_at_rest(tab) == (2016, 1936, 48)
+  text = shared_text(tab)
+  expect text.size == 6152 and text.ends_with("ykLel1")
 }

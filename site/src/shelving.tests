@@ -2,7 +2,8 @@
 import test_tabs { BrowserTab, becomes_true, css, open_tab, wait }
 import ./drawing { Drawing }
 import ./looking {
-  count, counts_at_rest, keep_as, open_firebreak, open_page, preview_at, shared_text,
+  count, counts_at_rest, cup_at, drag, keep_as, open_firebreak, open_page, open_wall, preview_at,
+  shared_text,
 }
 import ./samples { own_layout, sample }
 
@@ -166,4 +167,26 @@ test "a kept set-up that's damaged changes nothing, protects no layout, and can 
   choose(tab, "Delete Mine")
   tab.click("Delete")
   expect listed(tab) == ["Other"]
+}
+
+test "a ready-made layout asks before it replaces one that's kept, but a set-up doesn't" {
+  set_time_limit(12m)
+  tab = open_wall(is_screw_running: false, pattern: "Rain")
+  keep_as(tab, "Plain")
+  tab.click("Link")
+  drag(tab, [cup_at(10, 10), cup_at(11, 10)])
+  linked = tab.stored(:local, "layout")
+  expect linked != Drawing.of(:rain).to_text()
+  keep_as(tab, "Mine")
+
+  choose(tab, "Lakes")
+  expect tab.is_visible("Replace your layout with Lakes?")
+  tab.click("Cancel")
+  expect tab.stored(:local, "layout") == linked
+
+  choose(tab, "Plain")
+  expect tab.count(css("dialog")) == 0
+  expect tab.stored(:local, "layout") == Drawing.of(:rain).to_text()
+  tab.click("Undo")
+  expect tab.stored(:local, "layout") == linked
 }

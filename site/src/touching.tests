@@ -171,3 +171,35 @@ test "a finger's stroke does just the same, whatever the mouse does meanwhile" {
     last = drawn
   }
 }
+
+test "each part of a finger's stroke is done with the tool that was then in hand" {
+  set_time_limit(12m)
+  tab = open_primed_rain()
+  tab.click("Empty")
+  touch(tab, 10, 27)
+  slide(tab, 13, 27)
+  tab.press("l")
+  slide(tab, 15, 27)
+  tab.finger_up()
+  expect counts_at_rest(tab).0 == 2012
+
+  var with_lifts = copy Drawing.of(:rain).layout
+  for cup in [30 * 64 + 13, 30 * 64 + 14] { with_lifts.outlets[cup].push(cup + 1) }
+  expect Drawing.read(tab.stored(:local, "layout") else "")?.layout == with_lifts
+  tab.click("Undo")
+  expect tab.stored(:local, "layout") == Drawing.of(:rain).to_text()
+  expect counts_at_rest(tab).0 == 2012
+}
+
+test "a touch that the browser cancels only counts if it had outlasted the wait for a pinch" {
+  set_time_limit(12m)
+  tab = open_primed_rain()
+  tab.click("Empty")
+  for (time_down, in_cups) in [(100ms, 2016), (500ms, 2012)] {
+    touch(tab, 10, 27)
+    slide(tab, 13, 27)
+    wait(time_down)
+    tab.cancel_touch()
+    expect counts_at_rest(tab).0 == in_cups
+  }
+}
