@@ -13,7 +13,8 @@ import ./page/share { ShareButton }
 import ./page/shelf { KeepButton, KeptItems }
 import ./page/stage { Stage }
 import ./page/status { Notices, Status }
-import ./page/workshop { Toolbox, Tools }
+import ./page/toolbar { Toolbox, Tools }
+import ./page/workshop
 import ./patterns { Pattern }
 import ./report { Report }
 import ./rules/grid

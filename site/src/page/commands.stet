@@ -6,6 +6,7 @@ import ../rules/grid { Direction }
 import ../tools { Tool }
 import ./dials
 import ./engine
+import ./hand
 import ./handful
 import ./stage
 import ./workshop
@@ -64,12 +65,12 @@ pub fn press_key(event: KeyEvent) {
   chosen = @listener.press(event, @commands + @ring_commands) else return
   match chosen {
     :toggle_screw => dials.toggle_screw()
-    :pick(tool) => workshop.pick(tool)
+    :pick(tool) => hand.pick(tool)
     :change_handful(marbles) => handful.change_by(marbles)
     :top_up => engine.ask(:top_up)
     :rewind => engine.rewind()
-    :undo => workshop.step_back()
-    :redo => workshop.step_forward()
+    :undo => workshop.undo()
+    :redo => workshop.redo()
     :help => @shows_help = true
     :move(direction) => stage.step(direction, draws: false)
     :draw(direction) => stage.step(direction, draws: true)

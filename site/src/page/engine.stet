@@ -14,7 +14,9 @@ import ../set_up { SetUp }
 import ../world { Controls, World }
 import ./chimes
 import ./dials
+import ./hand
 import ./stage
+import ./stroke
 import ./workshop
 
 const head_start_seconds = 18
@@ -123,8 +125,8 @@ fn play_on(canvas: HTMLCanvasElement, edit world: World) {
     update(edit world, min((now - last_frame) / 1000.0, 0.1))
     last_frame = now
     graphics.resize_to_display(canvas)
-    hand = Hand { tool: workshop.tool, point: stage.pointed_at() }
-    painter.draw(canvas, stage.current_camera().visible(), world, @eddy, hand)
+    cursor = Hand { tool: hand.tool, point: stage.pointed_at() }
+    painter.draw(canvas, stage.current_camera().visible(), world, @eddy, cursor)
   }
 }
 
@@ -156,14 +158,14 @@ fn follow_orders(edit world: World) {
 }
 
 fn tell_of_unfilled() {
-  if workshop.is_stroking or @unfilled.is_empty() { return }
+  if stroke.is_under_way or @unfilled.is_empty() { return }
   toasts.show(describe_shortage(@unfilled.size))
   @unfilled.clear()
 }
 
 // A stroke changes the layout on nearly every frame, so to keep it smooth, this waits for its end.
 fn look_for_eddy() {
-  if workshop.is_stroking or @searched == workshop.drawn.layout { return }
+  if stroke.is_under_way or @searched == workshop.drawn.layout { return }
   @searched = workshop.drawn.layout
   @found = eddies.find(workshop.drawn.layout)
 }

@@ -2,7 +2,7 @@
 import icons { Icon }
 import ../draw/tracks
 import ../rules/grid { Direction }
-import ./workshop
+import ./hand
 
 // In two columns, these lie as a cup's neighbors do.
 const directions: List<Direction> = [:up_left, :up_right, :left, :right, :down_left, :down_right]
@@ -26,7 +26,7 @@ table arrow(direction: Direction) -> icons.Drawing {
 }
 
 pub view Legend() {
-  if tracks.are_colored_for(workshop.tool) {
+  if tracks.are_colored_for(hand.tool) {
     <ul class="key" aria-label="The tracks' colors">
       for direction in directions {
         color = tracks.signal_color(direction)

@@ -9,8 +9,9 @@ import ../rules/grid { Direction }
 import ../rules/layout { Place }
 import ../scene
 import ./engine
+import ./hand
 import ./handful
-import ./workshop
+import ./stroke
 
 pub var canvas: HTMLCanvasElement? = none
 
@@ -48,7 +49,7 @@ pub fn pointed_at() -> Vec2? {
 fn pointed_cup() -> Place? { scene.cup_near(try pointed_at()) }
 
 pub fn cup_to_drop_in() -> Place? {
-  if workshop.tool == :drop { pointed_cup() } else { none }
+  if hand.tool == :drop { pointed_cup() } else { none }
 }
 
 fn point_to(event: PointerEvent) {
@@ -69,25 +70,25 @@ fn point_of(event: PointerEvent) -> Vec2 { current_camera().point_under(event.x,
 fn press(event: PointerEvent) {
   @pointers.press(event)
   if @pointers.count() > 1 {
-    workshop.interrupt_stroke()
-  } else if workshop.tool != :drop and event.button == 0 and not event.shift {
-    workshop.begin_stroke(event.id, point_of(event), event.touch)
+    stroke.interrupt()
+  } else if hand.tool != :drop and event.button == 0 and not event.shift {
+    stroke.begin(event.id, point_of(event), event.touch)
   }
 }
 
 fn move(event: PointerEvent) {
   if not event.touch { point_to(event) }
-  if workshop.is_stroking_with(event.id) { workshop.continue_stroke(point_of(event)) }
-  if @pointers.move(event) is some(motion) and not workshop.is_stroking { follow(motion) }
+  if stroke.is_made_by(event.id) { stroke.extend(point_of(event)) }
+  if @pointers.move(event) is some(motion) and not stroke.is_under_way { follow(motion) }
 }
 
 fn lift(event: PointerEvent) {
-  if workshop.is_stroking_with(event.id) { workshop.end_stroke() }
-  if @pointers.lift(event) and event.button == 0 and workshop.tool == :drop { tap(event) }
+  if stroke.is_made_by(event.id) { stroke.end() }
+  if @pointers.lift(event) and event.button == 0 and hand.tool == :drop { tap(event) }
 }
 
 fn cancel(event: PointerEvent) {
-  if workshop.is_stroking_with(event.id) { workshop.interrupt_stroke() }
+  if stroke.is_made_by(event.id) { stroke.interrupt() }
   @pointers.cancel(event)
 }
 
@@ -105,14 +106,14 @@ fn drop_handful() {
 // Drops the handful in the ringed cup, or fills or empties it.
 pub fn use_tool() {
   drop_handful()
-  if pointed_cup() is some(cup) { workshop.work_on([cup]) }
+  if pointed_cup() is some(cup) { hand.apply(hand.tool, :cup(cup)) }
 }
 
 // Moves the ring to the next cup. If it wasn't on one, it starts in the middle of the view.
 pub fn step(direction: Direction, draws: Bool) {
   cup = pointed_cup() else return choose(middle_cup())
   next = grid.neighbor(cup, direction) else return
-  if draws and workshop.tool != :drop { workshop.draw_between(cup, next) }
+  if draws { hand.apply(hand.tool, :step(cup, next)) }
   choose(if next < grid.cup_count { next } else { cup })
 }
 
@@ -143,7 +144,7 @@ pub view Stage(children: view()) {
     <canvas
       role="img"
       aria-label="A wall of tipping cups, with a screw that lifts marbles to the top of it"
-      class.drawing={workshop.tool != :drop}
+      class.drawing={hand.tool != :drop}
       tabindex="0"
       on.mount={open_on(element)}
       on.pointerdown={press(event)}

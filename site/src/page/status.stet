@@ -2,8 +2,8 @@
 import ../report { Forecast }
 import ../tools { Tool }
 import ./engine
+import ./hand
 import ./handful
-import ./workshop
 
 pub view Status() {
   var has_touch_screen = Window.matches_media("(pointer: coarse)")
@@ -11,10 +11,10 @@ pub view Status() {
   <p class="hint">
     if engine.latest.forecast is some(forecast) {
       <strong>{describe(forecast)}</strong>
-    } else if @has_touch_screen and workshop.tool == :drop {
+    } else if @has_touch_screen and hand.tool == :drop {
       "Tap a cup to see what {name_of(handful.size)} would tip. Tap twice to drop it."
     } else {
-      {advice(workshop.tool, name_of(handful.size))}
+      {advice(hand.tool, name_of(handful.size))}
     }
   </p>
 }

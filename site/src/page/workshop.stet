@@ -1,36 +1,16 @@
-// The layout as the builder has drawn it, with its tools and its history.
-import icons { Icon }
+// The layout as the builder has drawn it, with its history.
 import shading { Vec2 }
 import storage
 import widgets/dialog
 import ../drawing { Drawing }
 import ../history { History }
 import ../patterns { Pattern }
-import ../rules/grid
 import ../rules/layout { Place }
 import ../set_up { SetUp }
 import ../tools { Tool }
 import ./engine
-import ./handful { HandfulPicker }
 import ./shelf
-
-// The fingers of a pinch land within this time of each other.
-const pinch_lag = 300ms
-
-// A straight part of a stroke, with the tool that was in hand for it.
-data Leg { tool: Tool, from: Vec2, to: Vec2 }
-
-data Stroke {
-  // The id of the finger, mouse or pen that began it.
-  pointer: Int,
-  before: Drawing,
-  // The point of the scene that the tool has got to.
-  reached: Vec2,
-  // Any tool can move marbles, which can't be taken back. So a finger's legs are held while it may
-  // start a pinch.
-  may_pinch: Bool,
-  held: List<Leg> = [],
-}
+import ./stroke
 
 live saved = storage.slot<Text>(
   "layout",
@@ -41,12 +21,11 @@ live saved = storage.slot<Text>(
 )
 
 pub var drawn = saved_drawing()
-pub var tool = Tool.drop
 
 var history = History<Drawing>.new()
-var stroke: Stroke? = none
 
-pub live is_stroking = @stroke is not none
+pub live can_undo = @history.can_undo()
+pub live can_redo = @history.can_redo()
 
 fn if_readable(text: Str) -> Text? { Drawing.read(text)?.to_text() }
 fn as_written(text: Text) -> Text { text }
@@ -60,106 +39,46 @@ fn save() { @saved.set(@drawn.to_text()) }
 // Going back to any of this tab's earlier layouts would erase what the other has drawn.
 fn follow_other_tab() {
   @drawn = saved_drawing()
-  @stroke = none
+  stroke.abandon()
   @history = History<Drawing>.new()
 }
 
-// Every change starts from the newest layout. A tab that was frozen may not have heard of it.
-fn catch_up() {
-  end_stroke()
+// Every change begins with this. A stroke that's under way becomes a step of its own, and the
+// change is made to the newest layout, which a tab that was frozen may not have heard of.
+pub fn end_stroke_and_catch_up() {
+  stroke.end()
   @saved.read_again()
 }
 
-pub fn pick(chosen: Tool) { @tool = chosen }
+// A stroke's lines show at once, but they're only saved, as one step, by `record_stroke`.
+pub fn draw_line(tool: Tool, from: Vec2, to: Vec2) { @drawn.stroke(tool, from, to) }
 
-pub fn is_stroking_with(pointer: Int) -> Bool { @stroke?.pointer == pointer }
-
-pub fn begin_stroke(pointer: Int, point: Vec2, is_finger: Bool) {
-  catch_up()
-  @stroke = Stroke { pointer, before: @drawn, reached: point, may_pinch: is_finger }
-  continue_stroke(point)
-}
-
-pub fn continue_stroke(point: Vec2) {
-  if edit @stroke is some(current)
-      and (point - current.reached).length() >= @tool.shortest_stroke() {
-    leg = Leg { tool: @tool, from: current.reached, to: point }
-    current.reached = point
-    if current.may_pinch { current.held.push(leg) } else { carry_out(leg) }
-  }
-}
-
-fn carry_out(leg: Leg) {
-  if leg.tool.redraws() {
-    @drawn.stroke(leg.tool, leg.from, leg.to)
-  } else {
-    move_marbles(leg.tool, tools.cups_crossed(leg.from, leg.to))
-  }
-}
-
-fn move_marbles(in_hand: Tool, cups: [Place]) {
-  match in_hand {
-    :fill => engine.ask(:fill(cups))
-    :empty => engine.ask(:empty(cups))
-    else => {}
-  }
-}
-
-pub fn work_on(cups: [Place]) { move_marbles(@tool, cups) }
-
-task wait_out_pinch {
-  run while @stroke?.may_pinch == true
-
-  await sleep(pinch_lag)
-  release_legs()
-}
-
-fn release_legs() {
-  if edit @stroke is some(current) {
-    current.may_pinch = false
-    for leg in replace(edit current.held, []) { carry_out(leg) }
-  }
-}
-
-pub fn end_stroke() {
-  release_legs()
-  finished = @stroke.take() else return
-  if finished.before == @drawn { return }
-  @history.record(finished.before)
+pub fn record_stroke(take before: Drawing) {
+  if before == @drawn { return }
+  @history.record(before)
   save()
 }
 
-// A stroke that's still held was never meant as one. Any other is kept as far as it got.
-pub fn interrupt_stroke() {
-  if edit @stroke is some(current) { current.held.clear() }
-  end_stroke()
-}
-
-pub fn draw_between(cup: Place, next: Place) {
-  if not @tool.redraws() {
-    return work_on([cup, next].filter(place => place < grid.cup_count))
-  }
-
-  catch_up()
-  in_hand = @tool
-  @history.change(edit @drawn, it => it.step(in_hand, cup, next))
+pub fn draw_step(tool: Tool, cup: Place, next: Place) {
+  end_stroke_and_catch_up()
+  @history.change(edit @drawn, it => it.step(tool, cup, next))
   save()
 }
 
-pub fn step_back() {
-  catch_up()
+pub fn undo() {
+  end_stroke_and_catch_up()
   if @history.undo(edit @drawn) { save() }
 }
 
-pub fn step_forward() {
-  catch_up()
+pub fn redo() {
+  end_stroke_and_catch_up()
   if @history.redo(edit @drawn) { save() }
 }
 
 pub action load(pattern: Pattern) {
   skip if running
 
-  catch_up()
+  end_stroke_and_catch_up()
   is_safe = @drawn.is_ready_made()
   if not is_safe and not await agrees_to_replace(pattern.title) { return }
   replace_with(Drawing.of(pattern), was_asked: not is_safe)
@@ -170,7 +89,7 @@ pub action load(pattern: Pattern) {
 pub action open(set_up: SetUp, title: Text) {
   restart if running
 
-  catch_up()
+  end_stroke_and_catch_up()
   is_safe = @drawn == set_up.drawing or @drawn.is_ready_made() or shelf.has_layout(@drawn)
   if not is_safe and not await agrees_to_replace(title) { return }
   replace_with(set_up.drawing, was_asked: not is_safe)
@@ -179,7 +98,7 @@ pub action open(set_up: SetUp, title: Text) {
 
 // Another tab may have drawn while the question was up, and Undo has to bring that back.
 fn replace_with(drawing: Drawing, was_asked: Bool) {
-  catch_up()
+  end_stroke_and_catch_up()
   if was_asked { @history.pin_present() }
   @history.change(edit @drawn, it => it = drawing)
   save()
@@ -193,63 +112,4 @@ fn agrees_to_replace(title: Str) -> Bool {
     accept: "Replace",
     is_destructive: true,
   )
-}
-
-table label(of: Tool) -> Str {
-  :drop  => "Drop"
-  :link  => "Link"
-  :route => "Route"
-  :comb  => "Comb"
-  :cut   => "Cut"
-  :fill  => "Fill"
-  :empty => "Empty"
-}
-
-table icon(of: Tool) -> icons.Drawing {
-  :drop  => icons.circle_dot
-  :link  => icons.spline
-  :route => icons.route
-  :comb  => icons.wind
-  :cut   => icons.scissors
-  :fill  => icons.paint_bucket
-  :empty => icons.eraser
-}
-
-pub view Tools(choices: [Tool], ...div) {
-  <div class="segmented tools" role="group" ...>
-    for choice in choices {
-      <button aria-pressed={@tool == choice} on.click={pick(choice)}>
-        <Icon name={icon(choice)}/>
-        {label(choice)}
-      </button>
-      if choice == :drop { <HandfulPicker/> }
-    }
-  </div>
-}
-
-pub view Toolbox(children: view()) {
-  <div class="row">
-    <Tools aria-label="Drawing tool" choices={Tool.all.filter(choice => choice.redraws())}/>
-    <div class="history">
-      <button
-        class="ghost icon"
-        aria-label="Undo"
-        data-tip="Undo"
-        disabled={not @history.can_undo()}
-        on.click={step_back()}
-      >
-        <Icon name={icons.undo_2}/>
-      </button>
-      <button
-        class="ghost icon"
-        aria-label="Redo"
-        data-tip="Redo"
-        disabled={not @history.can_redo()}
-        on.click={step_forward()}
-      >
-        <Icon name={icons.redo_2}/>
-      </button>
-    </div>
-    children()
-  </div>
 }
