@@ -9,12 +9,12 @@ import ./page/commands { Help }
 import ./page/dials { Dials }
 import ./page/engine
 import ./page/legend { Legend }
+import ./page/replacing
 import ./page/share { ShareButton }
 import ./page/shelf { KeepButton, KeptItems }
 import ./page/stage { Stage }
 import ./page/status { Notices, Status }
 import ./page/toolbar { Toolbox, Tools }
-import ./page/workshop
 import ./patterns { Pattern }
 import ./report { Report }
 import ./rules/grid
@@ -79,7 +79,7 @@ view Patterns() {
       "Layouts"
     }
     for pattern in Pattern.all {
-      <menus.MenuItem on.click={workshop.load(pattern)}>{pattern.title}</menus.MenuItem>
+      <menus.MenuItem on.click={replacing.load(pattern)}>{pattern.title}</menus.MenuItem>
     }
     <KeptItems/>
   </menus.Menu>

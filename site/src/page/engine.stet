@@ -33,17 +33,15 @@ pub type Order =
 
 var orders: List<Order> = []
 
-pub fn ask(order: Order) { @orders.push(order) }
+pub fn ask(order: Order) {
+  // These give each cup an exact number of marbles, which the screw would soon spoil.
+  if order is :rewind | :open(_) { dials.stop_screw() }
+  @orders.push(order)
+}
 
 pub fn rewind() {
   if not @latest.can_rewind and not @orders.any(order => order is :drop(_, _)) { return }
-  dials.stop_screw()
   ask(:rewind)
-}
-
-pub fn open(arrangement: Arrangement) {
-  dials.stop_screw()
-  ask(:open(arrangement))
 }
 
 // This is kept ready, since a browser may only let the page copy it straight after a click.

@@ -6,7 +6,7 @@ import widgets/dialog
 import widgets/toasts
 import ../set_up { SetUp }
 import ./engine
-import ./workshop
+import ./replacing
 
 // The page has no other use for what follows the #. Taking it off means that it opens just once.
 task open_address {
@@ -20,7 +20,7 @@ task open_address {
   _ = await Window.next_frame()
   router.replace(Href.on_this_site(router.url.cut('#').0) else "/")
   if SetUp.read(text) is some(shared) {
-    workshop.open(shared, "the shared set-up")
+    replacing.open(shared, "the shared set-up")
   } else {
     toasts.show(
       "That address is cut short or damaged, so its set-up wasn't opened.",

@@ -11,7 +11,7 @@ import ../drawing { Drawing }
 import ../naming
 import ../set_up { SetUp }
 import ./engine
-import ./workshop
+import ./replacing
 
 const prefix = "set-up/"
 
@@ -34,7 +34,7 @@ pub fn has_layout(drawing: Drawing) -> Bool {
 
 fn open(name: Str) {
   if kept(name) is some(found) {
-    workshop.open(found, "“{name}”")
+    replacing.open(found, "“{name}”")
   } else {
     toasts.show("“{name}” is damaged or has been deleted, so it wasn't opened.", kind: :error)
   }
