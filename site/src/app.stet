@@ -9,6 +9,7 @@ import ./page/commands { Help }
 import ./page/dials { Dials }
 import ./page/engine
 import ./page/legend { Legend }
+import ./page/orders
 import ./page/replacing
 import ./page/share { ShareButton }
 import ./page/shelf { KeepButton, KeptItems }
@@ -49,12 +50,12 @@ view Page() {
 view MarbleControls() {
   <div class="row marbles">
     <Tools aria-label="Marble tool" choices={Tool.all.filter(tool => not tool.redraws())}/>
-    <button data-tip="Fill each cup to one marble short of tipping" on.click={engine.ask(:top_up)}>
+    <button data-tip="Fill each cup to one marble short of tipping" on.click={orders.ask(:top_up)}>
       <Icon name={icons.arrow_up_to_line}/>"Top up"
     </button>
     <button
       data-tip="Send every cup's marbles to the rack"
-      on.click={engine.ask(:empty(grid.all_cups()))}
+      on.click={orders.ask(:empty(grid.all_cups()))}
     >
       <Icon name={icons.arrow_down_to_line}/>"Empty all"
     </button>
@@ -66,7 +67,7 @@ view RewindButton() {
     class="rewind"
     data-tip="Put the marbles back as they were before your last drop"
     disabled={not engine.latest.can_rewind}
-    on.click={engine.rewind()}
+    on.click={orders.rewind()}
   >
     <Icon name={icons.rewind}/>"Rewind"
   </button>

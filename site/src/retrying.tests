@@ -120,3 +120,12 @@ test "README.md's first run goes just as it says" {
   text = shared_text(tab)
   expect text.size == 6152 and text.ends_with("ykLel1")
 }
+
+test "Rewind takes back a drop that was made in the same frame" {
+  set_time_limit(12m)
+  tab = open_wall(pattern: "Rain")
+  for key in ["k", "j", "w"] { tab.press(key) }
+  wait(200ms)
+  expect tab.is_visible("Start the screw") and tab.is_disabled("Rewind")
+  expect count(tab, "rolling") == 0
+}

@@ -5,9 +5,9 @@ import widgets/shortcuts { Command }
 import ../rules/grid { Direction }
 import ../tools { Tool }
 import ./dials
-import ./engine
 import ./hand
 import ./handful
+import ./orders
 import ./stage
 import ./workshop
 
@@ -67,8 +67,8 @@ pub fn press_key(event: KeyEvent) {
     :toggle_screw => dials.toggle_screw()
     :pick(tool) => hand.pick(tool)
     :change_handful(marbles) => handful.change_by(marbles)
-    :top_up => engine.ask(:top_up)
-    :rewind => engine.rewind()
+    :top_up => orders.ask(:top_up)
+    :rewind => orders.rewind()
     :undo => workshop.undo()
     :redo => workshop.redo()
     :help => @shows_help = true

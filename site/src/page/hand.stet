@@ -3,7 +3,7 @@ import shading { Vec2 }
 import ../rules/grid
 import ../rules/layout { Place }
 import ../tools { Tool }
-import ./engine
+import ./orders
 import ./workshop
 
 pub var tool = Tool.drop
@@ -27,8 +27,8 @@ pub fn apply(used: Tool, reach: Reach) {
   match used {
     // A drop takes a click, a second tap or J, which the stage hears.
     :drop => {}
-    :fill => engine.ask(:fill(reach.cups()))
-    :empty => engine.ask(:empty(reach.cups()))
+    :fill => orders.ask(:fill(reach.cups()))
+    :empty => orders.ask(:empty(reach.cups()))
     :link | :route | :comb | :cut => redraw(used, reach)
   }
 }

@@ -4,7 +4,7 @@ import widgets/dialog
 import ../drawing { Drawing }
 import ../patterns { Pattern }
 import ../set_up { SetUp }
-import ./engine { Order }
+import ./orders { Order }
 import ./shelf
 import ./workshop
 
@@ -35,7 +35,7 @@ fn put_on_wall(choice: Choice, title: Str) {
   asks = must_ask(choice, workshop.drawn)
   if asks and not await agrees_to_replace(title) { return }
   workshop.replace_with(drawing, was_asked: asks)
-  engine.ask(order)
+  orders.ask(order)
 }
 
 // A ready-made layout can always be had again, so it goes unasked. A builder goes to and fro among

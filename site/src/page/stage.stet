@@ -8,9 +8,9 @@ import ../camera { Camera, max_zoom }
 import ../rules/grid { Direction }
 import ../rules/layout { Place }
 import ../scene
-import ./engine
 import ./hand
 import ./handful
+import ./orders
 import ./stroke
 
 pub var canvas: HTMLCanvasElement? = none
@@ -100,7 +100,7 @@ fn tap(event: PointerEvent) {
 }
 
 fn drop_handful() {
-  if cup_to_drop_in() is some(cup) { engine.ask(:drop(cup, handful.size)) }
+  if cup_to_drop_in() is some(cup) { orders.ask(:drop(cup, handful.size)) }
 }
 
 // Drops the handful in the ringed cup, or fills or empties it.

@@ -1,6 +1,7 @@
 // The words that say what the pointer would do, and what's wrong with the machine.
 import ../report { Forecast }
 import ../tools { Tool }
+import ./eddy_search
 import ./engine
 import ./hand
 import ./handful
@@ -47,7 +48,7 @@ pub view Notices() {
         " Nothing runs until you link a way out, or undo."
       </p>
     } else {
-      if engine.eddy is not none {
+      if eddy_search.eddy is not none {
         <p class="notice eddy" role="alert">
           <strong>"Marbles will circle for a very long time."</strong>
           " Link a way out of the amber cups, or undo."
