@@ -3,7 +3,7 @@ import random
 import test_tabs { BrowserTab, becomes_true, css, wait }
 import ./looking { cup_at, drag, open_wall, point, touch }
 import ./arrangement { Arrangement }
-import ./hover { Hover }
+import ./hover { Hover, Request }
 import ./rules/grid { Direction }
 import ./wandering { combed_up, wall_where }
 import ./world { Controls, World }
@@ -78,7 +78,7 @@ type Change = other_cup | other_handful | fill | empty | empty_all | top_up
 fn is_fresh(world: World) -> Bool {
   shown = world.hover.outlook else return false
   var newcomer = Hover()
-  newcomer.follow_roughly(world.machine, shown.cup, shown.marbles)
+  newcomer.follow_roughly(world.machine, Request { cup: shown.cup }, shown.marbles)
   newcomer.outlook == shown
 }
 

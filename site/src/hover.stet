@@ -1,16 +1,20 @@
 // Keeps a preview up to date for the cup under the pointer.
 //
-// With the screw stopped, it counts every marble that's still rolling, and so it's exact. While the
-// screw runs no preview can be, so it starts from a recent snapshot of what the cups hold.
+// With the screw stopped, it counts every marble that's still rolling, and so it's exact.
+// estimate.stet has what's shown while the screw runs.
 import ./rules/layout { Place }
-import ./rules/machine { Machine }
+import ./rules/machine { Handful, Machine }
 import ./rules/preview {
   Fate, Preview, fates_are_told_apart, preview_is_exact, preview_never_overstates,
 }
 import ./rules/tally { Tally }
 
+part estimate
+
 const sweeps_per_frame = 120
-const frames_per_snapshot = 10
+
+// What the builder has asked to see. The rack may have fewer marbles than the handful.
+pub data Request { cup: Place, handful: Handful = 1 }
 
 // What the viewer is shown of a drop of some marbles in a cup. If it isn't complete, more cups may
 // tip than those that are marked.
@@ -48,35 +52,14 @@ spec fn Outlook.inks_what_it_adds(self, now: Tally, fed: Tally) -> Bool {
 }
 
 pub type Hover {
+  pub readonly request: Request? = none,
   pub readonly outlook: Outlook? = none,
   preview: Preview? = none,
-  snapshot: Tally? = none,
-  snapshot_age: Int = 0,
-  // If marbles were falling from the hand when the snapshot was taken, the tick at which they land.
-  landing: Int? = none,
+  // Only an estimate has one.
+  snapshot: Snapshot? = none,
 }
 
 pub fn Hover.new() -> Hover { Hover {} }
-
-pub fn Hover.is_estimating(self) -> Bool { @snapshot is not none }
-
-// Whether nothing is left of any earlier answer, or of the wall that it was for.
-pub spec fn Hover.is_blank(self) -> Bool { @outlook is none and @snapshot is none }
-
-// Whether what's shown is exact for a wall that has just the marbles that are now in the cups.
-pub spec fn Hover.is_fresh(self, machine: Machine) -> Bool {
-  @snapshot is some(held)
-    and held.layout == machine.tally.layout
-    and held.load.size == machine.cups.size
-    and (every place, cup in machine.cups { held.load[place] == cup.marbles.size })
-    and @outlook is some(shown)
-    and shown.is_exact_for(held)
-}
-
-// An exact preview notices for itself when the wall is given marbles or loses some.
-pub fn Hover.forget_estimate(edit self) {
-  if @is_estimating() { self = Hover() }
-}
 
 // Whether there's a preview in hand for this drop, on this wall.
 pub spec fn Hover.is_following(self, now: Tally, cup: Place, marbles: Size) -> Bool {
@@ -90,7 +73,10 @@ pub spec fn Hover.sweeps_left(self) -> Int {
 }
 
 // Call this on each frame while the screw is stopped.
-pub fn Hover.follow_exactly(edit self, now: Tally, cup: Place, marbles: Size) {
+pub fn Hover.follow_exactly(edit self, now: Tally, request: Request, marbles: Size) {
+  spec cup = request.cup
+  claim @request == request
+
   // What's shown is never left over from another drop, or from the wall as it used to be.
   claim @preview is some(current)
     and current.is_of(now, cup, marbles)
@@ -101,41 +87,11 @@ pub fn Hover.follow_exactly(edit self, now: Tally, cup: Place, marbles: Size) {
     @outlook?.is_complete == true or @sweeps_left() < old @sweeps_left()
   }
 
-  current = continue_preview(@preview.take(), now, cup, marbles)
+  current = continue_preview(@preview.take(), now, request.cup, marbles)
+  @request = request
   @outlook = outlook_from(current, now)
   @preview = current
   @snapshot = none
-}
-
-// Call this on each frame while the screw runs.
-pub fn Hover.follow_roughly(edit self, machine: Machine, cup: Place, marbles: Size) {
-  claim @outlook is some(shown) and shown.is_of(cup, marbles)
-  claim if (old self).is_blank() { @is_fresh(machine) }
-
-  if @landing is some(tick) and tick <= machine.now { @forget_estimate() }
-  now = @recent_snapshot(machine)
-  current = continue_preview(@preview.take(), now, cup, marbles)
-
-  // So that the picture doesn't flicker, the last answer stays up until the next is ready.
-  has_answer = @outlook is some(shown) and shown.is_of(cup, marbles) and shown.is_complete
-  if current.is_done() or not has_answer or @snapshot_age > frames_per_snapshot {
-    @outlook = outlook_from(current, now)
-  }
-
-  @preview = current
-  @snapshot = now
-}
-
-fn Hover.recent_snapshot(edit self, machine: Machine) -> Tally {
-  @snapshot_age += 1
-  is_in_use = @snapshot_age < frames_per_snapshot or @preview?.is_done() == false
-  if @snapshot.take() is some(last) and is_in_use and last.layout == machine.tally.layout {
-    return last
-  }
-
-  @snapshot_age = 0
-  @landing = machine.trips.filter(trip => trip.from == :hand).map(trip => trip.end).max()
-  Tally(machine.tally.layout, machine.cups.map(cup => Int(cup.marbles.size)))
 }
 
 // Works on the last preview if that still applies, and otherwise on a new one.

@@ -3,7 +3,7 @@ import random { Rng }
 import shading { Vec2 }
 import ./arrangement { Arrangement }
 import ./cascades { Cascades }
-import ./hover { Hover }
+import ./hover { Hover, Request }
 import ./motion
 import ./patterns
 import ./rules/grid
@@ -30,8 +30,6 @@ pub type World {
   pub readonly machine: Machine,
   pub readonly cascades: Cascades = Cascades.new(),
   pub readonly hover: Hover = Hover.new(),
-  // The cup and the handful that a preview was last asked for.
-  pub readonly previewed: (Place?, Handful) = (none, 1),
   // Where each marble is seen, by its number.
   pub readonly marbles: List<Vec2> = [],
   // The tick at which each cup last tipped.
@@ -130,7 +128,7 @@ pub fn World.top_up(edit self) -> ignorable Int {
   claim @machine.tally.is_topped_up_from(before.tally)
   claim @machine.rack.queue.size >= min(before.rack.queue.size, kept_for_screw)
   claim if @can_top_up() { @machine.tally.is_primed_before(grid.cup_count) }
-  claim before.is_flagged() or @has_forgotten_estimate(old self)
+  claim before.is_flagged() or @has_interrupted_estimate(old self)
   claim identical(@cascades, old @cascades) and @remembers_as(old self)
 
   // It owns up to any cup that's left short, and only blames the spares when they have run out.
@@ -151,7 +149,7 @@ pub fn World.fill(edit self, cups: [Place]) -> ignorable List<Place> {
   claim every cup, load in @machine.tally.load { cups.has(cup) or load == before.tally.load[cup] }
   claim identical(@cascades, old @cascades) and @remembers_as(old self)
   claim if before.is_flagged() { identical(self, old self) and result.is_empty() }
-  claim before.is_flagged() or @has_forgotten_estimate(old self)
+  claim before.is_flagged() or @has_interrupted_estimate(old self)
 
   // It names just the cups that are still short, and there are only any if the spares ran out.
   claim before.is_flagged() or every cup: Place {
@@ -161,7 +159,7 @@ pub fn World.fill(edit self, cups: [Place]) -> ignorable List<Place> {
   claim result.is_empty() or @machine.rack.queue.size <= kept_for_screw
 
   if @machine.is_flagged() { return [] }
-  @hover.forget_estimate()
+  @hover.interrupt_estimate()
   var left_short = List<Place>()
   for cup in cups {
     room = @machine.tally.layout.outlets[cup].size - 1 - @machine.tally.load[cup]
@@ -173,9 +171,9 @@ pub fn World.fill(edit self, cups: [Place]) -> ignorable List<Place> {
   left_short
 }
 
-// Whether any estimate that was under way is gone, so that the next one starts afresh.
-pub spec fn World.has_forgotten_estimate(self, before: World) -> Bool {
-  not before.hover.is_estimating() or @hover.is_blank()
+// Whether any estimate that was under way has been interrupted, so that the next one starts afresh.
+pub spec fn World.has_interrupted_estimate(self, before: World) -> Bool {
+  not before.hover.is_estimating() or @hover.is_interrupted()
 }
 
 spec fn World.can_top_up(self) -> Bool {
@@ -206,10 +204,10 @@ pub fn World.empty(edit self, cups: [Place]) {
   }
 
   claim identical(@cascades, old @cascades) and @remembers_as(old self)
-  claim before.is_flagged() or @has_forgotten_estimate(old self)
+  claim before.is_flagged() or @has_interrupted_estimate(old self)
 
   @machine.empty(cups)
-  @hover.forget_estimate()
+  @hover.interrupt_estimate()
   motion.bring_down(@machine.rack, edit @marbles)
 }
 
@@ -304,28 +302,29 @@ pub fn World.preview(edit self, cup: Place?, controls: Controls) {
     shown.is_complete or @hover.sweeps_left() < old @hover.sweeps_left()
   }
 
-  // A running screw's estimate is from what the cups now hold, if the last one was forgotten or was
-  // for another cup or handful.
-  claim @previewed == (cup, controls.handful)
-  claim if @hover.outlook is not none
-      and controls.is_screw_running
-      and ((old @hover).is_blank() or @previewed != old @previewed) {
-    @hover.is_fresh(@machine)
+  // A running screw's estimate is from what the cups now hold, if the last one was interrupted or
+  // was for another cup or handful.
+  claim if @hover.outlook is some(shown) {
+    request = Request { cup: shown.cup, handful: controls.handful }
+    @hover.request == request
+      and if controls.is_screw_running and (old @hover).owes_fresh_start(request) {
+        @hover.is_fresh(@machine)
+      }
+  } else {
+    @hover.request is none
   }
 
   if cup is some(chosen) and not @machine.is_flagged() {
+    request = Request { cup: chosen, handful: controls.handful }
     marbles = @machine.rack.queue.size.clamp(1, controls.handful)
     if controls.is_screw_running {
-      if @previewed != (cup, controls.handful) { @hover = Hover() }
-      @hover.follow_roughly(@machine, chosen, marbles)
+      @hover.follow_roughly(@machine, request, marbles)
     } else {
-      @hover.follow_exactly(@machine.tally, chosen, marbles)
+      @hover.follow_exactly(@machine.tally, request, marbles)
     }
   } else {
     @hover = Hover()
   }
-
-  @previewed = (cup, controls.handful)
 }
 
 // Returns the cups that tipped in that time.
