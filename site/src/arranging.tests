@@ -65,7 +65,7 @@ test "Fill says once, at the stroke's end, how many of its cups the spares didn'
   wait(6s)
 
   // The spares ran out before the bottom row, whose cups have room for two marbles each.
-  short = patterns.primed_load(Pattern.ocean.layout())[31 * 64..][10..40].count(load => load < 2)
+  short = patterns.fresh_load(Pattern.ocean.layout())[31 * 64..][10..40].count(load => load < 2)
   tab.click("Fill")
   for step, column in [10, 39, 17, 39] {
     point(tab, F64(column) + 0.5, 27.9)

@@ -3,7 +3,7 @@ import shading { Vec2 }
 import ./patterns { Pattern }
 import ./rules/grid
 import ./rules/layout { Layout, Place }
-import ./saving
+import ./layout_text
 import ./tools { Tool }
 
 pub type Drawing { pub readonly layout: Layout }
@@ -16,13 +16,13 @@ pub fn Drawing.is_ready_made(self) -> Bool {
   Pattern.all.any(pattern => pattern.layout() == @layout)
 }
 
-pub fn Drawing.read(text: Str) -> Drawing? { Drawing { layout: try saving.decode(text) } }
+pub fn Drawing.read(text: Str) -> Drawing? { Drawing { layout: try layout_text.decode(text) } }
 
 pub fn Drawing.to_text(self) -> Text {
   // What's saved comes back as it was.
-  claim Drawing.read(result) == self by { saving.reads_back(@layout) }
+  claim Drawing.read(result) == self by { layout_text.reads_back(@layout) }
 
-  saving.encode(@layout)
+  layout_text.encode(@layout)
 }
 
 pub fn Drawing.stroke(edit self, tool: Tool, from: Vec2, to: Vec2) {

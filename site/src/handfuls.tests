@@ -3,7 +3,7 @@ import test_tabs { BrowserTab, css, open_tab, wait }
 import ./arrangement { Arrangement }
 import ./looking {
   count, counts_at_rest, cup_at, cut, drop_in, is_marked, look, open_page, open_phone,
-  open_primed_lakes, open_wall, preview_at, rewind, shared_text,
+  open_topped_up_lakes, open_wall, preview_at, rewind, shared_text,
 }
 import ./rules/grid { Direction }
 import ./samples { sample }
@@ -20,7 +20,7 @@ fn choose_handful(tab: BrowserTab, marbles: Int) {
 
 test "the handful starts at 1, and outlasts a new layout but not a reload" {
   set_time_limit(12m)
-  tab = open_primed_lakes()
+  tab = open_topped_up_lakes()
   expect handful(tab) == 1
   tab.click("3×")
   drop_in(tab, 30, 8)
@@ -74,7 +74,7 @@ test "the handful isn't part of a set-up" {
 
 test "a handful of 20 is one cascade, which one Rewind takes back" {
   set_time_limit(12m)
-  tab = open_primed_lakes()
+  tab = open_topped_up_lakes()
   choose_handful(tab, 20)
   expect preview_at(tab, 30, 8) == "20 more marbles here tip 698 cups."
   tab.click("3×")

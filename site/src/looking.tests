@@ -129,7 +129,7 @@ pub fn keep_as(tab: BrowserTab, name: Str) {
   tab.click("Keep it")
 }
 
-pub fn open_primed_lakes() -> BrowserTab {
+pub fn open_topped_up_lakes() -> BrowserTab {
   tab = open_wall(is_screw_running: false, pattern: "Lakes")
   tab.click("Top up")
   expect counts_at_rest(tab) == (3666, 286, 48) and tab.is_disabled("Rewind")

@@ -67,7 +67,7 @@ fn switchbacks(column: Int, row: Int) -> List<Direction> {
   })
 }
 
-// Two eddies turn in opposite directions, rising at the sides and falling down the middle.
+// Two currents turn in opposite directions, rising at the sides and falling down the middle.
 fn whirlpools(column: Int, row: Int, edit rng: Rng) -> List<Direction> {
   spin = if column < columns / 2 { 1.0 } else { -1.0 }
   (x, y) = (F64(column % (columns / 2)) - 15.5, F64(row) - 15.5)
@@ -88,7 +88,7 @@ fn lakes(column: Int, row: Int) -> List<Direction> {
 
 // A wall that began empty would take thousands of marbles before much happened. This overfills it
 // and lets it drain, which leaves it as close to tipping as it would be after a long run.
-pub fn primed_load(layout: Layout) -> List<Size> {
+pub fn fresh_load(layout: Layout) -> List<Size> {
   claim result.size == layout.cup_count()
   claim every cup, load in result { not layout.tips_with(cup, load) }
 

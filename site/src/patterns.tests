@@ -2,7 +2,7 @@ import ./rules/machine { Machine }
 
 test "every pattern has a way down, and starts at rest with marbles to spare" {
   layout = each(Pattern.all).layout()
-  machine = Machine(layout, primed_load(layout))
+  machine = Machine(layout, fresh_load(layout))
   expect not machine.is_flagged() and machine.is_at_rest()
   expect 800 < machine.rack.queue.size < 3100
 }
@@ -14,5 +14,5 @@ test "every outlet leads to a neighbor" {
 }
 
 test "a layout with no way down is filled without being run" {
-  expect primed_load(Layout { outlets: [[1, 2], [0], []] }) == [1, 0, 0]
+  expect fresh_load(Layout { outlets: [[1, 2], [0], []] }) == [1, 0, 0]
 }

@@ -5,7 +5,7 @@ import ./looking { color, count, is_white, look, open_wall, point, slide, touch 
 with test_tabs
 
 // On a topped-up wall of plain chutes, a marble tips the triangle below it.
-fn open_primed_wall() -> BrowserTab {
+fn open_topped_up_wall() -> BrowserTab {
   tab = open_wall(is_screw_running: false, pattern: "Rain")
   tab.click("Top up")
   wait(500ms)
@@ -24,7 +24,7 @@ fn tap(tab: BrowserTab, x: F64, y: F64) {
 
 test "a tapped cup is still the one previewed after zooming in" {
   set_time_limit(12m)
-  tab = open_primed_wall()
+  tab = open_topped_up_wall()
   tap(tab, 30, 0)
   expect hint(tab) == "One more marble here tips 528 cups."
   tab.tap("Zoom in")
@@ -35,7 +35,7 @@ type ViewChange = pinch | pan | zoom_button | arrow_key | turn_device | show_all
 
 test "a tapped cup stays chosen, however the view is moved" {
   set_time_limit(12m)
-  tab = open_primed_wall()
+  tab = open_topped_up_wall()
   tap(tab, 30, 21.6)
   for change in ViewChange.all {
     match change {
@@ -67,7 +67,7 @@ fn click(tab: BrowserTab) {
 
 test "the preview comes back when a dropped marble's cascade is over" {
   set_time_limit(12m)
-  tab = open_primed_wall()
+  tab = open_topped_up_wall()
   point(tab, 30, 27)
   expect hint(tab) == "One more marble here tips 3 cups."
   click(tab)
@@ -78,7 +78,7 @@ test "the preview comes back when a dropped marble's cascade is over" {
 
 test "while the screw runs, the page doesn't pass off its estimate as a fact" {
   set_time_limit(12m)
-  tab = open_primed_wall()
+  tab = open_topped_up_wall()
   point(tab, 30, 27)
   tab.press("s")
   expect hint(tab) == "One more marble here may tip 3 cups. Stop the screw to be sure."
@@ -104,7 +104,7 @@ test "on each side of the wall, a tool that can reach it has its ring" {
 
 test "the keyboard alone can preview a cup and drop a marble in it" {
   set_time_limit(12m)
-  tab = open_primed_wall()
+  tab = open_topped_up_wall()
 
   // The ring starts in the middle of the view, 15 rows from the floor.
   tab.press("n")

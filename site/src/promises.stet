@@ -37,10 +37,10 @@ pub fn the_preview_comes_true(
 // Point at a cup, whether or not the screw is running, and read what the page is given to say.
 pub fn an_estimate_is_called_one(edit world: World, cup: Place, controls: Controls) -> Report {
   require cup < cup_count and not world.machine.is_flagged()
-  claim result.forecast?.is_estimate == controls.is_screw_running
+  claim result.outlook?.is_estimate == controls.is_screw_running
 
-  // Any other forecast has the numbers of an exact preview.
-  claim if result.forecast is some(said) and not said.is_estimate {
+  // What isn't called an estimate has the numbers of an exact preview.
+  claim if result.outlook is some(said) and not said.is_estimate {
     world.hover.outlook is some(shown)
       and shown.is_exact_for(world.machine.tally)
       and said.marbles == shown.marbles

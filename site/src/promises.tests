@@ -7,7 +7,7 @@ test "a real wall can play each story" {
   var world = World(Pattern.terraces.layout(), 1)
   stopped = Controls { is_screw_running: false }
   a_preview_finishes(edit world, 409, stopped)
-  expect an_estimate_is_called_one(edit world, 409, stopped).forecast?.tips == 158
+  expect an_estimate_is_called_one(edit world, 409, stopped).outlook?.tips == 158
   for controls in [stopped, Controls { ..stopped, handful: 20 }] {
     _ = the_preview_comes_true(world, 409, controls, [30.0])
     _ = a_rewound_run_repeats(world, 409, controls, [30.0], [30.0])

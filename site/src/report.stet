@@ -2,8 +2,9 @@
 import ./rules/machine { marble_count }
 import ./world { World }
 
-// How many marbles the preview is of, and how many cups it has marked in each of its two ways.
-pub data Forecast {
+// How many marbles the hover's outlook is of, and how many cups it has marked in each of its two
+// ways.
+pub data OutlookSummary {
   marbles: Int = 1,
   tips: Int,
   tips_anyway: Int,
@@ -18,7 +19,7 @@ pub data Report {
   on_screw: Int = 0,
   largest_cascade: Int = 0,
   stranded_cups: Int = 0,
-  forecast: Forecast? = none,
+  outlook: OutlookSummary? = none,
   can_rewind: Bool = false,
 }
 
@@ -34,7 +35,7 @@ pub fn Report.of(world: World) -> Report {
     on_screw: machine.screw.count(pocket => pocket is not none),
     largest_cascade: world.cascades.largest,
     stranded_cups: machine.stranded.count(is_stranded => is_stranded),
-    forecast: world.hover.outlook.map(outlook => Forecast {
+    outlook: world.hover.outlook.map(outlook => OutlookSummary {
       marbles: outlook.marbles,
       tips: outlook.fates.count(fate => fate == :tips),
       tips_anyway: outlook.fates.count(fate => fate == :tips_anyway),

@@ -2,7 +2,7 @@
 import test_tabs { BrowserTab, css, wait }
 import ./looking {
   backdrop, color_by_cup, count, counts_at_rest, cut, drop_in, is_lime, is_marked, is_paper, is_red,
-  look, open_phone, open_primed_lakes, open_wall, preview_at, rewind, shared_text,
+  look, open_phone, open_topped_up_lakes, open_wall, preview_at, rewind, shared_text,
 }
 import ./rules/grid { Direction }
 
@@ -15,7 +15,7 @@ fn shows_bare_board(tab: BrowserTab) -> Bool {
 
 test "Rewind undoes a cascade that's under way, and the run can be tried again, or with a cut" {
   set_time_limit(12m)
-  tab = open_primed_lakes()
+  tab = open_topped_up_lakes()
   drop_in(tab, 30, 8)
   tab.click("Start the screw")
   wait(3s)
@@ -40,7 +40,7 @@ test "Rewind undoes a cascade that's under way, and the run can be tried again, 
 
 test "Rewind works while a cup is red, and then nothing moves" {
   set_time_limit(12m)
-  tab = open_primed_lakes()
+  tab = open_topped_up_lakes()
   drop_in(tab, 30, 8)
   wait(3s)
   for direction in [Direction.down_left, Direction.down_right] { cut(tab, 30, 2, direction) }

@@ -30,7 +30,7 @@ fn counts(world: World) -> (Int, Int, Int, Int) {
 
 const lake_cup = place_at(30, 8)
 
-fn primed_lakes() -> World {
+fn topped_up_lakes() -> World {
   var world = World(Pattern.lakes.layout(), 1)
   world.top_up()
   _ = settle(edit world)
@@ -39,7 +39,7 @@ fn primed_lakes() -> World {
 
 test "a rewind in mid-cascade puts the marbles back, and the same drop tips each cup as often" {
   set_time_limit(5m)
-  var world = primed_lakes(), first_try = primed_lakes()
+  var world = topped_up_lakes(), first_try = topped_up_lakes()
   first_try.drop(lake_cup)
   expect counts(world) == (3666, 0, 286, 48) and world.start is none
 
@@ -58,7 +58,7 @@ test "a rewind in mid-cascade puts the marbles back, and the same drop tips each
 
 test "a handful has one wash, and one rewind takes all of it back, even while it's falling" {
   set_time_limit(5m)
-  var world = primed_lakes()
+  var world = topped_up_lakes()
   world.drop(lake_cup, handful: 20)
   expect counts(world) == (3666, 20, 266, 48)
   world.advance(each(0.0, 3.0), stopped)
@@ -95,7 +95,7 @@ fn cut(edit world: World, cup: Place, chutes: Int) {
 
 test "a rewind keeps the layout as it's now drawn, whether a cup is then full or red" {
   set_time_limit(5m)
-  var world = primed_lakes()
+  var world = topped_up_lakes()
   world.drop(lake_cup)
   _ = settle(edit world)
   chutes = each(1, 2)

@@ -32,7 +32,7 @@ test "on any wall, each row gets the same share of the marbles that it would lik
   expect machine.is_at_rest() and machine.rack.queue.size >= 100
 
   // The screw holds 48, which leaves 3,852 for the cups.
-  wanted = patterns.primed_load(layout)
+  wanted = patterns.fresh_load(layout)
   share = min(3852.0 / F64(wanted.sum()), 1.0)
   for row in 0..32 {
     held = machine.cups.chunk(row, 64).sum(cup => cup.marbles.size)

@@ -16,7 +16,7 @@ fn top_up(tab: BrowserTab) -> Text {
 // How many cups the spares don't stretch to, if they go to each cup in turn.
 fn left_short(pattern: Pattern) -> Int {
   layout = pattern.layout()
-  load = patterns.primed_load(layout)
+  load = patterns.fresh_load(layout)
   var spares = 4000 - 48 - 100 - load.sum(), short = 0
   for cup, outlets in layout.outlets {
     room = outlets.size - 1 - load[cup]

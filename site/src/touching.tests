@@ -8,7 +8,7 @@ import ./looking {
 
 with test_tabs
 
-fn open_primed_rain() -> BrowserTab {
+fn open_topped_up_rain() -> BrowserTab {
   tab = open_wall(is_screw_running: false, pattern: "Rain")
   tab.click("Top up")
   expect counts_at_rest(tab).0 == 2016
@@ -22,7 +22,7 @@ fn touch_chute(tab: BrowserTab) { touch(tab, 30.43, 0.12) }
 
 test "a pinch on a topped-up wall tips nothing, whichever tool is in hand" {
   set_time_limit(12m)
-  tab = open_primed_rain()
+  tab = open_topped_up_rain()
   for label in tool_labels {
     tab.click(label)
     for slides in [false, true] {
@@ -44,7 +44,7 @@ test "a pinch on a topped-up wall tips nothing, whichever tool is in hand" {
 
 test "a quick tap with Cut takes the chute out, as one step of Undo" {
   set_time_limit(12m)
-  tab = open_primed_rain()
+  tab = open_topped_up_rain()
   for label in ["3×", "Cut"] { tab.click(label) }
   touch_chute(tab)
   wait(50ms)
@@ -60,7 +60,7 @@ fn any_spot(edit rng: Rng) -> (F64, F64) { (5.0 + rng.float() * 50.0, 2.0 + rng.
 
 test "however a pinch goes, it changes no outlet, moves no marble and adds no step" {
   set_time_limit(12m)
-  tab = open_primed_rain()
+  tab = open_topped_up_rain()
 
   // With an empty row, Fill has something to do too.
   tab.click("Empty")
@@ -101,7 +101,7 @@ test "however a pinch goes, it changes no outlet, moves no marble and adds no st
 // Taking such a stroke back would hide the cause of whatever it had tipped.
 test "a mouse's stroke acts at once, so it's kept however soon a finger interrupts it" {
   set_time_limit(12m)
-  tab = open_primed_rain()
+  tab = open_topped_up_rain()
   tab.click("Cut")
   point(tab, 30.43, 0.12)
   tab.pointer_down()
@@ -116,7 +116,7 @@ test "a mouse's stroke acts at once, so it's kept however soon a finger interrup
 test "a mouse that stirs doesn't join a finger's stroke, or end it" {
   set_time_limit(12m)
   (last_column, in_cups) = each((50, 2015), (54, 2011))
-  tab = open_primed_rain()
+  tab = open_topped_up_rain()
   tab.click("Empty")
 
   // The mouse is over (5, 5), and the finger lands on (50, 25).
@@ -174,7 +174,7 @@ test "a finger's stroke does just the same, whatever the mouse does meanwhile" {
 
 test "each part of a finger's stroke is done with the tool that was then in hand" {
   set_time_limit(12m)
-  tab = open_primed_rain()
+  tab = open_topped_up_rain()
   tab.click("Empty")
   touch(tab, 10, 27)
   slide(tab, 13, 27)
@@ -193,7 +193,7 @@ test "each part of a finger's stroke is done with the tool that was then in hand
 
 test "a touch that the browser cancels only counts if it had outlasted the wait for a pinch" {
   set_time_limit(12m)
-  tab = open_primed_rain()
+  tab = open_topped_up_rain()
   tab.click("Empty")
   for (time_down, in_cups) in [(100ms, 2016), (500ms, 2012)] {
     touch(tab, 10, 27)

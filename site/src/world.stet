@@ -9,7 +9,7 @@ import ./patterns
 import ./rules/grid
 import ./rules/layout { Layout, Place }
 import ./rules/machine { Handful, Machine, Tip, Trip, marble_count, screw_pockets }
-import ./rules/sharing { share_out }
+import ./rules/rationing { ration }
 
 pub const ticks_per_second = 60.0
 
@@ -57,7 +57,7 @@ pub fn World.new(layout: Layout, seed: Int) -> World {
   claim result.machine.is_at_rest() and result.machine.rack.queue.size >= 100
   claim result.start is none and result.drops.is_empty()
 
-  load = share_out(patterns.primed_load(layout), marble_count - screw_pockets - kept_for_screw)
+  load = ration(patterns.fresh_load(layout), marble_count - screw_pockets - kept_for_screw)
   var world = World { machine: Machine(layout, load), rng: random.new(seed) }
   world.marbles = world.true_positions()
   world
@@ -127,12 +127,12 @@ pub fn World.top_up(edit self) -> ignorable Int {
   // No cup is brought to tipping, and none is left short unless the spares have run out.
   claim @machine.tally.is_topped_up_from(before.tally)
   claim @machine.rack.queue.size >= min(before.rack.queue.size, kept_for_screw)
-  claim if @can_top_up() { @machine.tally.is_primed_before(grid.cup_count) }
+  claim if @can_top_up() { @machine.tally.is_fully_topped_up() }
   claim before.is_flagged() or @has_interrupted_estimate(old self)
   claim identical(@cascades, old @cascades) and @remembers_as(old self)
 
   // It owns up to any cup that's left short, and only blames the spares when they have run out.
-  claim before.is_flagged() or (result == 0) == @machine.tally.is_primed_before(grid.cup_count)
+  claim before.is_flagged() or (result == 0) == @machine.tally.is_fully_topped_up()
   claim result == 0 or (not before.is_flagged() and @machine.rack.queue.size <= kept_for_screw)
 
   @fill(grid.all_cups()).size
@@ -228,7 +228,7 @@ pub fn World.rewind(edit self) {
     identical(self, old self)
   }
 
-  if @drops.pop() is some(latest) { @put_back(latest) }
+  if @drops.pop() is some(latest) { @set_to(latest) }
 }
 
 // Gives the wall a set-up's marbles. Like a fresh wall, it then has no drops and no largest
@@ -239,7 +239,7 @@ pub fn World.open(edit self, arranged: Arrangement) {
 
   @drops.clear()
   @cascades = Cascades()
-  @put_back(arranged)
+  @set_to(arranged)
 }
 
 // Whether each cup holds exactly its number, with nothing tipped, rolling or washed. Of the other
@@ -254,7 +254,7 @@ pub spec fn World.is_set_to(self, arranged: Arrangement) -> Bool {
     and @machine.rack.queue.size == min(others, 100) + max(others - 148, 0)
 }
 
-fn World.put_back(edit self, arranged: Arrangement) {
+fn World.set_to(edit self, arranged: Arrangement) {
   spares = marble_count - arranged.counts.sum() - kept_for_screw
   @machine =
     Machine(@machine.tally.layout, arranged.counts, on_screw: spares.clamp(0, screw_pockets))

@@ -1,5 +1,5 @@
 // The words that say what the pointer would do, and what's wrong with the machine.
-import ../report { Forecast }
+import ../report { OutlookSummary }
 import ../tools { Tool }
 import ./eddy_search
 import ./engine
@@ -10,8 +10,8 @@ pub view Status() {
   var has_touch_screen = Window.matches_media("(pointer: coarse)")
 
   <p class="hint">
-    if engine.latest.forecast is some(forecast) {
-      <strong>{describe(forecast)}</strong>
+    if engine.latest.outlook is some(summary) {
+      <strong>{describe(summary)}</strong>
     } else if @has_touch_screen and hand.tool == :drop {
       "Tap a cup to see what {name_of(handful.size)} would tip. Tap twice to drop it."
     } else {
@@ -63,27 +63,27 @@ pub view Notices() {
   </div>
 }
 
-fn describe(forecast: Forecast) -> Text {
-  if not forecast.is_complete {
-    verb = if forecast.is_estimate { "may" } else { "would" }
-    return "At least {cups(forecast.tips + forecast.tips_anyway)} {verb} tip. Still counting…"
+fn describe(summary: OutlookSummary) -> Text {
+  if not summary.is_complete {
+    verb = if summary.is_estimate { "may" } else { "would" }
+    return "At least {cups(summary.tips + summary.tips_anyway)} {verb} tip. Still counting…"
   }
 
-  effect = if forecast.tips == 0 { "nothing" } else { cups(forecast.tips) }
-  (drop, tip) = if forecast.marbles == 1 {
+  effect = if summary.tips == 0 { "nothing" } else { cups(summary.tips) }
+  (drop, tip) = if summary.marbles == 1 {
     ("One more marble", "tips")
   } else {
-    ("{forecast.marbles} more marbles", "tip")
+    ("{summary.marbles} more marbles", "tip")
   }
 
-  if forecast.is_estimate {
+  if summary.is_estimate {
     return "{drop} here may tip {effect}. Stop the screw to be sure."
   }
 
-  others = if forecast.tips_anyway == 0 {
+  others = if summary.tips_anyway == 0 {
     ""
   } else {
-    " Those now rolling will tip {forecast.tips_anyway.with_commas()} more."
+    " Those now rolling will tip {summary.tips_anyway.with_commas()} more."
   }
 
   "{drop} here {tip} {effect}.{others}"
@@ -91,16 +91,16 @@ fn describe(forecast: Forecast) -> Text {
 
 fn cups(count: Int) -> Text { count.with_noun("cup", "cups") }
 
-expect describe(Forecast { tips: 0, tips_anyway: 0, is_complete: true })
+expect describe(OutlookSummary { tips: 0, tips_anyway: 0, is_complete: true })
   == "One more marble here tips nothing."
 
-expect describe(Forecast { tips: 1, tips_anyway: 5, is_complete: true })
+expect describe(OutlookSummary { tips: 1, tips_anyway: 5, is_complete: true })
   == "One more marble here tips 1 cup. Those now rolling will tip 5 more."
 
-expect describe(Forecast { marbles: 5, tips: 528, tips_anyway: 0, is_complete: true })
+expect describe(OutlookSummary { marbles: 5, tips: 528, tips_anyway: 0, is_complete: true })
   == "5 more marbles here tip 528 cups."
 
-expect describe(Forecast {
+expect describe(OutlookSummary {
   marbles: 20,
   tips: 0,
   tips_anyway: 0,
@@ -108,8 +108,8 @@ expect describe(Forecast {
   is_estimate: true,
 }) == "20 more marbles here may tip nothing. Stop the screw to be sure."
 
-expect describe(Forecast { tips: 1200, tips_anyway: 5, is_complete: false })
+expect describe(OutlookSummary { tips: 1200, tips_anyway: 5, is_complete: false })
   == "At least 1,205 cups would tip. Still counting…"
 
-expect describe(Forecast { tips: 1, tips_anyway: 5, is_complete: false, is_estimate: true })
+expect describe(OutlookSummary { tips: 1, tips_anyway: 5, is_complete: false, is_estimate: true })
   == "At least 6 cups may tip. Still counting…"

@@ -475,7 +475,7 @@ pub fn Machine.empty(edit self, chosen: [Place]) {
   var load = @tally.load
   for cup in chosen {
     load[cup] -= @cups[cup].marbles.size
-    @rack.put_back(replace(edit @cups[cup].marbles, []), @now)
+    @rack.add_emptied(replace(edit @cups[cup].marbles, []), @now)
   }
 
   @tally = Tally(@tally.layout, load)

@@ -5,14 +5,15 @@ import ./tally { Tally, order_does_not_matter }
 // A cup tips `anyway` if marbles that are already rolling will tip it, and the drop adds no tip.
 pub type Fate = stays | tips | tips_anyway
 
-type Forecast { tally: Tally, is_done: Bool = false }
+// A copy of the tally that's being run to its end.
+type Trial { tally: Tally, is_done: Bool = false }
   claim if @is_done { @tally.is_settled() }
 
-spec fn Forecast.sweeps_left(self) -> Int {
+spec fn Trial.sweeps_left(self) -> Int {
   if @is_done { 0 } else { @tally.energy() + 1 }
 }
 
-fn Forecast.sweep(edit self) {
+fn Trial.sweep(edit self) {
   claim @tally.starts_like(old @tally)
   claim if @tally.layout.drains() { @sweeps_left() <= max(old @sweeps_left() - 1, 0) }
 
@@ -23,8 +24,8 @@ pub type Preview {
   pub readonly cup: Place,
   // How many marbles the drop has.
   pub readonly marbles: Size,
-  with_drop: Forecast,
-  without: Forecast,
+  with_drop: Trial,
+  without: Trial,
 }
   claim @with_drop.tally.has_more(@without.tally, @cup, @marbles)
 
@@ -34,7 +35,7 @@ pub fn Preview.new(now: Tally, cup: Place, marbles: Size) -> Preview {
 
   var tally = now
   tally.add(cup, count: marbles)
-  Preview { cup, marbles, with_drop: Forecast { tally }, without: Forecast { tally: now } }
+  Preview { cup, marbles, with_drop: Trial { tally }, without: Trial { tally: now } }
 }
 
 // A preview stays good while the wall runs, until a marble is added or a chute is redrawn.
@@ -108,7 +109,7 @@ pub proof fn fates_are_told_apart(preview: Preview, now: Tally, fed: Tally, unfe
 
   order_does_not_matter(preview.with_drop.tally, fed)
 
-  // The second forecast is exact for the same reason as the first.
+  // The second trial is exact for the same reason as the first.
   order_does_not_matter(preview.without.tally, unfed)
 }
 

@@ -69,8 +69,8 @@ pub fn Rack.catch_marble(edit self, marble: Marble, column: Int, now: Int) {
   @queue.insert(@queue.partition_point(spare => spare.due <= due), Spare { marble, due })
 }
 
-// Marbles that are put back by hand needn't roll, and join those that are waiting for the screw.
-pub fn Rack.put_back(edit self, marbles: [Marble], now: Int) {
+// The marbles from an emptied cup needn't roll, and join those that are waiting for the screw.
+pub fn Rack.add_emptied(edit self, marbles: [Marble], now: Int) {
   claim @queue.size == old @queue.size + marbles.size
   claim every spare in @queue { (old @queue).has(spare) or spare.due == now }
   claim every marble: Marble {
@@ -107,9 +107,9 @@ test "a marble that lands nearer the screw gets there first, once it has had tim
   expect rack.take_first(10_000) is none and rack.take_last() is none
 }
 
-test "a marble that's put back waits behind those that have arrived, and ahead of any still rolling" {
+test "an emptied marble waits behind those that have arrived, and ahead of any still rolling" {
   var rack = Rack(0, 1)
   rack.catch_marble(7, 60, 0)
-  rack.put_back([8], 10)
+  rack.add_emptied([8], 10)
   expect rack.take_first(10) == 0 and rack.take_first(10) == 8 and rack.take_first(10) is none
 }

@@ -68,9 +68,9 @@ pub spec fn Tally.is_topped_up_from(self, other: Tally) -> Bool {
   }
 }
 
-// Whether each cup before this one is at most one marble short of tipping.
-pub spec fn Tally.is_primed_before(self, end: Int) -> Bool {
-  every cup, load in @load { cup >= end or load >= @layout.outlets[cup].size - 1 }
+// Whether every cup is at most one marble short of tipping.
+pub spec fn Tally.is_fully_topped_up(self) -> Bool {
+  every cup, load in @load { load >= @layout.outlets[cup].size - 1 }
 }
 
 // Whether a cup could take another marble, and still not tip.

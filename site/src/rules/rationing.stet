@@ -1,6 +1,6 @@
 // Shares out some marbles among cups that may want more than there are.
 
-pub fn share_out(wanted: [Size], marbles: Size) -> List<Size> {
+pub fn ration(wanted: [Size], marbles: Size) -> List<Size> {
   claim result.size == wanted.size and result.sum() == min(wanted.sum(), marbles)
   claim every cup, count in result { count <= wanted[cup] }
 
@@ -34,7 +34,7 @@ pub fn share_out(wanted: [Size], marbles: Size) -> List<Size> {
   shares
 }
 
-test share_out {
+test ration {
   [2, 0, 3], 5          => [2, 0, 3]
   [2, 0, 3], 9          => [2, 0, 3]
   [4, 0, 2, 6], 6       => [2, 0, 1, 3]
