@@ -4,9 +4,7 @@
 // estimate.stet has what's shown while the screw runs.
 import ./rules/layout { Place }
 import ./rules/machine { Handful, Machine }
-import ./rules/preview {
-  Fate, Preview, fates_are_told_apart, preview_is_exact, preview_never_overstates,
-}
+import ./rules/preview { Fate, Preview, fates_are_told_apart, preview_is_exact }
 import ./rules/tally { Tally }
 
 part estimate

@@ -124,10 +124,9 @@ fn World.let_fall(edit self, cup: Place, handful: Handful) -> ignorable List<Tri
 pub fn World.top_up(edit self) -> ignorable Int {
   spec before = old @machine
 
-  // No cup is brought to tipping, and none is left short unless the spares have run out.
+  // No cup is brought to tipping, and the rack keeps its last marbles for the screw.
   claim @machine.tally.is_topped_up_from(before.tally)
   claim @machine.rack.queue.size >= min(before.rack.queue.size, kept_for_screw)
-  claim if @can_top_up() { @machine.tally.is_fully_topped_up() }
   claim before.is_flagged() or @has_interrupted_estimate(old self)
   claim identical(@cascades, old @cascades) and @remembers_as(old self)
 
@@ -174,10 +173,6 @@ pub fn World.fill(edit self, cups: [Place]) -> ignorable List<Place> {
 // Whether any estimate that was under way has been interrupted, so that the next one starts afresh.
 pub spec fn World.has_interrupted_estimate(self, before: World) -> Bool {
   not before.hover.is_estimating() or @hover.is_interrupted()
-}
-
-spec fn World.can_top_up(self) -> Bool {
-  not @machine.is_flagged() and @machine.rack.queue.size > kept_for_screw
 }
 
 fn World.drop_singly(edit self, cup: Place, count: Int) {

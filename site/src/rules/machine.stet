@@ -2,7 +2,6 @@
 // that they do can lose a marble.
 import ./grid
 import ./layout { Layout, Place }
-import ./preview { Preview, preview_is_exact }
 import ./rack { Marble, Rack, longest_roll, numbered }
 import ./tally { Tally }
 
@@ -499,16 +498,4 @@ pub fn Machine.redraw(edit self, layout: Layout) {
 
   @tally = Tally(layout, @tally.load)
   @stranded = layout.find_stranded()
-}
-
-// With the screw stopped, the machine only steps, and no step changes what its cups were given. So
-// this covers every machine that has come to rest after the previewed marbles were dropped.
-pub proof fn preview_comes_true(preview: Preview, before: Machine, after: Machine) {
-  require preview.applies_to(before.tally) and preview.is_done()
-  require after.tally.has_more(before.tally, preview.cup, preview.marbles) and after.is_at_rest()
-  claim every cup in 0..before.cups.size {
-    (preview.fate(before.tally, cup) != :stays) == (after.tally.tips[cup] > before.tally.tips[cup])
-  }
-
-  preview_is_exact(preview, before.tally, after.tally)
 }

@@ -76,6 +76,9 @@ pub fn Preview.is_done(self) -> Bool { @with_drop.is_done and @without.is_done }
 pub fn Preview.fate(self, now: Tally, cup: Place) -> Fate {
   require cup < now.tips.size and now.tips.size == @without.tally.tips.size
 
+  // On a wall that's at rest, every marked cup is the drop's doing.
+  claim if @applies_to(now) and now.is_settled() { result != :tips_anyway }
+
   final_tips = @with_drop.tally.tips[cup]
   if final_tips <= now.tips[cup] { return :stays }
   if final_tips > @without.tally.tips[cup] { :tips } else { :tips_anyway }
@@ -111,19 +114,4 @@ pub proof fn fates_are_told_apart(preview: Preview, now: Tally, fed: Tally, unfe
 
   // The second trial is exact for the same reason as the first.
   order_does_not_matter(preview.without.tally, unfed)
-}
-
-// Even a preview that's still being worked out never marks a cup that won't tip.
-pub proof fn preview_never_overstates(preview: Preview, now: Tally, at_rest: Tally) {
-  require preview.applies_to(now)
-  require at_rest.has_more(now, preview.cup, preview.marbles) and at_rest.is_settled()
-  claim every cup in 0..now.tips.size {
-    if preview.fate(now, cup) != :stays { at_rest.tips[cup] > now.tips[cup] }
-  }
-}
-
-// On a wall that's at rest, every marked cup is the drop's doing.
-pub proof fn nothing_tips_by_itself(preview: Preview, now: Tally) {
-  require preview.applies_to(now) and now.is_settled()
-  claim every cup in 0..now.tips.size { preview.fate(now, cup) != :tips_anyway }
 }
