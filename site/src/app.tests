@@ -1,12 +1,14 @@
 import test_tabs { becomes_true, css, open_tab, wait }
 import ./patterns { Pattern }
 import ./rules/grid
-import ./world { World }
-import ./looking {
-  backdrop, color, color_by_cup, count, drag, is_blue_glass, is_brass, is_gold, is_ink,
-  is_pale_gold, is_paper, is_red, is_walnut, is_white, look, open_page, open_phone, open_wall,
-  point,
+import ./tests/helpers/controls { count, store_layout }
+import ./tests/helpers/opening { open_page, open_phone, open_wall }
+import ./tests/helpers/picture {
+  backdrop, color, color_by_cup, is_blue_glass, is_brass, is_gold, is_ink, is_pale_gold, is_paper,
+  is_red, is_walnut, is_white, look,
 }
+import ./tests/helpers/pointer { click, drag, point }
+import ./world { World }
 
 with test_tabs
 
@@ -133,8 +135,7 @@ test "the preview inks the cups that will tip, and the real cascade washes the s
     == lined.filter(cup => tipped.has(cup))
   expect is_white(color(tab, 25, 4.85))
 
-  tab.pointer_down()
-  tab.pointer_up()
+  click(tab)
   wait(200ms)
   expect not tab.has_text(css(".hint"), "One more marble here")
   tab.click("3×")
@@ -269,7 +270,7 @@ test "an undo is saved too, and a damaged layout gives way to the first one" {
   wait(2s)
   expect tab.is_visible("3 cups have no way down to the floor.")
 
-  tab.store(:local, "layout", "0".repeat(2047))
+  store_layout(tab, "0".repeat(2047))
   tab.reload()
   wait(2s)
   expect tab.count(css(".notice")) == 0 and count(tab, "marbles") == 4000
@@ -278,7 +279,7 @@ test "an undo is saved too, and a damaged layout gives way to the first one" {
 test "the wall runs what another tab has drawn" {
   set_time_limit(12m)
   tab = open_page()
-  tab.store(:local, "layout", "0" + "3".repeat(2047))
+  store_layout(tab, "0" + "3".repeat(2047))
   wait(300ms)
   expect tab.is_visible("1 cup has no way down to the floor.") and count(tab, "marbles") == 4000
 }
@@ -326,14 +327,13 @@ test "the wall keeps running with the sound on" {
 test "a wall that has room for every marble says why it has stopped" {
   set_time_limit(12m)
   tab = open_page()
-  tab.store(:local, "layout", "o".repeat(2048))
+  store_layout(tab, "o".repeat(2048))
   tab.reload()
   tab.type("Marbles a minute", "480")
   tab.click("3×")
   expect becomes_true(2m, () => tab.has_text(css("main"), "The cups hold every marble."))
   point(tab, 30, 27)
-  tab.pointer_down()
-  tab.pointer_up()
+  click(tab)
   wait(500ms)
   expect tab.is_visible("The rack has no marbles to spare.")
 }
@@ -341,7 +341,7 @@ test "a wall that has room for every marble says why it has stopped" {
 test "a wall with every outlet comes back from a reload with marbles to drop" {
   set_time_limit(12m)
   tab = open_page()
-  tab.store(:local, "layout", "o".repeat(2048))
+  store_layout(tab, "o".repeat(2048))
   tab.reload()
   tab.click("Stop the screw")
   wait(500ms)

@@ -1,11 +1,10 @@
 // Fill, Empty and Empty all, as a builder uses them.
 import test_tabs { BrowserTab, css, wait }
 import ./drawing { Drawing }
-import ./looking {
-  count, counts_at_rest, cup_at, drag, drop_in, open_firebreak, open_wall, point, preview_at, slide,
-  touch,
-}
 import ./patterns { Pattern }
+import ./tests/helpers/controls { count, counts_at_rest, preview_at, store_layout, stored_layout }
+import ./tests/helpers/opening { open_firebreak, open_topped_up_rain, open_wall }
+import ./tests/helpers/pointer { cup_at, drag, drop_in, point, slide, touch }
 
 with test_tabs
 
@@ -18,7 +17,7 @@ test "Empty all sends every cup's marbles to the rack, and no marble is moved wh
   tab.click("Fill")
   drag(tab, [cup_at(20, 10), cup_at(29, 10)])
   expect counts_at_rest(tab) == (10, 3942, 48)
-  tab.store(:local, "layout", "0" + "3".repeat(2047))
+  store_layout(tab, "0" + "3".repeat(2047))
   for label in ["Empty all", "Empty", "Fill"] {
     tab.click(label)
     drag(tab, [cup_at(10, 10), cup_at(39, 10)])
@@ -53,9 +52,9 @@ test "Empty clears a firebreak, changes no outlet, and isn't a step of Undo" {
   expect counts_at_rest(tab) == (1764, 2188, 48)
   expect preview_at(tab, 30, 0) == "One more marble here tips 16 cups."
   expect tab.is_disabled("Rewind")
-  expect tab.stored(:local, "layout") == Drawing.of(:rain).to_text()
+  expect stored_layout(tab) == Drawing.of(:rain).to_text()
   tab.click("Undo")
-  expect tab.stored(:local, "layout") == Drawing.of(:terraces).to_text() and tab.is_disabled("Undo")
+  expect stored_layout(tab) == Drawing.of(:terraces).to_text() and tab.is_disabled("Undo")
 }
 
 test "Fill says once, at the stroke's end, how many of its cups the spares didn't stretch to" {
@@ -116,9 +115,7 @@ test "a finger empties the cups that it crosses, but a pinch empties none" {
 
 test "a step toward the floor with Shift acts on the ringed cup, and leaves the ring there" {
   set_time_limit(12m)
-  tab = open_wall(is_screw_running: false, pattern: "Rain")
-  tab.click("Top up")
-  expect counts_at_rest(tab).0 == 2016
+  tab = open_topped_up_rain()
   tab.click("Empty")
   point(tab, 30.5, 27.9)
   for (keys, in_cups) in [("shift+n", 2015), ("f j", 2016), ("r shift+n", 2015)] {

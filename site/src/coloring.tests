@@ -1,8 +1,10 @@
 // Whenever the tracks are colored, a key has to say what each color means.
 import test_tabs { BrowserTab, TestColor, css }
-import ./looking { look, open_page, open_phone }
 import ./rules/grid { Direction }
 import ./scene
+import ./tests/helpers/controls { store_layout }
+import ./tests/helpers/opening { open_page, open_phone }
+import ./tests/helpers/picture { look }
 import ./tools { Tool }
 
 with test_tabs
@@ -51,7 +53,7 @@ fn colors_along(tab: BrowserTab, direction: Direction) -> List<TestColor> {
 test "with each tool, there's a key just if the tracks are colored, and it has their colors" {
   set_time_limit(12m)
   tab = open_page()
-  tab.store(:local, "layout", "o".repeat(2048))
+  store_layout(tab, "o".repeat(2048))
   for label in ["Stop the screw", "Link", "Zoom in", "Zoom in", "Zoom in"] { tab.click(label) }
   key = key_colors(tab)
   expect key.size == 6

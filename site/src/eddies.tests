@@ -1,5 +1,6 @@
 import ./patterns { Pattern }
-import ./wandering { combed_at_random, combed_up, has_eddy, snake, wall_where }
+import ./tests/helpers/journey_model { has_eddy }
+import ./tests/helpers/walls { combed_at_random, combed_up, snake, wall_where }
 
 fn marked_cups(layout: Layout) -> List<Int> {
   eddy = find(layout) else return []

@@ -1,20 +1,14 @@
 // The estimate that's shown while the screw runs mustn't be of marbles that are gone.
 import random
-import test_tabs { BrowserTab, becomes_true, css, wait }
-import ./looking { cup_at, drag, open_wall, point, touch }
+import test_tabs { BrowserTab, becomes_true, wait }
 import ./arrangement { Arrangement }
 import ./hover { Hover, Request }
 import ./rules/grid { Direction }
-import ./wandering { combed_up, wall_where }
+import ./tests/helpers/controls { hint }
+import ./tests/helpers/opening { open_wall }
+import ./tests/helpers/pointer { cup_at, drag, point, tap }
+import ./tests/helpers/walls { combed_up, wall_where }
 import ./world { Controls, World }
-
-fn hint(tab: BrowserTab) -> Text { tab.texts(css(".hint")).join(" ") }
-
-fn tap_cup(tab: BrowserTab, column: Int, row: Int) {
-  (x, y) = cup_at(column, row)
-  touch(tab, x, y)
-  tab.finger_up()
-}
 
 // Leaves the page in the middle of a count that would take minutes.
 fn open_long_count() -> BrowserTab {
@@ -24,7 +18,7 @@ fn open_long_count() -> BrowserTab {
   for label in ["Top up", "Drop", "Start the screw"] { tab.click(label) }
   for _ in 1..20 { tab.press("]") }
   wait(300ms)
-  tap_cup(tab, 28, 17)
+  tap(tab, 28.5, 15.3)
   wait(1s)
   expect hint(tab).starts_with("At least 1,") and hint(tab).ends_with("Still counting…")
   tab
@@ -41,7 +35,7 @@ test "after Empty all, another cup's estimate is of the emptied wall" with test_
   set_time_limit(12m)
   tab = open_long_count()
   tab.tap("Empty all")
-  tap_cup(tab, 60, 30)
+  tap(tab, 60, 27)
   expect soon_estimates(tab, 11)
 }
 

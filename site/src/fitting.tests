@@ -1,7 +1,8 @@
 // The controls have to fit the window, whatever its size.
 import test_tabs { BrowserTab, css, open_blank_tab, wait }
-import ./looking { keep_as, open_phone }
-import ./samples { own_layout, sample }
+import ./tests/helpers/controls { hint, keep_as }
+import ./tests/helpers/opening { open_phone }
+import ./tests/helpers/walls { own_layout, sample }
 
 with test_tabs
 
@@ -105,9 +106,9 @@ test "a touch screen's hint says to tap twice, and its help opens at the top" {
   set_time_limit(12m)
   has_touch = each(true, false)
   tab = open_window(390, 800, has_touch)
-  hint = tab.texts(css(".hint")).join(" ")
-  expect hint.contains("Tap twice") == has_touch
-  expect ["Point", "Click"].all(word => hint.contains(word) != has_touch)
+  said = hint(tab)
+  expect said.contains("Tap twice") == has_touch
+  expect ["Point", "Click"].all(word => said.contains(word) != has_touch)
 
   tab.click("Help")
   expect tab.bounding_box(css("dialog h2")).y >= 0.0

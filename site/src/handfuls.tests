@@ -1,13 +1,13 @@
 // Choosing a handful and dropping it, as a builder does.
 import test_tabs { BrowserTab, css, open_tab, wait }
 import ./arrangement { Arrangement }
-import ./looking {
-  count, counts_at_rest, cup_at, cut, drop_in, is_marked, look, open_page, open_phone,
-  open_topped_up_lakes, open_wall, preview_at, rewind, shared_text,
-}
 import ./rules/grid { Direction }
-import ./samples { sample }
 import ./set_up { SetUp }
+import ./tests/helpers/controls { choose, count, counts_at_rest, preview_at, rewind, shared_text }
+import ./tests/helpers/opening { open_page, open_phone, open_topped_up_lakes, open_wall }
+import ./tests/helpers/picture { is_marked, look }
+import ./tests/helpers/pointer { cup_at, cut, drop_in }
+import ./tests/helpers/walls { sample }
 
 with test_tabs
 
@@ -26,7 +26,7 @@ test "the handful starts at 1, and outlasts a new layout but not a reload" {
   drop_in(tab, 30, 8)
   expect counts_at_rest(tab).0 == 3309
   choose_handful(tab, 7)
-  for label in ["Layouts", "Rain"] { tab.click(label) }
+  choose(tab, "Rain")
   wait(200ms)
   expect handful(tab) == 7
   tab.reload()

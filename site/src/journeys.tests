@@ -1,6 +1,6 @@
 import random
 import ./patterns { Pattern }
-import ./wandering { combed_at_random, combed_up, snake, wall_where }
+import ./tests/helpers/walls { combed_at_random, combed_up, snake, wall_where }
 
 fn longest(layout: Layout) -> F64 {
   Journeys(layout).lengths().max() else panic("there are cups")

@@ -2,8 +2,10 @@
 import random
 import test_tabs { BrowserTab, open_blank_tab, open_tab, wait }
 import ./drawing { Drawing }
-import ./looking { drag, slide, touch }
 import ./patterns { Pattern }
+import ./tests/helpers/controls { choose, store_layout, stored_layout }
+import ./tests/helpers/pointer { drag, slide, touch }
+import ./tests/helpers/walls { own_layout }
 
 with test_tabs
 
@@ -21,7 +23,7 @@ fn draw_lift(tab: BrowserTab, column: Int) { drag(tab, [(F64(column), 27), (F64(
 
 // The columns in which the saved layout has a lift like those.
 fn saved_lifts(tab: BrowserTab) -> List<Int> {
-  text = tab.stored(:local, "layout") else return []
+  text = stored_layout(tab) else return []
   saved = Drawing.read(text) else panic("what the page saves can be read")
   List.filled_by(63, column => column).filter(column => {
     cup = plain_row * 64 + column
@@ -42,7 +44,7 @@ test "a second tab doesn't erase what was drawn in the first" {
 test "a saved layout that can't be read is set aside before it's replaced" {
   set_time_limit(12m)
   tab = open_workshop()
-  tab.store(:local, "layout", "from a later version")
+  store_layout(tab, "from a later version")
   tab.reload()
   tab.click("Link")
   draw_lift(tab, 5)
@@ -88,11 +90,11 @@ test "a tab that slept through another's stroke doesn't erase it" {
   set_time_limit(12m)
   tab = open_workshop()
   draw_lift(tab, 5)
-  with_lift = tab.stored(:local, "layout")
+  with_lift = stored_layout(tab)
   tab.click("Undo")
   draw_lift(tab, 1)
   tab.hide()
-  tab.store(:local, "layout", with_lift, is_heard: false)
+  store_layout(tab, with_lift, is_heard: false)
   tab.show()
   if each(false, true) { tab.click("Undo") }
   draw_lift(tab, 9)
@@ -114,36 +116,30 @@ test "the builder is told when a stroke can't be saved, and it's saved with the 
   expect saved_lifts(tab) == [1, 5, 9]
 }
 
-// Every cup has both chutes and a lift to its left, which is like none of the ready-made layouts.
-const own_layout = "7".repeat(2048)
-
 fn open_own_layout() -> BrowserTab {
   tab = open_blank_tab()
-  tab.store(:local, "layout", own_layout)
+  store_layout(tab, own_layout)
   tab.visit("/")
   tab
 }
 
 test "picking a ready-made layout isn't enough to erase the builder's own" {
   tab = open_own_layout()
-  tab.click("Layouts")
-  tab.click("Rain")
+  choose(tab, "Rain")
   tab.reload()
-  expect tab.stored(:local, "layout") == own_layout
+  expect stored_layout(tab) == own_layout
 }
 
 test "a yes replaces the builder's layout, a ready-made one goes unasked, and Undo brings both back" {
   tab = open_own_layout()
-  tab.click("Layouts")
-  tab.click("Rain")
+  choose(tab, "Rain")
   tab.click("Replace")
-  expect tab.stored(:local, "layout") == Drawing.of(:rain).to_text()
-  tab.click("Layouts")
-  tab.click("Lakes")
-  expect tab.stored(:local, "layout") == Drawing.of(:lakes).to_text()
+  expect stored_layout(tab) == Drawing.of(:rain).to_text()
+  choose(tab, "Lakes")
+  expect stored_layout(tab) == Drawing.of(:lakes).to_text()
   tab.click("Undo")
   tab.click("Undo")
-  expect tab.stored(:local, "layout") == Drawing.read(own_layout)?.to_text()
+  expect stored_layout(tab) == Drawing.read(own_layout)?.to_text()
 }
 
 type Fiddle = pick(Pattern) | press(Text) | reload
@@ -159,16 +155,13 @@ test "no menu item or key changes the builder's layout, if they say no when they
   tab = open_own_layout()
   for step in steps {
     match step {
-      :pick(pattern) => {
-        tab.click("Layouts")
-        tab.click(pattern.title)
-      }
+      :pick(pattern) => { choose(tab, pattern.title) }
       :press(key) => tab.press(key)
       :reload => tab.reload()
     }
 
     tab.press("escape")
-    expect tab.stored(:local, "layout") == own_layout
+    expect stored_layout(tab) == own_layout
   }
 }
 

@@ -1,9 +1,10 @@
 // Whatever a mouse can draw, the keyboard can too.
 import shading { Vec2 }
 import test_tabs { open_blank_tab }
-import ./looking { drag }
 import ./rules/grid { Direction }
 import ./scene { center_of }
+import ./tests/helpers/controls { store_layout, stored_layout }
+import ./tests/helpers/pointer { drag }
 import ./tools { Tool }
 
 with test_tabs
@@ -38,15 +39,15 @@ test "each tool does the same by key as by mouse, in each direction" {
   tab = open_blank_tab()
   tab.resize(1420, 960)
   for direction in Direction.all {
-    tab.store(:local, "layout", start)
+    store_layout(tab, start)
     tab.visit("/")
     tab.press(key_for_tool(tool))
     tab.press("k")
     tab.press("shift+{key_toward(direction)}")
-    by_key = tab.stored(:local, "layout")
+    by_key = stored_layout(tab)
     expect (by_key == start) == (tool is :drop | :fill | :empty)
     tab.press("ctrl+z")
-    expect (tab.stored(:local, "layout") == by_key) == (tool is :drop | :fill | :empty)
+    expect (stored_layout(tab) == by_key) == (tool is :drop | :fill | :empty)
 
     next = grid.neighbor(middle_cup, direction) else panic("a cup in the middle has six neighbors")
     path: List<Vec2> = if tool == :cut {
@@ -56,7 +57,7 @@ test "each tool does the same by key as by mouse, in each direction" {
     }
 
     drag(tab, path.map(point => (F64(point.x), F64(point.y))))
-    expect tab.stored(:local, "layout") == by_key
+    expect stored_layout(tab) == by_key
     tab.hover("Help")
   }
 }

@@ -1,6 +1,8 @@
 // The starting cup's arrowheads, as the view zooms in.
 import test_tabs { BrowserTab, TestColor, css, wait }
-import ./looking { drop_in, is_lime, is_marked, look, open_wall }
+import ./tests/helpers/opening { open_wall }
+import ./tests/helpers/picture { is_lime, is_marked, look }
+import ./tests/helpers/pointer { drop_in }
 
 with test_tabs
 

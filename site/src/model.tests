@@ -7,7 +7,7 @@ import ./patterns { Pattern }
 import ./rules/layout { Layout, Place }
 import ./rules/machine { Handful, Tip }
 import ./rules/preview { Fate }
-import ./scene { Area, center_of }
+import ./scene { center_of }
 import ./tools { Tool }
 import ./world { Controls, World }
 

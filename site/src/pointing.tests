@@ -1,41 +1,32 @@
 // The preview has to be of the cup that was chosen, whichever way that was done.
 import test_tabs { BrowserTab, css, wait }
-import ./looking { color, count, is_white, look, open_wall, point, slide, touch }
+import ./tests/helpers/controls { count, hint }
+import ./tests/helpers/opening { open_topped_up_rain, open_wall }
+import ./tests/helpers/picture { color, is_white, look }
+import ./tests/helpers/pointer { click, point, slide, tap, touch }
 
 with test_tabs
 
-// On a topped-up wall of plain chutes, a marble tips the triangle below it.
-fn open_topped_up_wall() -> BrowserTab {
-  tab = open_wall(is_screw_running: false, pattern: "Rain")
-  tab.click("Top up")
-  wait(500ms)
-  tab
-}
-
-fn hint(tab: BrowserTab) -> Text {
+// What the page says, once a frame has passed.
+fn next_hint(tab: BrowserTab) -> Text {
   wait(200ms)
-  tab.texts(css(".hint")).join(" ")
-}
-
-fn tap(tab: BrowserTab, x: F64, y: F64) {
-  touch(tab, x, y)
-  tab.finger_up()
+  hint(tab)
 }
 
 test "a tapped cup is still the one previewed after zooming in" {
   set_time_limit(12m)
-  tab = open_topped_up_wall()
+  tab = open_topped_up_rain()
   tap(tab, 30, 0)
-  expect hint(tab) == "One more marble here tips 528 cups."
+  expect next_hint(tab) == "One more marble here tips 528 cups."
   tab.tap("Zoom in")
-  expect hint(tab) == "One more marble here tips 528 cups."
+  expect next_hint(tab) == "One more marble here tips 528 cups."
 }
 
 type ViewChange = pinch | pan | zoom_button | arrow_key | turn_device | show_all
 
 test "a tapped cup stays chosen, however the view is moved" {
   set_time_limit(12m)
-  tab = open_topped_up_wall()
+  tab = open_topped_up_rain()
   tap(tab, 30, 21.6)
   for change in ViewChange.all {
     match change {
@@ -56,34 +47,29 @@ test "a tapped cup stays chosen, however the view is moved" {
       :show_all => tab.tap("Show all")
     }
 
-    expect (change, hint(tab)) == (change, "One more marble here tips 36 cups.")
+    expect (change, next_hint(tab)) == (change, "One more marble here tips 36 cups.")
   }
-}
-
-fn click(tab: BrowserTab) {
-  tab.pointer_down()
-  tab.pointer_up()
 }
 
 test "the preview comes back when a dropped marble's cascade is over" {
   set_time_limit(12m)
-  tab = open_topped_up_wall()
+  tab = open_topped_up_rain()
   point(tab, 30, 27)
-  expect hint(tab) == "One more marble here tips 3 cups."
+  expect next_hint(tab) == "One more marble here tips 3 cups."
   click(tab)
-  expect hint(tab).starts_with("Point at a cup")
+  expect next_hint(tab).starts_with("Point at a cup")
   wait(1s)
-  expect hint(tab) == "One more marble here tips nothing."
+  expect next_hint(tab) == "One more marble here tips nothing."
 }
 
 test "while the screw runs, the page doesn't pass off its estimate as a fact" {
   set_time_limit(12m)
-  tab = open_topped_up_wall()
+  tab = open_topped_up_rain()
   point(tab, 30, 27)
   tab.press("s")
-  expect hint(tab) == "One more marble here may tip 3 cups. Stop the screw to be sure."
+  expect next_hint(tab) == "One more marble here may tip 3 cups. Stop the screw to be sure."
   tab.press("s")
-  expect hint(tab).starts_with("One more marble here tips ")
+  expect next_hint(tab).starts_with("One more marble here tips ")
 }
 
 test "on each side of the wall, a tool that can reach it has its ring" {
@@ -104,13 +90,13 @@ test "on each side of the wall, a tool that can reach it has its ring" {
 
 test "the keyboard alone can preview a cup and drop a marble in it" {
   set_time_limit(12m)
-  tab = open_topped_up_wall()
+  tab = open_topped_up_rain()
 
   // The ring starts in the middle of the view, 15 rows from the floor.
   tab.press("n")
-  expect hint(tab) == "One more marble here tips 120 cups."
+  expect next_hint(tab) == "One more marble here tips 120 cups."
   tab.press("n")
-  expect hint(tab) == "One more marble here tips 105 cups."
+  expect next_hint(tab) == "One more marble here tips 105 cups."
   tab.press("j")
   wait(5s)
   expect count(tab, "largest cascade") == 105

@@ -1,10 +1,14 @@
 // Rewind and the starting cup's mark, as a builder sees them.
 import test_tabs { BrowserTab, css, wait }
-import ./looking {
-  backdrop, color_by_cup, count, counts_at_rest, cut, drop_in, is_lime, is_marked, is_paper, is_red,
-  look, open_phone, open_topped_up_lakes, open_wall, preview_at, rewind, shared_text,
-}
 import ./rules/grid { Direction }
+import ./tests/helpers/controls {
+  choose, count, counts_at_rest, preview_at, rewind, shared_text, stored_layout,
+}
+import ./tests/helpers/opening { open_phone, open_topped_up_lakes, open_topped_up_rain, open_wall }
+import ./tests/helpers/picture {
+  backdrop, color_by_cup, is_lime, is_marked, is_paper, is_red, look,
+}
+import ./tests/helpers/pointer { cut, drop_in }
 
 with test_tabs
 
@@ -32,10 +36,10 @@ test "Rewind undoes a cascade that's under way, and the run can be tried again, 
   drop_in(tab, 30, 8)
   expect counts_at_rest(tab).0 == 3309 and count(tab, "largest cascade") == 698
   cut(tab, 30, 2, :down_left)
-  with_cut = tab.stored(:local, "layout")
+  with_cut = stored_layout(tab)
   rewind(tab)
   expect counts_at_rest(tab).0 == 3308 and count(tab, "largest cascade") == 705
-  expect tab.stored(:local, "layout") == with_cut
+  expect stored_layout(tab) == with_cut
 }
 
 test "Rewind works while a cup is red, and then nothing moves" {
@@ -76,7 +80,7 @@ test "the mark follows each drop and each of 20 rewinds, and a fresh wall has no
   drop_in(tab, 11, 5)
   wait(200ms)
   expect tab.is_enabled("Rewind")
-  for label in ["Layouts", "Rain"] { tab.click(label) }
+  choose(tab, "Rain")
   wait(200ms)
   look(tab)
   expect tab.is_disabled("Rewind") and not is_marked(tab, 11, 5)
@@ -109,9 +113,7 @@ fn shows_mark(tab: BrowserTab) -> Bool {
 
 test "README.md's first run goes just as it says" {
   set_time_limit(12m)
-  tab = open_wall(is_screw_running: false, pattern: "Rain")
-  tab.click("Top up")
-  expect counts_at_rest(tab).0 == 2016
+  tab = open_topped_up_rain()
   expect preview_at(tab, 30, 0) == "One more marble here tips 528 cups."
   drop_in(tab, 30, 0)
   expect counts_at_rest(tab) == (1953, 1999, 48) and count(tab, "largest cascade") == 528

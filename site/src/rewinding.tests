@@ -3,9 +3,9 @@ import ./arrangement { Arrangement }
 import ./drawing { Drawing }
 import ./motion
 import ./patterns { Pattern }
+import ./report { Report }
 import ./rules/grid { place_at }
 import ./rules/layout { Place }
-import ./report { Report }
 import ./world { Controls, World }
 
 const stopped = Controls { is_screw_running: false }

@@ -1,17 +1,14 @@
 // Keeping set-ups under names. Tests that don't watch the wall go without a GPU.
 import test_tabs { BrowserTab, becomes_true, css, open_tab, wait }
 import ./drawing { Drawing }
-import ./looking {
-  count, counts_at_rest, cup_at, drag, keep_as, open_firebreak, open_page, open_wall, preview_at,
-  shared_text,
+import ./tests/helpers/controls {
+  choose, count, counts_at_rest, keep_as, preview_at, shared_text, store_layout, stored_layout,
 }
-import ./samples { own_layout, sample }
+import ./tests/helpers/opening { open_firebreak, open_page, open_wall }
+import ./tests/helpers/pointer { cup_at, drag }
+import ./tests/helpers/walls { own_layout, sample }
 
 with test_tabs
-
-fn choose(tab: BrowserTab, item: Str) {
-  for label in ["Layouts", item] { tab.click(label) }
-}
 
 fn listed(tab: BrowserTab) -> List<Text> {
   tab.click("Layouts")
@@ -37,14 +34,14 @@ test "a kept set-up outlasts a reload, is listed in a second tab, and opens as i
 
   choose(tab, "Firebreak")
   expect counts_at_rest(tab) == (1764, 2188, 48) and tab.is_visible("Start the screw")
-  expect tab.stored(:local, "layout") == Drawing.of(:rain).to_text()
+  expect stored_layout(tab) == Drawing.of(:rain).to_text()
   expect preview_at(tab, 30, 0) == "One more marble here tips 16 cups."
 }
 
 test "a wall whose cups hold all 4,000 marbles comes back with as many in each" {
   set_time_limit(12m)
   tab = open_page()
-  tab.store(:local, "layout", "o".repeat(2048))
+  store_layout(tab, "o".repeat(2048))
   tab.reload()
   tab.type("Marbles a minute", "480")
   tab.click("3×")
@@ -138,25 +135,25 @@ test "opening asks just if the layout is neither ready-made nor kept, and Undo b
   tab = open_tab("/")
   other = sample("?".repeat(2048))
   tab.store(:local, "set-up/Other", other.to_text())
-  tab.store(:local, "layout", own_layout)
+  store_layout(tab, own_layout)
   choose(tab, "Other")
   tab.click("Cancel")
-  expect tab.stored(:local, "layout") == own_layout and tab.is_visible("Stop the screw")
+  expect stored_layout(tab) == own_layout and tab.is_visible("Stop the screw")
   choose(tab, "Other")
   tab.click("Replace")
   expect shared_text(tab) == other.to_text()
   tab.click("Undo")
-  expect tab.stored(:local, "layout") == Drawing.read(own_layout)?.to_text()
+  expect stored_layout(tab) == Drawing.read(own_layout)?.to_text()
 
   keep_as(tab, "Mine")
   choose(tab, "Other")
-  expect tab.stored(:local, "layout") == other.drawing.to_text()
+  expect stored_layout(tab) == other.drawing.to_text()
 }
 
 test "a kept set-up that's damaged changes nothing, protects no layout, and can be deleted" {
   set_time_limit(12m)
   tab = open_tab("/")
-  tab.store(:local, "layout", own_layout)
+  store_layout(tab, own_layout)
   tab.store(:local, "set-up/Mine", sample(own_layout).to_text()[..6000])
   tab.store(:local, "set-up/Other", sample(rainy).to_text())
   before = shared_text(tab)
@@ -175,18 +172,18 @@ test "a ready-made layout asks before it replaces one that's kept, but a set-up 
   keep_as(tab, "Plain")
   tab.click("Link")
   drag(tab, [cup_at(10, 10), cup_at(11, 10)])
-  linked = tab.stored(:local, "layout")
+  linked = stored_layout(tab)
   expect linked != Drawing.of(:rain).to_text()
   keep_as(tab, "Mine")
 
   choose(tab, "Lakes")
   expect tab.is_visible("Replace your layout with Lakes?")
   tab.click("Cancel")
-  expect tab.stored(:local, "layout") == linked
+  expect stored_layout(tab) == linked
 
   choose(tab, "Plain")
   expect tab.count(css("dialog")) == 0
-  expect tab.stored(:local, "layout") == Drawing.of(:rain).to_text()
+  expect stored_layout(tab) == Drawing.of(:rain).to_text()
   tab.click("Undo")
-  expect tab.stored(:local, "layout") == linked
+  expect stored_layout(tab) == linked
 }

@@ -2,11 +2,11 @@
 import random
 import shading { Vec2 }
 import test_tabs { wait }
-import ./looking {
-  color, color_by_cup, count, counts_at_rest, is_blue_glass, is_brass, look, open_wall,
-}
 import ./patterns { Pattern }
 import ./rules/grid
+import ./tests/helpers/controls { count, counts_at_rest }
+import ./tests/helpers/opening { open_wall }
+import ./tests/helpers/picture { color, color_by_cup, is_blue_glass, is_brass, look }
 import ./world { Controls, World }
 
 test "when nearly every marble reaches the floor at once, they're seen on the shelves"

@@ -4,7 +4,7 @@ import ./drawing { Drawing }
 import ./patterns { Pattern }
 import ./rules/grid
 import ./scene { center_of }
-import ./wandering { wall_where }
+import ./tests/helpers/walls { wall_where }
 import ./world { World }
 
 test "Ocean with lifts along its top ten rows starts at rest, with marbles in the rack" {

@@ -1,7 +1,7 @@
 import random
 import shading { direction, vec2 }
-import ./patterns { Pattern }
 import ./layout_text
+import ./patterns { Pattern }
 
 fn rain_after(tool: Tool, from: Vec2, to: Vec2) -> Layout {
   var layout = Pattern.rain.layout()

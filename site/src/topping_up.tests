@@ -1,7 +1,8 @@
 // Whenever Top up runs out of spares, the page has to own up to it.
 import test_tabs { BrowserTab, css, wait }
-import ./looking { count, open_page, open_phone, open_wall }
 import ./patterns { Pattern }
+import ./tests/helpers/controls { choose, count, store_layout }
+import ./tests/helpers/opening { open_page, open_phone, open_wall }
 
 with test_tabs
 
@@ -31,7 +32,7 @@ test "on each layout and at each press, Top up tells of just the cups that it le
   set_time_limit(12m)
   tab = open_wall(is_screw_running: false)
   for pattern in Pattern.all {
-    for label in ["Layouts", pattern.title] { tab.click(label) }
+    choose(tab, pattern.title)
     short = left_short(pattern)
     for _ in 0..2 {
       said = top_up(tab)
@@ -47,7 +48,7 @@ test "on each layout and at each press, Top up tells of just the cups that it le
 test "on a flagged wall, Top up doesn't blame the spares" {
   set_time_limit(12m)
   tab = open_page()
-  tab.store(:local, "layout", "0" + "o".repeat(2047))
+  store_layout(tab, "0" + "o".repeat(2047))
   expect top_up(tab) == "" and tab.is_visible("1 cup has no way down to the floor.")
 }
 

@@ -2,18 +2,13 @@
 import random { Rng }
 import test_tabs { BrowserTab, css, open_tab, wait }
 import ./drawing { Drawing }
-import ./looking {
-  count, counts_at_rest, cup_at, drag, open_wall, point, shared_text, slide, touch,
+import ./tests/helpers/controls {
+  count, counts_at_rest, shared_text, stored_drawing, stored_layout,
 }
+import ./tests/helpers/opening { open_topped_up_rain }
+import ./tests/helpers/pointer { cup_at, drag, point, slide, touch }
 
 with test_tabs
-
-fn open_topped_up_rain() -> BrowserTab {
-  tab = open_wall(is_screw_running: false, pattern: "Rain")
-  tab.click("Top up")
-  expect counts_at_rest(tab).0 == 2016
-  tab
-}
 
 const tool_labels: List<Text> = ["Cut", "Route", "Link", "Comb", "Fill", "Empty", "Drop"]
 
@@ -33,13 +28,13 @@ test "a pinch on a topped-up wall tips nothing, whichever tool is in hand" {
       for finger in [1, 2] { tab.finger_up(finger: finger) }
       wait(200ms)
       expect (label, count(tab, "in cups"), count(tab, "largest cascade")) == (label, 2016, 0)
-      expect tab.stored(:local, "layout") == Drawing.of(:rain).to_text() and tab.is_disabled("Redo")
+      expect stored_layout(tab) == Drawing.of(:rain).to_text() and tab.is_disabled("Redo")
     }
   }
 
   // The only step is still the one that chose Rain.
   tab.click("Undo")
-  expect tab.stored(:local, "layout") == Drawing.of(:terraces).to_text() and tab.is_disabled("Undo")
+  expect stored_layout(tab) == Drawing.of(:terraces).to_text() and tab.is_disabled("Undo")
 }
 
 test "a quick tap with Cut takes the chute out, as one step of Undo" {
@@ -50,9 +45,9 @@ test "a quick tap with Cut takes the chute out, as one step of Undo" {
   wait(50ms)
   tab.finger_up()
   expect counts_at_rest(tab).0 == 1954 and count(tab, "largest cascade") == 497
-  expect Drawing.read(tab.stored(:local, "layout") else "")?.layout.outlets[30] == [64 + 29]
+  expect stored_drawing(tab)?.layout.outlets[30] == [64 + 29]
   tab.click("Undo")
-  expect tab.stored(:local, "layout") == Drawing.of(:rain).to_text()
+  expect stored_layout(tab) == Drawing.of(:rain).to_text()
 }
 
 // A point among the cups, well inside the view.
@@ -95,7 +90,7 @@ test "however a pinch goes, it changes no outlet, moves no marble and adds no st
   }
 
   tab.click("Undo")
-  expect tab.stored(:local, "layout") == Drawing.of(:terraces).to_text()
+  expect stored_layout(tab) == Drawing.of(:terraces).to_text()
 }
 
 // Taking such a stroke back would hide the cause of whatever it had tipped.
@@ -110,7 +105,7 @@ test "a mouse's stroke acts at once, so it's kept however soon a finger interrup
   tab.finger_up()
   tab.pointer_up()
   expect count(tab, "largest cascade") != 0
-  expect Drawing.read(tab.stored(:local, "layout") else "")?.layout.outlets[30] == [64 + 29]
+  expect stored_drawing(tab)?.layout.outlets[30] == [64 + 29]
 }
 
 test "a mouse that stirs doesn't join a finger's stroke, or end it" {
@@ -185,9 +180,9 @@ test "each part of a finger's stroke is done with the tool that was then in hand
 
   var with_lifts = copy Drawing.of(:rain).layout
   for cup in [30 * 64 + 13, 30 * 64 + 14] { with_lifts.outlets[cup].push(cup + 1) }
-  expect Drawing.read(tab.stored(:local, "layout") else "")?.layout == with_lifts
+  expect stored_drawing(tab)?.layout == with_lifts
   tab.click("Undo")
-  expect tab.stored(:local, "layout") == Drawing.of(:rain).to_text()
+  expect stored_layout(tab) == Drawing.of(:rain).to_text()
   expect counts_at_rest(tab).0 == 2012
 }
 

@@ -1,11 +1,12 @@
 // Undo has to reach each layout that the builder agreed to replace. These tests need no GPU.
 import random { Rng }
 import test_tabs { BrowserTab, css, open_tab, wait }
-import ./samples { own_layout, sample }
+import ./tests/helpers/controls { choose, stored_layout }
+import ./tests/helpers/walls { own_layout, sample }
 
 with test_tabs
 
-fn layout(tab: BrowserTab) -> Text { tab.stored(:local, "layout") else panic("it has been saved") }
+fn layout(tab: BrowserTab) -> Text { stored_layout(tab) else panic("it has been saved") }
 
 fn press_times(tab: BrowserTab, key: Str, times: Int) {
   for _ in 0..times { tab.press(key) }
@@ -23,10 +24,6 @@ fn go_to(tab: BrowserTab, column: Int, row: Int) {
   }
 
   press_times(tab, "k", column)
-}
-
-fn choose(tab: BrowserTab, pattern: Str) {
-  for label in ["Layouts", pattern] { tab.click(label) }
 }
 
 // Each layout that the button leads to, until it's disabled.

@@ -1,10 +1,11 @@
 // Sharing a set-up, and visiting its address. Tests that don't watch the wall go without a GPU.
 import test_tabs { BrowserTab, css, open_blank_tab, wait }
 import ./drawing { Drawing }
-import ./looking {
-  count, counts_at_rest, drag, drop_in, is_marked, look, open_page, open_wall, shared_text,
-}
-import ./samples { own_layout, sample }
+import ./tests/helpers/controls { count, counts_at_rest, shared_text, store_layout, stored_layout }
+import ./tests/helpers/opening { open_page, open_wall }
+import ./tests/helpers/picture { is_marked, look }
+import ./tests/helpers/pointer { drag, drop_in }
+import ./tests/helpers/walls { own_layout, sample }
 
 with test_tabs
 
@@ -29,19 +30,18 @@ test "an address carries a cascade on in another browser, and opens only once" {
 
   visitor.click("Cut")
   drag(visitor, [(20.4, 27.3), (20.6, 27.3)])
-  with_cut = visitor.stored(:local, "layout")
+  with_cut = stored_layout(visitor)
   visitor.reload()
   wait(300ms)
   look(visitor)
-  expect with_cut != Drawing.of(:terraces).to_text()
-    and visitor.stored(:local, "layout") == with_cut
+  expect with_cut != Drawing.of(:terraces).to_text() and stored_layout(visitor) == with_cut
   expect visitor.count(css("dialog")) == 0 and not is_marked(visitor, 30, 8)
 }
 
 // The address is either the tab's first, or pasted in once the page is open.
 fn visit_over(layout: Str, text: Str) -> BrowserTab {
   tab = open_blank_tab()
-  tab.store(:local, "layout", layout)
+  store_layout(tab, layout)
   if each(false, true) { tab.visit("/") }
   tab.visit("/#{text}")
   wait(200ms)
@@ -57,7 +57,7 @@ test "an address that's cut short or damaged is refused, and changes nothing" {
     each(text[..text.size - 10], "{before}1{after}", "{before}%{after}", "2"),
   )
   expect tab.has_text(css(".toast"), "That address is cut short or damaged")
-  expect tab.stored(:local, "layout") == own_layout and tab.count(css("dialog")) == 0
+  expect stored_layout(tab) == own_layout and tab.count(css("dialog")) == 0
   expect tab.is_visible("Stop the screw") and tab.is_disabled("Undo")
 }
 
@@ -69,15 +69,15 @@ test "an address asks before it replaces the visitor's layout, and Undo brings t
   tab.click("Cancel")
   expect tab.is_visible("Stop the screw")
   tab.reload()
-  expect tab.stored(:local, "layout") == own_layout and tab.count(css("dialog")) == 0
+  expect stored_layout(tab) == own_layout and tab.count(css("dialog")) == 0
 
   tab.visit("/#{shared.to_text()}")
   wait(200ms)
   tab.click("Replace")
   expect shared_text(tab) == shared.to_text() and tab.is_visible("Start the screw")
-  expect tab.stored(:local, "layout") == shared.drawing.to_text()
+  expect stored_layout(tab) == shared.drawing.to_text()
   tab.click("Undo")
-  expect tab.stored(:local, "layout") == Drawing.read(own_layout)?.to_text()
+  expect stored_layout(tab) == Drawing.read(own_layout)?.to_text()
 }
 
 test "an address doesn't ask if the layout is ready-made, or is the one that it holds" {

@@ -2,12 +2,13 @@
 import test_tabs { BrowserTab, becomes_true, css, wait }
 import ./drawing { Drawing }
 import ./eddies
-import ./looking {
-  backdrop, color_by_cup, count, drag, is_amber, is_red, look, open_page, open_wall, point, slide,
-  touch,
-}
 import ./scene
-import ./wandering { combed_at_random, combed_up, has_eddy }
+import ./tests/helpers/controls { count, store_layout, stored_drawing }
+import ./tests/helpers/journey_model { has_eddy }
+import ./tests/helpers/opening { open_page, open_wall }
+import ./tests/helpers/picture { backdrop, color_by_cup, is_amber, is_red, look }
+import ./tests/helpers/pointer { click, drag, point, slide, touch }
+import ./tests/helpers/walls { combed_at_random, combed_up }
 
 with test_tabs
 
@@ -49,7 +50,7 @@ test "on walls that were combed at random, the page warns just when the model fi
   for seed in 0..30 {
     drawn = combed_at_random(seed)
     expected = has_eddy(drawn.layout) else continue
-    tab.store(:local, "layout", drawn.to_text())
+    store_layout(tab, drawn.to_text())
     expect (seed, warns(tab)) == (seed, expected)
     answers.add(expected)
   }
@@ -79,7 +80,7 @@ test "the warning follows the layout, however it changes" {
         true
       }
       :other_tab => {
-        tab.store(:local, "layout", Drawing.of(:switchbacks).to_text())
+        store_layout(tab, Drawing.of(:switchbacks).to_text())
         false
       }
       :lost_touch => {
@@ -98,7 +99,7 @@ test "the warning follows the layout, however it changes" {
         false
       }
       :keys => {
-        tab.store(:local, "layout", Drawing.of(:switchbacks).to_text())
+        store_layout(tab, Drawing.of(:switchbacks).to_text())
         point(tab, 30, 23.4)
         for _ in 0..6 {
           for key in ["shift+u", "shift+i"] { tab.press(key) }
@@ -112,7 +113,7 @@ test "the warning follows the layout, however it changes" {
       }
     }
 
-    saved = Drawing.read(tab.stored(:local, "layout") else "") else panic("a layout is saved")
+    saved = stored_drawing(tab) else panic("a layout is saved")
     expect (change, has_eddy(saved.layout)) == (change, expected)
     expect (change, warns(tab)) == (change, expected)
   }
@@ -177,8 +178,7 @@ test "the preview, a drop, Top up and the screw all work on a wall with an eddy"
 
   // No marble rolls as far as the floor in this time, so the rack only loses them.
   var spares = count(tab, "in the rack") else panic("the rack is counted")
-  tab.pointer_down()
-  tab.pointer_up()
+  click(tab)
   expect warns(tab) and count(tab, "in the rack") == spares - 1
   for button in ["Start the screw", "Top up"] {
     spares = count(tab, "in the rack") else panic("the rack is counted")
@@ -192,7 +192,7 @@ test "a wall that has an eddy and has run dry says both" {
   tab = open_page()
 
   // Every cup has each outlet that it can, except the chute down to the right.
-  tab.store(:local, "layout", "m".repeat(2048))
+  store_layout(tab, "m".repeat(2048))
   tab.reload()
   tab.type("Marbles a minute", "480")
   tab.click("3×")

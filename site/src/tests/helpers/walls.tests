@@ -1,32 +1,23 @@
-// A plain model of a marble that takes any outlet by chance, and some walls to try it on. It shares
-// no code with the page's search for eddies.
+// Layouts and set-ups for the tests to run on.
 import random
 import shading { direction }
-import ./drawing { Drawing }
-import ./patterns { Pattern }
-import ./rules/grid { Direction }
-import ./rules/layout { Layout }
-import ./scene { center_of }
+import ../../arrangement { Arrangement }
+import ../../drawing { Drawing }
+import ../../patterns { Pattern }
+import ../../rules/grid { Direction }
+import ../../rules/layout { Layout }
+import ../../scene { center_of }
+import ../../set_up { SetUp }
 
-// Whether any journey is over 5,000. It follows the marble hop by hop until the answer is clear to
-// within 1%, and returns none if either answer might do.
-pub fn has_eddy(layout: Layout) -> Bool? {
-  // For a marble from each cup: the chance that it's still on the wall, and its mean hops so far.
-  var staying = List.filled(2048, 1.0) + List.filled(64, 0.0), hops = List.filled(2048, 0.0)
-  loop {
-    before = copy staying
-    var most_hops = 0.0, most_staying = 0.0
-    for cup, outlets in layout.outlets {
-      hops[cup] += before[cup]
-      staying[cup] = outlets.sum(next => before[next]) / F64(outlets.size)
-      most_hops = max(most_hops, hops[cup])
-      most_staying = max(most_staying, staying[cup])
-    }
+// Every cup has both chutes and a lift to its left, which is like none of the ready-made layouts.
+pub const own_layout = "7".repeat(2048)
 
-    // A marble that's still on the wall has no more than the longest journey ahead of it.
-    if most_hops > 5050.0 { return true }
-    if most_hops < 4950.0 * (1.0 - most_staying) { return false }
-    if most_staying < 0.001 { return none }
+// The cups hold 0, 1 and 2 marbles in turn, which makes 2,047.
+pub fn sample(outlets: Str) -> SetUp {
+  SetUp {
+    drawing: Drawing.read(outlets) else panic("that's a layout"),
+    arrangement: Arrangement.checked(List.filled_by(2048, cup => Size(cup % 3)), 77)
+      else panic("there are marbles enough"),
   }
 }
 
