@@ -5,6 +5,7 @@ import ./patterns { Pattern }
 import ./tests/helpers/controls { count, counts_at_rest, preview_at, store_layout, stored_layout }
 import ./tests/helpers/opening { open_firebreak, open_topped_up_rain, open_wall }
 import ./tests/helpers/pointer { cup_at, drag, drop_in, point, slide, touch }
+import ./tests/helpers/walls { both_chutes, stranding }
 
 with test_tabs
 
@@ -17,7 +18,7 @@ test "Empty all sends every cup's marbles to the rack, and no marble is moved wh
   tab.click("Fill")
   drag(tab, [cup_at(20, 10), cup_at(29, 10)])
   expect counts_at_rest(tab) == (10, 3942, 48)
-  store_layout(tab, "0" + "3".repeat(2047))
+  store_layout(tab, stranding(1, both_chutes))
   for label in ["Empty all", "Empty", "Fill"] {
     tab.click(label)
     drag(tab, [cup_at(10, 10), cup_at(39, 10)])
@@ -67,7 +68,7 @@ test "Fill says once, at the stroke's end, how many of its cups the spares didn'
   short = patterns.fresh_load(Pattern.ocean.layout())[31 * 64..][10..40].count(load => load < 2)
   tab.click("Fill")
   for step, column in [10, 39, 17, 39] {
-    point(tab, F64(column) + 0.5, 27.9)
+    point(tab, cup_at(column, 31))
     if step == 0 { tab.pointer_down() }
     wait(200ms)
   }
@@ -93,23 +94,23 @@ test "a finger empties the cups that it crosses, but a pinch empties none" {
   tab = open_wall(is_screw_running: false, pattern: "Rain")
   for label in ["Top up", "Empty"] { tab.click(label) }
   wait(1s)
-  touch(tab, 5, 27)
-  slide(tab, 8, 27)
+  touch(tab, cup_at(5, 30))
+  slide(tab, cup_at(8, 30))
   wait(150ms)
-  touch(tab, 20, 10, finger: 2)
+  touch(tab, cup_at(20, 11), finger: 2)
   for finger in [1, 2] { tab.finger_up(finger: finger) }
   wait(1s)
   expect counts_at_rest(tab).0 == 2016
 
   // A quick tap counts, and a finger that stays down doesn't have to lift.
-  touch(tab, 5, 27)
+  touch(tab, cup_at(5, 30))
   tab.finger_up()
   expect counts_at_rest(tab).0 == 2015
-  touch(tab, 10, 27)
-  slide(tab, 13, 27)
+  touch(tab, cup_at(10, 30))
+  slide(tab, cup_at(13, 30))
   wait(500ms)
   expect counts_at_rest(tab).0 == 2011
-  slide(tab, 15, 27)
+  slide(tab, cup_at(15, 30))
   expect counts_at_rest(tab).0 == 2009
 }
 
@@ -117,7 +118,7 @@ test "a step toward the floor with Shift acts on the ringed cup, and leaves the 
   set_time_limit(12m)
   tab = open_topped_up_rain()
   tab.click("Empty")
-  point(tab, 30.5, 27.9)
+  point(tab, cup_at(30, 31))
   for (keys, in_cups) in [("shift+n", 2015), ("f j", 2016), ("r shift+n", 2015)] {
     for key in keys.words() { tab.press(key) }
     expect (keys, counts_at_rest(tab).0) == (keys, in_cups)
@@ -139,7 +140,7 @@ test "Fill by key says once that the spares didn't stretch to the ringed cup" {
   expect tab.count(css(".toast")) == 0
 
   tab.click("Fill")
-  point(tab, 30.5, 27.9)
+  point(tab, cup_at(30, 31))
   tab.press("j")
   expect counts_at_rest(tab) == (3852, 100, 48) and tab.count(css(".toast")) == 1
   expect tab.texts(css(".toast"))[0]

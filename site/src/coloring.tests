@@ -5,6 +5,7 @@ import ./scene
 import ./tests/helpers/controls { store_layout }
 import ./tests/helpers/opening { open_page, open_phone }
 import ./tests/helpers/picture { look }
+import ./tests/helpers/walls { every_outlet }
 import ./tools { Tool }
 
 with test_tabs
@@ -53,7 +54,7 @@ fn colors_along(tab: BrowserTab, direction: Direction) -> List<TestColor> {
 test "with each tool, there's a key just if the tracks are colored, and it has their colors" {
   set_time_limit(12m)
   tab = open_page()
-  store_layout(tab, "o".repeat(2048))
+  store_layout(tab, every_outlet)
   for label in ["Stop the screw", "Link", "Zoom in", "Zoom in", "Zoom in"] { tab.click(label) }
   key = key_colors(tab)
   expect key.size == 6

@@ -1,6 +1,6 @@
 import ./patterns { Pattern }
 import ./tests/helpers/journey_model { has_eddy }
-import ./tests/helpers/walls { combed_at_random, combed_up, snake, wall_where }
+import ./tests/helpers/walls { combed_at_random, combed_up, cup_number, snake, wall_where }
 
 fn marked_cups(layout: Layout) -> List<Int> {
   eddy = find(layout) else return []
@@ -16,7 +16,7 @@ test "a stroke against the flow makes an eddy on Switchbacks, but not on Whirlpo
 
 test "the cups where marbles circle are marked, and not those that feed or drain them" {
   marked = marked_cups(combed_up(:switchbacks, 26, 18).layout)
-  expect marked.has(17 * 64 + 28) and marked.all(cup => 8 <= cup / 64 < 26)
+  expect marked.has(cup_number(28, 17)) and marked.all(cup => 8 <= cup / 64 < 26)
 }
 
 test "an eddy is found and marked however long its journeys are" {
@@ -42,7 +42,7 @@ test "of two eddies, the worse is marked" {
 
 test "a layout that's flagged has no eddy" {
   var layout = combed_up(:switchbacks, 26, 18).layout
-  layout.outlets[2 * 64 + 60] = []
+  layout.outlets[cup_number(60, 2)] = []
   expect find(layout) is none
 }
 

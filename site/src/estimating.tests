@@ -7,7 +7,7 @@ import ./rules/grid { Direction }
 import ./tests/helpers/controls { hint }
 import ./tests/helpers/opening { open_wall }
 import ./tests/helpers/pointer { cup_at, drag, point, tap }
-import ./tests/helpers/walls { combed_up, wall_where }
+import ./tests/helpers/walls { combed_up, cup_number, wall_where }
 import ./world { Controls, World }
 
 // Leaves the page in the middle of a count that would take minutes.
@@ -18,7 +18,7 @@ fn open_long_count() -> BrowserTab {
   for label in ["Top up", "Drop", "Start the screw"] { tab.click(label) }
   for _ in 1..20 { tab.press("]") }
   wait(300ms)
-  tap(tab, 28.5, 15.3)
+  tap(tab, cup_at(28, 17))
   wait(1s)
   expect hint(tab).starts_with("At least 1,") and hint(tab).ends_with("Still counting…")
   tab
@@ -35,7 +35,7 @@ test "after Empty all, another cup's estimate is of the emptied wall" with test_
   set_time_limit(12m)
   tab = open_long_count()
   tab.tap("Empty all")
-  tap(tab, 60, 27)
+  tap(tab, cup_at(60, 30))
   expect soon_estimates(tab, 11)
 }
 
@@ -52,7 +52,7 @@ test "under a still mouse, the estimate follows Top up and the handful" with tes
   set_time_limit(12m)
   tab = open_wall(is_screw_running: false, pattern: "Rain")
   tab.click("Empty all")
-  point(tab, 30, 21.6)
+  point(tab, cup_at(30, 24))
   tab.press("s")
   wait(200ms)
   expect hint(tab) == "One more marble here may tip nothing. Stop the screw to be sure."
@@ -81,7 +81,7 @@ test "whatever was being counted, each change starts the estimate from what the 
   change = each(Change.all)
   var rng = random.new(each(1, 2, 3))
   var world = World(combed_up(:switchbacks, 26, 18).layout, 1)
-  var cup: Size = 17 * 64 + 28, controls = Controls { handful: 20 }
+  var cup = cup_number(28, 17), controls = Controls { handful: 20 }
   world.fill(grid.all_cups().filter(_ => rng.chance(0.9)))
   world.advance(0.5, controls)
   for _ in 0..1 + rng.below(20) {
@@ -97,7 +97,7 @@ test "whatever was being counted, each change starts the estimate from what the 
 
   some_cups = grid.all_cups().filter(_ => rng.chance(0.5))
   match change {
-    :other_cup => cup = 30 * 64 + rng.below(64)
+    :other_cup => cup = cup_number(rng.below(64), 30)
     :other_handful => controls.handful = 1 + rng.below(19)
     :fill => world.fill(some_cups)
     :empty => world.empty(some_cups)
@@ -133,7 +133,7 @@ test "another handful starts the estimate afresh, even if the rack cuts both sho
   )
 
   var world = World(winding, 1), counts = List.filled(2048, Size(0))
-  counts[31 * 64] = 3990
+  counts[cup_number(0, 31)] = 3990
   world.open(Arrangement.checked(counts, none) else panic("there are marbles enough"))
   for _ in 0..3 { world.preview(0, Controls { handful: 20 }) }
   expect world.hover.outlook?.marbles == 10 and not is_fresh(world)

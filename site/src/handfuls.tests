@@ -7,7 +7,7 @@ import ./tests/helpers/controls { choose, count, counts_at_rest, preview_at, rew
 import ./tests/helpers/opening { open_page, open_phone, open_topped_up_lakes, open_wall }
 import ./tests/helpers/picture { is_marked, look }
 import ./tests/helpers/pointer { cup_at, cut, drop_in }
-import ./tests/helpers/walls { sample }
+import ./tests/helpers/walls { both_chutes, every_outlet, sample }
 
 with test_tabs
 
@@ -64,7 +64,7 @@ test "the help explains the handful, and lists its keys" {
 
 test "the handful isn't part of a set-up" {
   set_time_limit(12m)
-  text = sample("3".repeat(2048)).to_text()
+  text = sample(both_chutes).to_text()
   tab = open_tab("/")
   choose_handful(tab, 9)
   tab.visit("/#{text}")
@@ -144,7 +144,7 @@ fn nearly_all_in_cups() -> SetUp {
   for k in 0..975 { counts[grid.place_at(1 + k % 62, 12 + k / 62)] = 3 }
   counts[grid.place_at(30, 10)] = 0
   SetUp {
-    ..sample("o".repeat(2048)),
+    ..sample(every_outlet),
     arrangement: Arrangement.checked(counts, none) else panic("there are marbles enough"),
   }
 }

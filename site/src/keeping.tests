@@ -4,8 +4,8 @@ import test_tabs { BrowserTab, open_blank_tab, open_tab, wait }
 import ./drawing { Drawing }
 import ./patterns { Pattern }
 import ./tests/helpers/controls { choose, store_layout, stored_layout }
-import ./tests/helpers/pointer { drag, slide, touch }
-import ./tests/helpers/walls { own_layout }
+import ./tests/helpers/pointer { cup_at, drag, slide, touch }
+import ./tests/helpers/walls { cup_number, own_layout }
 
 with test_tabs
 
@@ -16,17 +16,19 @@ fn open_workshop() -> BrowserTab {
   tab
 }
 
-// The first layout has no lifts in this row, which is at a height of 27.
+// The first layout has no lifts in this row.
 const plain_row = 30
 
-fn draw_lift(tab: BrowserTab, column: Int) { drag(tab, [(F64(column), 27), (F64(column + 1), 27)]) }
+fn draw_lift(tab: BrowserTab, column: Int) {
+  drag(tab, [cup_at(column, plain_row), cup_at(column + 1, plain_row)])
+}
 
 // The columns in which the saved layout has a lift like those.
 fn saved_lifts(tab: BrowserTab) -> List<Int> {
   text = stored_layout(tab) else return []
   saved = Drawing.read(text) else panic("what the page saves can be read")
   List.filled_by(63, column => column).filter(column => {
-    cup = plain_row * 64 + column
+    cup = cup_number(column, plain_row)
     saved.layout.outlets[cup].has(cup + 1)
   })
 }
@@ -168,10 +170,10 @@ test "no menu item or key changes the builder's layout, if they say no when they
 test "a second finger, put down to move the view, doesn't erase the stroke so far" {
   set_time_limit(12m)
   tab = open_workshop()
-  touch(tab, 5, 27)
-  slide(tab, 8, 27)
+  touch(tab, cup_at(5, 30))
+  slide(tab, cup_at(8, 30))
   wait(2s)
-  touch(tab, 20, 10, finger: 2)
+  touch(tab, cup_at(20, 11), finger: 2)
   tab.finger_up()
   tab.finger_up(finger: 2)
   expect saved_lifts(tab) == [5, 6, 7]
@@ -182,14 +184,14 @@ type Interruption = second_finger | lost_touch | other_tool | undo_and_redo | he
 test "a stroke is kept, as one step of Undo, whatever interrupts it" {
   set_time_limit(12m)
   tab = open_workshop()
-  touch(tab, 5, 27)
-  slide(tab, 8, 27)
+  touch(tab, cup_at(5, 30))
+  slide(tab, cup_at(8, 30))
   wait(500ms)
   interruption = each(Interruption.all)
   match interruption {
     :second_finger => {
-      touch(tab, 20, 10, finger: 2)
-      slide(tab, 30, 10, finger: 2)
+      touch(tab, cup_at(20, 11), finger: 2)
+      slide(tab, cup_at(30, 11), finger: 2)
       tab.finger_up(finger: 2)
     }
     :lost_touch => tab.cancel_touch()
@@ -208,10 +210,10 @@ test "a pinch draws nothing, though one finger lands a moment before the other" 
   set_time_limit(12m)
   tab = open_workshop()
   wait(2s)
-  touch(tab, 5, 27)
-  slide(tab, 6, 27)
+  touch(tab, cup_at(5, 30))
+  slide(tab, cup_at(6, 30))
   wait(50ms)
-  touch(tab, 20, 10, finger: 2)
+  touch(tab, cup_at(20, 11), finger: 2)
   tab.finger_up()
   tab.finger_up(finger: 2)
   draw_lift(tab, 9)

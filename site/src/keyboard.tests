@@ -5,6 +5,7 @@ import ./rules/grid { Direction }
 import ./scene { center_of }
 import ./tests/helpers/controls { store_layout, stored_layout }
 import ./tests/helpers/pointer { drag }
+import ./tests/helpers/walls { every_outlet, no_outlets }
 import ./tools { Tool }
 
 with test_tabs
@@ -35,7 +36,7 @@ test "each tool does the same by key as by mouse, in each direction" {
   tool = each(Tool.all)
 
   // Link starts with no outlets, and the others with all of them.
-  start = (if tool == :link { "0" } else { "o" }).repeat(2048)
+  start = if tool == :link { no_outlets } else { every_outlet }
   tab = open_blank_tab()
   tab.resize(1420, 960)
   for direction in Direction.all {

@@ -1,4 +1,5 @@
 import ./patterns { Pattern }
+import ./tests/helpers/walls { both_chutes, every_outlet }
 
 test "a layout reads back as it was" {
   layout = each(Pattern.all).layout()
@@ -13,6 +14,7 @@ test "the directions keep their bits, so that saved layouts stay as they were dr
 }
 
 test "damaged text is refused, and an outlet that leads off the wall is left out" {
-  expect decode(each("", "3".repeat(2047), "p".repeat(2048), "é".repeat(1024))) is none
-  expect decode("o".repeat(2048)) is some(layout) and layout.outlets[0] == [64, 1]
+  // The characters end at "o", and 1,024 of "é" are as many bytes as a layout has.
+  expect decode(each("", both_chutes[..2047], "p".repeat(2048), "é".repeat(1024))) is none
+  expect decode(every_outlet) is some(layout) and layout.outlets[0] == [64, 1]
 }

@@ -49,6 +49,9 @@ fn some_point(edit rng: Rng) -> Vec2 {
   vec2(F32(rng.float() * 68.0 - 2.0), F32(rng.float() * 32.0 - 2.0))
 }
 
+// A stroke of Drop leaves the layout alone. Fill and Empty are tried in `rearrange`.
+const stroking_tools: List<Tool> = [:drop, :link, :route, :comb, :cut]
+
 // Does what a builder might, without waiting for the wall to settle, and undoes any flagged stroke.
 fn meddle(edit world: World, edit drawn: Drawing, edit rng: Rng) {
   match rng.below(8) {
@@ -56,7 +59,11 @@ fn meddle(edit world: World, edit drawn: Drawing, edit rng: Rng) {
     1 | 2 => world.drop(rng.below(2048))
     else => {
       (before, from) = (copy drawn, some_point(edit rng))
-      drawn.stroke(Tool.all[rng.below(5)], from, from.mix(some_point(edit rng), 0.2))
+      drawn.stroke(
+        stroking_tools[rng.below(stroking_tools.size)],
+        from,
+        from.mix(some_point(edit rng), 0.2),
+      )
       world.redraw(drawn.layout)
       expect Drawing.read(drawn.to_text()) == drawn
       if world.machine.is_flagged() { drawn = before }

@@ -3,7 +3,7 @@ import test_tabs { BrowserTab, css, wait }
 import ./tests/helpers/controls { count, hint }
 import ./tests/helpers/opening { open_topped_up_rain, open_wall }
 import ./tests/helpers/picture { color, is_white, look }
-import ./tests/helpers/pointer { click, point, slide, tap, touch }
+import ./tests/helpers/pointer { click, cup_at, point, slide, tap, touch }
 
 with test_tabs
 
@@ -16,7 +16,7 @@ fn next_hint(tab: BrowserTab) -> Text {
 test "a tapped cup is still the one previewed after zooming in" {
   set_time_limit(12m)
   tab = open_topped_up_rain()
-  tap(tab, 30, 0)
+  tap(tab, cup_at(30, 0))
   expect next_hint(tab) == "One more marble here tips 528 cups."
   tab.tap("Zoom in")
   expect next_hint(tab) == "One more marble here tips 528 cups."
@@ -27,18 +27,18 @@ type ViewChange = pinch | pan | zoom_button | arrow_key | turn_device | show_all
 test "a tapped cup stays chosen, however the view is moved" {
   set_time_limit(12m)
   tab = open_topped_up_rain()
-  tap(tab, 30, 21.6)
+  tap(tab, cup_at(30, 24))
   for change in ViewChange.all {
     match change {
       :pinch => {
-        touch(tab, 20, 10)
-        touch(tab, 25, 10, finger: 2)
-        slide(tab, 35, 10, finger: 2)
+        touch(tab, cup_at(20, 11))
+        touch(tab, cup_at(25, 11), finger: 2)
+        slide(tab, cup_at(35, 11), finger: 2)
         for finger in [1, 2] { tab.finger_up(finger: finger) }
       }
       :pan => {
-        touch(tab, 20, 15)
-        slide(tab, 15, 5)
+        touch(tab, cup_at(20, 17))
+        slide(tab, cup_at(15, 6))
         tab.finger_up()
       }
       :zoom_button => tab.tap("Zoom in")
@@ -54,7 +54,7 @@ test "a tapped cup stays chosen, however the view is moved" {
 test "the preview comes back when a dropped marble's cascade is over" {
   set_time_limit(12m)
   tab = open_topped_up_rain()
-  point(tab, 30, 27)
+  point(tab, cup_at(30, 30))
   expect next_hint(tab) == "One more marble here tips 3 cups."
   click(tab)
   expect next_hint(tab).starts_with("Point at a cup")
@@ -65,7 +65,7 @@ test "the preview comes back when a dropped marble's cascade is over" {
 test "while the screw runs, the page doesn't pass off its estimate as a fact" {
   set_time_limit(12m)
   tab = open_topped_up_rain()
-  point(tab, 30, 27)
+  point(tab, cup_at(30, 30))
   tab.press("s")
   expect next_hint(tab) == "One more marble here may tip 3 cups. Stop the screw to be sure."
   tab.press("s")
@@ -81,9 +81,9 @@ test "on each side of the wall, a tool that can reach it has its ring" {
   ] {
     tab.click(tool)
     for (x, y) in spots {
-      point(tab, x, y)
+      point(tab, (x, y))
       look(tab)
-      expect [-0.025, 0.025].any(slack => is_white(color(tab, x - radius + slack, y)))
+      expect [-0.025, 0.025].any(slack => is_white(color(tab, (x - radius + slack, y))))
     }
   }
 }

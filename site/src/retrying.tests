@@ -5,16 +5,15 @@ import ./tests/helpers/controls {
   choose, count, counts_at_rest, preview_at, rewind, shared_text, stored_layout,
 }
 import ./tests/helpers/opening { open_phone, open_topped_up_lakes, open_topped_up_rain, open_wall }
-import ./tests/helpers/picture {
-  backdrop, color_by_cup, is_lime, is_marked, is_paper, is_red, look,
-}
-import ./tests/helpers/pointer { cut, drop_in }
+import ./tests/helpers/picture { backdrop, color, is_lime, is_marked, is_paper, is_red, look }
+import ./tests/helpers/pointer { cut, drop_in, near_cup }
+import ./tests/helpers/walls { cup_number }
 
 with test_tabs
 
 // This looks between the tracks, four rows below the starting cup.
 fn shows_bare_board(tab: BrowserTab) -> Bool {
-  List.filled_by(20, k => color_by_cup(tab, 12 * 64 + 29, F64(k) * 0.1, 0.4)).any(is_paper)
+  List.filled_by(20, k => color(tab, near_cup(29, 12, F64(k) * 0.1, 0.4))).any(is_paper)
 }
 
 test "Rewind undoes a cascade that's under way, and the run can be tried again, or with a cut" {
@@ -51,7 +50,7 @@ test "Rewind works while a cup is red, and then nothing moves" {
   rewind(tab)
   expect count(tab, "rolling") == 0 and count(tab, "in cups") == 3666
   look(tab)
-  expect backdrop(tab, 2 * 64 + 30).any(is_red) and is_marked(tab, 30, 8)
+  expect backdrop(tab, cup_number(30, 2)).any(is_red) and is_marked(tab, 30, 8)
   tab.click("Empty all")
   wait(1s)
   expect counts_at_rest(tab) == (3666, 286, 48)

@@ -6,6 +6,7 @@ import ./patterns { Pattern }
 import ./report { Report }
 import ./rules/grid { place_at }
 import ./rules/layout { Place }
+import ./tests/helpers/walls { every_outlet }
 import ./world { Controls, World }
 
 const stopped = Controls { is_screw_running: false }
@@ -72,7 +73,7 @@ test "a handful has one wash, and one rewind takes all of it back, even while it
 
 test "a rewind refills the rack from the screw, so a handful that was cut short may then be whole" {
   set_time_limit(2m)
-  var world = World(Drawing.read("o".repeat(2048))?.layout else panic("that's a layout"), 1)
+  var world = World(Drawing.read(every_outlet)?.layout else panic("that's a layout"), 1)
 
   // These cups have six outlets, so five marbles each tip nothing.
   world.empty(grid.all_cups())

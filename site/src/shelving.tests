@@ -6,7 +6,7 @@ import ./tests/helpers/controls {
 }
 import ./tests/helpers/opening { open_firebreak, open_page, open_wall }
 import ./tests/helpers/pointer { cup_at, drag }
-import ./tests/helpers/walls { own_layout, sample }
+import ./tests/helpers/walls { both_chutes, every_outlet, other_layout, own_layout, sample }
 
 with test_tabs
 
@@ -18,8 +18,6 @@ fn listed(tab: BrowserTab) -> List<Text> {
 }
 
 fn kept(tab: BrowserTab, name: Str) -> Text? { tab.stored(:local, "set-up/{name}") }
-
-const rainy = "3".repeat(2048)
 
 test "a kept set-up outlasts a reload, is listed in a second tab, and opens as it was" {
   set_time_limit(12m)
@@ -41,7 +39,7 @@ test "a kept set-up outlasts a reload, is listed in a second tab, and opens as i
 test "a wall whose cups hold all 4,000 marbles comes back with as many in each" {
   set_time_limit(12m)
   tab = open_page()
-  store_layout(tab, "o".repeat(2048))
+  store_layout(tab, every_outlet)
   tab.reload()
   tab.type("Marbles a minute", "480")
   tab.click("3×")
@@ -94,7 +92,7 @@ test "a blank name, a long one, a 31st and a full device are each refused with t
   expect refusal_of(tab, "Run").contains("storage is full") and listed(tab).is_empty()
   tab.set_storage_full(false)
 
-  text = sample(rainy).to_text()
+  text = sample(both_chutes).to_text()
   for k in 10..39 { tab.store(:local, "set-up/Run {k}", text) }
   keep_as(tab, " {"a".repeat(40)} ")
   expect listed(tab).size == 30 and listed(tab)[0] == "a".repeat(40)
@@ -113,7 +111,7 @@ test "tabs that keep set-ups at the same time lose none, though one hasn't heard
     tabs[k].type("Name", name)
   }
 
-  tabs[1].store(:local, "set-up/Cedar", sample(rainy).to_text(), is_heard: false)
+  tabs[1].store(:local, "set-up/Cedar", sample(both_chutes).to_text(), is_heard: false)
   for tab in tabs { tab.click("Keep it") }
   expect tabs[2].is_visible("Replace “Ash”?") and listed(tabs[1]) == ["Ash", "Birch", "Cedar"]
 
@@ -133,7 +131,7 @@ test "tabs that keep set-ups at the same time lose none, though one hasn't heard
 test "opening asks just if the layout is neither ready-made nor kept, and Undo brings it back" {
   set_time_limit(12m)
   tab = open_tab("/")
-  other = sample("?".repeat(2048))
+  other = sample(other_layout)
   tab.store(:local, "set-up/Other", other.to_text())
   store_layout(tab, own_layout)
   choose(tab, "Other")
@@ -155,7 +153,7 @@ test "a kept set-up that's damaged changes nothing, protects no layout, and can 
   tab = open_tab("/")
   store_layout(tab, own_layout)
   tab.store(:local, "set-up/Mine", sample(own_layout).to_text()[..6000])
-  tab.store(:local, "set-up/Other", sample(rainy).to_text())
+  tab.store(:local, "set-up/Other", sample(both_chutes).to_text())
   before = shared_text(tab)
   choose(tab, "Mine")
   expect tab.has_text(css(".toast"), "“Mine” is damaged") and shared_text(tab) == before

@@ -24,7 +24,7 @@ test "when nearly every marble reaches the floor at once, they're seen on the sh
   for shelf in 1..=10 {
     expect (
       shelf,
-      [20.0, 20.1, 20.2, 40.0].any(x => is_blue_glass(color(tab, x, 29.2 + F64(shelf) * 0.3))),
+      [20.0, 20.1, 20.2, 40.0].any(x => is_blue_glass(color(tab, (x, 29.2 + F64(shelf) * 0.3)))),
     ) == (shelf, true)
   }
 

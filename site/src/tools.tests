@@ -2,6 +2,7 @@ import random
 import shading { direction, vec2 }
 import ./layout_text
 import ./patterns { Pattern }
+import ./tests/helpers/walls { every_outlet }
 
 fn rain_after(tool: Tool, from: Vec2, to: Vec2) -> Layout {
   var layout = Pattern.rain.layout()
@@ -61,7 +62,7 @@ test "any stroke leaves outlets that go to different neighbors" (tool: Tool, end
 }
 
 fn with_every_outlet() -> Layout {
-  layout_text.decode("o".repeat(2048)) else panic("that's a layout")
+  layout_text.decode(every_outlet) else panic("that's a layout")
 }
 
 fn points_along(cup: Place, next: Place) -> List<Vec2> {

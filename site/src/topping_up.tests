@@ -3,6 +3,7 @@ import test_tabs { BrowserTab, css, wait }
 import ./patterns { Pattern }
 import ./tests/helpers/controls { choose, count, store_layout }
 import ./tests/helpers/opening { open_page, open_phone, open_wall }
+import ./tests/helpers/walls { every_outlet, stranding }
 
 with test_tabs
 
@@ -48,7 +49,7 @@ test "on each layout and at each press, Top up tells of just the cups that it le
 test "on a flagged wall, Top up doesn't blame the spares" {
   set_time_limit(12m)
   tab = open_page()
-  store_layout(tab, "0" + "o".repeat(2047))
+  store_layout(tab, stranding(1, every_outlet))
   expect top_up(tab) == "" and tab.is_visible("1 cup has no way down to the floor.")
 }
 

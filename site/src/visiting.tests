@@ -4,8 +4,8 @@ import ./drawing { Drawing }
 import ./tests/helpers/controls { count, counts_at_rest, shared_text, store_layout, stored_layout }
 import ./tests/helpers/opening { open_page, open_wall }
 import ./tests/helpers/picture { is_marked, look }
-import ./tests/helpers/pointer { drag, drop_in }
-import ./tests/helpers/walls { own_layout, sample }
+import ./tests/helpers/pointer { drag, drop_in, near_cup }
+import ./tests/helpers/walls { both_chutes, own_layout, sample, stranding, with_eddy }
 
 with test_tabs
 
@@ -29,7 +29,7 @@ test "an address carries a cascade on in another browser, and opens only once" {
   expect counts_at_rest(visitor).0 == 2551
 
   visitor.click("Cut")
-  drag(visitor, [(20.4, 27.3), (20.6, 27.3)])
+  drag(visitor, [near_cup(20, 30, 0.4, 0.3), near_cup(20, 30, 0.6, 0.3)])
   with_cut = stored_layout(visitor)
   visitor.reload()
   wait(300ms)
@@ -50,7 +50,7 @@ fn visit_over(layout: Str, text: Str) -> BrowserTab {
 
 test "an address that's cut short or damaged is refused, and changes nothing" {
   set_time_limit(12m)
-  text = sample("3".repeat(2048)).to_text()
+  text = sample(both_chutes).to_text()
   (before, after) = (text[..3000], text[3001..])
   tab = visit_over(
     own_layout,
@@ -63,7 +63,7 @@ test "an address that's cut short or damaged is refused, and changes nothing" {
 
 test "an address asks before it replaces the visitor's layout, and Undo brings that back" {
   set_time_limit(12m)
-  shared = sample("3".repeat(2048))
+  shared = sample(both_chutes)
   tab = visit_over(own_layout, shared.to_text())
   expect tab.is_visible("Replace your layout with the shared set-up?")
   tab.click("Cancel")
@@ -89,12 +89,11 @@ test "an address doesn't ask if the layout is ready-made, or is the one that it 
 
 test "a set-up opens over red cups, and its own are flagged at once" {
   set_time_limit(12m)
-  tab = open_page(address: "/#{sample("00" + "3".repeat(2046)).to_text()}")
+  tab = open_page(address: "/#{sample(stranding(2, both_chutes)).to_text()}")
   expect tab.is_visible("2 cups have no way down to the floor.")
   expect counts_at_rest(tab) == (2047, 1905, 48)
 
-  // This one has an eddy.
-  tab.visit("/#{sample("m".repeat(2048)).to_text()}")
+  tab.visit("/#{sample(with_eddy).to_text()}")
   wait(200ms)
   tab.click("Replace")
   wait(100ms)

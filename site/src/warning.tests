@@ -2,13 +2,13 @@
 import test_tabs { BrowserTab, becomes_true, css, wait }
 import ./drawing { Drawing }
 import ./eddies
-import ./scene
+import ./rules/grid { Direction }
 import ./tests/helpers/controls { count, store_layout, stored_drawing }
 import ./tests/helpers/journey_model { has_eddy }
 import ./tests/helpers/opening { open_page, open_wall }
 import ./tests/helpers/picture { backdrop, color_by_cup, is_amber, is_red, look }
-import ./tests/helpers/pointer { click, drag, point, slide, touch }
-import ./tests/helpers/walls { combed_at_random, combed_up }
+import ./tests/helpers/pointer { click, cup_at, drag, near_cup, on_chute, point, slide, touch }
+import ./tests/helpers/walls { combed_at_random, combed_up, cup_number, with_eddy }
 
 with test_tabs
 
@@ -17,10 +17,9 @@ fn warns(tab: BrowserTab) -> Bool {
   tab.has_text(css("main"), "Marbles will circle for a very long time.")
 }
 
-// Combs up column 30, from row 26 to row 18.
 fn comb_eddy(tab: BrowserTab) {
   tab.click("Comb")
-  drag(tab, [(30, 23.4), (30, 16.2)])
+  drag(tab, [cup_at(30, 26), cup_at(30, 18)])
 }
 
 test "a stroke that makes an eddy brings a warning, with no marble dropped" {
@@ -35,9 +34,9 @@ test "the search for an eddy waits for the stroke's end, so that it can't slow t
   set_time_limit(12m)
   tab = open_wall(is_screw_running: false, pattern: "Switchbacks")
   tab.click("Comb")
-  point(tab, 30, 23.4)
+  point(tab, cup_at(30, 26))
   tab.pointer_down()
-  point(tab, 30, 16.2)
+  point(tab, cup_at(30, 18))
   expect not warns(tab)
   tab.pointer_up()
   expect warns(tab)
@@ -85,14 +84,14 @@ test "the warning follows the layout, however it changes" {
       }
       :lost_touch => {
         tab.click("Comb")
-        touch(tab, 30, 23.4)
-        slide(tab, 30, 16.2)
+        touch(tab, cup_at(30, 26))
+        slide(tab, cup_at(30, 18))
         wait(500ms)
         tab.cancel_touch()
         true
       }
       :lift_off_the_canvas => {
-        point(tab, 30, 12)
+        point(tab, near_cup(30, 13, -0.5, 0.3))
         tab.pointer_down()
         tab.hover("Cut")
         tab.pointer_up()
@@ -100,7 +99,7 @@ test "the warning follows the layout, however it changes" {
       }
       :keys => {
         store_layout(tab, Drawing.of(:switchbacks).to_text())
-        point(tab, 30, 23.4)
+        point(tab, cup_at(30, 26))
         for _ in 0..6 {
           for key in ["shift+u", "shift+i"] { tab.press(key) }
         }
@@ -126,8 +125,7 @@ fn is_ringed(tab: BrowserTab, cup: Int) -> Bool {
   )
 }
 
-// This is in column 28 of row 17.
-const circled_cup = 17 * 64 + 28
+const circled_cup = cup_number(28, 17)
 
 test "an eddy's cups are amber, except while a cup is flagged or the stroke is undone" {
   set_time_limit(12m)
@@ -137,24 +135,23 @@ test "an eddy's cups are amber, except while a cup is flagged or the stroke is u
   look(tab)
 
   // These go down column 28 and along row 17.
-  sample = List.filled_by(32, row => row * 64 + 28) + List.filled_by(32, k => 17 * 64 + 2 * k)
+  sample =
+    List.filled_by(32, row => cup_number(28, row)) + List.filled_by(32, k => cup_number(2 * k, 17))
   eddy = eddies.find(combed_up(:switchbacks, 26, 18).layout) else panic("there is an eddy")
   expect is_ringed(tab, circled_cup)
   expect sample.filter(cup => is_ringed(tab, cup)) == sample.filter(cup => eddy.cups[cup])
 
   // The flag comes with the second cut, while the pointer is still down.
   tab.click("Cut")
-  cut_cup = 2 * 64 + 60
-  for cuts_so_far, next in [cut_cup + 63, cut_cup + 64] {
+  for cuts_so_far, direction in [Direction.down_left, Direction.down_right] {
     if cuts_so_far > 0 { tab.pointer_up() }
-    spot = scene.track(cut_cup, next).at(0.275)
-    point(tab, F64(spot.x), F64(spot.y))
+    point(tab, on_chute(60, 2, direction))
     tab.pointer_down()
   }
 
   expect not warns(tab) and tab.is_visible("1 cup has no way down to the floor.")
   look(tab)
-  expect backdrop(tab, cut_cup).any(is_red) and not is_ringed(tab, circled_cup)
+  expect backdrop(tab, cup_number(60, 2)).any(is_red) and not is_ringed(tab, circled_cup)
   tab.pointer_up()
   expect not warns(tab)
 
@@ -173,7 +170,7 @@ test "the preview, a drop, Top up and the screw all work on a wall with an eddy"
   tab = open_wall(is_screw_running: false, pattern: "Switchbacks")
   comb_eddy(tab)
   tab.click("Drop")
-  point(tab, 30, 1.8)
+  point(tab, cup_at(30, 2))
   expect warns(tab) and tab.has_text(css(".hint"), " tip")
 
   // No marble rolls as far as the floor in this time, so the rack only loses them.
@@ -190,9 +187,7 @@ test "the preview, a drop, Top up and the screw all work on a wall with an eddy"
 test "a wall that has an eddy and has run dry says both" {
   set_time_limit(12m)
   tab = open_page()
-
-  // Every cup has each outlet that it can, except the chute down to the right.
-  store_layout(tab, "m".repeat(2048))
+  store_layout(tab, with_eddy)
   tab.reload()
   tab.type("Marbles a minute", "480")
   tab.click("3×")

@@ -26,8 +26,7 @@ pub fn counts_at_rest(tab: BrowserTab) -> (Int?, Int?, Int?) {
 // What the page says, with Drop in hand and the mouse on this cup.
 pub fn preview_at(tab: BrowserTab, column: Int, row: Int) -> Text {
   tab.click("Drop")
-  (x, y) = cup_at(column, row)
-  point(tab, x, y)
+  point(tab, cup_at(column, row))
   wait(300ms)
   hint(tab)
 }

@@ -1,6 +1,6 @@
 // Looks at the picture's pixels, and tells its colors apart.
 import test_tabs { BrowserTab, TestColor, css, wait }
-import ./pointer { on_canvas }
+import ./pointer { Spot, near_cup, on_canvas }
 
 pub fn look(tab: BrowserTab) {
   tab.set_gpu_drawing(true)
@@ -8,14 +8,13 @@ pub fn look(tab: BrowserTab) {
   tab.set_gpu_drawing(false)
 }
 
-// The color at a point of the scene.
-pub fn color(tab: BrowserTab, x: F64, y: F64) -> TestColor {
-  (left, top) = on_canvas(tab, x, y)
+pub fn color(tab: BrowserTab, spot: Spot) -> TestColor {
+  (left, top) = on_canvas(tab, spot)
   tab.color_at(css("canvas"), left, top)
 }
 
 pub fn color_by_cup(tab: BrowserTab, cup: Int, dx: F64, dy: F64) -> TestColor {
-  color(tab, F64(cup % 64) + F64(cup / 64 % 2) / 2 + dx, F64(cup / 64) * 0.9 + dy)
+  color(tab, near_cup(cup % 64, cup / 64, dx, dy))
 }
 
 // Some colors from just above a cup. Tracks may cover a few, but the board shows in at least one.
@@ -26,7 +25,7 @@ pub fn backdrop(tab: BrowserTab, cup: Int) -> List<TestColor> {
 // Whether all four of the starting cup's arrowheads point at this one. Call `look` first.
 pub fn is_marked(tab: BrowserTab, column: Int, row: Int) -> Bool {
   [(-0.8, -0.8), (0.8, -0.8), (-0.8, 0.8), (0.8, 0.8)].all(
-    ((dx, dy)) => is_lime(color_by_cup(tab, row * 64 + column, dx, dy))
+    ((dx, dy)) => is_lime(color(tab, near_cup(column, row, dx, dy)))
   )
 }
 

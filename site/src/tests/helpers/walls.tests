@@ -9,8 +9,24 @@ import ../../rules/layout { Layout }
 import ../../scene { center_of }
 import ../../set_up { SetUp }
 
-// Every cup has both chutes and a lift to its left, which is like none of the ready-made layouts.
+pub fn cup_number(column: Int, row: Int) -> Size { row * 64 + column }
+
+// These are layouts as they're saved, in which every cup has the same outlets, as far as the wall's
+// edges allow. layout_text.stet says what the characters mean.
+pub const no_outlets = "0".repeat(2048)
+pub const both_chutes = "3".repeat(2048)
+pub const every_outlet = "o".repeat(2048)
+
+// Every outlet but the chute down to the right. That drives marbles up to the left, into an eddy.
+pub const with_eddy = "m".repeat(2048)
+
+// These two are like none of the ready-made layouts. The first has both chutes and a lift to the
+// left, and the second has a lift to the right as well.
 pub const own_layout = "7".repeat(2048)
+pub const other_layout = "?".repeat(2048)
+
+// The same layout, but with no outlets in the first cups of the top row.
+pub fn stranding(cups: Int, layout: Str) -> Text { no_outlets[..cups] + layout[cups..] }
 
 // The cups hold 0, 1 and 2 marbles in turn, which makes 2,047.
 pub fn sample(outlets: Str) -> SetUp {
@@ -42,7 +58,7 @@ pub fn combed_at_random(seed: Int) -> Drawing {
 // A ready-made layout after one stroke of the comb up column 30.
 pub fn combed_up(pattern: Pattern, from_row: Int, to_row: Int) -> Drawing {
   var drawn = Drawing.of(pattern)
-  drawn.stroke(:comb, center_of(from_row * 64 + 30), center_of(to_row * 64 + 30))
+  drawn.stroke(:comb, center_of(cup_number(30, from_row)), center_of(cup_number(30, to_row)))
   drawn
 }
 
