@@ -3,7 +3,7 @@ import ./patterns { Pattern }
 import ./rules/grid
 import ./tests/helpers/controls { count, store_layout }
 import ./tests/helpers/opening { open_page, open_phone, open_wall }
-import ./tests/helpers/picture {
+import ./tests/helpers/pixels {
   backdrop, color, color_by_cup, is_blue_glass, is_brass, is_gold, is_ink, is_pale_gold, is_paper,
   is_red, is_walnut, is_white, look,
 }

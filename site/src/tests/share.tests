@@ -1,11 +1,11 @@
 // Sharing a set-up, and visiting its address. Tests that don't watch the wall go without a GPU.
 import test_tabs { BrowserTab, css, open_blank_tab, wait }
-import ./drawing { Drawing }
-import ./tests/helpers/controls { count, counts_at_rest, shared_text, store_layout, stored_layout }
-import ./tests/helpers/opening { open_page, open_wall }
-import ./tests/helpers/picture { is_marked, look }
-import ./tests/helpers/pointer { drag, drop_in, near_cup }
-import ./tests/helpers/walls { both_chutes, own_layout, sample, stranding, with_eddy }
+import ../drawing { Drawing }
+import ./helpers/controls { count, counts_at_rest, shared_text, store_layout, stored_layout }
+import ./helpers/opening { open_page, open_wall }
+import ./helpers/pixels { is_marked, look }
+import ./helpers/pointer { drag, drop_in, near_cup }
+import ./helpers/walls { both_chutes, own_layout, sample, stranding, with_eddy }
 
 with test_tabs
 

@@ -1,12 +1,12 @@
 // Whatever a mouse can draw, the keyboard can too.
 import shading { Vec2 }
 import test_tabs { open_blank_tab }
-import ./rules/grid { Direction }
-import ./scene { center_of }
-import ./tests/helpers/controls { store_layout, stored_layout }
-import ./tests/helpers/pointer { drag }
-import ./tests/helpers/walls { every_outlet, no_outlets }
-import ./tools { Tool }
+import ../rules/grid { Direction }
+import ../scene { center_of }
+import ../tools { Tool }
+import ./helpers/controls { store_layout, stored_layout }
+import ./helpers/pointer { drag }
+import ./helpers/walls { every_outlet, no_outlets }
 
 with test_tabs
 

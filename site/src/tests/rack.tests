@@ -2,12 +2,12 @@
 import random
 import shading { Vec2 }
 import test_tabs { wait }
-import ./patterns { Pattern }
-import ./rules/grid
-import ./tests/helpers/controls { count, counts_at_rest }
-import ./tests/helpers/opening { open_wall }
-import ./tests/helpers/picture { color, color_by_cup, is_blue_glass, is_brass, look }
-import ./world { Controls, World }
+import ../patterns { Pattern }
+import ../rules/grid
+import ../world { Controls, World }
+import ./helpers/controls { count, counts_at_rest }
+import ./helpers/opening { open_wall }
+import ./helpers/pixels { color, color_by_cup, is_blue_glass, is_brass, look }
 
 test "when nearly every marble reaches the floor at once, they're seen on the shelves"
     with test_tabs {

@@ -1,8 +1,8 @@
 // The controls have to fit the window, whatever its size.
 import test_tabs { BrowserTab, css, open_blank_tab, wait }
-import ./tests/helpers/controls { hint, keep_as }
-import ./tests/helpers/opening { open_phone }
-import ./tests/helpers/walls { own_layout, sample }
+import ./helpers/controls { hint, keep_as }
+import ./helpers/opening { open_phone }
+import ./helpers/walls { own_layout, sample }
 
 with test_tabs
 

@@ -1,11 +1,11 @@
 // Fill, Empty and Empty all, as a builder uses them.
 import test_tabs { BrowserTab, css, wait }
-import ./drawing { Drawing }
-import ./patterns { Pattern }
-import ./tests/helpers/controls { count, counts_at_rest, preview_at, store_layout, stored_layout }
-import ./tests/helpers/opening { open_firebreak, open_topped_up_rain, open_wall }
-import ./tests/helpers/pointer { cup_at, drag, drop_in, point, slide, touch }
-import ./tests/helpers/walls { both_chutes, stranding }
+import ../drawing { Drawing }
+import ../patterns { Pattern }
+import ./helpers/controls { count, counts_at_rest, preview_at, store_layout, stored_layout }
+import ./helpers/opening { open_firebreak, open_topped_up_rain, open_wall }
+import ./helpers/pointer { cup_at, drag, drop_in, point, slide, touch }
+import ./helpers/walls { both_chutes, stranding }
 
 with test_tabs
 

@@ -2,14 +2,14 @@
 // rules. The proofs are about calls that return, so this is also where a panic would show.
 import random { Rng }
 import shading { Vec2, vec2 }
-import ./drawing { Drawing }
-import ./patterns { Pattern }
-import ./rules/layout { Layout, Place }
-import ./rules/machine { Handful, Tip }
-import ./rules/preview { Fate }
-import ./scene { center_of }
-import ./tools { Tool }
-import ./world { Controls, World }
+import ../drawing { Drawing }
+import ../patterns { Pattern }
+import ../rules/layout { Layout, Place }
+import ../rules/machine { Handful, Tip }
+import ../rules/preview { Fate }
+import ../scene { center_of }
+import ../tools { Tool }
+import ../world { Controls, World }
 
 const stopped = Controls { is_screw_running: false }
 

@@ -1,11 +1,11 @@
 // However many marbles a layout has room for, it has to start at rest with some to spare.
 import random
-import ./drawing { Drawing }
-import ./patterns { Pattern }
-import ./rules/grid
-import ./scene { center_of }
-import ./tests/helpers/walls { wall_where }
-import ./world { World }
+import ../drawing { Drawing }
+import ../patterns { Pattern }
+import ../rules/grid
+import ../scene { center_of }
+import ../world { World }
+import ./helpers/walls { wall_where }
 
 test "Ocean with lifts along its top ten rows starts at rest, with marbles in the rack" {
   var drawn = Drawing.of(:ocean)

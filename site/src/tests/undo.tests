@@ -1,8 +1,8 @@
 // Undo has to reach each layout that the builder agreed to replace. These tests need no GPU.
 import random { Rng }
 import test_tabs { BrowserTab, css, open_tab, wait }
-import ./tests/helpers/controls { choose, stored_layout }
-import ./tests/helpers/walls { own_layout, sample }
+import ./helpers/controls { choose, stored_layout }
+import ./helpers/walls { own_layout, sample }
 
 with test_tabs
 

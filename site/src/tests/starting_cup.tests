@@ -1,8 +1,8 @@
 // The starting cup's arrowheads, as the view zooms in.
 import test_tabs { BrowserTab, TestColor, css, wait }
-import ./tests/helpers/opening { open_wall }
-import ./tests/helpers/picture { is_lime, is_marked, look }
-import ./tests/helpers/pointer { drop_in }
+import ./helpers/opening { open_wall }
+import ./helpers/pixels { is_lime, is_marked, look }
+import ./helpers/pointer { drop_in }
 
 with test_tabs
 

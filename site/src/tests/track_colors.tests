@@ -1,12 +1,12 @@
 // Whenever the tracks are colored, a key has to say what each color means.
 import test_tabs { BrowserTab, TestColor, css }
-import ./rules/grid { Direction }
-import ./scene
-import ./tests/helpers/controls { store_layout }
-import ./tests/helpers/opening { open_page, open_phone }
-import ./tests/helpers/picture { look }
-import ./tests/helpers/walls { every_outlet }
-import ./tools { Tool }
+import ../rules/grid { Direction }
+import ../scene
+import ../tools { Tool }
+import ./helpers/controls { store_layout }
+import ./helpers/opening { open_page, open_phone }
+import ./helpers/pixels { look }
+import ./helpers/walls { every_outlet }
 
 with test_tabs
 

@@ -1,9 +1,9 @@
 // Whenever Top up runs out of spares, the page has to own up to it.
 import test_tabs { BrowserTab, css, wait }
-import ./patterns { Pattern }
-import ./tests/helpers/controls { choose, count, store_layout }
-import ./tests/helpers/opening { open_page, open_phone, open_wall }
-import ./tests/helpers/walls { every_outlet, stranding }
+import ../patterns { Pattern }
+import ./helpers/controls { choose, count, store_layout }
+import ./helpers/opening { open_page, open_phone, open_wall }
+import ./helpers/walls { every_outlet, stranding }
 
 with test_tabs
 

@@ -1,14 +1,14 @@
 // The estimate that's shown while the screw runs mustn't be of marbles that are gone.
 import random
 import test_tabs { BrowserTab, becomes_true, wait }
-import ./arrangement { Arrangement }
-import ./hover { Hover, Request }
-import ./rules/grid { Direction }
-import ./tests/helpers/controls { hint }
-import ./tests/helpers/opening { open_wall }
-import ./tests/helpers/pointer { cup_at, drag, point, tap }
-import ./tests/helpers/walls { combed_up, cup_number, wall_where }
-import ./world { Controls, World }
+import ../arrangement { Arrangement }
+import ../hover { Hover, Request }
+import ../rules/grid { Direction }
+import ../world { Controls, World }
+import ./helpers/controls { hint }
+import ./helpers/opening { open_wall }
+import ./helpers/pointer { cup_at, drag, point, tap }
+import ./helpers/walls { combed_up, cup_number, wall_where }
 
 // Leaves the page in the middle of a count that would take minutes.
 fn open_long_count() -> BrowserTab {

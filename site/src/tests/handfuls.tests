@@ -1,13 +1,13 @@
 // Choosing a handful and dropping it, as a builder does.
 import test_tabs { BrowserTab, css, open_tab, wait }
-import ./arrangement { Arrangement }
-import ./rules/grid { Direction }
-import ./set_up { SetUp }
-import ./tests/helpers/controls { choose, count, counts_at_rest, preview_at, rewind, shared_text }
-import ./tests/helpers/opening { open_page, open_phone, open_topped_up_lakes, open_wall }
-import ./tests/helpers/picture { is_marked, look }
-import ./tests/helpers/pointer { cup_at, cut, drop_in }
-import ./tests/helpers/walls { both_chutes, every_outlet, sample }
+import ../arrangement { Arrangement }
+import ../rules/grid { Direction }
+import ../set_up { SetUp }
+import ./helpers/controls { choose, count, counts_at_rest, preview_at, rewind, shared_text }
+import ./helpers/opening { open_page, open_phone, open_topped_up_lakes, open_wall }
+import ./helpers/pixels { is_marked, look }
+import ./helpers/pointer { cup_at, cut, drop_in }
+import ./helpers/walls { both_chutes, every_outlet, sample }
 
 with test_tabs
 

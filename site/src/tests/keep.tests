@@ -1,12 +1,12 @@
 // Keeping set-ups under names. Tests that don't watch the wall go without a GPU.
 import test_tabs { BrowserTab, becomes_true, css, open_tab, wait }
-import ./drawing { Drawing }
-import ./tests/helpers/controls {
+import ../drawing { Drawing }
+import ./helpers/controls {
   choose, count, counts_at_rest, keep_as, preview_at, shared_text, store_layout, stored_layout,
 }
-import ./tests/helpers/opening { open_firebreak, open_page, open_wall }
-import ./tests/helpers/pointer { cup_at, drag }
-import ./tests/helpers/walls { both_chutes, every_outlet, other_layout, own_layout, sample }
+import ./helpers/opening { open_firebreak, open_page, open_wall }
+import ./helpers/pointer { cup_at, drag }
+import ./helpers/walls { both_chutes, every_outlet, other_layout, own_layout, sample }
 
 with test_tabs
 

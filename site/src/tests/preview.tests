@@ -1,9 +1,9 @@
 // The preview has to be of the cup that was chosen, whichever way that was done.
 import test_tabs { BrowserTab, css, wait }
-import ./tests/helpers/controls { count, hint }
-import ./tests/helpers/opening { open_topped_up_rain, open_wall }
-import ./tests/helpers/picture { color, is_white, look }
-import ./tests/helpers/pointer { click, cup_at, point, slide, tap, touch }
+import ./helpers/controls { count, hint }
+import ./helpers/opening { open_topped_up_rain, open_wall }
+import ./helpers/pixels { color, is_white, look }
+import ./helpers/pointer { click, cup_at, point, slide, tap, touch }
 
 with test_tabs
 

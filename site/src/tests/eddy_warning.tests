@@ -1,14 +1,14 @@
 // The page has to warn of an eddy, whichever way the layout came to have one.
 import test_tabs { BrowserTab, becomes_true, css, wait }
-import ./drawing { Drawing }
-import ./eddies
-import ./rules/grid { Direction }
-import ./tests/helpers/controls { count, store_layout, stored_drawing }
-import ./tests/helpers/journey_model { has_eddy }
-import ./tests/helpers/opening { open_page, open_wall }
-import ./tests/helpers/picture { backdrop, color_by_cup, is_amber, is_red, look }
-import ./tests/helpers/pointer { click, cup_at, drag, near_cup, on_chute, point, slide, touch }
-import ./tests/helpers/walls { combed_at_random, combed_up, cup_number, with_eddy }
+import ../drawing { Drawing }
+import ../eddies
+import ../rules/grid { Direction }
+import ./helpers/controls { count, store_layout, stored_drawing }
+import ./helpers/journey_model { has_eddy }
+import ./helpers/opening { open_page, open_wall }
+import ./helpers/pixels { backdrop, color_by_cup, is_amber, is_red, look }
+import ./helpers/pointer { click, cup_at, drag, near_cup, on_chute, point, slide, touch }
+import ./helpers/walls { combed_at_random, combed_up, cup_number, with_eddy }
 
 with test_tabs
 
