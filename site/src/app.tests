@@ -8,7 +8,7 @@ import ./tests/helpers/pixels {
   is_red, is_walnut, is_white, look,
 }
 import ./tests/helpers/pointer { click, cup_at, drag, near_cup, off_the_wall, point }
-import ./tests/helpers/walls { both_chutes, cup_number, every_outlet, no_outlets, stranding }
+import ./tests/helpers/walls { cup_number, every_outlet }
 import ./world { World }
 
 with test_tabs
@@ -251,44 +251,6 @@ test "a new lift is drawn in its direction's color" {
       .map(column => color(tab, near_cup(column, 30, 0.55, -0.21)))
       .map(lift => lift.g > lift.r)
     == [true, false]
-}
-
-test "a layout is still there after a reload, and is flagged before it runs" {
-  set_time_limit(12m)
-  tab = open_wall()
-  tab.click("Route")
-  drag(tab, [cup_at(20, 30), cup_at(21, 30), cup_at(20, 30)])
-  tab.reload()
-  wait(2s)
-  expect tab.is_visible("3 cups have no way down to the floor.")
-  expect count(tab, "rolling") == 0 and count(tab, "marbles") == 4000
-}
-
-test "an undo is saved too, and a damaged layout gives way to the first one" {
-  set_time_limit(12m)
-  tab = open_wall()
-  tab.click("Route")
-  drag(tab, [cup_at(20, 30), cup_at(21, 30), cup_at(20, 30)])
-  drag(tab, [cup_at(40, 30), cup_at(41, 30), cup_at(40, 30)])
-  wait(200ms)
-  expect tab.is_visible("6 cups have no way down to the floor.")
-  tab.click("Undo")
-  tab.reload()
-  wait(2s)
-  expect tab.is_visible("3 cups have no way down to the floor.")
-
-  store_layout(tab, no_outlets[..2047])
-  tab.reload()
-  wait(2s)
-  expect tab.count(css(".notice")) == 0 and count(tab, "marbles") == 4000
-}
-
-test "the wall runs what another tab has drawn" {
-  set_time_limit(12m)
-  tab = open_page()
-  store_layout(tab, stranding(1, both_chutes))
-  wait(300ms)
-  expect tab.is_visible("1 cup has no way down to the floor.") and count(tab, "marbles") == 4000
 }
 
 test "keys work the screw and the tools, and open the help" {

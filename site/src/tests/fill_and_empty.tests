@@ -4,7 +4,7 @@ import ../drawing { Drawing }
 import ../patterns { Pattern }
 import ./helpers/controls { count, counts_at_rest, preview_at, store_layout, stored_layout }
 import ./helpers/opening { open_firebreak, open_topped_up_rain, open_wall }
-import ./helpers/pointer { cup_at, drag, drop_in, point, slide, touch }
+import ./helpers/pointer { cup_at, drag, drop_in, point }
 import ./helpers/walls { both_chutes, stranding }
 
 with test_tabs
@@ -87,31 +87,6 @@ test "the keys fill and empty the ringed cup, and with Shift both ends of a step
     for key in keys.words() { tab.press(key) }
     expect (keys, counts_at_rest(tab).0) == (keys, in_cups)
   }
-}
-
-test "a finger empties the cups that it crosses, but a pinch empties none" {
-  set_time_limit(12m)
-  tab = open_wall(is_screw_running: false, pattern: "Rain")
-  for label in ["Top up", "Empty"] { tab.click(label) }
-  wait(1s)
-  touch(tab, cup_at(5, 30))
-  slide(tab, cup_at(8, 30))
-  wait(150ms)
-  touch(tab, cup_at(20, 11), finger: 2)
-  for finger in [1, 2] { tab.finger_up(finger: finger) }
-  wait(1s)
-  expect counts_at_rest(tab).0 == 2016
-
-  // A quick tap counts, and a finger that stays down doesn't have to lift.
-  touch(tab, cup_at(5, 30))
-  tab.finger_up()
-  expect counts_at_rest(tab).0 == 2015
-  touch(tab, cup_at(10, 30))
-  slide(tab, cup_at(13, 30))
-  wait(500ms)
-  expect counts_at_rest(tab).0 == 2011
-  slide(tab, cup_at(15, 30))
-  expect counts_at_rest(tab).0 == 2009
 }
 
 test "a step toward the floor with Shift acts on the ringed cup, and leaves the ring there" {

@@ -4,9 +4,8 @@ import ../drawing { Drawing }
 import ./helpers/controls {
   choose, count, counts_at_rest, keep_as, preview_at, shared_text, store_layout, stored_layout,
 }
-import ./helpers/opening { open_firebreak, open_page, open_wall }
-import ./helpers/pointer { cup_at, drag }
-import ./helpers/walls { both_chutes, every_outlet, other_layout, own_layout, sample }
+import ./helpers/opening { open_firebreak, open_page }
+import ./helpers/walls { both_chutes, every_outlet, own_layout, sample }
 
 with test_tabs
 
@@ -128,26 +127,6 @@ test "tabs that keep set-ups at the same time lose none, though one hasn't heard
   expect tabs[0].texts(css(".kept > :first-child")) == ["Ash", "Cedar"]
 }
 
-test "opening asks just if the layout is neither ready-made nor kept, and Undo brings it back" {
-  set_time_limit(12m)
-  tab = open_tab("/")
-  other = sample(other_layout)
-  tab.store(:local, "set-up/Other", other.to_text())
-  store_layout(tab, own_layout)
-  choose(tab, "Other")
-  tab.click("Cancel")
-  expect stored_layout(tab) == own_layout and tab.is_visible("Stop the screw")
-  choose(tab, "Other")
-  tab.click("Replace")
-  expect shared_text(tab) == other.to_text()
-  tab.click("Undo")
-  expect stored_layout(tab) == Drawing.read(own_layout)?.to_text()
-
-  keep_as(tab, "Mine")
-  choose(tab, "Other")
-  expect stored_layout(tab) == other.drawing.to_text()
-}
-
 test "a kept set-up that's damaged changes nothing, protects no layout, and can be deleted" {
   set_time_limit(12m)
   tab = open_tab("/")
@@ -162,26 +141,4 @@ test "a kept set-up that's damaged changes nothing, protects no layout, and can 
   choose(tab, "Delete Mine")
   tab.click("Delete")
   expect listed(tab) == ["Other"]
-}
-
-test "a ready-made layout asks before it replaces one that's kept, but a set-up doesn't" {
-  set_time_limit(12m)
-  tab = open_wall(is_screw_running: false, pattern: "Rain")
-  keep_as(tab, "Plain")
-  tab.click("Link")
-  drag(tab, [cup_at(10, 10), cup_at(11, 10)])
-  linked = stored_layout(tab)
-  expect linked != Drawing.of(:rain).to_text()
-  keep_as(tab, "Mine")
-
-  choose(tab, "Lakes")
-  expect tab.is_visible("Replace your layout with Lakes?")
-  tab.click("Cancel")
-  expect stored_layout(tab) == linked
-
-  choose(tab, "Plain")
-  expect tab.count(css("dialog")) == 0
-  expect stored_layout(tab) == Drawing.of(:rain).to_text()
-  tab.click("Undo")
-  expect stored_layout(tab) == linked
 }

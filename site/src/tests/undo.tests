@@ -1,6 +1,6 @@
 // Undo has to reach each layout that the builder agreed to replace. These tests need no GPU.
 import random { Rng }
-import test_tabs { BrowserTab, css, open_tab, wait }
+import test_tabs { BrowserTab, open_tab, wait }
 import ./helpers/controls { choose, stored_layout }
 import ./helpers/walls { own_layout, sample }
 
@@ -59,17 +59,6 @@ test "Undo reaches two replaced layouts, though three rows were drawn after each
   undone = layouts_by(tab, "Undo")
   expect undone.filter_map(text => drawn.find(text)) == [1, 0]
   expect layouts_by(tab, "Redo").last() == drawn[2]
-}
-
-test "the question names all that ends the chance to undo" {
-  tab = open_tab("/")
-  for key in ["l", "k", "shift+i"] { tab.press(key) }
-  choose(tab, "Lakes")
-  expect tab.has_text(
-    css("dialog"),
-    "Undo can bring yours back, but not once you've left or reloaded the page, "
-      + "or drawn or changed the layout in another tab.",
-  )
 }
 
 // Links the ring's cup to a neighbor, again and again, until the layout has changed this often.

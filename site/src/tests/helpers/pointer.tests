@@ -1,5 +1,6 @@
 // Uses the mouse and fingers on the wall. This works out where things should be without asking the
 // camera, so that the tests would notice its mistakes.
+import random { Rng }
 import test_tabs { BrowserTab, css }
 import ../../rules/grid { Direction }
 import ../../scene
@@ -74,3 +75,6 @@ pub fn cut(tab: BrowserTab, column: Int, row: Int, direction: Direction) {
   tab.click("Cut")
   drag(tab, [on_chute(column, row, direction)])
 }
+
+// A point among the cups, well inside the view.
+pub fn any_spot(edit rng: Rng) -> Spot { (5.0 + rng.float() * 50.0, 2.0 + rng.float() * 22.0) }
