@@ -1,11 +1,15 @@
 // However many marbles a layout has room for, it has to start at rest with some to spare.
 import random
+import test_tabs { wait }
 import ../drawing { Drawing }
 import ../patterns { Pattern }
 import ../rules/grid
 import ../scene { center_of }
 import ../world { World }
-import ./helpers/walls { wall_where }
+import ./helpers/controls { count, store_layout }
+import ./helpers/opening { open_page }
+import ./helpers/pointer { cup_at, drag }
+import ./helpers/walls { every_outlet, wall_where }
 
 test "Ocean with lifts along its top ten rows starts at rest, with marbles in the rack" {
   var drawn = Drawing.of(:ocean)
@@ -50,4 +54,22 @@ fn fingerprint(world: World) -> Int {
 test "the ready-made layouts start as they always have" {
   expect Pattern.all.map(pattern => fingerprint(World(pattern.layout(), 1)))
     == [703733, 141572, 175404, 454097, 454975, 144437]
+}
+
+test "the page opens with cascades under way" with test_tabs {
+  set_time_limit(12m)
+  expect (count(open_page(), "largest cascade") else 0) > 0
+}
+
+test "a wall with every outlet comes back from a reload with marbles to drop" with test_tabs {
+  set_time_limit(12m)
+  tab = open_page()
+  store_layout(tab, every_outlet)
+  tab.reload()
+  tab.click("Stop the screw")
+  wait(500ms)
+  spares = count(tab, "in the rack") else panic("the rack is counted")
+  drag(tab, [cup_at(30, 30)])
+  wait(200ms)
+  expect count(tab, "marbles") == 4000 and count(tab, "in the rack") == spares - 1
 }

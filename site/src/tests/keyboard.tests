@@ -1,6 +1,6 @@
-// Whatever a mouse can draw, the keyboard can too.
+// Whatever a mouse can do, the keyboard can too.
 import shading { Vec2 }
-import test_tabs { open_blank_tab }
+import test_tabs { open_blank_tab, open_tab }
 import ../rules/grid { Direction }
 import ../scene { center_of }
 import ../tools { Tool }
@@ -66,4 +66,16 @@ test "each tool does the same by key as by mouse, in each direction" {
 // How far along a track the blade can touch it and no other.
 fn clear_spot(direction: Direction) -> F32 {
   if direction.down > 0 { 0.275 } else { 1 }
+}
+
+test "keys work the screw and the tools, and open the help" {
+  tab = open_tab("/")
+  tab.press("s")
+  tab.press("x")
+  expect tab.is_visible("Start the screw")
+  expect tab.is_visible("Drag across chutes and lifts to take them out.")
+  tab.press("?")
+  expect tab.is_visible("Top up every cup")
+  tab.click("Close")
+  expect not tab.is_visible("Top up every cup")
 }

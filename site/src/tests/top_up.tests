@@ -1,8 +1,9 @@
-// Whenever Top up runs out of spares, the page has to own up to it.
+// Top up, as a builder uses it. Whenever it runs out of spares, the page has to own up to it.
 import test_tabs { BrowserTab, css, wait }
 import ../patterns { Pattern }
 import ./helpers/controls { choose, count, store_layout }
 import ./helpers/opening { open_page, open_phone, open_wall }
+import ./helpers/pointer { cup_at, point }
 import ./helpers/walls { every_outlet, stranding }
 
 with test_tabs
@@ -61,4 +62,25 @@ test "on a phone, what Top up says covers no control" {
   toast = tab.bounding_box(css(".toast"))
   others = tab.bounding_boxes(css("main > footer button, .stage button, .key"))
   expect not others.any(box => box.overlaps(toast))
+}
+
+test "a chosen layout can be topped up" {
+  set_time_limit(12m)
+  tab = open_wall(is_screw_running: false, pattern: "Rain")
+  tab.click("Top up")
+  point(tab, cup_at(30, 0))
+  wait(1s)
+
+  // One cup in each row is at the edge and has a single chute, so it holds nothing.
+  expect count(tab, "in cups") == 63 * 32 and count(tab, "marbles") == 4000
+  expect tab.is_visible("One more marble here tips 528 cups.")
+}
+
+test "Top up says how many cups it has left short, and why" {
+  set_time_limit(12m)
+  tab = open_wall(is_screw_running: false, pattern: "Ocean")
+  tab.click("Top up")
+  wait(500ms)
+  expect count(tab, "in the rack") == 100
+  expect tab.has_text(css("main"), "156 cups are still short, because there are no more spares.")
 }

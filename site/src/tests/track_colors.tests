@@ -4,8 +4,9 @@ import ../rules/grid { Direction }
 import ../scene
 import ../tools { Tool }
 import ./helpers/controls { store_layout }
-import ./helpers/opening { open_page, open_phone }
-import ./helpers/pixels { look }
+import ./helpers/opening { open_page, open_phone, open_wall }
+import ./helpers/pixels { color, look }
+import ./helpers/pointer { cup_at, drag, near_cup }
 import ./helpers/walls { every_outlet }
 
 with test_tabs
@@ -87,4 +88,16 @@ test "the key is in the window and covers no control, and the wall doesn't move 
     expect key.x >= 0.0 and key.y >= wall.y and key.x + key.width <= F64(width)
     expect not tab.bounding_boxes(css("button, input")).any(control => control.overlaps(key))
   }
+}
+
+test "a new lift is drawn in its direction's color" {
+  set_time_limit(12m)
+  tab = open_wall()
+  tab.click("Link")
+  drag(tab, [cup_at(20, 30), cup_at(21, 30)])
+  look(tab)
+  expect [20, 21]
+      .map(column => color(tab, near_cup(column, 30, 0.55, -0.21)))
+      .map(lift => lift.g > lift.r)
+    == [true, false]
 }
