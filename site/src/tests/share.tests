@@ -5,7 +5,7 @@ import ./helpers/controls { count, counts_at_rest, shared_text, store_layout, st
 import ./helpers/opening { open_page, open_wall }
 import ./helpers/pixels { is_marked, look }
 import ./helpers/pointer { drag, drop_in, near_cup }
-import ./helpers/walls { both_chutes, own_layout, sample, stranding, with_eddy }
+import ./helpers/walls { both_chutes, other_layout, own_layout, sample, stranding, with_eddy }
 
 with test_tabs
 
@@ -78,6 +78,16 @@ test "an address asks before it replaces the visitor's layout, and Undo brings t
   expect stored_layout(tab) == shared.drawing.to_text()
   tab.click("Undo")
   expect stored_layout(tab) == Drawing.read(own_layout)?.to_text()
+}
+
+test "an address that's visited while the question is up takes the earlier one's place" {
+  set_time_limit(12m)
+  tab = visit_over(own_layout, sample(both_chutes).to_text())
+  later = sample(other_layout).to_text()
+  tab.visit("/#{later}")
+  wait(200ms)
+  tab.click("Replace")
+  expect tab.count(css("dialog")) == 0 and shared_text(tab) == later
 }
 
 test "an address doesn't ask if the layout is ready-made, or is the one that it holds" {
